@@ -1,0 +1,18 @@
+# Notes
+
+## Open questions
+SPEC.md is a brief, so these were decided without the owner.
+
+- **Is a logged flow rate a measurement or a setpoint?** It's taken as a measurement. If a meter shows ore leaving a bin that the log has emptied, that ore is real and of unknown origin, so it dilutes the shares downstream as `unlogged`. A site that logs setpoints has to log 0 when a bin runs dry.
+- **What is a source?** A truckload. A leach tank holds hundreds of them, nearly all small, so a station can also ask for the shares by origin, such as a pit or a bench.
+- **How small is small?** Under 0.1%, or outside the 16 largest, which is what fits in one datagram.
+- **Who may log and ask?** Anyone with a token may do both. Tokens travel unencrypted, so the server belongs on the plant's own network.
+
+## Rules that must always hold
+1. The shares of a sample total exactly 100%. What's small or unknown is grouped and labeled, and never credited to a named source.
+2. Ore never appears at a point before it could have arrived.
+3. A stopped belt holds its load until it moves again.
+4. A bin empties in the order that it was filled, and a tank is evenly mixed.
+5. The expected grade comes only from ore whose grade is known, and says how much of the sample that is.
+6. An answer depends only on what has been logged. Datagrams that are repeated, late or out of order don't change it, so no truck is counted twice.
+7. An entry that got `OK` is never lost.
