@@ -1,0 +1,33 @@
+// Names, times and measurements. Each one's range is part of its type, so it's checked once, where
+// it comes in. The ranges are meant to be far beyond any real plant's.
+import time
+
+pub const max_name_size = 24
+
+// Names a part of the plant, a truckload's ticket or its origin.
+pub type Name = Text where is_name(it)
+
+pub type Second = Int where 0 <= it <= 253_402_300_799  // Since 1970, and up to the year 9999.
+
+pub type Thousandths = Decimal(3)
+
+pub type Tons = Thousandths where 0 <= it <= 10_000      // The weight of a truckload.
+pub type Grade = Thousandths where 0 <= it <= 1_000_000  // In grams of gold per ton.
+
+fn is_name(text: Str) -> Bool {
+  1 <= text.size <= max_name_size
+    and text.bytes.all(c => c is 'a'..='z' | 'A'..='Z' | '0'..='9' | '-' | '_' | '.')
+}
+
+// Reads an RFC 3339 time. A fraction of a second is refused, since rounding it down could start a
+// belt before it really moved.
+pub fn parse_second(text: Str) -> Second? {
+  moment = try time.parse(text)
+  if moment.micros() % 1_000_000 != 0 { return none }
+  Second.of(moment.seconds())
+}
+
+expect parse_second("1970-01-01T02:01:00+02:00") == 60
+expect parse_second("1970-01-01T00:01:00.000Z") == 60
+expect parse_second("1970-01-01T00:01:00.5Z") is none
+expect parse_second("1969-12-31T23:59:59Z") is none

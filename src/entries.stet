@@ -1,0 +1,12 @@
+// What the plant's loggers report.
+import ./amounts { Grade, Name, Second, Tons }
+
+// A truckload, and where it was tipped. It has no grade until it has been assayed.
+pub data Load { ticket: Name, place: Name, tons: Tons, grade: Grade?, origin: Name }
+
+pub type Event = tip(Load)
+
+pub data Entry { at: Second, event: Event }
+
+// An entry is first logged as revision 0, and corrected by logging it with a higher one.
+pub type Revision = u32

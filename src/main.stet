@@ -1,0 +1,42 @@
+// whose-ore --listen HOST:PORT [--data FOLDER]
+//
+// A UDP server that traces a sample back to the truckloads of ore that it came from. The variable
+// TOKENS lists its clients, as name:token pairs.
+import cli
+import net
+import serving
+import system
+import tasks
+import server/config
+import server/saved_state
+import server/saved_state_disk
+import ./logbook { database }
+import ./serve
+
+data Options is cli.Cli {
+  listen: net.Address,  // where to receive datagrams
+  data: cli.File?,      // the folder that holds the log (data by default)
+}
+
+fn listen(address: net.Address, tokens: config.Tokens) {
+  _serving = serving.begin()
+  socket = net.listen_udp(address.host, address.port)
+  Console.line("listening on {address}")
+  tasks.cancel_when(
+    () => {
+      serve.run(socket, tokens)
+      if not tasks.is_canceled() { fail config.exit_error(1, "the socket failed") }
+    },
+    () => { _ = Signal.wait_for_term() },
+  )
+}
+
+fn main() {
+  system.private_file_modes()  // so that this machine's other users can't read the log
+  options = cli.read<Options>("whose-ore")
+  tokens = config.tokens_from_env("TOKENS")
+  data: Path = options.data?.path() else "data"
+  with saved_state.Store = saved_state_disk.open_in(database, data) {
+    database.upkeep().run(() => listen(options.listen, tokens))
+  }
+}

@@ -1,0 +1,28 @@
+fn read(line: Str) -> Request { parse(line.words().list()) }
+
+test "a load is read exactly" {
+  load = Load { ticket: "T1", place: "rom", tons: 90.125, grade: 2.4, origin: "north" }
+  expect read("LOAD T1 rom 1970-01-01T00:01:00Z 90.125 2.4 north")
+    == :log(Entry { at: 60, event: :tip(load) }, 0)
+  expect read("LOAD T1 rom 1970-01-01T00:01:00Z 90.125 ? north 3")
+    == :log(Entry { at: 60, event: :tip(Load { ..load, grade: none }) }, 3)
+}
+
+test "a bad load is refused, with the field that's wrong" {
+  at = "2027-01-01T00:00:00Z"
+  expect read("") fails :command
+  expect read("LOAD T1 rom {at} 90 2") fails :usage(_)
+  expect read("LOAD T/1 rom {at} 90 2 north") fails :value("ticket")
+  expect read("LOAD T1 rom noon 90 2 north") fails :value("time")
+  expect read("LOAD T1 rom {at} {each("-1", "0.0001", "1e99")} 2 north") fails :value("weight")
+  expect read("LOAD T1 rom {at} 90 {each("-1", "1000001", "NaN")} north") fails :value("grade")
+  expect read("LOAD T1 rom {at} 90 2 {"n".repeat(25)}") fails :value("origin")
+  expect read("LOAD T1 rom {at} 90 2 north {each("-1", "4294967296", "1 2")}") fails :value(
+    "revision"
+  )
+}
+
+test "no datagram makes the parser panic" (datagram: List<u8>) {
+  envelope = open_envelope(datagram) else return
+  _ = parse(envelope.words) catch _ { return }
+}
