@@ -9,10 +9,21 @@ pub type Name = Text where is_name(it)
 
 pub type Second = Int where 0 <= it <= 253_402_300_799  // Since 1970, and up to the year 9999.
 
+pub type Hundredths = Decimal(2)
 pub type Thousandths = Decimal(3)
 
-pub type Tons = Thousandths where 0 <= it <= 10_000      // The weight of a truckload.
-pub type Grade = Thousandths where 0 <= it <= 1_000_000  // In grams of gold per ton.
+pub type Tons = Thousandths where 0 <= it <= 10_000        // The weight of a truckload.
+pub type Grade = Thousandths where 0 <= it <= 1_000_000    // In grams of gold per ton.
+pub type Stock = Thousandths where 0 <= it <= 100_000_000  // The tons in a bin or a tank.
+pub type Meters = Hundredths where 0 <= it <= 100_000
+
+// An amount of ore, in a unit of about 2.8 grams. That's what 0.01 tons an hour moves in a second,
+// so weights and flows both convert to it exactly.
+pub type Mass = Int where it >= 0
+
+const mass_per_kilogram = 360
+
+pub fn mass_of(tons: Stock) -> Mass { tons.units * mass_per_kilogram }
 
 fn is_name(text: Str) -> Bool {
   1 <= text.size <= max_name_size

@@ -1,5 +1,7 @@
 // What the plant's loggers report.
 import ./amounts { Grade, Name, Second, Tons }
+import ./layout { Layout }
+import ./rejection { Rejection }
 
 // A truckload, and where it was tipped. It has no grade until it has been assayed.
 pub data Load { ticket: Name, place: Name, tons: Tons, grade: Grade?, origin: Name }
@@ -10,3 +12,12 @@ pub data Entry { at: Second, event: Event }
 
 // An entry is first logged as revision 0, and corrected by logging it with a higher one.
 pub type Revision = u32
+
+// An event, with its names looked up in the plant's layout.
+pub type Action = tip(unit: Size, load: Load)
+
+pub fn Event.action_in(self, plant: Layout) -> Action fails Rejection {
+  match self {
+    :tip(load) => :tip(plant.unit_named(load.place), load)
+  }
+}

@@ -10,8 +10,22 @@ with scenarios
 
 const token = "0123456789abcdef"
 
+const plant_file = `
+  {"start": "2027-03-01T00:00:00Z", "units": [
+    {"kind": "bin", "name": "rom", "metered_to": ["cv1"]},
+    {"kind": "belt", "name": "cv1", "meters": 120, "to": "mill"},
+    {"kind": "tank", "name": "mill", "opening_tons": 10, "metered_to": ["tails"]},
+    {"kind": "exit", "name": "tails"}
+  ]}
+  `
+
 fn with_server(scene: fn()) {
-  scenarios.run(main, settings: ["--listen", "127.0.0.1:8090", "TOKENS=lab:{token}"], scene)
+  scenarios.run(
+    main,
+    settings: ["--listen", "127.0.0.1:8090", "--plant", "plant.json", "TOKENS=lab:{token}"],
+    files: [("plant.json", plant_file)],
+    scene,
+  )
 }
 
 // Sends one datagram, and returns the reply, which is empty if there wasn't one.
@@ -40,6 +54,16 @@ test "a datagram without a valid token gets no reply, and changes nothing" {
     expect exchange("a", token) == ""
     expect exchange("a", [0xff, ' ', 0xfe]) == ""
     expect ask(load("T1", 90)) == "OK"
+  })
+}
+
+test "an entry has to name a real place, and a time between the start and now" {
+  with_server(() => {
+    expect ask("LOAD T1 pit 2027-03-01T08:00:00Z 90 2 north").starts_with("ERR place")
+    expect ask("LOAD T1 rom 2027-02-28T23:59:59Z 90 2 north").starts_with("ERR early")
+    expect ask("LOAD T1 rom 2027-03-01T09:10:00Z 90 2 north").starts_with("ERR future")
+    expect ask("LOAD T1 rom 2027-03-01T00:00:00Z 90 2 north") == "OK"
+    expect ask("LOAD T2 rom 2027-03-01T09:04:00Z 90 2 north") == "OK"
   })
 }
 

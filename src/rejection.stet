@@ -1,12 +1,26 @@
-// Why a request was refused. The client gets "ERR", the case's name and its explanation.
+// Why a request was refused. The client gets "ERR", a word for programs and a sentence for people.
 
-pub type Rejection = command | usage(form: Text) | value(field: Text) | conflict | stale | down
+import ./amounts { Name }
+
+pub type Rejection =
+  | command
+  | usage(form: Text)
+  | value(field: Text)
+  | no_unit(Name)
+  | early
+  | future
+  | conflict
+  | stale
+  | down
 
 pub fn Rejection.describe(self) -> Text {
   match self {
     :command => "command there is no such command"
     :usage(form) => "usage {form}"
     :value(field) => "value the {field} is malformed or out of range"
+    :no_unit(name) => "place the plant has no unit named {name}"
+    :early => "early that time is before the log begins"
+    :future => "future that time hasn't come yet"
     :conflict => "conflict this revision is already logged with other values"
     :stale => "stale a later revision is already logged"
     :down => "down the server couldn't do that, so send it again later"

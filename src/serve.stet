@@ -6,13 +6,18 @@ import server/auth
 import server/config
 import server/credentials
 import server/rules
+import ./amounts { Second }
 import ./entries { Entry, Revision }
+import ./layout { Layout }
 import ./logbook { database }
 import ./protocol
 import ./rejection { Rejection }
 
 const max_request_size = 1_024
 const max_requests_at_once = 1_024
+const max_clock_error = 5m  // How far a client's clock may run ahead of the server's.
+
+pub data Server { socket: net.Socket, tokens: config.Tokens, layout: Layout }
 
 data Datagram { sender: net.Peer, bytes: List<u8> }
 
@@ -20,18 +25,18 @@ data Datagram { sender: net.Peer, bytes: List<u8> }
 data Caller { peer: net.Peer, tag: Text }
 
 // Returns when it's canceled, or when the socket fails.
-pub fn run(socket: net.Socket, tokens: config.Tokens) {
+pub fn Server.run(self) {
   tasks.workers<Datagram>(
     max_tasks: max_requests_at_once,
     limits: tasks.request_limits,
-    () => next_datagram(socket),
-    datagram => handle(socket, tokens, datagram),
+    () => @next_datagram(),
+    datagram => @handle(datagram),
   )
 }
 
-fn next_datagram(socket: net.Socket) -> tasks.Next<Datagram> {
+fn Server.next_datagram(self) -> tasks.Next<Datagram> {
   var bytes = List<u8>()
-  match Udp.receive(socket, edit bytes, max_request_size) {
+  match Udp.receive(@socket, edit bytes, max_request_size) {
     :ok(_, sender) => :ok(Datagram { sender, bytes })
     :refused | :timed_out => :not_yet
     :closed | :canceled | :malformed => :done
@@ -40,21 +45,28 @@ fn next_datagram(socket: net.Socket) -> tasks.Next<Datagram> {
 
 // A datagram without a valid token gets no reply. Its sender's address may be forged, so a reply
 // could be used to flood someone else.
-fn handle(socket: net.Socket, tokens: config.Tokens, datagram: Datagram) {
+fn Server.handle(self, datagram: Datagram) {
   envelope = protocol.open_envelope(datagram.bytes) else return
-  if auth.verify_token(credentials.any_from_text(envelope.token), tokens) is none { return }
+  if auth.verify_token(credentials.any_from_text(envelope.token), @tokens) is none { return }
 
   caller = Caller { peer: datagram.sender, tag: envelope.tag }
-  carry_out(socket, caller, envelope.words) catch reason { refuse(socket, caller, reason) }
+  @carry_out(caller, envelope.words) catch reason { @refuse(caller, reason) }
 }
 
-fn carry_out(socket: net.Socket, caller: Caller, words: [Str]) fails Rejection {
+fn Server.carry_out(self, caller: Caller, words: [Str]) fails Rejection {
   match protocol.parse(words) {
     :log(entry, revision) => {
+      @check_time(entry.at)
+      _ = entry.event.action_in(@layout)
       save(entry, revision)
-      reply(socket, caller, "OK")
+      @reply(caller, "OK")
     }
   }
+}
+
+fn Server.check_time(self, at: Second) fails Rejection {
+  if at < @layout.start { fail :early }
+  if Moment.from_seconds(at) > Clock.now() + max_clock_error { fail :future }
 }
 
 // Returns once the entry is on disk.
@@ -68,11 +80,11 @@ fn save(entry: Entry, revision: Revision) fails Rejection {
   }
 }
 
-fn refuse(socket: net.Socket, caller: Caller, reason: Rejection) {
-  reply(socket, caller, "ERR {reason.describe()}")
+fn Server.refuse(self, caller: Caller, reason: Rejection) {
+  @reply(caller, "ERR {reason.describe()}")
 }
 
 // If the reply is lost, here or on its way, the client asks again.
-fn reply(socket: net.Socket, caller: Caller, text: Str) {
-  _ = Udp.reply(socket, caller.peer, "{caller.tag} {text}\n")
+fn Server.reply(self, caller: Caller, text: Str) {
+  _ = Udp.reply(@socket, caller.peer, "{caller.tag} {text}\n")
 }
