@@ -16,6 +16,8 @@ pub type Tons = Thousandths where 0 <= it <= 10_000        // The weight of a tr
 pub type Grade = Thousandths where 0 <= it <= 1_000_000    // In grams of gold per ton.
 pub type Stock = Thousandths where 0 <= it <= 100_000_000  // The tons in a bin or a tank.
 pub type Meters = Hundredths where 0 <= it <= 100_000
+pub type Speed = Hundredths where 0 <= it <= 100     // In meters a second.
+pub type Rate = Hundredths where 0 <= it <= 100_000  // In tons an hour.
 
 // An amount of ore, in a unit of about 2.8 grams. That's what 0.01 tons an hour moves in a second,
 // so weights and flows both convert to it exactly.

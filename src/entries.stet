@@ -1,12 +1,16 @@
 // What the plant's loggers report.
-import ./amounts { Grade, Name, Second, Tons }
+import ./amounts { Grade, Name, Rate, Second, Speed, Tons }
 import ./layout { Layout }
 import ./rejection { Rejection }
 
 // A truckload, and where it was tipped. It has no grade until it has been assayed.
 pub data Load { ticket: Name, place: Name, tons: Tons, grade: Grade?, origin: Name }
 
-pub type Event = tip(Load)
+// A speed or a flow holds until the next one for that belt or meter.
+pub type Event =
+  | tip(Load)
+  | speed(belt: Name, speed: Speed)
+  | flow(from: Name, to: Name, rate: Rate)
 
 pub data Entry { at: Second, event: Event }
 
@@ -14,10 +18,15 @@ pub data Entry { at: Second, event: Event }
 pub type Revision = u32
 
 // An event, with its names looked up in the plant's layout.
-pub type Action = tip(unit: Size, load: Load)
+pub type Action =
+  | tip(unit: Size, load: Load)
+  | speed(unit: Size, speed: Speed)
+  | flow(link: Size, rate: Rate)
 
 pub fn Event.action_in(self, plant: Layout) -> Action fails Rejection {
   match self {
     :tip(load) => :tip(plant.unit_named(load.place), load)
+    :speed(belt, speed) => :speed(plant.belt_named(belt), speed)
+    :flow(from, to, rate) => :flow(plant.meter_between(from, to), rate)
   }
 }

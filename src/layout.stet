@@ -81,6 +81,18 @@ pub fn Layout.unit_named(self, name: Name) -> Size fails Rejection {
   @find(name) else fail :no_unit(name)
 }
 
+pub fn Layout.belt_named(self, name: Name) -> Size fails Rejection {
+  unit = @unit_named(name)
+  if @units[unit].kind is not :belt(_) { fail :not_a_belt(name) }
+  unit
+}
+
+// Returns the position of a link.
+pub fn Layout.meter_between(self, from: Name, to: Name) -> Size fails Rejection {
+  link = Link { from: @unit_named(from), to: @unit_named(to), drive: :meter }
+  @links.find(link) else fail :no_meter(from, to)
+}
+
 fn Layout.add_unit(edit self, file: UnitFile) fails Mistake {
   name = file.name()
   if @find(name) is not none { fail Mistake { message: "two units are named {name}" } }

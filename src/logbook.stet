@@ -2,13 +2,19 @@
 // on how often each one arrived.
 import server/saved_state
 import server/store
-import ./amounts { Name, Second }
+import ./amounts { Name, Rate, Second, Speed }
 import ./entries { Entry, Load, Revision }
 import ./rejection { Rejection }
 
 data LoadRow { revision: Revision, at: Second, load: Load }
+data SpeedRow { revision: Revision, speed: Speed }
+data FlowRow { revision: Revision, rate: Rate }
 
-pub type Logbook { loads: store.Table<Name, LoadRow, store.OnDisk> = store.Table() }
+pub type Logbook {
+  loads: store.Table<Name, LoadRow, store.OnDisk> = store.Table(),
+  speeds: store.Table<(Second, Name), SpeedRow, store.OnDisk> = store.Table(),
+  flows: store.Table<(Second, Name, Name), FlowRow, store.OnDisk> = store.Table(),
+}
 
 pub Logbook is store.Tables
 
@@ -40,6 +46,18 @@ pub fn Logbook.record(edit self, entry: Entry, revision: Revision) fails Rejecti
       row = LoadRow { revision, at: entry.at, load }
       logged = @loads.get(load.ticket)
       if is_news(logged?.revision, revision, logged == row) { @loads.put(load.ticket, row) }
+    }
+    :speed(belt, speed) => {
+      row = SpeedRow { revision, speed }
+      logged = @speeds.get((entry.at, belt))
+      if is_news(logged?.revision, revision, logged == row) { @speeds.put((entry.at, belt), row) }
+    }
+    :flow(from, to, rate) => {
+      row = FlowRow { revision, rate }
+      logged = @flows.get((entry.at, from, to))
+      if is_news(logged?.revision, revision, logged == row) {
+        @flows.put((entry.at, from, to), row)
+      }
     }
   }
 }

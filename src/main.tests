@@ -67,6 +67,26 @@ test "an entry has to name a real place, and a time between the start and now" {
   })
 }
 
+test "a speed has to be a belt's, and a flow a meter's" {
+  with_server(() => {
+    at = "2027-03-01T08:00:00Z"
+    expect ask("SPEED rom {at} 2") == "ERR place rom isn't a belt"
+    expect ask("FLOW cv1 mill {at} 2") == "ERR place there is no meter from cv1 to mill"
+    expect ask("FLOW cv1 rom {at} 2") == "ERR place there is no meter from cv1 to rom"
+  })
+}
+
+test "a belt or a meter has one reading for each second" {
+  with_server(() => {
+    gauge = each("SPEED cv1", "FLOW rom cv1")
+    for _ in 0..2 { expect ask("{gauge} 2027-03-01T08:00:00Z 2") == "OK" }
+    expect ask("{gauge} 2027-03-01T10:00:00+02:00 3").starts_with("ERR conflict")
+    expect ask("{gauge} 2027-03-01T08:00:01Z 3") == "OK"
+    expect ask("{gauge} 2027-03-01T08:00:00Z 3 1") == "OK"
+    expect ask("{gauge} 2027-03-01T08:00:00Z 2").starts_with("ERR stale")
+  })
+}
+
 test "a repeat is confirmed, and only a later revision corrects an entry" {
   with_server(() => {
     for _ in 0..2 { expect ask(load("T1", 90)) == "OK" }

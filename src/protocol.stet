@@ -1,6 +1,6 @@
 // Reads requests. A datagram holds one, as the words TOKEN TAG COMMAND ARGUMENTS.
-import ./amounts { Grade, Name, Second, Thousandths, Tons }
-import ./entries { Entry, Load, Revision }
+import ./amounts { Grade, Hundredths, Name, Rate, Second, Speed, Thousandths, Tons }
+import ./entries { Entry, Event, Load, Revision }
 import ./rejection { Rejection }
 
 // The reply begins with the tag, so that a client can tell which request it answers.
@@ -16,12 +16,14 @@ pub fn open_envelope(datagram: [u8]) -> Envelope? {
 
 pub fn parse(words: [Str]) -> Request fails Rejection {
   match words.first() else "" {
-    "LOAD" => parse_load(words)
+    "LOAD" => parse_load_entry(words)
+    "SPEED" => parse_speed_entry(words)
+    "FLOW" => parse_flow_entry(words)
     else => fail :command
   }
 }
 
-fn parse_load(words: [Str]) -> Request fails Rejection {
+fn parse_load_entry(words: [Str]) -> Request fails Rejection {
   [_, ticket, place, at, tons, grade, origin, ..] =
     words else fail :usage("LOAD ticket place time tons grade origin [revision]")
   load = Load {
@@ -33,6 +35,19 @@ fn parse_load(words: [Str]) -> Request fails Rejection {
   }
 
   :log(Entry { at: second(at), event: :tip(load) }, revision(words[7..]))
+}
+
+fn parse_speed_entry(words: [Str]) -> Request fails Rejection {
+  [_, belt, at, speed, ..] = words else fail :usage("SPEED belt time meters-a-second [revision]")
+  event = Event.speed(name(belt, "belt"), parse_speed(speed) else fail :value("speed"))
+  :log(Entry { at: second(at), event }, revision(words[4..]))
+}
+
+fn parse_flow_entry(words: [Str]) -> Request fails Rejection {
+  [_, from, to, at, rate, ..] = words else fail :usage("FLOW from to time tons-an-hour [revision]")
+  event =
+    Event.flow(name(from, "place"), name(to, "place"), parse_rate(rate) else fail :value("rate"))
+  :log(Entry { at: second(at), event }, revision(words[5..]))
 }
 
 fn name(word: Str, field: Str) -> Name fails Rejection { Name.of(word) else fail :value(field) }
@@ -53,3 +68,7 @@ fn revision(last_words: [Str]) -> Revision fails Rejection {
 fn parse_tons(word: Str) -> Tons? { Tons.of(try Thousandths.read(word)) }
 
 fn parse_grade(word: Str) -> Grade? { Grade.of(try Thousandths.read(word)) }
+
+fn parse_speed(word: Str) -> Speed? { Speed.of(try Hundredths.read(word)) }
+
+fn parse_rate(word: Str) -> Rate? { Rate.of(try Hundredths.read(word)) }

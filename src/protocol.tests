@@ -22,6 +22,16 @@ test "a bad load is refused, with the field that's wrong" {
   )
 }
 
+test "speeds and flows are read exactly, or refused" {
+  at = "1970-01-01T00:01:00Z"
+  expect read("SPEED cv1 {at} 2.5") == :log(Entry { at: 60, event: :speed("cv1", 2.5) }, 0)
+  expect read("FLOW a b {at} 0.01 7") == :log(Entry { at: 60, event: :flow("a", "b", 0.01) }, 7)
+  expect read("SPEED cv1 {at}") fails :usage(_)
+  expect read("FLOW a {at} 5") fails :usage(_)
+  expect read("SPEED cv1 {at} {each("-1", "100.01", "0.001")}") fails :value("speed")
+  expect read("FLOW a b {at} {each("-1", "100000.01", "0.001")}") fails :value("rate")
+}
+
 test "no datagram makes the parser panic" (datagram: List<u8>) {
   envelope = open_envelope(datagram) else return
   _ = parse(envelope.words) catch _ { return }

@@ -7,6 +7,8 @@ pub type Rejection =
   | usage(form: Text)
   | value(field: Text)
   | no_unit(Name)
+  | not_a_belt(Name)
+  | no_meter(from: Name, to: Name)
   | early
   | future
   | conflict
@@ -19,6 +21,8 @@ pub fn Rejection.describe(self) -> Text {
     :usage(form) => "usage {form}"
     :value(field) => "value the {field} is malformed or out of range"
     :no_unit(name) => "place the plant has no unit named {name}"
+    :not_a_belt(name) => "place {name} isn't a belt"
+    :no_meter(from, to) => "place there is no meter from {from} to {to}"
     :early => "early that time is before the log begins"
     :future => "future that time hasn't come yet"
     :conflict => "conflict this revision is already logged with other values"
