@@ -25,6 +25,8 @@ pub type Mass = Int where it >= 0
 
 const mass_per_kilogram = 360
 
+pub fn mass_each_second(rate: Rate) -> Mass { rate.units }
+
 pub fn mass_of(tons: Stock) -> Mass { tons.units * mass_per_kilogram }
 
 fn is_name(text: Str) -> Bool {

@@ -23,6 +23,8 @@ pub type Action =
   | speed(unit: Size, speed: Speed)
   | flow(link: Size, rate: Rate)
 
+pub data TimedAction { at: Second, action: Action }
+
 pub fn Event.action_in(self, plant: Layout) -> Action fails Rejection {
   match self {
     :tip(load) => :tip(plant.unit_named(load.place), load)

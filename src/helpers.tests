@@ -1,11 +1,53 @@
 // Helpers that several modules' tests share.
-import json
-import ./layout { Layout, PlantFile }
+import ./amounts { Grade, Meters, Name, Rate, Second, Speed, Stock, Tons }
+import ./entries { Entry, Load, TimedAction }
+import ./layout { BeltFile, ExitFile, Layout, OverflowFile, PlantFile, UnitFile, VesselFile }
 
-// Builds a plant from its units in JSON. It starts at second 0, and has an exit named "out".
-pub fn layout_of(units: [Str]) -> Layout {
-  all = (copy units + [`{"kind":"exit","name":"out"}`]).join(",")
-  Layout.from_file(
-    json.decode_strict<PlantFile>(`{"start":"1970-01-01T00:00:00Z","units":[` + all + "]}")
-  )
+// Builds a plant that starts at second 0, and adds an exit named "out".
+pub fn layout_of(units: [UnitFile]) -> Layout {
+  all = copy units + [UnitFile.exit(ExitFile { name: "out" })]
+  Layout.from_file(PlantFile { start: "1970-01-01T00:00:00Z", units: all })
+}
+
+pub fn conveyor(name: Name, meters: Meters, to: Name) -> UnitFile {
+  :belt(BeltFile { name, meters, to })
+}
+
+pub fn bin(
+  name: Name,
+  metered_to: [Name],
+  opening_tons: Stock = 0,
+  overflow: OverflowFile? = none,
+) -> UnitFile {
+  :bin(VesselFile { name, metered_to, opening_tons, overflow })
+}
+
+pub fn tank(
+  name: Name,
+  metered_to: [Name],
+  opening_tons: Stock = 0,
+  overflow: OverflowFile? = none,
+) -> UnitFile {
+  :tank(VesselFile { name, metered_to, opening_tons, overflow })
+}
+
+pub fn above(tons: Stock, to: Name) -> OverflowFile { OverflowFile { above_tons: tons, to } }
+
+pub fn tip(at: Second, ticket: Name, place: Name, tons: Tons, grade: Grade? = 1) -> Entry {
+  Entry { at, event: :tip(Load { ticket, place, tons, grade, origin: "pit" }) }
+}
+
+pub fn speed(at: Second, name: Name, meters_a_second: Speed) -> Entry {
+  Entry { at, event: :speed(name, meters_a_second) }
+}
+
+// A rate of 3600 is one ton a second.
+pub fn flow(at: Second, from: Name, to: Name, rate: Rate) -> Entry {
+  Entry { at, event: :flow(from, to, rate) }
+}
+
+pub fn actions_of(plant: Layout, log: [Entry]) -> List<TimedAction> {
+  log
+    .map(entry => TimedAction { at: entry.at, action: entry.event.action_in(plant) })
+    .sorted_by(timed => timed.at)
 }

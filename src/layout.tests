@@ -1,4 +1,10 @@
-import ./helpers { layout_of }
+// Builds a plant from its units in JSON. It starts at second 0, and has an exit named "out".
+fn layout_of(units: [Str]) -> Layout {
+  all = (copy units + [`{"kind":"exit","name":"out"}`]).join(",")
+  Layout.from_file(
+    json.decode_strict<PlantFile>(`{"start":"1970-01-01T00:00:00Z","units":[` + all + "]}")
+  )
+}
 
 test "units are linked in both directions, and may form a loop" {
   plant = layout_of([
