@@ -1,0 +1,102 @@
+import ./amounts { Name, Speed }
+import ./entries { Entry }
+import ./helpers { above, actions_of, bin, conveyor, flow, layout_of, speed, tank, tip }
+
+fn Tracer.trace_in(edit self, log: [Entry], spot: Spot, at: Second) -> Findings {
+  actions = actions_of(@plan, log)
+  @trace(spot, at, (from, until) => actions.filter(timed => from <= timed.at < until))
+}
+
+const belt_meters = 30
+
+fn circuit() -> Layout {
+  layout_of([
+    bin("rom", ["cv"]),
+    conveyor("cv", belt_meters, "mill"),
+    tank("mill", [], 5, above(5, "out")),
+  ])
+}
+
+// A truck tips every 10 seconds, and the plant runs at a ton a second.
+fn steady_log() -> List<Entry> {
+  List.filled_by(10, i => tip(10 * i, Name("T{i}"), "rom", 10))
+    + [flow(1, "rom", "cv", 3600), speed(1, "cv", 2)]
+}
+
+test "the interval between checkpoints doesn't change an answer" {
+  var plain = Tracer(circuit(), 1_000), tracer = Tracer(circuit(), each(1, 7, 50))
+  for at in [100, 0, 49, 50, 51, 140] {
+    for unit in 0..4 {
+      spot = Spot { unit, position: 1_500 }
+      expect tracer.trace_in(steady_log(), spot, at) == plain.trace_in(steady_log(), spot, at)
+    }
+  }
+}
+
+test "a late entry changes the answer, once the checkpoints after it are forgotten" {
+  var tracer = Tracer(circuit(), 10), fresh = Tracer(circuit(), 10)
+  before = tracer.trace_in(steady_log(), Spot { unit: 2 }, 100)
+
+  late = each(9, 10, 11)
+  log = steady_log() + [flow(late, "rom", "cv", 1800)]
+  tracer.forget_after(late)
+  after = tracer.trace_in(log, Spot { unit: 2 }, 100)
+  expect after != before and after == fresh.trace_in(log, Spot { unit: 2 }, 100)
+}
+
+test "a search reads only as far back as the sample's ore" {
+  var tracer = Tracer(circuit(), 10), earliest = 100
+  _ = tracer.trace_in(steady_log(), Spot { unit: 0 }, 100)
+  actions = actions_of(circuit(), steady_log())
+  _ = tracer.trace(Spot { unit: 1, position: 3_000 }, 100, (from, until) => {
+    earliest = min(earliest, from)
+    actions.filter(timed => from <= timed.at < until)
+  })
+
+  expect earliest == 80
+}
+
+type MetersASecond = Int where 0 <= it <= 12
+
+test "no load is found past a belt that hasn't yet carried it the whole way" (
+  speeds: List<MetersASecond>,
+) {
+  var log =
+    List.filled_by(speeds.size, at => speed(at, "cv", Speed(amounts.Hundredths(speeds[at]))))
+  for at in 0..speeds.size {
+    log.push(tip(at, Name("{at}"), if at % 2 == 0 { "rom" } else { "cv" }, 1))
+  }
+
+  log.push(flow(0, "rom", "cv", 7200))
+
+  var tracer = Tracer(circuit(), 8)
+  for at in 0..=speeds.size {
+    for unit in [2, 3] {
+      for credit in tracer.trace_in(log, Spot { unit }, at).credits {
+        tipped = credit.load.ticket.to_int() else panic("the ticket is the time")
+        expect speeds[tipped..at].sum() >= belt_meters
+      }
+    }
+  }
+}
+
+test "stopping the plant for a while only delays each answer" {
+  pause = each(1, 500)
+  log = steady_log().filter(entry => entry.at < 45)
+  paused = log + [
+    flow(45, "rom", "cv", 0),
+    speed(45, "cv", 0),
+    flow(45 + pause, "rom", "cv", 3600),
+    speed(45 + pause, "cv", 2),
+  ]
+
+  var running = Tracer(circuit(), 20), stopping = Tracer(circuit(), 20)
+  for position in 0..=3_000 by 250 {
+    spot = Spot { unit: 1, position }
+    expect stopping.trace_in(paused, spot, 45 + pause) == running.trace_in(log, spot, 45)
+    expect stopping.trace_in(paused, spot, 50 + pause) == running.trace_in(log, spot, 50)
+  }
+
+  mill = Spot { unit: 2 }
+  expect stopping.trace_in(paused, mill, 60 + pause) == running.trace_in(log, mill, 60)
+}
