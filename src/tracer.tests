@@ -1,6 +1,9 @@
+import random
 import ./amounts { Name, Speed }
 import ./entries { Entry }
 import ./helpers { above, actions_of, bin, conveyor, flow, layout_of, speed, tank, tip }
+import ./model { Model, Place, Step }
+import ./dye
 
 fn Tracer.trace_in(edit self, log: [Entry], spot: Spot, at: Second) -> Findings {
   actions = actions_of(@plan, log)
@@ -99,4 +102,52 @@ test "stopping the plant for a while only delays each answer" {
 
   mill = Spot { unit: 2 }
   expect stopping.trace_in(paused, mill, 60 + pause) == running.trace_in(log, mill, 60)
+}
+
+fn fractions(findings: Findings) -> Map<Text, F64> {
+  var parts = Map.of(findings.credits, credit => (Text(credit.load.ticket), credit.parts))
+  parts["opening"] = findings.opening
+  parts["unlogged"] = findings.unlogged
+  Map.of_pairs(parts.map((source, amount) => (source, F64(amount) / F64(dye.whole))))
+}
+
+// The tracer may leave a millionth of a sample unfollowed.
+fn expect_agreement(plain: Model, edit tracer: Tracer) {
+  for place in Place.all {
+    for meters in 0..=if place is :feed | :back { model.belt_meters } else { 0 } {
+      spot = Spot { unit: Int(place), position: 100 * meters }
+      found = fractions(tracer.trace_in(plain.log, spot, plain.now))
+      expected = plain.sample(place, meters)
+      for source in found.keys() + expected.keys() {
+        expect ((found.get(source) else 0.0) - (expected.get(source) else 0.0)).abs() <= 1.01e-6
+      }
+    }
+  }
+}
+
+// Takes the steps, and compares a sample from every spot after each wait.
+fn follow_along(steps: [Step]) {
+  var plain = Model(), tracer = Tracer(model.plan(), 5)
+  for step in steps {
+    plain.apply(step)
+    if step is :wait(_) { expect_agreement(plain, edit tracer) }
+  }
+}
+
+test "the tracer agrees with a plain model" (steps: List<Step>) { follow_along(steps) }
+
+// Generated lists are mostly too short for ore to get around the loop.
+test "the tracer agrees with a plain model over a long, busy run" {
+  var rng = random.new(each(0..10)), steps = List<Step>()
+  for _ in 0..40 {
+    steps.push(:truck(Place.all[rng.below(6)], rng.below(4)))
+    steps.push(:truck(:rom, rng.below(4)))
+    steps.push(:meter(model.Meter.all[rng.below(4)], rng.below(4)))
+    steps.push(
+      if rng.below(2) == 0 { :feed_speed(rng.below(4)) } else { :back_speed(rng.below(4)) }
+    )
+    steps.push(:wait(rng.below(4)))
+  }
+
+  follow_along(steps)
 }
