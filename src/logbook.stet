@@ -9,11 +9,25 @@ import ./rejection { Rejection }
 data LoadRow { revision: Revision, at: Second, load: Load }
 data SpeedRow { revision: Revision, speed: Speed }
 data FlowRow { revision: Revision, rate: Rate }
+data HourRow { version: Int }
+
+data LoadIndexes { at: store.Index<Second> }
+
+LoadIndexes is store.Indexes<Name, LoadRow> {
+  fn add_keys(edit self, _ticket: Name, row: LoadRow) { @at.add(row.at) }
+}
+
+const seconds_per_hour = 3_600
 
 pub type Logbook {
-  loads: store.Table<Name, LoadRow, store.OnDisk> = store.Table(),
+  loads: store.Table<Name, LoadRow, store.OnDisk, LoadIndexes> = store.Table(),
   speeds: store.Table<(Second, Name), SpeedRow, store.OnDisk> = store.Table(),
   flows: store.Table<(Second, Name, Name), FlowRow, store.OnDisk> = store.Table(),
+
+  // The version goes up with each change. Each hour of the log has the version that last changed
+  // it.
+  pub readonly version: Int = 0,
+  hours: store.Table<Second, HourRow> = store.Table(),
 }
 
 pub Logbook is store.Tables
@@ -45,19 +59,58 @@ pub fn Logbook.record(edit self, entry: Entry, revision: Revision) fails Rejecti
     :tip(load) => {
       row = LoadRow { revision, at: entry.at, load }
       logged = @loads.get(load.ticket)
-      if is_news(logged?.revision, revision, logged == row) { @loads.put(load.ticket, row) }
+      if not is_news(logged?.revision, revision, logged == row) { return }
+      if logged is some(replaced) { @mark_changed(replaced.at) }
+      @loads.put(load.ticket, row)
     }
     :speed(belt, speed) => {
       row = SpeedRow { revision, speed }
       logged = @speeds.get((entry.at, belt))
-      if is_news(logged?.revision, revision, logged == row) { @speeds.put((entry.at, belt), row) }
+      if not is_news(logged?.revision, revision, logged == row) { return }
+      @speeds.put((entry.at, belt), row)
     }
     :flow(from, to, rate) => {
       row = FlowRow { revision, rate }
       logged = @flows.get((entry.at, from, to))
-      if is_news(logged?.revision, revision, logged == row) {
-        @flows.put((entry.at, from, to), row)
-      }
+      if not is_news(logged?.revision, revision, logged == row) { return }
+      @flows.put((entry.at, from, to), row)
     }
   }
+
+  @mark_changed(entry.at)
+}
+
+fn Logbook.mark_changed(edit self, at: Second) {
+  @version += 1
+  @hours.put(at - at % seconds_per_hour, HourRow { version: @version })
+}
+
+// Returns a time before which the log is as it was at an earlier version, or none if all of it is.
+pub fn Logbook.first_change_since(self, version: Int) -> Second? {
+  for hour in @hours.all() {
+    if hour.value().version > version { return hour.key() }
+  }
+
+  none
+}
+
+// Returns the entries from one time until just before another, in order of time.
+pub fn Logbook.entries_between(self, from: Second, until: Second) -> List<Entry> {
+  var found = List<Entry>()
+  for row in @loads.all_by(it => it.at).from(from).before(until).values() {
+    found.push(Entry { at: row.at, event: :tip(row.load) })
+  }
+
+  for row in @speeds.all().from(from).before(until) {
+    (at, belt) = row.key()
+    found.push(Entry { at, event: :speed(belt, row.value().speed) })
+  }
+
+  for row in @flows.all().from(from).before(until) {
+    (at, source, to) = row.key()
+    found.push(Entry { at, event: :flow(source, to, row.value().rate) })
+  }
+
+  found.sort_by_int(entry => entry.at)
+  found
 }
