@@ -12,6 +12,15 @@ pub type Event =
   | speed(belt: Name, speed: Speed)
   | flow(from: Name, to: Name, rate: Rate)
 
+// Names what an event is about, for a message.
+pub fn Event.place(self) -> Text {
+  match self {
+    :tip(load) => load.place
+    :speed(belt, _) => "the belt {belt}"
+    :flow(from, to, _) => "the meter from {from} to {to}"
+  }
+}
+
 pub data Entry { at: Second, event: Event }
 
 // An entry is first logged as revision 0, and corrected by logging it with a higher one.

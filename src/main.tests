@@ -131,3 +131,102 @@ test "a shutdown is prompt" {
     expect since.exit_codes() == [0] and checkpoint().at - since.at < 1000
   })
 }
+
+// From 01:00, the plant runs at 60 t/h. So A is on the belt until 02:01, and B after that.
+const shift = [
+  "LOAD A rom 2027-03-01T00:30:00Z 60 1 north",
+  "LOAD B rom 2027-03-01T00:40:00Z 600 3 south",
+  "SPEED cv1 2027-03-01T01:00:00Z 2",
+  "FLOW rom cv1 2027-03-01T01:00:00Z 60",
+  "FLOW mill tails 2027-03-01T01:01:00Z 60",
+]
+
+fn log_shift() {
+  for request in shift { expect ask(request) == "OK" }
+}
+
+const all_a = "OK\ngrade 1.000 g/t for 100.00%\n100.00% load A north 1.000"
+const all_b = "OK\ngrade 3.000 g/t for 100.00%\n100.00% load B south 3.000"
+const all_unlogged = "OK\ngrade ? g/t for 0.00%\n100.00% unknown unlogged"
+
+test "a sample is traced to its loads or their origins" {
+  with_server(() => {
+    log_shift()
+    expect ask("TRACE cv1 2027-03-01T01:00:59Z") == all_unlogged
+    expect ask("TRACE cv1 2027-03-01T01:01:01Z") == all_a
+    expect ask("TRACE cv1 2027-03-01T02:00:31Z") == all_a
+    expect ask("TRACE cv1@60 2027-03-01T02:00:31Z") == all_b
+
+    // The mill holds 599 seconds' flow, and has had B for 600. So B is 1 - (598/599)^600 of it.
+    expect ask("ORIGINS mill 2027-03-01T02:11:01Z").lines() == [
+      "OK",
+      "grade 2.267 g/t for 99.91%",
+      "63.30% origin south 3.000",
+      "36.61% origin north 1.000",
+      "0.09% unknown opening-stock",
+    ]
+  })
+}
+
+test "a sample has to be from a real spot, and a time between the start and now" {
+  with_server(() => {
+    expect ask("TRACE pit 2027-03-01T01:00:00Z") == "ERR place the plant has no unit named pit"
+    expect ask("TRACE mill@1 2027-03-01T01:00:00Z") == "ERR place mill isn't a belt"
+    expect ask("TRACE cv1@120.01 2027-03-01T01:00:00Z") == "ERR place that's past the end of cv1"
+    expect ask("TRACE cv1@120 2027-03-01T01:00:00Z") == all_unlogged
+    expect ask("TRACE cv1 2027-02-28T23:59:59Z").starts_with("ERR early")
+    expect ask("TRACE cv1 2027-03-01T10:00:00Z").starts_with("ERR future")
+  })
+}
+
+test "a late entry or a correction changes later answers, and a restart doesn't" {
+  with_server(() => {
+    log_shift()
+    question = "TRACE cv1 2027-03-01T08:00:00Z"
+    expect ask(question) == all_b
+
+    expect ask("SPEED cv1 2027-03-01T01:30:00Z 0") == "OK"
+    expect ask(question) == all_a
+
+    expect ask("LOAD A rom 2027-03-01T07:00:00Z 60 1 north 1") == "OK"
+    expect ask(question) == all_b
+
+    power_loss()
+    start([])
+    expect ask(question) == all_b
+  })
+}
+
+test "stations that ask while a logger writes get the answer from before or after" {
+  with_server(() => {
+    log_shift()
+    question = "TRACE cv1 2027-03-01T08:00:00Z"
+    requests = [question, "SPEED cv1 2027-03-01T01:30:00Z 0", question]
+    replies = simulate(only: [], () => tasks.map_index(3, i => ask(requests[i], "client-{i}")))
+    expect replies[1] == "OK"
+    expect [replies[0], replies[2]].all(reply => reply == all_a or reply == all_b)
+    expect ask(question) == all_a
+  })
+}
+
+fn restart_with(plant: Str) {
+  send_sigterm()
+  scenarios.write_file("plant.json", plant)
+  start([])
+}
+
+test "an edited plant applies to the whole log, and entries that no longer fit aren't ignored" {
+  with_server(() => {
+    log_shift()
+    restart_with(plant_file.replace("120", "240"))
+    expect ask("TRACE cv1 2027-03-01T02:01:31Z") == all_a
+
+    renamed = plant_file.replace("rom", "pad")
+    restart_with(renamed)
+    expect ask("TRACE cv1 2027-03-01T02:01:31Z")
+      == "ERR plant the plant's file lacks rom, which was logged at 2027-03-01T00:30:00.000Z"
+
+    restart_with(renamed.replace("T00:00:00Z", "T02:00:00Z"))
+    expect ask("TRACE mill 2027-03-01T02:01:31Z").ends_with("100.00% unknown opening-stock")
+  })
+}

@@ -1,12 +1,16 @@
 // Reads requests. A datagram holds one, as the words TOKEN TAG COMMAND ARGUMENTS.
-import ./amounts { Grade, Hundredths, Name, Rate, Second, Speed, Thousandths, Tons }
+import ./amounts { Grade, Hundredths, Meters, Name, Rate, Second, Speed, Thousandths, Tons }
 import ./entries { Entry, Event, Load, Revision }
 import ./rejection { Rejection }
+import ./report { Grouping }
 
 // The reply begins with the tag, so that a client can tell which request it answers.
 pub data Envelope { token: Str, tag: Name, words: List<Str> }
 
-pub type Request = log(Entry, Revision)
+// `meters` is a position on a belt, from its tail.
+pub data Sample { place: Name, meters: Meters?, at: Second }
+
+pub type Request = log(Entry, Revision) | trace(Sample, Grouping)
 
 pub fn open_envelope(datagram: [u8]) -> Envelope? {
   words = (try datagram.utf8()).words().list()
@@ -19,6 +23,8 @@ pub fn parse(words: [Str]) -> Request fails Rejection {
     "LOAD" => parse_load_entry(words)
     "SPEED" => parse_speed_entry(words)
     "FLOW" => parse_flow_entry(words)
+    "TRACE" => :trace(parse_sample(words), :by_load)
+    "ORIGINS" => :trace(parse_sample(words), :by_origin)
     else => fail :command
   }
 }
@@ -50,6 +56,20 @@ fn parse_flow_entry(words: [Str]) -> Request fails Rejection {
   :log(Entry { at: second(at), event }, revision(words[5..]))
 }
 
+fn parse_sample(words: [Str]) -> Sample fails Rejection {
+  [_, location, at] = words else fail :usage("{words[0]} place[@meters] time")
+  (place, position) = location.cut('@')
+  Sample {
+    place: name(place, "place"),
+    meters: if position is some(word) {
+      parse_meters(word) else fail :value("position")
+    } else {
+      none
+    },
+    at: second(at),
+  }
+}
+
 fn name(word: Str, field: Str) -> Name fails Rejection { Name.of(word) else fail :value(field) }
 
 fn second(word: Str) -> Second fails Rejection {
@@ -72,3 +92,5 @@ fn parse_grade(word: Str) -> Grade? { Grade.of(try Thousandths.read(word)) }
 fn parse_speed(word: Str) -> Speed? { Speed.of(try Hundredths.read(word)) }
 
 fn parse_rate(word: Str) -> Rate? { Rate.of(try Hundredths.read(word)) }
+
+fn parse_meters(word: Str) -> Meters? { Meters.of(try Hundredths.read(word)) }

@@ -32,6 +32,15 @@ test "speeds and flows are read exactly, or refused" {
   expect read("FLOW a b {at} {each("-1", "100000.01", "0.001")}") fails :value("rate")
 }
 
+test "a sample's location may have a position" {
+  at = "1970-01-01T00:01:00Z"
+  expect read("TRACE mill {at}") == :trace(Sample { place: "mill", meters: none, at: 60 }, :by_load)
+  expect read("ORIGINS cv@7.5 {at}")
+    == :trace(Sample { place: "cv", meters: 7.5, at: 60 }, :by_origin)
+  expect read("TRACE cv@{each("", "-1", "1@2")} {at}") fails :value("position")
+  expect read(each("TRACE mill", "TRACE mill {at} 1")) fails :usage("TRACE place[@meters] time")
+}
+
 test "no datagram makes the parser panic" (datagram: List<u8>) {
   envelope = open_envelope(datagram) else return
   _ = parse(envelope.words) catch _ { return }

@@ -1,6 +1,6 @@
 // Why a request was refused. The client gets "ERR", a word for programs and a sentence for people.
 
-import ./amounts { Name }
+import ./amounts { Name, Second }
 
 pub type Rejection =
   | command
@@ -9,10 +9,13 @@ pub type Rejection =
   | no_unit(Name)
   | not_a_belt(Name)
   | no_meter(from: Name, to: Name)
+  | off_belt(Name)
   | early
   | future
   | conflict
   | stale
+  | misfit(at: Second, place: Text)
+  | busy
   | down
 
 pub fn Rejection.describe(self) -> Text {
@@ -23,10 +26,14 @@ pub fn Rejection.describe(self) -> Text {
     :no_unit(name) => "place the plant has no unit named {name}"
     :not_a_belt(name) => "place {name} isn't a belt"
     :no_meter(from, to) => "place there is no meter from {from} to {to}"
+    :off_belt(name) => "place that's past the end of {name}"
     :early => "early that time is before the log begins"
     :future => "future that time hasn't come yet"
     :conflict => "conflict this revision is already logged with other values"
     :stale => "stale a later revision is already logged"
+    :misfit(at, place) =>
+      "plant the plant's file lacks {place}, which was logged at {Moment.from_seconds(at)}"
+    :busy => "busy too many samples are waiting, so send it again later"
     :down => "down the server couldn't do that, so send it again later"
   }
 }

@@ -1,20 +1,24 @@
 // Receives datagrams, and answers each with one of its own.
 import error
 import net
+import queue
 import tasks
 import server/auth
 import server/config
 import server/credentials
 import server/rules
 import ./amounts { Second }
+import ./desk { Desk, Question }
 import ./entries { Entry, Revision }
 import ./layout { Layout }
 import ./logbook { database }
 import ./protocol
 import ./rejection { Rejection }
+import ./trail { Spot }
 
 const max_request_size = 1_024
 const max_requests_at_once = 1_024
+const max_waiting_samples = 256
 const max_clock_error = 5m  // How far a client's clock may run ahead of the server's.
 
 pub data Server { socket: net.Socket, tokens: config.Tokens, layout: Layout }
@@ -24,8 +28,23 @@ data Datagram { sender: net.Peer, bytes: List<u8> }
 // Where a reply goes.
 data Caller { peer: net.Peer, tag: Text }
 
+// Samples wait here for the one task that traces them, so that they can't crowd out the loggers.
+shared port Waiting = queue.Queue<(Caller, Question)> { handle }
+
+fn waiting(take request: queue.Request<(Caller, Question)>) -> queue.Response<(Caller, Question)> {
+  Waiting.handle(request)
+}
+
 // Returns when it's canceled, or when the socket fails.
 pub fn Server.run(self) {
+  with Waiting = queue.Queue<(Caller, Question)>.new(max_waiting_samples) {
+    tasks.cancel_when(() => @receive_requests(), () => @keep_tracing())
+  }
+}
+
+// ## Requests
+
+fn Server.receive_requests(self) {
   tasks.workers<Datagram>(
     max_tasks: max_requests_at_once,
     limits: tasks.request_limits,
@@ -50,7 +69,7 @@ fn Server.handle(self, datagram: Datagram) {
   if auth.verify_token(credentials.any_from_text(envelope.token), @tokens) is none { return }
 
   caller = Caller { peer: datagram.sender, tag: envelope.tag }
-  @carry_out(caller, envelope.words) catch reason { @refuse(caller, reason) }
+  @carry_out(caller, envelope.words) catch reason { @reply(caller, refusal(reason)) }
 }
 
 fn Server.carry_out(self, caller: Caller, words: [Str]) fails Rejection {
@@ -60,6 +79,13 @@ fn Server.carry_out(self, caller: Caller, words: [Str]) fails Rejection {
       _ = entry.event.action_in(@layout)
       save(entry, revision)
       @reply(caller, "OK")
+    }
+    :trace(sample, grouping) => {
+      @check_time(sample.at)
+      spot = Spot.find(@layout, sample.place, sample.meters)
+      if not queue.try_put(waiting, (caller, Question { spot, at: sample.at, grouping })) {
+        fail :busy
+      }
     }
   }
 }
@@ -80,9 +106,29 @@ fn save(entry: Entry, revision: Revision) fails Rejection {
   }
 }
 
-fn Server.refuse(self, caller: Caller, reason: Rejection) {
-  @reply(caller, "ERR {reason.describe()}")
+// ## Samples
+
+// A panic loses only the checkpoints, and the replies to samples that will be sent again.
+fn Server.keep_tracing(self) {
+  while not tasks.is_canceled() {
+    tasks.isolated(() => @trace_samples()) catch stop { Log.line("a trace was stopped: {stop}") }
+  }
 }
+
+// A station repeats its question while it waits, so each one in a batch is only worked out once.
+fn Server.trace_samples(self) {
+  var desk = Desk(@layout)
+  while queue.pop_many(waiting, max_waiting_samples) is :ok(batch) {
+    for question, repeats in batch.group_by(((_, question)) => question) {
+      text = ("OK\n{desk.answer(question).text()}") catch reason { refusal(reason) }
+      for (caller, _) in repeats { @reply(caller, text) }
+    }
+  }
+}
+
+// ## Replies
+
+fn refusal(reason: Rejection) -> Text { "ERR {reason.describe()}" }
 
 // If the reply is lost, here or on its way, the client asks again.
 fn Server.reply(self, caller: Caller, text: Str) {

@@ -1,10 +1,11 @@
 // Follows a sample backward through the plant, a second at a time, until its parts have gone back
 // into the trucks that brought them.
-import ./amounts { Mass, Second }
+import ./amounts { Mass, Meters, Name, Second }
 import ./dye { Dye, Parts, portion, whole }
 import ./entries { Load, TimedAction }
 import ./layout { Layout, Unit }
 import ./plant { Movement, Plant }
+import ./rejection { Rejection }
 
 // A tank never quite gives up the last of any ore, so the search ends when this little is left.
 const negligible = whole / 1_000_000
@@ -12,6 +13,19 @@ const negligible = whole / 1_000_000
 // Where a sample is taken. On a belt, `position` is in centimeters from the tail. In a bin it's
 // taken at the outlet.
 pub data Spot { unit: Size, position: Size = 0 }
+
+// A sample from a belt is taken at its head, unless it has a position.
+pub fn Spot.find(plan: Layout, place: Name, meters: Meters?) -> Spot fails Rejection {
+  unit = plan.unit_named(place)
+  :belt(length) = plan.units[unit].kind else {
+    if meters is not none { fail :not_a_belt(place) }
+    return Spot { unit }
+  }
+
+  position = meters?.units else length
+  if position > length { fail :off_belt(place) }
+  Spot { unit, position }
+}
 
 pub data Credit { load: Load, parts: Parts }
 

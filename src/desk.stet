@@ -1,0 +1,58 @@
+// Answers stations' questions from the saved log, and keeps the tracer's checkpoints up to date.
+import error
+import tasks
+import server/store
+import ./amounts { Second }
+import ./entries { TimedAction }
+import ./layout { Layout }
+import ./logbook { Logbook, database }
+import ./rejection { Rejection }
+import ./report { Grouping, Report }
+import ./tracer { Tracer }
+import ./trail { Spot }
+
+// A longer interval takes less memory for checkpoints, and more for each search.
+const checkpoint_seconds = 6 * 3_600
+
+pub data Question { spot: Spot, at: Second, grouping: Grouping }
+
+// `version` is that of the log that the checkpoints came from.
+pub type Desk { plan: Layout, tracer: Tracer, version: Int = 0 }
+
+pub fn Desk.new(plan: Layout) -> Desk { Desk { plan, tracer: Tracer(plan, checkpoint_seconds) } }
+
+// The whole search reads one version of the log, whatever is logged meanwhile.
+pub fn Desk.answer(edit self, question: Question) -> Report fails Rejection {
+  book = database.state()
+  if book.first_change_since(@version) is some(changed) { @tracer.forget_after(changed) }
+  @version = book.version
+
+  plan = @plan
+  findings =
+    @tracer.trace(question.spot, question.at, (from, until) => read_log(book, plan, from, until))
+  Report(findings, question.grouping)
+}
+
+fn read_log(book: Frozen<Logbook>, plan: Layout, from: Second, until: Second) -> List<TimedAction>
+    fails Rejection {
+  // A search can be long, so this lets loggers be answered, and the server be stopped.
+  _ = tasks.yield_now()
+  if tasks.is_canceled() { fail :down }
+
+  log = store.read_state(
+    copy book,
+    state => state.entries_between(from, until),
+  ) catch error.Error(e) {
+    Log.line("can't read the log: {e}")
+    fail :down
+  }
+
+  // Every entry fitted the plant when it was logged, but the plant's file may have been edited.
+  log.map(entry => {
+    action = entry.event.action_in(plan) catch _ {
+      fail Rejection.misfit(entry.at, entry.event.place())
+    }
+
+    TimedAction { at: entry.at, action }
+  })
+}
