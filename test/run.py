@@ -1,0 +1,140 @@
+#!/usr/bin/env python3
+"""Runs the built server on real sockets, with a long log and with the largest plant.
+
+An argument sets how many days of log the example plant gets. It prints its timings.
+"""
+import contextlib
+import datetime
+import json
+import os
+import pathlib
+import socket
+import subprocess
+import sys
+import time
+
+PORT = int(os.environ["PORT"])
+TOKEN = "0123456789abcdef"
+DAY = 86_400
+START = datetime.datetime(2024, 1, 1, tzinfo=datetime.timezone.utc)
+EXAMPLE = pathlib.Path(__file__).resolve().parent.parent / "example" / "plant.json"
+
+
+def stamp(second):
+    return (START + datetime.timedelta(seconds=second)).strftime("%Y-%m-%dT%H:%M:%SZ")
+
+
+def launch(name, units):
+    pathlib.Path("plant.json").write_text(json.dumps({"start": stamp(0), "units": units}))
+    options = ["--listen", f"127.0.0.1:{PORT}", "--plant", "plant.json", "--data", name]
+    environment = {**os.environ, "TOKENS": f"test:{TOKEN}"}
+    return subprocess.Popen([os.environ["PROGRAM"], *options], env=environment, stdout=subprocess.PIPE)
+
+
+@contextlib.contextmanager
+def serving(name, units):
+    server = launch(name, units)
+    try:
+        assert server.stdout.readline().startswith(b"listening")
+        yield
+        server.terminate()
+        assert server.wait(10) == 0
+    finally:
+        server.kill()
+
+
+def connect():
+    client = socket.socket(socket.AF_INET, socket.SOCK_DGRAM)
+    client.connect(("127.0.0.1", PORT))
+    client.settimeout(120)
+    return client
+
+
+def log(requests):
+    """Sends entries 100 at a time, which is few enough that none is dropped on this machine."""
+    with connect() as client:
+        for first in range(0, len(requests), 100):
+            batch = requests[first : first + 100]
+            for request in batch:
+                client.send(f"{TOKEN} t {request}".encode())
+            for _ in batch:
+                reply = client.recv(2000)
+                assert reply == b"t OK\n", reply
+
+
+def trace(request):
+    """Returns the grade's line, and each share's label with its hundredths of a percent."""
+    began = time.monotonic()
+    with connect() as client:
+        client.send(f"{TOKEN} t {request}".encode())
+        reply = client.recv(2000)
+    print(f"{time.monotonic() - began:.3f} s: {request}")
+
+    status, grade, *lines = reply.decode().splitlines() + [""]
+    assert status == "t OK" and len(reply) <= 1400, reply
+    pairs = [line.split("% ") for line in lines if line]
+    shares = {label: int(percent.replace(".", "")) for percent, label in pairs}
+    assert sum(shares.values()) == 100_00, reply
+    return grade, shares
+
+
+def long_log(days):
+    """A truck comes every half hour, from each of two pits in turn. Gauges report each minute."""
+    units = json.loads(EXAMPLE.read_text())["units"]
+    end = days * DAY
+    with serving("long", units):
+        for day in range(0, end, DAY):
+            requests = []
+            for second in range(day, day + DAY, 60):
+                at = stamp(second)
+                requests += [f"SPEED cv1 {at} 2", f"FLOW rom cv1 {at} 200", f"FLOW cyclone mill {at} 500"]
+                if second % 1800 == 0:
+                    assay = "1 north" if second % 3600 == 0 else "3 south"
+                    requests.append(f"LOAD T{second // 1800} rom {at} 100 {assay}")
+            log(requests)
+
+        before = trace(f"ORIGINS tails {stamp(end)}")
+        grade, shares = before
+        assert abs(float(grade.split()[1]) - 2) < 0.02 and grade.endswith("100.00%"), grade
+        assert shares.keys() == {"origin north 1.000", "origin south 3.000"}, shares
+        assert len(trace(f"TRACE tails {stamp(end)}")[1]) == 17
+
+        # The opening stock keeps the belt one truck behind.
+        _, shares = trace(f"TRACE cv1 {stamp(end - 600)}")
+        assert shares == {f"load T{end // 1800 - 2} north 1.000": 100_00}, shares
+
+    with serving("long", units):
+        assert trace(f"ORIGINS tails {stamp(end)}") == before
+
+
+def largest_plant():
+    """100 tanks and 200 meters, all at the highest rate, in a ring that no ore ever leaves."""
+    units = [
+        {"kind": "tank", "name": f"t{i}", "opening_tons": 100_000_000, "metered_to": [f"t{(i + k) % 100}" for k in (1, 2)]}
+        for i in range(100)
+    ]
+    with serving("largest", units):
+        log([f"FLOW {unit['name']} {to} {stamp(0)} 100000" for unit in units for to in unit["metered_to"]])
+        log([f"LOAD L{i} t{i % 100} {stamp(i)} 10000 1000000 pit" for i in range(10_000)])
+        _, shares = trace(f"ORIGINS t0 {stamp(DAY)}")
+        assert shares == {"origin pit 1000000.000": 99, "unknown opening-stock": 99_01}, shares
+
+        # This search takes minutes. Meanwhile loggers are answered, a flood of samples is turned
+        # away, and the server still stops when it's told to.
+        with connect() as station:
+            station.send(f"{TOKEN} t TRACE t0 {stamp(900 * DAY)}".encode())
+            for second in range(3):
+                for _ in range(100):
+                    station.send(f"{TOKEN} t TRACE t0 {stamp(second)}".encode())
+                log([f"LOAD M{second} t0 {stamp(second)} 1 1 pit"])
+            assert station.recv(2000).startswith(b"t ERR busy")
+
+
+def bad_plant():
+    assert launch("bad", [{"kind": "belt", "name": "cv", "meters": 5, "to": "nowhere"}]).wait(10) == 2
+    assert launch("bad", [{"kind": "bin", "name": "rom", "opening_tonnes": 5}]).wait(10) == 2
+
+
+long_log(int(sys.argv[1]) if len(sys.argv) > 1 else 14)
+largest_plant()
+bad_plant()
