@@ -16,3 +16,16 @@ SPEC.md is a brief, so these were decided without the owner.
 5. The expected grade comes only from ore whose grade is known, and says how much of the sample that is.
 6. An answer depends only on what has been logged. Datagrams that are repeated, late or out of order don't change it, so no truck is counted twice.
 7. An entry that got `OK` is never lost.
+
+## Other rules
+- Belts and meters stand still from the plant's start until their first reading, and belts start bare. A reading holds until the next, however old it is.
+- An answer reflects what has been logged so far, so it can change when a late entry arrives.
+- A sample sees only entries from before its own second. Ore takes at least a second to pass through any unit.
+- Ore that lands in a unit in the same second is blended. So is ore that leaves a unit in the same second, by whichever outlets.
+- Ore that's fed to a stopped belt piles up at its tail, and moves off together when the belt starts.
+- A sample from an empty unit or a bare part of a belt is 100% `unlogged`, and not an error.
+- A truck may tip into any unit. To cancel a load, correct its weight to 0. Tickets are never reused.
+- A search ends when no more than a millionth of the sample is left to follow. That counts as `small`.
+- A share that rounds to 0.00% isn't listed.
+- The plant's file applies to the whole log, so correcting a belt's length corrects past answers. After a rebuild, move `start` forward and give new opening stocks. Earlier entries are then ignored, so each belt and meter needs a fresh reading.
+- Up to 256 samples wait their turn, and any more get `ERR busy`.
