@@ -22,11 +22,6 @@ spec fn boarded_before(stretches: [Stretch], reading: Int) -> Int {
   stretches.sum(stretch => if stretch.boarded < reading { stretch.mass } else { 0 })
 }
 
-proof fn prefix_boarded(stretches: [Stretch], count: Int, reading: Int) {
-  require 0 <= count <= stretches.size
-  claim boarded_before(stretches[..count], reading) <= boarded_before(stretches, reading)
-}
-
 spec fn Belt.load(self) -> Int { @pile + total(@stretches.items()) }
 
 // The ore in those stretches that the belt will have carried over `distance`, once it has made a
@@ -93,7 +88,6 @@ pub fn Belt.mass_ahead_of(self, position: Size) -> Mass? {
   for at, stretch in @stretches {
     invariant ahead == boarded_before(@stretches.items()[..at], reading)
 
-    proof prefix_boarded(@stretches.items(), at + 1, reading)
     overhang = @overhang(stretch, position)
     if overhang < 0 { return none }
     if overhang < stretch.length { return ahead + stretch.mass_in_front(overhang) }

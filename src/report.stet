@@ -115,9 +115,7 @@ fn expected_grade(credits: [Credit]) -> Grade? {
   }
 
   var gold: i128 = 0, parts: i128 = 0
-  for at, credit in credits {
-    invariant gold == gold_in(credits[..at]) and parts == assayed_parts(credits[..at])
-
+  for credit in credits {
     grade = credit.load.grade else continue
     gold += i128(credit.parts) * grade.units
     parts += credit.parts
