@@ -209,6 +209,19 @@ test "stations that ask while a logger writes get the answer from before or afte
   })
 }
 
+// This has much less to replay than the one above, so it's run in many more orders.
+test "stations that ask at once each get the answer to their own question" {
+  with_server(() => {
+    expect ask("LOAD A rom 2027-03-01T00:00:00Z 60 1 north") == "OK"
+    places = ["rom", "cv1", "rom"]
+    replies = simulate(
+      only: [],
+      () => tasks.map_index(3, i => ask("TRACE {places[i]} 2027-03-01T00:00:01Z", "client-{i}")),
+    )
+    expect replies == [all_a, all_unlogged, all_a]
+  })
+}
+
 fn restart_with(plant: Str) {
   send_sigterm()
   scenarios.write_file("plant.json", plant)
