@@ -79,4 +79,4 @@ Proved:
 
 Checked on every trace: the parts of the sample that were found add up to the whole.
 
-The rest is only tested. That includes the whole plant's behavior: that ore is never early, that bins keep their order and that tanks mix. Those are compared with a plain model that runs forward. It also includes printing the report, noticing late entries, and keeping confirmed entries through crashes and disk faults.
+The rest is only tested. That includes the whole plant's behavior: that ore arrives neither early nor late, that bins keep their order and that tanks mix. Those are compared with a plain model that runs forward. It also includes adding up by origin, printing the report, noticing late entries, and keeping confirmed entries through crashes and disk faults.

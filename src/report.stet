@@ -24,6 +24,9 @@ pub type Report { shares: List<Share>, grade: Grade?, graded: Hundredths }
   claim every share in @shares { share.percent >= 0 }
 
 pub fn Report.new(findings: Findings, grouping: Grouping) -> Report {
+  // Every load that was found counts toward the grade, however small its share.
+  claim result.grade == expected_grade(findings.credits)
+
   known = match grouping {
     :by_load => findings.credits.map(credit => amount_of_load(credit))
     :by_origin => amounts_by_origin(findings.credits)
