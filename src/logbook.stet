@@ -33,7 +33,53 @@ pub type Logbook {
 pub Logbook is store.Tables
 
 pub Logbook is saved_state.Stored {
-  fn rules(_before: Logbook, _after: Logbook, edit _tx: saved_state.Tx) {}
+  fn rules(before: Logbook, after: Logbook, edit tx: saved_state.Tx) {
+    only_revised = after.loads.all_changes(
+      before.loads,
+      (_, was, now) => may_follow(was?.revision, now?.revision),
+    )
+      and after.speeds.all_changes(
+        before.speeds,
+        (_, was, now) => may_follow(was?.revision, now?.revision),
+      )
+      and after.flows.all_changes(
+        before.flows,
+        (_, was, now) => may_follow(was?.revision, now?.revision),
+      )
+    kept_entries = tx.keeps_rule("an entry stays until a later revision replaces it", only_revised)
+    proved require kept_entries
+
+    // The desk relies on the next two rules to tell which of its checkpoints are out of date.
+    since = before.version
+    left_marked = after.loads.all_old_rows(before.loads, row => after.is_marked(row.at, since))
+    loads_marked = after.loads.all_changes(before.loads, (_, _, now) => {
+      now is some(row) and after.is_marked(row.at, since)
+    })
+
+    readings_marked = after.speeds.all_changes(
+      before.speeds,
+      (key, _, _) => after.is_marked(key.0, since),
+    ) and after.flows.all_changes(before.flows, (key, _, _) => after.is_marked(key.0, since))
+    all_marked = left_marked and loads_marked and readings_marked
+    kept_marking = tx.keeps_rule("a change marks each hour that it affects", all_marked)
+    proved require kept_marking
+
+    only_newer = after.version >= since and after.hours.all_changes(before.hours, (_, _, now) => {
+      now is some(hour) and since < hour.version <= after.version
+    })
+
+    kept_marks = tx.keeps_rule("an hour's mark is only replaced by a new version", only_newer)
+    proved require kept_marks
+  }
+}
+
+fn may_follow(was: Revision?, now: Revision?) -> Bool {
+  now is some(later) and (was is none or (was is some(earlier) and earlier < later))
+}
+
+// Whether the hour that has this second in it is marked as newer than a version.
+fn Logbook.is_marked(self, at: Second, version: Int) -> Bool {
+  @hours.get(at / seconds_per_hour * seconds_per_hour) is some(hour) and hour.version > version
 }
 
 pub const database = saved_state.Database<Logbook>.new()
@@ -54,7 +100,65 @@ fn is_news(logged: Revision?, sent: Revision, is_same: Bool) -> Bool fails Rejec
   sent > current
 }
 
+// The revision of whatever is logged under an entry's ticket, or for its gauge and time.
+spec fn Logbook.revision_of(self, entry: Entry) -> Revision? {
+  match entry.event {
+    :tip(load) => @loads.row(load.ticket)?.revision
+    :speed(belt, _) => @speeds.row((entry.at, belt))?.revision
+    :flow(from, to, _) => @flows.row((entry.at, from, to))?.revision
+  }
+}
+
+spec fn Logbook.holds(self, entry: Entry, revision: Revision) -> Bool {
+  match entry.event {
+    :tip(load) => @loads.row(load.ticket) == LoadRow { revision, at: entry.at, load }
+    :speed(belt, speed) => @speeds.row((entry.at, belt)) == SpeedRow { revision, speed }
+    :flow(from, to, rate) => @flows.row((entry.at, from, to)) == FlowRow { revision, rate }
+  }
+}
+
+// Whether two entries are about the same truck, or the same gauge at the same time.
+spec fn are_rivals(a: Entry, b: Entry) -> Bool {
+  match (a.event, b.event) {
+    (:tip(one), :tip(other)) => one.ticket == other.ticket
+    (:speed(one, _), :speed(other, _)) => a.at == b.at and one == other
+    (:flow(from, to, _), :flow(source, target, _)) =>
+      a.at == b.at and from == source and to == target
+    else => false
+  }
+}
+
+// A ticket counts once, as does a gauge's reading for one second.
+pub proof fn nothing_is_logged_twice(
+  book: Logbook,
+  a: Entry,
+  b: Entry,
+  first: Revision,
+  second: Revision,
+) {
+  require book.holds(a, first), book.holds(b, second), are_rivals(a, b)
+  claim a == b and first == second
+}
+
 pub fn Logbook.record(edit self, entry: Entry, revision: Revision) fails Rejection {
+  spec logged_before = (old self).revision_of(entry)
+  spec is_repeat = (old self).holds(entry, revision)
+
+  // An entry that's confirmed is in the log, and all that aren't its rivals are as they were.
+  claim if succeeds { @holds(entry, revision) }
+  claim every other: Entry {
+    every number: Revision {
+      are_rivals(entry, other) or @holds(other, number) == (old self).holds(other, number)
+    }
+  }
+
+  // It's confirmed unless a rival has the same revision or a later one.
+  claim succeeds
+    == (is_repeat
+      or logged_before is none
+      or (logged_before is some(earlier) and earlier < revision))
+  claim if fails or is_repeat { identical(self, old self) }
+
   match entry.event {
     :tip(load) => {
       row = LoadRow { revision, at: entry.at, load }
@@ -87,6 +191,15 @@ fn Logbook.mark_changed(edit self, at: Second) {
 
 // Returns a time before which the log is as it was at an earlier version, or none if all of it is.
 pub fn Logbook.first_change_since(self, version: Int) -> Second? {
+  claim every hour: Second {
+    if @hours.row(hour) is some(mark) and mark.version > version {
+      result is some(first) and first <= hour
+    }
+  }
+
+  // It doesn't report a change where there was none, which would make every trace slow.
+  claim if result is some(first) { @hours.row(first) is some(mark) and mark.version > version }
+
   for hour in @hours.all() {
     if hour.value().version > version { return hour.key() }
   }

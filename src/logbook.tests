@@ -1,3 +1,4 @@
+import server/saved_state { fake_tx, run_rules }
 import ./helpers { flow, speed, tip }
 
 test "entries come back in order of time, from one time until just before another" {
@@ -53,4 +54,54 @@ test "the log is the same whatever the order, and however often each entry arriv
 ) {
   expect log_after(sent) == log_after(sent.reversed())
   expect log_after(sent) == log_after(sent.sorted() + sent)
+}
+
+// Returns the rule that a change breaks, in a log that has one entry of each kind.
+fn broken_by(change: fn(edit Logbook)) -> Text {
+  var before = Logbook()
+  for entry in [tip(0, "A", "rom", 1), speed(0, "cv", 1), flow(0, "a", "b", 1)] {
+    before.record(entry, 1)
+  }
+
+  var after = copy before, tx = fake_tx("", Moment.epoch())
+  change(edit after)
+  run_rules(before, after, edit tx)
+  tx.broken_rule?.text() else "none"
+}
+
+fn Logbook.move_load(edit self, at: Second, revision: Revision) {
+  _ = @loads.update("A", (edit row) => { row = LoadRow { ..row, at, revision } })
+}
+
+test "a change can't remove an entry, or replace it without a later revision" {
+  rule = "an entry stays until a later revision replaces it"
+  expect broken_by((edit book) => book.loads.remove("A")) == rule
+  expect broken_by((edit book) => book.speeds.remove((0, "cv"))) == rule
+  expect broken_by((edit book) => book.flows.remove((0, "a", "b"))) == rule
+  expect broken_by((edit book) => book.move_load(1, each(0, 1))) == rule
+}
+
+test "a change has to mark the hours that it affects" {
+  rule = "a change marks each hour that it affects"
+  expect broken_by((edit book) => book.speeds.put((1, "cv"), SpeedRow { revision: 0, speed: 1 }))
+    == rule
+  expect broken_by((edit book) => book.flows.put((1, "a", "b"), FlowRow { revision: 0, rate: 1 }))
+    == rule
+
+  choices: List<List<Second>> = [[0], [3_600], [0, 3_600]]
+  for marked in choices {
+    broken = broken_by((edit book) => {
+      book.move_load(3_600, 2)
+      for at in marked { book.mark_changed(at) }
+    })
+
+    expect broken == if marked.size == 2 { "none" } else { rule }
+  }
+}
+
+test "a change can't hide an earlier one" {
+  rule = "an hour's mark is only replaced by a new version"
+  expect broken_by((edit book) => book.hours.remove(0)) == rule
+  expect broken_by((edit book) => book.hours.put(0, HourRow { version: 1 })) == rule
+  expect broken_by((edit book) => { book.version = 0 }) == rule
 }
