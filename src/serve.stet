@@ -7,6 +7,7 @@ import server/auth
 import server/config
 import server/credentials
 import server/rules
+import server/saved_state
 import ./amounts { Second }
 import ./desk { Desk, Question }
 import ./entries { Entry, Revision }
@@ -65,6 +66,10 @@ fn Server.next_datagram(self) -> tasks.Next<Datagram> {
 // A datagram without a valid token gets no reply. Its sender's address may be forged, so a reply
 // could be used to flood someone else.
 fn Server.handle(self, datagram: Datagram) {
+  claim before Server.carry_out { auth.verify_token returned some(_) }
+  claim before Server.reply { auth.verify_token returned some(_) }
+  claim never uses network except [Server.reply]
+
   envelope = protocol.open_envelope(datagram.bytes) else return
   if auth.verify_token(credentials.any_from_text(envelope.token), @tokens) is none { return }
 
@@ -73,6 +78,13 @@ fn Server.handle(self, datagram: Datagram) {
 }
 
 fn Server.carry_out(self, caller: Caller, words: [Str]) fails Rejection {
+  // An entry is only confirmed once that very entry has been saved.
+  claim before Server.reply {
+    any protocol.parse(asked) returned :log(entry, revision) {
+      asked == words and save(entry, revision) returned _
+    }
+  }
+
   match protocol.parse(words) {
     :log(entry, revision) => {
       @check_time(entry.at)
@@ -97,6 +109,11 @@ fn Server.check_time(self, at: Second) fails Rejection {
 
 // Returns once the entry is on disk.
 fn save(entry: Entry, revision: Revision) fails Rejection {
+  claim if succeeds { saved_state.Database.change returned _ }
+  claim if succeeds {
+    logbook.Logbook.record(entry: entry, revision: revision) returned _
+  }
+
   database.change(
     rules.no_caller(),
     (book, _) => book.record(entry, revision),
