@@ -19,7 +19,9 @@ pub data Question { spot: Spot, at: Second, grouping: Grouping }
 // `version` is that of the log that the checkpoints came from.
 pub type Desk { plan: Layout, tracer: Tracer, version: Int = 0 }
 
-pub fn Desk.new(plan: Layout) -> Desk { Desk { plan, tracer: Tracer(plan, checkpoint_seconds) } }
+pub fn Desk.new(plan: Layout, interval: Int = checkpoint_seconds) -> Desk {
+  Desk { plan, tracer: Tracer(plan, interval) }
+}
 
 // The whole search reads one version of the log, whatever is logged meanwhile.
 pub fn Desk.answer(edit self, question: Question) -> Report fails Rejection {

@@ -3,10 +3,10 @@ import ./amounts { Grade, Meters, Name, Rate, Second, Speed, Stock, Tons }
 import ./entries { Entry, Load, TimedAction }
 import ./layout { BeltFile, ExitFile, Layout, OverflowFile, PlantFile, UnitFile, VesselFile }
 
-// Builds a plant that starts at second 0, and adds an exit named "out".
-pub fn layout_of(units: [UnitFile]) -> Layout {
+// Builds a plant, and adds an exit named "out".
+pub fn layout_of(units: [UnitFile], start: Second = 0) -> Layout {
   all = copy units + [UnitFile.exit(ExitFile { name: "out" })]
-  Layout.from_file(PlantFile { start: "1970-01-01T00:00:00Z", units: all })
+  Layout.from_file(PlantFile { start: "{Moment.from_seconds(start)}", units: all })
 }
 
 pub fn conveyor(name: Name, meters: Meters, to: Name) -> UnitFile {

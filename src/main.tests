@@ -209,7 +209,25 @@ test "stations that ask while a logger writes get the answer from before or afte
   })
 }
 
-// This has much less to replay than the one above, so it's run in many more orders.
+// The next two have much less to replay than the one above, so they're run in many more orders.
+// desk.tests has a short race that involves checkpoints.
+test "a logger that asks once its correction is confirmed sees it, whoever else is asking" {
+  with_server(() => {
+    expect ask("LOAD A rom 2027-03-01T00:00:01Z 60 1 north") == "OK"
+    question = "TRACE rom 2027-03-01T00:00:02Z"
+    correct_and_ask = ["LOAD A rom 2027-03-01T00:00:02Z 60 1 north 1", question]
+    (station, logger) = simulate(
+      only: [],
+      () => tasks.all(
+        () => ask(question),
+        () => correct_and_ask.map(request => ask(request, "logger")),
+      ),
+    )
+    expect station == all_a or station == all_unlogged
+    expect logger == ["OK", all_unlogged]
+  })
+}
+
 test "stations that ask at once each get the answer to their own question" {
   with_server(() => {
     expect ask("LOAD A rom 2027-03-01T00:00:00Z 60 1 north") == "OK"

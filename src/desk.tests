@@ -1,0 +1,141 @@
+// These tests use the real store, and checkpoints that are only seconds apart. The plant starts
+// just before an hour ends, so that a change may spoil all of the checkpoints or only some.
+import random
+import system { FakeDisk, FakeEnv }
+import server/rules
+import server/saved_state
+import server/saved_state_disk
+import ./amounts { Hundredths, Name, Rate, Speed, Thousandths, Tons }
+import ./entries { Entry, Revision }
+import ./helpers { above, actions_of, bin, conveyor, flow, layout_of, speed, tank, tip }
+
+with Fs, Disk, FileInfo, FileControl = FakeDisk.new(), Env = FakeEnv {}
+with saved_state.Store = saved_state_disk.open_in(database, "data")
+
+const start = 3_594
+const seconds = 16
+
+fn circuit() -> Layout {
+  layout_of(
+    [bin("rom", ["cv"], 1), conveyor("cv", 3, "mill"), tank("mill", [], 2, above(2, "out"))],
+    start,
+  )
+}
+
+// Returns false if the log refuses the entry.
+fn send(entry: Entry, revision: Revision) -> Bool {
+  database.change(rules.no_caller(), (book, _) => book.record(entry, revision)) catch Rejection(_) {
+    return false
+  }
+
+  true
+}
+
+// The log as a plain map, from what each entry is about.
+type PlainLog { rows: Map<Text, (Revision, Entry)> = Map() }
+
+fn PlainLog.send(edit self, entry: Entry, revision: Revision) -> Bool {
+  key = if entry.event is :tip(load) {
+    Text(load.ticket)
+  } else {
+    "{entry.event.place()} {entry.at}"
+  }
+
+  if @rows.get(key) is some(row) and row.0 >= revision { return row == (revision, entry) }
+  @rows[key] = (revision, entry)
+  true
+}
+
+// Replays the whole log, with no checkpoints.
+fn PlainLog.answer(self, question: Question) -> Text {
+  log = @rows.entry_list().sorted_by(row => row.key).map(row => row.value.1)
+  actions = actions_of(circuit(), log).filter(timed => timed.at < question.at)
+  var tracer = Tracer(circuit(), 1_000)
+  Report(tracer.trace(question.spot, question.at, (_, _) => actions), question.grouping).text()
+}
+
+fn question_at(unit: Size, offset: Offset) -> Question {
+  Question { spot: Spot { unit, position: 200 }, at: start + offset, grouping: :by_load }
+}
+
+type Offset = Int where 0 <= it < seconds
+type Few = Int where 0 <= it <= 3
+type Interval = Int where 1 <= it <= 7
+type Gauge = truck(ticket: Few) | belt | meter
+type Step = log(Gauge, Offset, amount: Few, revision: Few) | ask(Offset)
+type Steps = List<Step> where it.size <= 24
+
+fn entry_of(gauge: Gauge, offset: Offset, amount: Few) -> Entry {
+  match gauge {
+    :truck(ticket) => tip(start + offset, Name("T{ticket}"), "rom", Tons(Thousandths(amount)))
+    :belt => speed(start + offset, "cv", Speed(Hundredths(amount)))
+    :meter => flow(start + offset, "rom", "cv", Rate(Hundredths(1_800) * amount))
+  }
+}
+
+fn follow_along(steps: [Step], interval: Interval) {
+  var desk = Desk(circuit(), interval), plain = PlainLog {}
+  for step in steps {
+    match step {
+      :log(gauge, offset, amount, revision) => {
+        entry = entry_of(gauge, offset, amount)
+        expect send(entry, u32(revision)) == plain.send(entry, u32(revision))
+      }
+      :ask(offset) => for unit in 0..4 {
+        question = question_at(unit, offset)
+        expect desk.answer(question).text() == plain.answer(question)
+      }
+    }
+  }
+}
+
+test "after any late entries and corrections, an answer is the same as a fresh one" (
+  steps: Steps,
+  interval: Interval,
+) {
+  follow_along(steps + [Step.ask(seconds - 1)], interval)
+}
+
+// In a generated list, the plant seldom runs for long enough that a stale checkpoint would show.
+test "the same holds over a long, busy run" {
+  seed = each(0..7)
+  var rng = random.new(seed), steps = List<Step>()
+  for round in 0..40 {
+    gauges = [Gauge.truck(rng.below(4)), :belt, :meter]
+    steps.push(:log(gauges[rng.below(3)], rng.below(seconds), rng.below(4), round / 10))
+    if rng.below(3) > 0 { steps.push(:ask(seconds - 1 - rng.below(4))) }
+  }
+
+  follow_along(steps, seed + 1)
+}
+
+test "a trace that races some writes sees one version of the log, and the next sees them all" {
+  var plain = PlainLog {}
+  for entry in [entry_of(:truck(0), 0, 3), entry_of(:belt, 0, 2), entry_of(:meter, 0, 1)] {
+    expect send(entry, 0) and plain.send(entry, 0)
+  }
+
+  // The first moves a load from one hour to the next, so half of it would be no load or two.
+  writes = [entry_of(:truck(0), 7, 3), entry_of(:meter, 1, 2)]
+  question = question_at(2, 12)
+  var versions = [plain.answer(question)] + writes.map(entry => {
+    _ = plain.send(entry, 1)
+    plain.answer(question)
+  })
+
+  expect Set.of(versions).size == 3
+
+  var desk = Desk(circuit(), 4)
+  if each(false, true) { expect desk.answer(question).text() == versions[0] }
+
+  (answers, _) = simulate(
+    only: [],
+    () => tasks.all(
+      () => List.filled_by(2, _ => desk.answer(question).text()),
+      () => for entry in writes { expect send(entry, 1) },
+    ),
+  )
+  seen = answers.map(answer => versions.find(answer) else panic("no version gives {answer}"))
+  expect seen.is_sorted()
+  expect desk.answer(question).text() == versions[2]
+}
