@@ -23,29 +23,103 @@ pub type Report { shares: List<Share>, grade: Grade?, graded: Hundredths }
   claim @shares.sum(share => share.percent.units) == 100_00
   claim every share in @shares { share.percent >= 0 }
 
-pub fn Report.new(findings: Findings, grouping: Grouping) -> Report {
-  // Every load that was found counts toward the grade, however small its share.
-  claim result.grade == expected_grade(findings.credits)
+// Whether a percentage is within 0.01 of the true share of some parts.
+spec fn stands_for(percent: Hundredths, parts: Int) -> Bool {
+  (percent.units - 1) * whole < parts * 100_00 < (percent.units + 1) * whole
+}
 
-  known = match grouping {
-    :by_load => findings.credits.map(credit => amount_of_load(credit))
-    :by_origin => amounts_by_origin(findings.credits)
+// Whether an amount is just what the search found for the load or the origin that it names, and has
+// that ore's grade.
+spec fn was_found(amount: Amount, credits: [Credit]) -> Bool {
+  match amount.source {
+    :load(ticket, origin, grade) => any credit in credits {
+      credit.load.ticket == ticket
+        and credit.load.origin == origin
+        and credit.load.grade == grade
+        and credit.parts == amount.parts
+    }
+    :origin(name, grade) => {
+      loads = credits.filter(credit => credit.load.origin == name)
+      amount.parts == loads.sum(credit => credit.parts) and is_mean_grade(grade, loads)
+    }
+    :small(_) | :opening_stock | :unlogged => false
+  }
+}
+
+// A source is named if it has at least 0.1%, and is one of the 16 largest.
+spec fn count_named(known: [Amount]) -> Int {
+  min(known.count(amount => amount.parts * 1_000 >= whole), 16)
+}
+
+pub fn Report.new(findings: Findings, grouping: Grouping) -> Report {
+  spec ranked = largest_first(known_amounts(findings.credits, grouping))
+  spec named = count_named(ranked)
+
+  claim result.shares.size == named + 3
+
+  // The largest sources are named. None is given another's ore, or any that's unknown.
+  claim every i in 0..named {
+    was_found(ranked[i], findings.credits)
+      and result.shares[i].source == ranked[i].source
+      and stands_for(result.shares[i].percent, ranked[i].parts)
   }
 
+  // The rest are one group, and the unknown ore has its own labels.
+  claim result.shares[named].source is :small(count) and count == ranked.size - named
+  claim stands_for(
+    result.shares[named].percent,
+    ranked[named..].sum(amount => amount.parts) + findings.faint,
+  )
+  claim result.shares[named + 1].source is :opening_stock
+    and stands_for(result.shares[named + 1].percent, findings.opening)
+  claim result.shares[named + 2].source is :unlogged
+    and stands_for(result.shares[named + 2].percent, findings.unlogged)
+
+  // Every load that was found counts toward the grade, however small its share. The percentage that
+  // has a grade is to the nearest 0.01.
+  claim is_mean_grade(result.grade, findings.credits)
+  claim 2 * (result.graded.units * whole - assayed_parts(findings.credits) * 100_00).abs() <= whole
+
+  known = known_amounts(findings.credits, grouping)
   unknown = [
     Amount { source: :opening_stock, parts: findings.opening },
     Amount { source: :unlogged, parts: findings.unlogged },
   ]
+  listed = group_small(largest_first(known), findings.faint) + unknown
+  prove listed.sum(amount => amount.parts) == whole
+  shares = apportion(listed)
+  prove every i, share in shares { stands_for(share.percent, listed[i].parts) }
+  prove every amount in ranked { known.has(amount) }
   graded = Hundredths(100).mul_div(graded_parts(findings.credits), whole, :half_up)
     else panic("no more than the whole sample is graded")
-  Report {
-    shares: apportion(group_small(known, findings.faint) + unknown),
-    grade: expected_grade(findings.credits),
-    graded,
-  }
+  Report { shares, grade: expected_grade(findings.credits), graded }
 }
 
 // ## Shares
+
+fn known_amounts(credits: [Credit], grouping: Grouping) -> List<Amount> {
+  claim result.sum(amount => amount.parts) == credits.sum(credit => credit.parts)
+  claim every amount in result { was_found(amount, credits) }
+
+  // Each load, or each origin, is listed once.
+  claim if grouping is :by_load {
+    result.size == credits.size and every i, credit in credits {
+      result[i].source is :load(ticket, _, _) and ticket == credit.load.ticket
+    }
+  }
+
+  claim if grouping is :by_origin {
+    every j, amount in result {
+      amount.source is :origin(name, _)
+        and every i in 0..j { result[i].source is :origin(other, _) and other != name }
+    }
+  }
+
+  match grouping {
+    :by_load => credits.map(credit => amount_of_load(credit))
+    :by_origin => amounts_by_origin(credits)
+  }
+}
 
 fn amount_of_load(credit: Credit) -> Amount {
   Amount {
@@ -55,18 +129,35 @@ fn amount_of_load(credit: Credit) -> Amount {
 }
 
 fn amounts_by_origin(credits: [Credit]) -> List<Amount> {
-  credits.group_by(credit => credit.load.origin).map((origin, loads) => Amount {
+  groups = credits.group_by(credit => credit.load.origin)
+  proof sum_by_groups(credits, credit => credit.load.origin, groups, credit => credit.parts)
+  groups.map((origin, loads) => Amount {
     source: :origin(origin, expected_grade(loads)),
     parts: loads.sum(credit => credit.parts),
   })
 }
 
-// Returns the largest sources in order, and then one group for all the rest.
-fn group_small(known: [Amount], faint: Parts) -> List<Amount> {
-  claim result.sum(amount => amount.parts) == known.sum(amount => amount.parts) + faint
-  claim result.size <= max_named + 1
+fn largest_first(known: [Amount]) -> List<Amount> {
+  claim is_permutation(result, known)
+  claim every j, amount in result {
+    every i in 0..j { result[i].parts >= amount.parts }
+  }
 
-  var named = known.sorted_by(amount => -amount.parts)
+  known.sorted_by(amount => -amount.parts)
+}
+
+// Keeps the first few sources, and makes one group of all the rest.
+fn group_small(ranked: [Amount], faint: Parts) -> List<Amount> {
+  spec kept = count_named(ranked)
+
+  claim result.sum(amount => amount.parts) == ranked.sum(amount => amount.parts) + faint
+  claim result.size <= max_named + 1
+  claim result.size == kept + 1
+  claim result[..kept] == ranked[..kept]
+  claim result[kept].source is :small(rest) and rest == ranked.size - kept
+  claim result[kept].parts == ranked[kept..].sum(amount => amount.parts) + faint
+
+  var named = copy ranked
   small = named.split_off(min(named.count(amount => amount.parts >= smallest_named), max_named))
   named + [Amount { source: :small(small.size), parts: small.sum(amount => amount.parts) + faint }]
 }
@@ -109,13 +200,16 @@ spec fn gold_in(credits: [Credit]) -> Int {
   })
 }
 
+// Ore with no grade is left out, and the mean is off by at most half of the last place.
+spec fn is_mean_grade(grade: Grade?, credits: [Credit]) -> Bool {
+  assayed = assayed_parts(credits)
+  mean = grade else return assayed == 0
+  assayed > 0 and 2 * (mean.units * assayed - gold_in(credits)).abs() <= assayed
+}
+
 // The mean of the grades that are known, weighted by share.
 fn expected_grade(credits: [Credit]) -> Grade? {
-  // Ore with no grade is left out, and the mean is off by at most half of the last place.
-  claim (result is none) == (assayed_parts(credits) == 0)
-  claim if result is some(mean) {
-    2 * (mean.units * assayed_parts(credits) - gold_in(credits)).abs() <= assayed_parts(credits)
-  }
+  claim is_mean_grade(result, credits)
 
   var gold: i128 = 0, parts: i128 = 0
   for credit in credits {
