@@ -7,13 +7,29 @@ import ./amounts { Mass }
 data Stretch { boarded: Size, length: Int, mass: Mass } where length > 0 and mass > 0
 
 pub type Belt {
-  length: Size,
-  odometer: Size = 0,
+  pub readonly length: Size,
+  pub readonly odometer: Size = 0,
   pile: Mass = 0,                       // Ore that has landed on the tail, and not yet moved.
   stretches: Deque<Stretch> = Deque(),  // The one nearest the head is first.
 }
+  // All of the ore lies between the tail and the head, so none stays on once it has gone the whole
+  // way. No stretch overlaps or overtakes another.
+  claim every stretch in @stretches {
+    @odometer - @length <= stretch.boarded and stretch.boarded + stretch.length <= @odometer
+  }
+  claim is_in_line(@stretches.items())
 
-pub fn Belt.new(length: Size) -> Belt { Belt { length } }
+pub fn Belt.new(length: Size) -> Belt {
+  claim result.length == length and result.load() == 0
+
+  Belt { length }
+}
+
+spec fn is_in_line(stretches: [Stretch]) -> Bool {
+  every j, behind in stretches {
+    every i in 0..j { stretches[i].boarded + stretches[i].length <= behind.boarded }
+  }
+}
 
 spec fn total(stretches: [Stretch]) -> Int { stretches.sum(stretch => stretch.mass) }
 
@@ -22,7 +38,16 @@ spec fn boarded_before(stretches: [Stretch], reading: Int) -> Int {
   stretches.sum(stretch => if stretch.boarded < reading { stretch.mass } else { 0 })
 }
 
-spec fn Belt.load(self) -> Int { @pile + total(@stretches.items()) }
+// The same, of those that had boarded from end to end.
+spec fn wholly_boarded_by(stretches: [Stretch], reading: Int) -> Int {
+  stretches.sum(stretch => if stretch.boarded + stretch.length <= reading {
+    stretch.mass
+  } else {
+    0
+  })
+}
+
+pub spec fn Belt.load(self) -> Int { @pile + total(@stretches.items()) }
 
 // The ore in those stretches that the belt will have carried over `distance`, once it has made a
 // move of `next_move`.
@@ -31,7 +56,19 @@ spec fn Belt.carried_over(self, distance: Int, next_move: Int) -> Int {
     + if next_move > distance { @pile } else { 0 }
 }
 
-pub fn Belt.receive(edit self, mass: Mass) { @pile += mass }
+// The most ore that can fall off in a move, and the least that must. They differ only by the
+// stretch that the move leaves lying across the head.
+pub spec fn Belt.may_fall(self, distance: Int) -> Int { @carried_over(@length, distance) }
+
+pub spec fn Belt.must_fall(self, distance: Int) -> Int {
+  wholly_boarded_by(@stretches.items(), @odometer + distance - @length)
+}
+
+pub fn Belt.receive(edit self, mass: Mass) {
+  claim identical(self, Belt { ..old self, pile: @pile }) and @load() == old @load() + mass
+
+  @pile += mass
+}
 
 // Moves the belt, and returns the ore that falls off its head.
 pub fn Belt.advance(edit self, distance: Size) -> Mass {
@@ -41,7 +78,17 @@ pub fn Belt.advance(edit self, distance: Size) -> Mass {
   // No ore is lost or made, and none falls off before it has been carried the belt's length.
   claim @load() + result == old @load()
   claim result <= (old self).carried_over(@length, distance)
-  claim @odometer == old @odometer + distance
+  claim @odometer == old @odometer + distance and @length == old @length
+
+  // Ore falls off once it has gone the whole way. A move takes the pile along too.
+  claim result >= (old self).must_fall(distance)
+  claim if distance > 0 { @must_fall(@length) == @load() }
+
+  // What stays on has moved by just that distance, so the same holds over any number of moves.
+  claim every further in 0..=@length {
+    result + @may_fall(further) <= (old self).may_fall(distance + further)
+      and result + @must_fall(further) >= (old self).must_fall(distance + further)
+  }
 
   if distance == 0 { return 0 }
   if @pile > 0 {
@@ -53,25 +100,41 @@ pub fn Belt.advance(edit self, distance: Size) -> Mass {
 
   spec loaded = @stretches.items()
   spec reading = @odometer - @length
+  prove every further in 0..=@length {
+    wholly_boarded_by(loaded, reading + further) >= (old self).must_fall(distance + further)
+  }
+
   var fallen: Mass = 0
-  while @stretches.first() is some(first) and @overhang(first, @length) >= first.length {
+  while @stretches.first() is some(first) and first.overhang(@odometer, @length) >= first.length {
     invariant fallen + total(@stretches.items()) == total(loaded)
-    invariant fallen + boarded_before(@stretches.items(), reading)
-      == boarded_before(loaded, reading)
+    invariant is_in_line(@stretches.items())
+    invariant every stretch in @stretches { stretch.boarded + stretch.length <= @odometer }
+    invariant every further in 0..=@length {
+      fallen + boarded_before(@stretches.items(), reading + further)
+          == boarded_before(loaded, reading + further)
+        and fallen + wholly_boarded_by(@stretches.items(), reading + further)
+          == wholly_boarded_by(loaded, reading + further)
+    }
 
     fallen += first.mass
     @stretches.pop_front()
   }
 
   first = @stretches.first() else return fallen
-  overhang = @overhang(first, @length)
+  overhang = first.overhang(@odometer, @length)
   if overhang <= 0 { return fallen }
 
+  spec uncut = @stretches.items()
   cut = first.mass_in_front(overhang)
   @stretches[0] = Stretch {
     boarded: first.boarded + overhang,
     length: first.length - overhang,
     mass: first.mass - cut,
+  }
+
+  prove every further in 0..=@length {
+    cut + wholly_boarded_by(@stretches.items(), reading + further)
+      >= wholly_boarded_by(uncut, reading + further)
   }
 
   fallen + cut
@@ -81,14 +144,22 @@ pub fn Belt.advance(edit self, distance: Size) -> Mass {
 // none if the belt is bare there.
 pub fn Belt.mass_ahead_of(self, position: Size) -> Mass? {
   // The ore that's found has been carried at least that far.
-  claim if result is some(found) { found < @carried_over(position - 1, 0) }
+  claim if result is some(found) { found < @may_fall(@length - position + 1) }
+
+  // Ore is found wherever there is some, and none that has wholly gone past is taken for it.
+  claim (result is not none)
+    == ((position == 0 and @pile > 0) or any stretch in @stretches {
+      stretch.boarded <= @odometer - position < stretch.boarded + stretch.length
+    })
+
+  claim if result is some(found) { found >= @must_fall(@length - position) }
 
   var ahead: Mass = 0
   spec reading = @odometer - position + 1
   for at, stretch in @stretches {
     invariant ahead == boarded_before(@stretches.items()[..at], reading)
 
-    overhang = @overhang(stretch, position)
+    overhang = stretch.overhang(@odometer, position)
     if overhang < 0 { return none }
     if overhang < stretch.length { return ahead + stretch.mass_in_front(overhang) }
     ahead += stretch.mass
@@ -98,9 +169,7 @@ pub fn Belt.mass_ahead_of(self, position: Size) -> Mass? {
 }
 
 // How far a stretch's front edge has gone past a position. It's negative until it gets there.
-fn Belt.overhang(self, stretch: Stretch, position: Size) -> Int {
-  @odometer - stretch.boarded - position
-}
+fn Stretch.overhang(self, odometer: Size, position: Size) -> Int { odometer - @boarded - position }
 
 fn Stretch.mass_in_front(self, distance: Int) -> Mass {
   require 0 <= distance < @length
