@@ -57,28 +57,86 @@ pub data Unit {
 
 pub type Layout {
   pub readonly start: Second,  // When the log begins. Nothing moves until it's logged as moving.
-  pub readonly units: List<Unit> = [],
-  pub readonly links: List<Link> = [],
+  pub readonly units: List<Unit>,
+  pub readonly links: List<Link>,
+}
+  claim are_joined(@units, @links)
+  claim every unit in @units { has_fitting_outlets(unit, @links) }
+
+// Whether each unit lists just the links that come to it and those that leave it, each once.
+pub spec fn are_joined(units: [Unit], links: [Link]) -> Bool {
+  (every at, link in links {
+    link.from < units.size
+      and units[link.from].outlets.has(at)
+      and link.to < units.size
+      and units[link.to].inlets.has(at)
+  })
+    and every index, unit in units {
+      (every inlet in unit.inlets { inlet < links.size and links[inlet].to == index })
+        and (every outlet in unit.outlets { outlet < links.size and links[outlet].from == index })
+        and is_rising(unit.inlets)
+        and is_rising(unit.outlets)
+    }
+}
+
+pub spec fn is_rising(positions: [Size]) -> Bool {
+  every j, position in positions {
+    every i in 0..j { positions[i] < position }
+  }
+}
+
+// A belt starts bare and has just its head, and an exit has no outlet.
+pub spec fn has_fitting_outlets(unit: Unit, links: [Link]) -> Bool {
+  match unit.kind {
+    :belt(_) =>
+      unit.opening == 0 and unit.outlets.size == 1 and links.get(unit.outlets[0])?.drive == :head
+    :exit => unit.outlets.is_empty()
+    :bin | :tank => every i, outlet in unit.outlets {
+      links.get(outlet) is some(link)
+        and (link.drive is :meter or (link.drive is :overflow(_) and i == unit.outlets.size - 1))
+    }
+  }
 }
 
 pub data Mistake { message: Text }
 
 pub fn Layout.from_file(file: PlantFile) -> Layout fails Mistake {
+  claim if succeeds {
+    result.units.size == file.units.size
+      and every i, unit in result.units { is_as_described(unit, file.units[i]) }
+  }
+
   start = amounts.parse_second(file.start)
     else fail Mistake { message: "start must be a time such as 2027-01-01T00:00:00Z" }
   if file.units.size > max_units { fail Mistake { message: "there are over {max_units} units" } }
 
-  var layout = Layout { start }
-  for unit in file.units { layout.add_unit(unit) }
-  for from, unit in file.units { layout.add_outlets(from, unit) }
+  var draft = Draft {}
+  for at, unit in file.units {
+    invariant draft.units.size == at and draft.links.is_empty()
+    invariant every i, added in draft.units {
+      is_as_described(added, file.units[i]) and added.outlets.is_empty()
+    }
 
-  layout
+    draft.add_unit(unit)
+  }
+
+  for from, unit in file.units {
+    invariant draft.units.size == file.units.size
+    invariant every i, added in draft.units { is_as_described(added, file.units[i]) }
+    invariant every i, added in draft.units {
+      if i < from { has_fitting_outlets(added, draft.links) } else { added.outlets.is_empty() }
+    }
+
+    draft.add_outlets(from, unit)
+  }
+
+  Layout { start, units: draft.units, links: draft.links }
 }
 
-fn Layout.find(self, name: Str) -> Size? { @units.find_where(unit => unit.name == name) }
+fn find(units: [Unit], name: Str) -> Size? { units.find_where(unit => unit.name == name) }
 
 pub fn Layout.unit_named(self, name: Name) -> Size fails Rejection {
-  @find(name) else fail :no_unit(name)
+  find(@units, name) else fail :no_unit(name)
 }
 
 pub fn Layout.belt_named(self, name: Name) -> Size fails Rejection {
@@ -93,9 +151,24 @@ pub fn Layout.meter_between(self, from: Name, to: Name) -> Size fails Rejection 
   @links.find(link) else fail :no_meter(from, to)
 }
 
-fn Layout.add_unit(edit self, file: UnitFile) fails Mistake {
+// ## Building it
+
+// A layout whose units may not have their outlets yet.
+type Draft { units: List<Unit> = [], links: List<Link> = [] }
+  claim are_joined(@units, @links)
+
+spec fn is_as_described(unit: Unit, file: UnitFile) -> Bool {
+  match file {
+    :belt(belt) => unit.kind is :belt(length) and length == belt.meters.units and unit.opening == 0
+    :bin(_) => unit.kind is :bin
+    :tank(_) => unit.kind is :tank
+    :exit(_) => unit.kind is :exit
+  }
+}
+
+fn Draft.add_unit(edit self, file: UnitFile) fails Mistake {
   name = file.name()
-  if @find(name) is not none { fail Mistake { message: "two units are named {name}" } }
+  if find(@units, name) is not none { fail Mistake { message: "two units are named {name}" } }
   @units.push(match file {
     :belt(belt) => {
       if belt.meters == 0 { fail Mistake { message: "{name} has no length" } }
@@ -107,11 +180,24 @@ fn Layout.add_unit(edit self, file: UnitFile) fails Mistake {
   })
 }
 
-fn Layout.add_outlets(edit self, from: Size, file: UnitFile) fails Mistake {
+fn Draft.add_outlets(edit self, from: Size, file: UnitFile) fails Mistake {
+  proved require from < @units.size
+    and @units[from].outlets.is_empty()
+    and is_as_described(@units[from], file)
+  claim if succeeds {
+    @extends(old self, from) and has_fitting_outlets(@units[from], @links)
+  }
+
   match file {
     :belt(belt) => @add_link(from, belt.to, :head)
     :bin(vessel) | :tank(vessel) => {
-      for to in vessel.metered_to { @add_link(from, to, :meter) }
+      for to in vessel.metered_to {
+        invariant @extends(old self, from)
+        invariant every outlet in @units[from].outlets { @links.get(outlet)?.drive == :meter }
+
+        @add_link(from, to, :meter)
+      }
+
       if vessel.overflow is some(overflow) {
         @add_link(from, overflow.to, :overflow(amounts.mass_of(overflow.above_tons)))
       }
@@ -120,10 +206,29 @@ fn Layout.add_outlets(edit self, from: Size, file: UnitFile) fails Mistake {
   }
 }
 
+// Whether this is an earlier draft with more links from one unit.
+spec fn Draft.extends(self, earlier: Draft, from: Size) -> Bool {
+  @units.size == earlier.units.size
+    and earlier.links.is_prefix_of(@links)
+    and every i, unit in @units {
+      unit.kind == earlier.units[i].kind
+        and unit.opening == earlier.units[i].opening
+        and (i == from or unit.outlets == earlier.units[i].outlets)
+    }
+}
+
 // Links may form loops, as when a cyclone returns coarse ore to its mill.
-fn Layout.add_link(edit self, from: Size, to_name: Name, drive: Drive) fails Mistake {
+fn Draft.add_link(edit self, from: Size, to_name: Name, drive: Drive) fails Mistake {
+  claim if succeeds {
+    @extends(old self, from)
+      and @links.size == old @links.size + 1
+      and @links[old @links.size].drive == drive
+      and @units[from].outlets == (old @units)[from].outlets + [old @links.size]
+  }
+
   name = @units[from].name
-  to = @find(to_name) else fail Mistake { message: "{name} feeds {to_name}, which isn't a unit" }
+  to = find(@units, to_name)
+    else fail Mistake { message: "{name} feeds {to_name}, which isn't a unit" }
   if to == from { fail Mistake { message: "{name} feeds itself" } }
 
   link = Link { from, to, drive }
