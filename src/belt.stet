@@ -65,9 +65,27 @@ pub spec fn Belt.must_fall(self, distance: Int) -> Int {
 }
 
 pub fn Belt.receive(edit self, mass: Mass) {
-  claim identical(self, Belt { ..old self, pile: @pile }) and @load() == old @load() + mass
+  claim @lies_as(old self) and @load() == old @load() + mass
 
   @pile += mass
+}
+
+// Whether this is an earlier belt after a move in which `fallen` left its head. Ore may have landed
+// on its tail since.
+pub spec fn Belt.has_moved(self, earlier: Belt, distance: Int, fallen: Int) -> Bool {
+  @length == earlier.length
+    and @odometer == earlier.odometer + distance
+    and (distance > 0 or (fallen == 0 and @lies_as(earlier)))
+    and earlier.must_fall(distance) <= fallen <= earlier.may_fall(distance)
+    and every further in 0..=@length {
+      fallen + @may_fall(further) <= earlier.may_fall(distance + further)
+        and fallen + @must_fall(further) >= earlier.must_fall(distance + further)
+    }
+}
+
+// Whether all the ore is where it was, apart from the pile at the tail.
+pub spec fn Belt.lies_as(self, earlier: Belt) -> Bool {
+  identical(self, Belt { ..earlier, pile: @pile })
 }
 
 // Moves the belt, and returns the ore that falls off its head.
@@ -78,17 +96,14 @@ pub fn Belt.advance(edit self, distance: Size) -> Mass {
   // No ore is lost or made, and none falls off before it has been carried the belt's length.
   claim @load() + result == old @load()
   claim result <= (old self).carried_over(@length, distance)
-  claim @odometer == old @odometer + distance and @length == old @length
+  claim @odometer == old @odometer + distance
 
   // Ore falls off once it has gone the whole way. A move takes the pile along too.
   claim result >= (old self).must_fall(distance)
   claim if distance > 0 { @must_fall(@length) == @load() }
 
   // What stays on has moved by just that distance, so the same holds over any number of moves.
-  claim every further in 0..=@length {
-    result + @may_fall(further) <= (old self).may_fall(distance + further)
-      and result + @must_fall(further) >= (old self).must_fall(distance + further)
-  }
+  claim @has_moved(old self, distance, result)
 
   if distance == 0 { return 0 }
   if @pile > 0 {

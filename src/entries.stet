@@ -34,6 +34,41 @@ pub type Action =
 
 pub data TimedAction { at: Second, action: Action }
 
+// Whether some actions are in order of time, from one time until just before another.
+pub fn are_in_order(actions: [TimedAction], from: Second, until: Second) -> Bool {
+  claim if result {
+    every j, timed in actions {
+      from <= timed.at < until and every i in 0..j { actions[i].at <= timed.at }
+    }
+  }
+
+  var earliest = from
+  for done, timed in actions {
+    invariant earliest >= from
+    invariant every j in 0..done {
+      from <= actions[j].at <= earliest
+        and actions[j].at < until
+        and every i in 0..j { actions[i].at <= actions[j].at }
+    }
+
+    if not (earliest <= timed.at < until) { return false }
+    earliest = timed.at
+  }
+
+  true
+}
+
+// Returns where the actions of one second end, given where they begin.
+pub fn end_of_second(actions: [TimedAction], first: Size, at: Second) -> Size {
+  claim first <= result and (result == first or result <= actions.size)
+  claim every i in first..result { actions[i].at == at }
+  claim result >= actions.size or actions[result].at != at
+
+  var end = first
+  while end < actions.size and actions[end].at == at { end += 1 }
+  end
+}
+
 pub fn Event.action_in(self, plant: Layout) -> Action fails Rejection {
   match self {
     :tip(load) => :tip(plant.unit_named(load.place), load)

@@ -4,31 +4,180 @@
 // In each second, every unit first gives up ore that it held as the second began. That ore, and any
 // truckloads, then land at the second's end. So the order of the units doesn't matter, even in a
 // loop, and no ore passes through a unit in no time.
+part proofs/plant
+
 import ./amounts { Mass, Second }
 import ./belt { Belt }
 import ./entries { Action, TimedAction }
-import ./layout { Layout, Unit }
+import ./layout { Layout, Link, Unit }
 
-data UnitState { level: Mass, belt: Belt?, speed: Size = 0 }
+// `speed` is in centimeters a second.
+pub data UnitState { level: Mass, belt: Belt?, speed: Size = 0 }
 
 // The plant at one instant. It depends only on entries from before that instant.
+//
+// `carried` and `drawn` are what moved in the second before it. If a unit's outlets carried more
+// than was drawn from it, the rest is ore that was never logged.
 pub type Plant {
   pub readonly at: Second,
-  units: List<UnitState>,
-  rates: List<Mass>,  // What each link's meter shows for one second.
+  pub readonly units: List<UnitState>,
+  pub readonly rates: List<Mass>,    // What each link's meter shows for one second.
+  pub readonly carried: List<Mass>,  // By link.
+  pub readonly drawn: List<Mass>,    // By unit.
 }
 
-// What moved in one second. `carried` has an item for each link, and `drawn` for each unit. If a
-// unit's outlets carried more than was drawn from it, the rest is ore that was never logged.
-pub data Movement { carried: [Mass], drawn: [Mass] }
+// ## What a second does
+
+pub spec fn Plant.fits(self, plan: Layout) -> Bool {
+  @units.size == plan.units.size
+    and @drawn.size == plan.units.size
+    and @rates.size == plan.links.size
+    and @carried.size == plan.links.size
+    and every index, unit in plan.units { @units[index].fits(unit) }
+}
+
+pub spec fn UnitState.fits(self, unit: Unit) -> Bool {
+  if unit.kind is :belt(length) {
+    @belt is some(conveyor) and conveyor.length == length and conveyor.load() == @level
+  } else {
+    @belt is none
+  }
+}
+
+// A reading holds until the next one.
+pub spec fn speed_after(actions: [TimedAction], belt: Int, earlier: Int) -> Int {
+  last = actions.last() else return earlier
+  if last.action is :speed(unit, speed) and unit == belt { return speed.units }
+  speed_after(actions[..actions.size - 1], belt, earlier)
+}
+
+pub spec fn rate_after(actions: [TimedAction], meter: Int, earlier: Int) -> Int {
+  last = actions.last() else return earlier
+  if last.action is :flow(link, rate) and link == meter { return rate.units }
+  rate_after(actions[..actions.size - 1], meter, earlier)
+}
+
+pub spec fn tipped_into(actions: [TimedAction], place: Int) -> Int {
+  actions.sum(timed => if timed.action is :tip(unit, load) and unit == place {
+    load.tons.units * 360
+  } else {
+    0
+  })
+}
+
+pub spec fn total_through(links: [Size], carried: [Mass]) -> Int {
+  claim result >= 0
+
+  links.sum(link => carried.get(link) else 0)
+}
+
+// Whether an outlet carries what it should, if all of its unit's outlets together leave `left`.
+spec fn is_driven(outlet: Int, links: [Link], rates: [Mass], carried: [Mass], left: Int) -> Bool {
+  links.get(outlet) is some(link) and carried.get(outlet) is some(mass) and match link.drive {
+    :head => true
+    :meter => rates.get(outlet) == mass
+    :overflow(above) => mass == max(left + mass - above, 0)
+  }
+}
+
+// Whether a unit that was in this state gave up what its meters and its overflow call for.
+pub spec fn UnitState.gives_up(
+  self,
+  unit: Unit,
+  links: [Link],
+  rates: [Mass],
+  carried: [Mass],
+  drawn: Int,
+) -> Bool {
+  outflow = total_through(unit.outlets, carried)
+  drawn == (if unit.kind is :exit { @level } else { min(outflow, @level) })
+    and (unit.kind is not :belt(_) or drawn == outflow)
+    and every outlet in unit.outlets { is_driven(outlet, links, rates, carried, @level - outflow) }
+}
+
+// Whether a belt has moved by one second at its speed, and dropped `drawn`.
+pub spec fn UnitState.has_moved(self, earlier: UnitState, drawn: Int) -> Bool {
+  before = earlier.belt else return true
+  @belt is some(after) and after.has_moved(before, @speed, drawn)
+}
+
+// Whether this is the plant a second after `before`, with these actions logged in that second.
+pub spec fn Plant.follows(self, before: Plant, plan: Layout, actions: [TimedAction]) -> Bool {
+  opaque
+  before.fits(plan)
+    and @fits(plan)
+    and @at == before.at + 1
+    and (every link, rate in @rates { rate == rate_after(actions, link, before.rates[link]) })
+    and every index, unit in plan.units {
+      (was, now, drawn) = (before.units[index], @units[index], @drawn[index])
+      now.speed == speed_after(actions, index, was.speed)
+        and was.gives_up(unit, plan.links, @rates, @carried, drawn)
+        and now.has_moved(was, drawn)
+        and now.level
+          == was.level - drawn + total_through(unit.inlets, @carried) + tipped_into(actions, index)
+    }
+}
+
+// In a second for which a belt's logged speed is 0, nothing leaves it and nothing on it shifts.
+pub proof fn a_stopped_belt_holds_its_load(
+  before: Plant,
+  after: Plant,
+  plan: Layout,
+  actions: [TimedAction],
+  belt: Size,
+) {
+  require after.follows(before, plan, actions)
+  require belt < plan.units.size and plan.units[belt].kind is :belt(_)
+  require before.units.get(belt) is some(was) and speed_after(actions, belt, was.speed) == 0
+
+  claim after.has_held(before, belt)
+  claim every outlet in plan.units[belt].outlets { after.carried.get(outlet) == 0 }
+
+  unfold after.follows(before, plan, actions)
+}
+
+// Whether a belt is stopped, and has all the ore that it had earlier, in the same places.
+pub spec fn Plant.has_held(self, earlier: Plant, belt: Int) -> Bool {
+  earlier.units.get(belt) is some(was)
+    and @units.get(belt) is some(now)
+    and now.speed == 0
+    and now.level >= was.level
+    and was.belt is some(before)
+    and now.belt is some(after)
+    and after.lies_as(before)
+}
+
+// Whether a belt is stopped, and none of these actions starts it.
+pub spec fn Plant.stays_stopped(self, belt: Int, actions: [TimedAction]) -> Bool {
+  @units.get(belt) is some(state)
+    and state.belt is not none
+    and state.speed == 0
+    and every timed in actions {
+      not (timed.action is :speed(unit, speed) and unit == belt and speed > 0)
+    }
+}
+
+// ## Running it
 
 pub fn Plant.new(plan: Layout) -> Plant {
-  units = plan.units.map(unit => UnitState {
-    level: unit.opening,
-    belt: if unit.kind is :belt(length) { Belt(length) } else { none },
-  })
+  // Nothing moves until it's logged as moving.
+  claim result.fits(plan) and result.at == plan.start
+  claim every index, state in result.units {
+    state.speed == 0 and state.level == plan.units[index].opening
+  }
 
-  Plant { at: plan.start, units, rates: List.filled(plan.links.size, Mass(0)) }
+  claim every rate in result.rates { rate == 0 }
+
+  Plant {
+    at: plan.start,
+    units: plan.units.map(unit => UnitState {
+      level: unit.opening,
+      belt: if unit.kind is :belt(length) { Belt(length) } else { none },
+    }),
+    rates: List.filled(plan.links.size, Mass(0)),
+    carried: List.filled(plan.links.size, Mass(0)),
+    drawn: List.filled(plan.units.size, Mass(0)),
+  }
 }
 
 pub fn Plant.level(self, unit: Size) -> Mass { @units[unit].level }
@@ -37,67 +186,177 @@ pub fn Plant.belt(self, unit: Size) -> read Belt {
   @units[unit].belt else panic("that unit is a belt")
 }
 
-// Runs up to `until`, and shows `observe` what moved in each second. `actions` are those from now
-// until then, in order of time.
-pub fn Plant.run(
-  edit self,
-  plan: Layout,
-  actions: [TimedAction],
-  until: Second,
-  observe: fn(Movement),
-) {
-  require actions.all(timed => @at <= timed.at < until)
+// Runs up to `until`. `actions` are those from now until then, in order of time.
+pub fn Plant.run(edit self, plan: Layout, actions: [TimedAction], until: Second) {
+  require entries.are_in_order(actions, @at, until)
+  proved require @fits(plan)
+  claim @fits(plan) and @at == max(until, old @at)
 
-  var carried = List.filled(plan.links.size, Mass(0)), drawn = List.filled(plan.units.size, Mass(0))
-  var next = 0
+  // A stopped belt holds its load for as long as no reading starts it.
+  claim every belt in 0..plan.units.size {
+    if (old self).stays_stopped(belt, actions) { @has_held(old self, belt) }
+  }
+
+  var next: Size = 0
   while @at < until {
-    first = next
-    while next < actions.size and actions[next].at == @at { next += 1 }
-
-    for timed in actions[first..next] { @take_reading(timed.action) }
-    for index, unit in plan.units { drawn[index] = @discharge(plan, index, unit, edit carried) }
-    for index, link in plan.links { @receive(link.to, carried[index]) }
-    for timed in actions[first..next] {
-      if timed.action is :tip(unit, load) { @receive(unit, amounts.mass_of(load.tons)) }
+    invariant @fits(plan) and old @at <= @at <= max(until, old @at)
+    invariant every belt in 0..plan.units.size {
+      if (old self).stays_stopped(belt, actions) { @has_held(old self, belt) }
     }
 
-    observe(Movement { carried, drawn })
-    @at += 1
+    first = next
+    next = entries.end_of_second(actions, first, @at)
+    spec before = self
+    @step(plan, actions[first..next])
+    prove every belt in 0..plan.units.size {
+      if (old self).stays_stopped(belt, actions) { @has_held(old self, belt) }
+    } by {
+      prove speed_after(actions[first..next], belt, 0) == 0
+      a_stopped_belt_holds_its_load(before, self, plan, actions[first..next], belt)
+    }
   }
 }
 
-fn Plant.take_reading(edit self, action: Action) {
-  match action {
-    :speed(unit, speed) => @units[unit].speed = speed.units
-    :flow(link, rate) => @rates[link] = amounts.mass_each_second(rate)
-    :tip(_, _) => {}
+// Runs for one second, in which `actions` were logged.
+pub fn Plant.step(edit self, plan: Layout, actions: [TimedAction]) {
+  proved require @fits(plan)
+  claim @fits(plan) and @at == old @at + 1
+  claim @follows(old self, plan, actions)
+
+  @take_readings(actions)
+  spec metered = self
+  @discharge(plan)
+  spec discharged = self
+  @land(plan, actions)
+  @at += 1
+  prove every index in 0..plan.units.size {
+    @units[index].has_moved(metered.units[index], @drawn[index])
+  }
+
+  proof unfold @follows(old self, plan, actions)
+}
+
+inline fn Plant.take_readings(edit self, actions: [TimedAction]) {
+  claim @has_read(old self, actions)
+
+  for done, timed in actions {
+    invariant @has_read(old self, actions[..done])
+
+    match timed.action {
+      :speed(unit, speed) => @units[unit].speed = speed.units
+      :flow(link, rate) => @rates[link] = amounts.mass_each_second(rate)
+      :tip(_, _) => {}
+    }
+  }
+}
+
+inline fn Plant.discharge(edit self, plan: Layout) {
+  proved require @fits(plan)
+  claim @has_discharged(old self, plan, plan.units.size)
+
+  for index, unit in plan.units {
+    invariant @has_discharged(old self, plan, index)
+
+    spec carried = @carried
+    @drawn[index] = @units[index].discharge(unit, plan.links, @rates, edit @carried)
+    prove every i in 0..index {
+      every outlet in plan.units[i].outlets { @carried[outlet] == carried[outlet] }
+    }
+
+    prove every i in 0..index {
+      total_through(plan.units[i].outlets, @carried)
+        == total_through(plan.units[i].outlets, carried)
+    }
   }
 }
 
 // Sets what a unit's outlets carry in this second, and returns what's drawn from the unit.
-fn Plant.discharge(edit self, plan: Layout, index: Size, unit: Unit, edit carried: [Mass]) -> Mass {
-  edit state = @units[index]
-  var demand: Mass = if unit.kind is :exit { state.level } else { 0 }
-  for outlet in unit.outlets {
-    carried[outlet] = match plan.links[outlet].drive {
-      :head => {
-        edit conveyor = state.belt else panic("only a belt has a head")
-        conveyor.advance(state.speed)
-      }
-      :meter => @rates[outlet]
-      :overflow(above) => max(state.level - demand - above, 0)
+fn UnitState.discharge(
+  edit self,
+  unit: Unit,
+  links: [Link],
+  rates: [Mass],
+  edit carried: [Mass],
+) -> Mass {
+  proved require @fits(unit)
+    and layout.has_fitting_outlets(unit, links)
+    and layout.is_rising(unit.outlets)
+  claim (old self).gives_up(unit, links, rates, carried, result)
+  claim @has_moved(old self, result)
+  claim @fits(unit) and @speed == old @speed and @level == old @level - result
+  claim every link, mass in carried { unit.outlets.has(link) or mass == (old carried)[link] }
+
+  var demand: Mass = 0
+  if edit @belt is some(conveyor) {
+    demand = conveyor.advance(@speed)
+    carried[unit.outlets[0]] = demand
+  } else if unit.kind is :exit {
+    demand = @level
+  } else {
+    demand = set_flows(@level, unit, links, rates, edit carried)
+  }
+
+  drawn = min(demand, @level)
+  @level -= drawn
+  drawn
+}
+
+// Sets what the outlets of a bin or a tank carry, and returns their total.
+inline fn set_flows(
+  level: Mass,
+  unit: Unit,
+  links: [Link],
+  rates: [Mass],
+  edit carried: [Mass],
+) -> Mass {
+  proved require unit.kind is :bin | :tank
+    and layout.has_fitting_outlets(unit, links)
+    and layout.is_rising(unit.outlets)
+  claim result == total_through(unit.outlets, carried)
+  claim every outlet in unit.outlets { is_driven(outlet, links, rates, carried, level - result) }
+  claim every link, mass in carried { unit.outlets.has(link) or mass == (old carried)[link] }
+
+  var demand: Mass = 0
+  for done, outlet in unit.outlets {
+    invariant demand == total_through(unit.outlets[..done], carried)
+    invariant every i in 0..done {
+      is_driven(unit.outlets[i], links, rates, carried, level - demand)
+    }
+
+    invariant every link, mass in carried { unit.outlets.has(link) or mass == (old carried)[link] }
+
+    carried[outlet] = match links[outlet].drive {
+      :head => panic("only a belt has a head")
+      :meter => rates[outlet]
+      :overflow(above) => max(level - demand - above, 0)
     }
 
     demand += carried[outlet]
   }
 
-  drawn = min(demand, state.level)
-  state.level -= drawn
-  drawn
+  demand
 }
 
-fn Plant.receive(edit self, unit: Size, mass: Mass) {
-  edit state = @units[unit]
-  state.level += mass
-  if edit state.belt is some(conveyor) { conveyor.receive(mass) }
+inline fn Plant.land(edit self, plan: Layout, actions: [TimedAction]) {
+  proved require @fits(plan)
+  claim @has_landed(old self, plan, plan.units.size, actions)
+
+  for index, unit in plan.units {
+    invariant @has_landed(old self, plan, index, [])
+
+    @units[index].receive(unit.inlets.sum(inlet => @carried[inlet]))
+  }
+
+  for done, timed in actions {
+    invariant @has_landed(old self, plan, plan.units.size, actions[..done])
+
+    if timed.action is :tip(unit, load) { @units[unit].receive(amounts.mass_of(load.tons)) }
+  }
+}
+
+fn UnitState.receive(edit self, mass: Mass) {
+  claim @has_received(old self, mass)
+
+  @level += mass
+  if edit @belt is some(conveyor) { conveyor.receive(mass) }
 }

@@ -6,7 +6,7 @@ const ton = 360_000
 // Returns the whole tons in each unit at a time.
 fn tons_at(plan: Layout, log: [Entry], at: Second) -> List<Int> {
   var plant = Plant(plan)
-  plant.run(plan, actions_of(plan, log).filter(timed => timed.at < at), at, _ => {})
+  plant.run(plan, actions_of(plan, log).filter(timed => timed.at < at), at)
   plant.units.map(unit => unit.level / ton)
 }
 
@@ -42,9 +42,13 @@ test "a vessel overflows only what its meters leave above its level" {
 test "a meter's flow goes on when its bin is empty, and an exit keeps nothing" {
   plan = layout_of([bin("rom", ["out"], opening_tons: 2)])
   var plant = Plant(plan), seen = List<(Int, Int)>()
-  plant.run(plan, actions_of(plan, [flow(0, "rom", "out", 3600)]), 3, movement => {
-    seen.push((movement.carried[0], movement.drawn[0]))
-  })
+  for at in 0..3 {
+    plant.step(
+      plan,
+      actions_of(plan, [flow(0, "rom", "out", 3600)]).filter(timed => timed.at == at),
+    )
+    seen.push((plant.carried[0], plant.drawn[0]))
+  }
 
   expect seen == [(ton, ton), (ton, ton), (ton, 0)]
   expect plant.level(0) == 0 and plant.level(1) == ton

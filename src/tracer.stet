@@ -8,6 +8,7 @@ import ./trail { Film, Findings, Spot, Trail }
 
 // Checkpoint i is the plant after i intervals.
 pub type Tracer { plan: Layout, interval: Int, checkpoints: List<Plant> } where interval > 0
+  claim every plant in @checkpoints { plant.fits(@plan) }
 
 pub fn Tracer.new(plan: Layout, interval: Int) -> Tracer {
   Tracer { plan, interval, checkpoints: [Plant(plan)] }
@@ -31,7 +32,7 @@ pub fn Tracer.trace<E: Copy>(
   while @checkpoints.size <= index {
     var plant = copy @checkpoints[@checkpoints.size - 1]
     until = plant.at + @interval
-    plant.run(@plan, read_log(plant.at, until), until, _ => {})
+    plant.run(@plan, read_log(plant.at, until), until)
     @checkpoints.push(plant)
   }
 

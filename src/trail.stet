@@ -4,7 +4,7 @@ import ./amounts { Mass, Meters, Name, Second }
 import ./dye { Dye, Parts, portion, whole }
 import ./entries { Load, TimedAction }
 import ./layout { Layout, Unit }
-import ./plant { Movement, Plant }
+import ./plant { Plant }
 import ./rejection { Rejection }
 
 // A tank never quite gives up the last of any ore, so the search ends when this little is left.
@@ -41,6 +41,9 @@ pub data Findings {
 
 data Tip { at: Second, unit: Size, load: Load }
 
+// What moved in one second, as a Plant has it.
+data Movement { carried: [Mass], drawn: [Mass] }
+
 // `carried` and `drawn` hold each second's Movement in turn.
 pub type Film {
   from: Second,
@@ -52,11 +55,21 @@ pub type Film {
 
 // Runs the plant up to `until`, and records it.
 pub fn Film.record(edit plant: Plant, plan: Layout, actions: [TimedAction], until: Second) -> Film {
+  require entries.are_in_order(actions, plant.at, until)
+  proved require plant.fits(plan)
+  claim plant.fits(plan)
+
   var film = Film { from: plant.at, until, carried: [], drawn: [], tips: [] }
-  plant.run(plan, actions, until, movement => {
-    film.carried.extend(movement.carried)
-    film.drawn.extend(movement.drawn)
-  })
+  var next: Size = 0
+  while plant.at < until {
+    invariant plant.fits(plan)
+
+    first = next
+    next = entries.end_of_second(actions, first, plant.at)
+    plant.step(plan, actions[first..next])
+    film.carried.extend(plant.carried)
+    film.drawn.extend(plant.drawn)
+  }
 
   for timed in actions {
     if timed.action is :tip(unit, load) { film.tips.push(Tip { at: timed.at, unit, load }) }
