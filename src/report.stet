@@ -1,7 +1,8 @@
 // Turns a search's findings into the shares and the grade that a station is told.
 import ./amounts { Grade, Hundredths, Name, Thousandths }
+import ./blend { Credit }
 import ./dye { Parts, whole }
-import ./trail { Credit, Findings }
+import ./trail { Findings }
 
 const max_named = 16                  // That many lines always fit in one datagram.
 const smallest_named = whole / 1_000  // 0.1%

@@ -40,6 +40,8 @@ pub fn Tracer.trace<E: Copy>(
   var trail = Trail(@plan, sampled, spot)
   trail.rewind(@plan, latest)
   while index > 0 and not trail.is_finished() {
+    invariant trail.is_whole(@plan)
+
     index -= 1
     (film, _) = @replay(index, @checkpoints[index + 1].at, read_log)
     trail.rewind(@plan, film)

@@ -1,10 +1,11 @@
 // Follows a sample backward through the plant, a second at a time, until its parts have gone back
 // into the trucks that brought them.
 import ./amounts { Mass, Meters, Name, Second }
-import ./dye { Dye, Parts, portion, whole }
-import ./entries { Load, TimedAction }
+import ./blend { Blend, Credit, Division }
+import ./dye { Dye, Parts, is_portion, portion, whole }
+import ./entries { TimedAction }
 import ./layout { Layout, Unit }
-import ./plant { Plant }
+import ./plant { Plant, tipped_into, total_through }
 import ./rejection { Rejection }
 
 // A tank never quite gives up the last of any ore, so the search ends when this little is left.
@@ -27,8 +28,6 @@ pub fn Spot.find(plan: Layout, place: Name, meters: Meters?) -> Spot fails Rejec
   Spot { unit, position }
 }
 
-pub data Credit { load: Load, parts: Parts }
-
 // Where each part of a sample came from.
 pub data Findings {
   credits: List<Credit>,
@@ -39,8 +38,6 @@ pub data Findings {
 
 // ## What happened in a span of time
 
-data Tip { at: Second, unit: Size, load: Load }
-
 // What moved in one second, as a Plant has it.
 data Movement { carried: [Mass], drawn: [Mass] }
 
@@ -50,7 +47,7 @@ pub type Film {
   until: Second,
   carried: List<Mass>,
   drawn: List<Mass>,
-  tips: List<Tip>,
+  tips: List<TimedAction>,
 }
 
 // Runs the plant up to `until`, and records it.
@@ -59,7 +56,8 @@ pub fn Film.record(edit plant: Plant, plan: Layout, actions: [TimedAction], unti
   proved require plant.fits(plan)
   claim plant.fits(plan)
 
-  var film = Film { from: plant.at, until, carried: [], drawn: [], tips: [] }
+  tips = actions.filter(timed => timed.action is :tip(_, _))
+  var film = Film { from: plant.at, until, carried: [], drawn: [], tips }
   var next: Size = 0
   while plant.at < until {
     invariant plant.fits(plan)
@@ -69,10 +67,6 @@ pub fn Film.record(edit plant: Plant, plan: Layout, actions: [TimedAction], unti
     plant.step(plan, actions[first..next])
     film.carried.extend(plant.carried)
     film.drawn.extend(plant.drawn)
-  }
-
-  for timed in actions {
-    if timed.action is :tip(unit, load) { film.tips.push(Tip { at: timed.at, unit, load }) }
   }
 
   film
@@ -92,17 +86,37 @@ fn Film.movement(self, plan: Layout, at: Second) -> Movement {
 
 pub type Trail {
   at: Second,
-  dyes: List<Dye> = [],  // One for each unit.
+  dyes: List<Dye>,        // One for each unit.
+  returned: List<Parts>,  // What's on its way back through each link, partway through a second.
   credits: List<Credit> = [],
   unlogged: Parts = 0,
   in_plant: Parts = whole,
 }
 
+// Whether each part of the sample is in just one place.
+spec fn Trail.adds_up(self, plan: Layout) -> Bool {
+  @dyes.size == plan.units.size
+    and @returned.size == plan.links.size
+    and @in_plant == @dyes.sum(dye => dye.total()) + @returned.sum()
+    and @credits.sum(credit => credit.parts) + @unlogged + @in_plant == whole
+}
+
+// The same, between seconds.
+pub spec fn Trail.is_whole(self, plan: Layout) -> Bool {
+  @adds_up(plan) and every parts in @returned { parts == 0 }
+}
+
 // Takes a sample from the plant as it stands.
 pub fn Trail.new(plan: Layout, plant: Plant, spot: Spot) -> Trail {
-  var trail = Trail { at: plant.at }
+  claim result.is_whole(plan)
+
   ahead = mass_ahead_of(plan, plant, spot)
+  var dyes = List<Dye>()
   for index, unit in plan.units {
+    invariant dyes.size == index
+    invariant dyes.sum(dye => dye.total())
+      == if index > spot.unit and ahead is not none { whole } else { 0 }
+
     var dye = Dye(is_mixed: unit.kind is :tank | :exit)
     level = plant.level(index)
     if index == spot.unit and ahead is some(mass) {
@@ -113,9 +127,10 @@ pub fn Trail.new(plan: Layout, plant: Plant, spot: Spot) -> Trail {
       dye.put_back(level, 0)
     }
 
-    trail.dyes.push(dye)
+    dyes.push(dye)
   }
 
+  var trail = Trail { at: plant.at, dyes, returned: List.filled(plan.links.size, Parts(0)) }
   if ahead is none { trail.mark_unlogged(whole) }
   trail
 }
@@ -134,67 +149,120 @@ pub fn Trail.is_finished(self) -> Bool { @in_plant <= negligible }
 // Goes back through a film that ends where the trail has got to.
 pub fn Trail.rewind(edit self, plan: Layout, film: Film) {
   require film.until == @at
+  proved require @is_whole(plan)
+  claim @is_whole(plan)
 
-  var returned = List.filled(plan.units.size, Parts(0))
   var tips_end = film.tips.size
   while @at > film.from and not @is_finished() {
-    @at -= 1
+    invariant @is_whole(plan)
+
+    second = @at - 1
     var tips_start = tips_end
-    while tips_start > 0 and film.tips[tips_start - 1].at == @at { tips_start -= 1 }
+    while tips_start > 0 and film.tips[tips_start - 1].at == second { tips_start -= 1 }
 
-    movement = film.movement(plan, @at)
-    for index, unit in plan.units {
-      @undo_arrival(plan, index, unit, movement, film.tips[tips_start..tips_end], edit returned)
-    }
-
-    for index, unit in plan.units {
-      @undo_discharge(index, unit, movement, replace(edit returned[index], 0))
-    }
-
+    @undo_second(plan, film.movement(plan, second), film.tips[tips_start..tips_end])
     tips_end = tips_start
   }
 }
 
-// All that lands in a unit in one second is blended, so its parts are divided by weight. A link's
-// parts are added to `returned`, for the unit that the link comes from.
+fn Trail.undo_second(edit self, plan: Layout, movement: Movement, tips: [TimedAction]) {
+  proved require @is_whole(plan)
+  claim @is_whole(plan) and @at == old @at - 1
+
+  for index, unit in plan.units {
+    invariant @adds_up(plan) and @at == old @at
+    invariant every link, parts in @returned { plan.links[link].to < index or parts == 0 }
+
+    @undo_arrival(plan, index, unit, movement, tips)
+  }
+
+  for index, unit in plan.units {
+    invariant @adds_up(plan) and @at == old @at
+    invariant every link, parts in @returned { plan.links[link].from >= index or parts == 0 }
+
+    @undo_discharge(plan, index, unit, movement)
+  }
+
+  @at -= 1
+}
+
+// All that lands in a unit in one second is blended, so its parts are divided by weight, among the
+// unit's inlets and its trucks.
 fn Trail.undo_arrival(
   edit self,
   plan: Layout,
   index: Size,
   unit: Unit,
   movement: Movement,
-  tips: [Tip],
-  edit returned: [Parts],
+  tips: [TimedAction],
 ) {
-  var mass: Mass = unit.inlets.sum(inlet => movement.carried[inlet])
-  for tip in tips {
-    if tip.unit == index { mass += amounts.mass_of(tip.load.tons) }
+  proved require @adds_up(plan) and plan.units.get(index) == unit
+  proved require every inlet in unit.inlets { @returned[inlet] == 0 }
+  claim @adds_up(plan) and @at == old @at and @unlogged == old @unlogged
+  claim every link, parts in @returned { unit.inlets.has(link) or parts == (old @returned)[link] }
+  claim every other, dye in @dyes { other == index or identical(dye, (old @dyes)[other]) }
+  claim (old @credits).is_prefix_of(@credits)
+  claim {
+    division = Division {
+      parts: (old @dyes)[index].total() - @dyes[index].total(),
+      mass: total_through(unit.inlets, movement.carried) + tipped_into(tips, index),
+      pieces: unit.inlets.size + tips.size,
+    }
+
+    division.pays_inlets(unit.inlets, movement.carried, @returned)
+      and division.pays_trucks(index, tips, @credits[old @credits.size..])
   }
 
-  var parts: Parts = @dyes[index].take_back(mass)
+  var mass: Mass = unit.inlets.sum(inlet => movement.carried[inlet])
+  for done, tip in tips {
+    invariant mass
+      == total_through(unit.inlets, movement.carried) + tipped_into(tips[..done], index)
+
+    if tip.action is :tip(place, load) and place == index { mass += amounts.mass_of(load.tons) }
+  }
+
+  parts = @dyes[index].take_back(mass)
   if parts == 0 { return }
 
-  for inlet in unit.inlets {
-    returned[plan.links[inlet].from] += divide_off(edit parts, edit mass, movement.carried[inlet])
-  }
-
-  for tip in tips {
-    if tip.unit != index { continue }
-    credited = divide_off(edit parts, edit mass, amounts.mass_of(tip.load.tons))
-    if credited > 0 { @credits.push(Credit { load: tip.load, parts: credited }) }
-    @in_plant -= credited
-  }
+  var blend = Blend(parts, mass)
+  blend.return_to_inlets(unit.inlets, movement.carried, edit @returned)
+  @in_plant -= blend.parts
+  blend.credit_trucks(index, tips, edit @credits)
 }
 
-// Removes `piece` from some evenly dyed ore, and returns the parts that go with it.
-fn divide_off(edit parts: Parts, edit mass: Mass, piece: Mass) -> Parts {
-  taken = portion(parts, piece, mass)
-  parts -= taken
-  mass -= piece
-  taken
-}
+// Ore that the outlets carried beyond what was drawn from the unit is unlogged, and has its share.
+fn Trail.undo_discharge(edit self, plan: Layout, index: Size, unit: Unit, movement: Movement) {
+  spec came_back = total_through(unit.outlets, old @returned)
+  spec outflow = total_through(unit.outlets, movement.carried)
 
-fn Trail.undo_discharge(edit self, index: Size, unit: Unit, movement: Movement, parts: Parts) {
+  proved require @adds_up(plan) and plan.units.get(index) == unit
+  claim @adds_up(plan) and @at == old @at and @credits == old @credits
+  claim every link, parts in @returned {
+    parts == if unit.outlets.has(link) { 0 } else { (old @returned)[link] }
+  }
+
+  claim every other, dye in @dyes { other == index or identical(dye, (old @dyes)[other]) }
+  claim if outflow > 0 {
+    is_portion(
+      @dyes[index].total() - (old @dyes)[index].total(),
+      came_back,
+      movement.drawn[index],
+      outflow,
+    )
+  }
+
+  var parts: Parts = 0
+  for done, outlet in unit.outlets {
+    invariant @returned.size == old @returned.size
+    invariant parts == total_through(unit.outlets[..done], old @returned)
+    invariant parts + @returned.sum() == (old @returned).sum()
+    invariant every link, left in @returned {
+      left == if unit.outlets[..done].has(link) { 0 } else { (old @returned)[link] }
+    }
+
+    parts += replace(edit @returned[outlet], 0)
+  }
+
   drawn = movement.drawn[index]
   if parts == 0 { return @dyes[index].put_back(drawn, 0) }
 
@@ -210,6 +278,13 @@ fn Trail.mark_unlogged(edit self, parts: Parts) {
 
 pub fn Trail.findings(self, plan: Layout) -> Findings {
   require @is_finished() or @at == plan.start
+  proved require @is_whole(plan)
+
+  // Ore is only opening stock if it was followed back to the start, and at most a millionth of the
+  // sample isn't followed to the end.
+  claim result.credits == @credits and result.unlogged == @unlogged
+  claim result.opening == if @at == plan.start { @in_plant } else { 0 }
+  claim result.opening + result.faint == @in_plant and result.faint * 1_000_000 <= whole
 
   left = @dyes.sum(dye => dye.parts())
   Findings {
