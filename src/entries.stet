@@ -34,39 +34,33 @@ pub type Action =
 
 pub data TimedAction { at: Second, action: Action }
 
+pub spec fn is_by_time(actions: [TimedAction]) -> Bool {
+  every j, timed in actions {
+    every i in 0..j { actions[i].at <= timed.at }
+  }
+}
+
+// Whether the actions before a position are just those from before a time.
+pub spec fn begins_second(actions: [TimedAction], position: Int, at: Int) -> Bool {
+  0 <= position <= actions.size and every i, timed in actions { (i < position) == (timed.at < at) }
+}
+
 // Whether some actions are in order of time, from one time until just before another.
 pub fn are_in_order(actions: [TimedAction], from: Second, until: Second) -> Bool {
   claim if result {
-    every j, timed in actions {
-      from <= timed.at < until and every i in 0..j { actions[i].at <= timed.at }
-    }
+    is_by_time(actions) and every timed in actions { from <= timed.at < until }
   }
 
   var earliest = from
   for done, timed in actions {
-    invariant earliest >= from
-    invariant every j in 0..done {
-      from <= actions[j].at <= earliest
-        and actions[j].at < until
-        and every i in 0..j { actions[i].at <= actions[j].at }
-    }
+    invariant earliest >= from and is_by_time(actions[..done])
+    invariant every i in 0..done { from <= actions[i].at <= earliest and actions[i].at < until }
 
     if not (earliest <= timed.at < until) { return false }
     earliest = timed.at
   }
 
   true
-}
-
-// Returns where the actions of one second end, given where they begin.
-pub fn end_of_second(actions: [TimedAction], first: Size, at: Second) -> Size {
-  claim first <= result and (result == first or result <= actions.size)
-  claim every i in first..result { actions[i].at == at }
-  claim result >= actions.size or actions[result].at != at
-
-  var end = first
-  while end < actions.size and actions[end].at == at { end += 1 }
-  end
 }
 
 pub fn Event.action_in(self, plant: Layout) -> Action fails Rejection {

@@ -10,6 +10,7 @@ import ./amounts { Mass, Second }
 import ./belt { Belt }
 import ./entries { Action, TimedAction }
 import ./layout { Layout, Link, Unit }
+import ./past as history { Past, logged_at, next_state, one_second_is_a_range }
 
 // `speed` is in centimeters a second.
 pub data UnitState { level: Mass, belt: Belt?, speed: Size = 0 }
@@ -192,6 +193,11 @@ pub fn Plant.run(edit self, plan: Layout, actions: [TimedAction], until: Second)
   proved require @fits(plan)
   claim @fits(plan) and @at == max(until, old @at)
 
+  // It ends up as it would have in one run from the start.
+  claim every past: Past {
+    if past.leads_on(plan, old self, actions, until) { past.has(self) }
+  }
+
   // A stopped belt holds its load for as long as no reading starts it.
   claim every belt in 0..plan.units.size {
     if (old self).stays_stopped(belt, actions) { @has_held(old self, belt) }
@@ -200,21 +206,59 @@ pub fn Plant.run(edit self, plan: Layout, actions: [TimedAction], until: Second)
   var next: Size = 0
   while @at < until {
     invariant @fits(plan) and old @at <= @at <= max(until, old @at)
+    invariant entries.begins_second(actions, next, @at)
+    invariant every past: Past {
+      if past.leads_on(plan, old self, actions, until) { past.has(self) }
+    }
+
     invariant every belt in 0..plan.units.size {
       if (old self).stays_stopped(belt, actions) { @has_held(old self, belt) }
     }
 
-    first = next
-    next = entries.end_of_second(actions, first, @at)
     spec before = self
-    @step(plan, actions[first..next])
+    next = @step_from(plan, actions, next)
     prove every belt in 0..plan.units.size {
       if (old self).stays_stopped(belt, actions) { @has_held(old self, belt) }
     } by {
-      prove speed_after(actions[first..next], belt, 0) == 0
-      a_stopped_belt_holds_its_load(before, self, plan, actions[first..next], belt)
+      prove speed_after(logged_at(actions, before.at), belt, 0) == 0
+      a_stopped_belt_holds_its_load(before, self, plan, logged_at(actions, before.at), belt)
     }
   }
+}
+
+// Runs for one second, whose actions begin at `first`. Returns where the next second's begin.
+pub inline fn Plant.step_from(
+  edit self,
+  plan: Layout,
+  actions: [TimedAction],
+  first: Size,
+) -> Size {
+  proved require @fits(plan)
+    and entries.is_by_time(actions)
+    and entries.begins_second(actions, first, @at)
+  claim @fits(plan) and @at == old @at + 1 and entries.begins_second(actions, result, @at)
+  claim @follows(old self, plan, logged_at(actions, old @at))
+  claim every past: Past {
+    if past.leads_on(plan, old self, actions, @at) { past.has(self) }
+  }
+
+  var end = first
+  while end < actions.size and actions[end].at == @at {
+    invariant first <= end <= actions.size and every i in first..end { actions[i].at == @at }
+
+    end += 1
+  }
+
+  proof one_second_is_a_range(actions, first, end, @at)
+  @step(plan, actions[first..end])
+  prove identical(next_state(old self, plan, actions[first..end]), some(self))
+  prove every past: Past {
+    if past.leads_on(plan, old self, actions, @at) { past.has(self) }
+  } by {
+    unfold past.is_true()
+  }
+
+  end
 }
 
 // Runs for one second, in which `actions` were logged.

@@ -3,20 +3,70 @@
 import ./amounts { Second }
 import ./entries { TimedAction }
 import ./layout { Layout }
+import ./past as history { Past }
 import ./plant { Plant }
 import ./trail { Film, Findings, Spot, Trail }
 
 // Checkpoint i is the plant after i intervals.
 pub type Tracer { plan: Layout, interval: Int, checkpoints: List<Plant> } where interval > 0
-  claim every plant in @checkpoints { plant.fits(@plan) }
+  claim @checkpoints.size > 0
+  claim every i, plant in @checkpoints {
+    plant.fits(@plan) and plant.at == @plan.start + i * @interval
+  }
+
+// Whether each checkpoint is what a run from the start would give, for the log of this past.
+spec fn Tracer.is_current(self, past: Past) -> Bool {
+  past.is_true()
+    and identical(past.plan, @plan)
+    and every plant in @checkpoints { plant.at > past.end() or past.has(plant) }
+}
+
+// Whether every read of the log so far has agreed with this past.
+spec fn is_read_from(past: Past) -> Bool {
+  every fetch(from, until, _) returned actions { past.has_logged(actions, from, until) }
+}
 
 pub fn Tracer.new(plan: Layout, interval: Int) -> Tracer {
-  Tracer { plan, interval, checkpoints: [Plant(plan)] }
+  claim every past: Past {
+    if past.is_true() and identical(past.plan, plan) { result.is_current(past) }
+  }
+
+  first = Plant(plan)
+  prove identical(history.first_state(plan), some(first))
+  prove every past: Past {
+    if past.is_true() and identical(past.plan, plan) { past.has(first) }
+  } by {
+    unfold past.is_true()
+  }
+
+  Tracer { plan, interval, checkpoints: [first] }
 }
 
 // Call this when the log has changed at or after a time.
 pub fn Tracer.forget_after(edit self, changed: Second) {
+  // Whatever the change was, the checkpoints that are left are right for the new log.
+  claim every was: Past {
+    every now: Past {
+      if (old self).is_current(was) and now.amends(was, changed) { @is_current(now) }
+    }
+  }
+
+  // No more are forgotten than have to be.
+  claim every i, plant in old @checkpoints { plant.at > changed or i < @checkpoints.size }
+
   @checkpoints.truncate(@checkpoint_at_or_before(max(changed, @plan.start)) + 1)
+  prove every plant in @checkpoints { plant.at <= max(changed, @plan.start) }
+  prove every was: Past {
+    every now: Past {
+      every plant in @checkpoints {
+        if (old self).is_current(was) and now.amends(was, changed) and plant.at <= now.end() {
+          now.has(plant)
+        }
+      }
+    }
+  } by {
+    history.later_entries_dont_matter(now, was, plant.at)
+  }
 }
 
 // `read_log` returns the actions from one time until just before another, in order.
@@ -28,11 +78,21 @@ pub fn Tracer.trace<E: Copy>(
 ) -> Findings fails E {
   require at >= @plan.start
 
+  // The checkpoints stay right, even if a read fails.
+  claim every past: Past {
+    if (old self).is_current(past) and is_read_from(past) { @is_current(past) }
+  }
+
   var index = @checkpoint_at_or_before(at)
   while @checkpoints.size <= index {
+    invariant identical(@plan, old @plan) and @interval == old @interval
+    invariant every past: Past {
+      if (old self).is_current(past) and is_read_from(past) { @is_current(past) }
+    }
+
     var plant = copy @checkpoints[@checkpoints.size - 1]
     until = plant.at + @interval
-    plant.run(@plan, read_log(plant.at, until), until)
+    plant.run(@plan, fetch(plant.at, until, read_log), until)
     @checkpoints.push(plant)
   }
 
@@ -41,6 +101,9 @@ pub fn Tracer.trace<E: Copy>(
   trail.rewind(@plan, latest)
   while index > 0 and not trail.is_finished() {
     invariant trail.is_whole(@plan)
+    invariant every past: Past {
+      if (old self).is_current(past) and is_read_from(past) { @is_current(past) }
+    }
 
     index -= 1
     (film, _) = @replay(index, @checkpoints[index + 1].at, read_log)
@@ -48,6 +111,15 @@ pub fn Tracer.trace<E: Copy>(
   }
 
   trail.findings(@plan)
+}
+
+// Every read goes through here, so that claims can name it.
+fn fetch<E: Copy>(
+  from: Second,
+  until: Second,
+  read_log: fn(Second, Second) -> List<TimedAction> fails E,
+) -> List<TimedAction> fails E {
+  read_log(from, until)
 }
 
 fn Tracer.checkpoint_at_or_before(self, at: Second) -> Size { (at - @plan.start) / @interval }
@@ -60,6 +132,6 @@ fn Tracer.replay<E: Copy>(
   read_log: fn(Second, Second) -> List<TimedAction> fails E,
 ) -> (Film, Plant) fails E {
   var plant = copy @checkpoints[index]
-  film = Film.record(edit plant, @plan, read_log(plant.at, until), until)
+  film = Film.record(edit plant, @plan, fetch(plant.at, until, read_log), until)
   (film, plant)
 }

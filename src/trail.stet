@@ -60,11 +60,9 @@ pub fn Film.record(edit plant: Plant, plan: Layout, actions: [TimedAction], unti
   var film = Film { from: plant.at, until, carried: [], drawn: [], tips }
   var next: Size = 0
   while plant.at < until {
-    invariant plant.fits(plan)
+    invariant plant.fits(plan) and entries.begins_second(actions, next, plant.at)
 
-    first = next
-    next = entries.end_of_second(actions, first, plant.at)
-    plant.step(plan, actions[first..next])
+    next = plant.step_from(plan, actions, next)
     film.carried.extend(plant.carried)
     film.drawn.extend(plant.drawn)
   }
