@@ -5,7 +5,9 @@ import ./entries { TimedAction }
 import ./layout { Layout }
 import ./past as history { Past }
 import ./plant { Plant }
-import ./trail { Film, Findings, Spot, Trail }
+import ./trail {
+  Film, Findings, Spot, Trail, end_of_search, first_trail, last_findings, plain_answer,
+}
 
 // Checkpoint i is the plant after i intervals.
 pub type Tracer { plan: Layout, interval: Int, checkpoints: List<Plant> } where interval > 0
@@ -83,6 +85,13 @@ pub fn Tracer.trace<E: Copy>(
     if (old self).is_current(past) and is_read_from(past) { @is_current(past) }
   }
 
+  // The answer is the one that a search with no checkpoints gives.
+  claim every past: Past {
+    if succeeds and (old self).is_current(past) and is_read_from(past) and at <= past.end() {
+      plain_answer(past, spot, at) == result
+    }
+  }
+
   var index = @checkpoint_at_or_before(at)
   while @checkpoints.size <= index {
     invariant identical(@plan, old @plan) and @interval == old @interval
@@ -98,19 +107,37 @@ pub fn Tracer.trace<E: Copy>(
 
   (latest, sampled) = @replay(index, at, read_log)
   var trail = Trail(@plan, sampled, spot)
+  spec sample = trail
+  prove identical(first_trail(@plan, sampled, spot), some(sample))
   trail.rewind(@plan, latest)
   while index > 0 and not trail.is_finished() {
-    invariant trail.is_whole(@plan)
+    invariant trail.is_whole(@plan) and index < @checkpoints.size
+    invariant trail.is_finished() or trail.at == @checkpoints[index].at
     invariant every past: Past {
-      if (old self).is_current(past) and is_read_from(past) { @is_current(past) }
+      if (old self).is_current(past) and is_read_from(past) {
+        @is_current(past)
+          and (at > past.end()
+            or (past.has(sampled)
+              and identical(end_of_search(past, trail), end_of_search(past, sample))))
+      }
     }
+
+    invariant @checkpoints[index].at <= at
 
     index -= 1
     (film, _) = @replay(index, @checkpoints[index + 1].at, read_log)
     trail.rewind(@plan, film)
   }
 
-  trail.findings(@plan)
+  findings = trail.findings(@plan)
+  prove identical(last_findings(trail, @plan), some(findings))
+  prove every past: Past {
+    if identical(past.plan, @plan) { identical(end_of_search(past, trail), some(trail)) }
+  } by {
+    unfold end_of_search(past, trail)
+  }
+
+  findings
 }
 
 // Every read goes through here, so that claims can name it.
@@ -131,6 +158,16 @@ fn Tracer.replay<E: Copy>(
   until: Second,
   read_log: fn(Second, Second) -> List<TimedAction> fails E,
 ) -> (Film, Plant) fails E {
+  claim if succeeds {
+    result.0.from == @checkpoints[index].at and result.0.until == until and result.1.at == until
+  }
+
+  claim every past: Past {
+    if succeeds and @is_current(past) and is_read_from(past) and until <= past.end() {
+      result.0.shows(past) and past.has(result.1)
+    }
+  }
+
   var plant = copy @checkpoints[index]
   film = Film.record(edit plant, @plan, fetch(plant.at, until, read_log), until)
   (film, plant)

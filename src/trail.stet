@@ -1,10 +1,13 @@
 // Follows a sample backward through the plant, a second at a time, until its parts have gone back
 // into the trucks that brought them.
+part plain, proofs/trail
+
 import ./amounts { Mass, Meters, Name, Second }
 import ./blend { Blend, Credit, Division }
 import ./dye { Dye, Parts, is_portion, portion, whole }
 import ./entries { TimedAction }
 import ./layout { Layout, Unit }
+import ./past as history { Past, logged_at }
 import ./plant { Plant, tipped_into, total_through }
 import ./rejection { Rejection }
 
@@ -43,31 +46,60 @@ data Movement { carried: [Mass], drawn: [Mass] }
 
 // `carried` and `drawn` hold each second's Movement in turn.
 pub type Film {
-  from: Second,
-  until: Second,
+  pub readonly from: Second,
+  pub readonly until: Second,
   carried: List<Mass>,
   drawn: List<Mass>,
   tips: List<TimedAction>,
 }
+  claim entries.is_by_time(@tips) and every tip in @tips { tip.at < @until }
+
+// Whether this is a film of a part of that past.
+pub spec fn Film.shows(self, past: Past) -> Bool {
+  past.plan.start <= @from
+    and has_frames(@carried, @drawn, past, @from, @until)
+    and every at in @from..@until { logged_at(@tips, at) == tips_in(logged_at(past.log, at)) }
+}
 
 // Runs the plant up to `until`, and records it.
 pub fn Film.record(edit plant: Plant, plan: Layout, actions: [TimedAction], until: Second) -> Film {
-  require entries.are_in_order(actions, plant.at, until)
+  require plant.at <= until and entries.are_in_order(actions, plant.at, until)
   proved require plant.fits(plan)
   claim plant.fits(plan)
-
-  tips = actions.filter(timed => timed.action is :tip(_, _))
-  var film = Film { from: plant.at, until, carried: [], drawn: [], tips }
-  var next: Size = 0
-  while plant.at < until {
-    invariant plant.fits(plan) and entries.begins_second(actions, next, plant.at)
-
-    next = plant.step_from(plan, actions, next)
-    film.carried.extend(plant.carried)
-    film.drawn.extend(plant.drawn)
+    and plant.at == until
+    and result.from == old plant.at
+    and result.until == until
+  claim every past: Past {
+    if past.leads_on(plan, old plant, actions, until) { past.has(plant) and result.shows(past) }
   }
 
-  film
+  from = plant.at
+  var carried = List<Mass>(), drawn = List<Mass>(), next: Size = 0
+  while plant.at < until {
+    invariant from <= plant.at <= until
+    invariant plant.fits(plan) and entries.begins_second(actions, next, plant.at)
+    invariant carried.size == (plant.at - from) * plan.links.size
+      and drawn.size == (plant.at - from) * plan.units.size
+    invariant every past: Past {
+      if past.leads_on(plan, old plant, actions, until) {
+        past.has(plant) and has_frames(carried, drawn, past, from, plant.at)
+      }
+    }
+
+    next = plant.step_from(plan, actions, next)
+    proof frames_grow(carried, drawn, plant, plan, from)
+    carried.extend(plant.carried)
+    drawn.extend(plant.drawn)
+  }
+
+  proof tips_stay_in_order(actions)
+  prove every at in from..until {
+    logged_at(tips_in(actions), at) == tips_in(logged_at(actions, at))
+  } by {
+    tips_of_one_second(actions, at)
+  }
+
+  Film { from, until, carried, drawn, tips: actions.filter(timed => timed.action is :tip(_, _)) }
 }
 
 fn Film.movement(self, plan: Layout, at: Second) -> Movement {
@@ -83,7 +115,7 @@ fn Film.movement(self, plan: Layout, at: Second) -> Movement {
 // ## The search
 
 pub type Trail {
-  at: Second,
+  pub readonly at: Second,
   dyes: List<Dye>,        // One for each unit.
   returned: List<Parts>,  // What's on its way back through each link, partway through a second.
   credits: List<Credit> = [],
@@ -106,7 +138,7 @@ pub spec fn Trail.is_whole(self, plan: Layout) -> Bool {
 
 // Takes a sample from the plant as it stands.
 pub fn Trail.new(plan: Layout, plant: Plant, spot: Spot) -> Trail {
-  claim result.is_whole(plan)
+  claim result.is_whole(plan) and result.at == plant.at
 
   ahead = mass_ahead_of(plan, plant, spot)
   var dyes = List<Dye>()
@@ -148,17 +180,50 @@ pub fn Trail.is_finished(self) -> Bool { @in_plant <= negligible }
 pub fn Trail.rewind(edit self, plan: Layout, film: Film) {
   require film.until == @at
   proved require @is_whole(plan)
-  claim @is_whole(plan)
+  claim @is_whole(plan) and (@is_finished() or @at == min(film.from, film.until))
+  claim every past: Past {
+    if identical(past.plan, plan) and film.shows(past) {
+      identical(end_of_search(past, self), end_of_search(past, old self))
+    }
+  }
 
   var tips_end = film.tips.size
   while @at > film.from and not @is_finished() {
     invariant @is_whole(plan)
+      and min(film.from, film.until) <= @at <= film.until
+      and entries.begins_second(film.tips, tips_end, @at)
+    invariant every past: Past {
+      if identical(past.plan, plan) and film.shows(past) {
+        identical(end_of_search(past, self), end_of_search(past, old self))
+      }
+    }
 
     second = @at - 1
     var tips_start = tips_end
-    while tips_start > 0 and film.tips[tips_start - 1].at == second { tips_start -= 1 }
+    while tips_start > 0 and film.tips[tips_start - 1].at == second {
+      invariant 0 <= tips_start <= tips_end
+        and every i in tips_start..tips_end { film.tips[i].at == second }
 
-    @undo_second(plan, film.movement(plan, second), film.tips[tips_start..tips_end])
+      tips_start -= 1
+    }
+
+    proof history.one_second_is_a_range(film.tips, tips_start, tips_end, second)
+    spec later = self
+    movement = film.movement(plan, second)
+    tips = film.tips[tips_start..tips_end]
+    @undo_second(plan, movement, tips)
+    prove identical(earlier_trail(later, plan, movement.carried, movement.drawn, tips), some(self))
+    prove every past: Past {
+      if identical(past.plan, plan) and film.shows(past) {
+        identical(end_of_search(past, self), end_of_search(past, later))
+      }
+    } by {
+      prove movement.carried == past.state(later.at).carried
+        and movement.drawn == past.state(later.at).drawn
+      prove tips == tips_in(logged_at(past.log, second))
+      unfold end_of_search(past, later)
+    }
+
     tips_end = tips_start
   }
 }

@@ -1,0 +1,59 @@
+// The search, done the plain way for claims to refer to: back through a whole past a second at a
+// time, with no checkpoints and no films. None of this is ever run.
+part of trail
+
+// This is none only if some step of it would panic.
+pub spec fn plain_answer(past: Past, spot: Spot, at: Int) -> Findings? {
+  sample = try first_trail(past.plan, past.state(at), spot)
+  last_findings(try end_of_search(past, sample), past.plan)
+}
+
+pub spec fn end_of_search(past: Past, trail: Trail) -> Trail? {
+  opaque
+
+  require trail.is_whole(past.plan)
+  claim if result is some(end) {
+    end.is_whole(past.plan) and (end.is_finished() or end.at <= past.plan.start)
+  }
+
+  decreases trail.at
+
+  if trail.is_finished() or trail.at <= past.plan.start { return trail }
+  tips = tips_in(logged_at(past.log, trail.at - 1))
+  plant = past.state(trail.at)
+  end_of_search(past, try earlier_trail(trail, past.plan, plant.carried, plant.drawn, tips))
+}
+
+spec fn tips_in(actions: [TimedAction]) -> [TimedAction] {
+  claim result.size <= actions.size
+
+  actions.filter(timed => timed.action is :tip(_, _))
+}
+
+// These three are optional so that a proof can tell whether they returned.
+pub fn first_trail(plan: Layout, plant: Plant, spot: Spot) -> Trail? {
+  claim if result is some(trail) { trail.is_whole(plan) }
+
+  Trail(plan, plant, spot)
+}
+
+fn earlier_trail(
+  trail: Trail,
+  plan: Layout,
+  carried: [Mass],
+  drawn: [Mass],
+  tips: [TimedAction],
+) -> Trail? {
+  proved require trail.is_whole(plan)
+  claim if result is some(earlier) { earlier.is_whole(plan) and earlier.at == trail.at - 1 }
+
+  var earlier = copy trail
+  earlier.undo_second(plan, Movement { carried, drawn }, tips)
+  earlier
+}
+
+pub fn last_findings(trail: Trail, plan: Layout) -> Findings? {
+  proved require trail.is_whole(plan)
+
+  if trail.is_finished() or trail.at == plan.start { trail.findings(plan) } else { none }
+}

@@ -1,0 +1,47 @@
+// Lemmas for the proofs in trail.stet.
+part of trail
+
+// Whether a list is some frames of one width, and the frame at a position is this one.
+spec fn has_frame(frames: [Mass], at: Int, frame: [Mass], width: Int) -> Bool {
+  frame.size == width
+    and 0 <= at * width
+    and (at + 1) * width <= frames.size
+    and frames[at * width..(at + 1) * width] == frame
+}
+
+proof fn frames_stay(frames: [Mass], more: [Mass], at: Int, frame: [Mass], width: Int) {
+  about has_frame(frames + more, at, frame, width)
+  claim if has_frame(frames, at, frame, width) { has_frame(frames + more, at, frame, width) }
+}
+
+spec fn has_frames(carried: [Mass], drawn: [Mass], past: Past, from: Int, until: Int) -> Bool {
+  every at in from..until {
+    has_frame(carried, at - from, past.state(at + 1).carried, past.plan.links.size)
+      and has_frame(drawn, at - from, past.state(at + 1).drawn, past.plan.units.size)
+  }
+}
+
+proof fn frames_grow(carried: [Mass], drawn: [Mass], plant: Plant, plan: Layout, from: Int) {
+  require plant.fits(plan), from < plant.at
+  require carried.size == (plant.at - 1 - from) * plan.links.size,
+    drawn.size == (plant.at - 1 - from) * plan.units.size
+  claim every past: Past {
+    if identical(past.plan, plan)
+        and past.has(plant)
+        and has_frames(carried, drawn, past, from, plant.at - 1) {
+      has_frames(carried + plant.carried, drawn + plant.drawn, past, from, plant.at)
+    }
+  }
+
+  prove has_frame(carried + plant.carried, plant.at - 1 - from, plant.carried, plan.links.size)
+  prove has_frame(drawn + plant.drawn, plant.at - 1 - from, plant.drawn, plan.units.size)
+}
+
+proof fn tips_of_one_second(actions: [TimedAction], at: Int) {
+  claim logged_at(tips_in(actions), at) == tips_in(logged_at(actions, at))
+}
+
+proof fn tips_stay_in_order(actions: [TimedAction]) {
+  require entries.is_by_time(actions)
+  claim entries.is_by_time(tips_in(actions))
+}
