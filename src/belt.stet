@@ -58,10 +58,18 @@ spec fn Belt.carried_over(self, distance: Int, next_move: Int) -> Int {
 
 // The most ore that can fall off in a move, and the least that must. They differ only by the
 // stretch that the move leaves lying across the head.
-pub spec fn Belt.may_fall(self, distance: Int) -> Int { @carried_over(@length, distance) }
+pub spec fn Belt.may_fall(self, distance: Int) -> Int {
+  claim 0 <= result <= @load() and (distance > 0 or result == 0)
+
+  @carried_over(@length, distance)
+}
 
 pub spec fn Belt.must_fall(self, distance: Int) -> Int {
   wholly_boarded_by(@stretches.items(), @odometer + distance - @length)
+}
+
+pub proof fn more_may_fall(belt: Belt, near: Int, far: Int) {
+  claim if near <= far { belt.may_fall(near) <= belt.may_fall(far) }
 }
 
 pub fn Belt.receive(edit self, mass: Mass) {

@@ -75,6 +75,24 @@ pub spec fn Past.amends(self, earlier: Past, changed: Int) -> Bool {
 
 // ## Lemmas
 
+// These two show that every log has a true past, for as long as its run doesn't panic. Otherwise
+// the claims about one could be empty.
+pub proof fn a_past_begins(plan: Layout, log: List<TimedAction>) {
+  claim if first_state(plan) is some(first) { Past { plan, log, states: [first] }.is_true() }
+}
+
+pub proof fn a_past_goes_on(past: Past, last: Plant) {
+  require past.is_true(),
+    past.states.size < 1 << 40,
+    identical(last, past.state(past.end())),
+    last.fits(past.plan)
+  claim if next_state(last, past.plan, logged_at(past.log, past.end())) is some(next) {
+    Past { ..past, states: past.states + [next] }.is_true()
+  }
+
+  unfold past.is_true()
+}
+
 pub proof fn states_are_on_time(past: Past, at: Int) {
   require past.is_true(), past.plan.start <= at <= past.end()
   claim past.state(at).at == at and past.state(at).fits(past.plan)
@@ -82,6 +100,14 @@ pub proof fn states_are_on_time(past: Past, at: Int) {
 
   unfold past.is_true()
   if at > past.plan.start { states_are_on_time(past, at - 1) }
+}
+
+pub proof fn each_state_follows(past: Past, at: Int) {
+  require past.is_true(), past.plan.start <= at < past.end()
+  claim past.state(at).fits(past.plan) and past.state(at + 1).fits(past.plan)
+  claim past.state(at + 1).follows(past.state(at), past.plan, logged_at(past.log, at))
+
+  unfold past.is_true()
 }
 
 // The plant at one time depends only on what's logged before it.

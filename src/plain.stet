@@ -8,6 +8,20 @@ pub spec fn plain_answer(past: Past, spot: Spot, at: Int) -> Findings? {
   last_findings(try end_of_search(past, sample), past.plan)
 }
 
+// Ore never appears at a point before it could have arrived.
+pub proof fn no_load_is_found_early(past: Past, spot: Spot, at: Int) {
+  require past.is_true(), past.plan.start <= at <= past.end()
+  claim if plain_answer(past, spot, at) is some(findings) {
+    every credit in findings.credits { could_supply(past, credit.load, Goal { spot, at }) }
+  }
+
+  history.states_are_on_time(past, at)
+  if first_trail(past.plan, past.state(at), spot) is some(sample) {
+    a_sample_is_on_time(past, sample, Goal { spot, at })
+    a_search_stays_on_time(past, sample, Goal { spot, at })
+  }
+}
+
 pub spec fn end_of_search(past: Past, trail: Trail) -> Trail? {
   opaque
 
@@ -32,7 +46,8 @@ spec fn tips_in(actions: [TimedAction]) -> [TimedAction] {
 
 // These three are optional so that a proof can tell whether they returned.
 pub fn first_trail(plan: Layout, plant: Plant, spot: Spot) -> Trail? {
-  claim if result is some(trail) { trail.is_whole(plan) }
+  claim if result is some(trail) { trail.is_whole(plan) and trail.at == plant.at }
+  claim if result is some(trail) and plant.fits(plan) { trail.is_just_taken(plan, plant, spot) }
 
   Trail(plan, plant, spot)
 }
@@ -46,6 +61,7 @@ fn earlier_trail(
 ) -> Trail? {
   proved require trail.is_whole(plan)
   claim if result is some(earlier) { earlier.is_whole(plan) and earlier.at == trail.at - 1 }
+  claim if result is some(earlier) { earlier.undoes(trail, plan, carried, drawn, tips) }
 
   var earlier = copy trail
   earlier.undo_second(plan, Movement { carried, drawn }, tips)
@@ -54,6 +70,7 @@ fn earlier_trail(
 
 pub fn last_findings(trail: Trail, plan: Layout) -> Findings? {
   proved require trail.is_whole(plan)
+  claim if result is some(findings) { findings.credits == trail.credits }
 
   if trail.is_finished() or trail.at == plan.start { trail.findings(plan) } else { none }
 }

@@ -5,8 +5,10 @@ import ./entries { TimedAction }
 import ./layout { Layout }
 import ./past as history { Past }
 import ./plant { Plant }
+import ./route { Goal, could_supply }
 import ./trail {
-  Film, Findings, Spot, Trail, end_of_search, first_trail, last_findings, plain_answer,
+  Film, Findings, Spot, Trail, end_of_search, first_trail, last_findings, no_load_is_found_early,
+  plain_answer,
 }
 
 // Checkpoint i is the plant after i intervals.
@@ -90,6 +92,15 @@ pub fn Tracer.trace<E: Copy>(
     if succeeds and (old self).is_current(past) and is_read_from(past) and at <= past.end() {
       plain_answer(past, spot, at) == result
     }
+  }
+
+  // Each load that it finds is in the log, and could have got to the sample in time.
+  claim every past: Past {
+    if succeeds and (old self).is_current(past) and is_read_from(past) and at <= past.end() {
+      every credit in result.credits { could_supply(past, credit.load, Goal { spot, at }) }
+    }
+  } by {
+    no_load_is_found_early(past, spot, at)
   }
 
   var index = @checkpoint_at_or_before(at)

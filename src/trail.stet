@@ -1,15 +1,17 @@
 // Follows a sample backward through the plant, a second at a time, until its parts have gone back
 // into the trucks that brought them.
-part plain, proofs/trail
+part plain, proofs/route, proofs/trail
 
 import ./amounts { Mass, Meters, Name, Second }
+import ./belt
 import ./blend { Blend, Credit, Division }
 import ./dye { Dye, Parts, is_portion, portion, whole }
 import ./entries { TimedAction }
-import ./layout { Layout, Unit }
+import ./layout { Kind, Layout, Unit }
 import ./past as history { Past, logged_at }
-import ./plant { Plant, tipped_into, total_through }
+import ./plant { Plant, UnitState, tipped_into, total_through }
 import ./rejection { Rejection }
+import ./route { Goal, could_reach, could_supply, kind_of, progress, way_from, way_on_landing }
 
 // A tank never quite gives up the last of any ore, so the search ends when this little is left.
 const negligible = whole / 1_000_000
@@ -139,11 +141,16 @@ pub spec fn Trail.is_whole(self, plan: Layout) -> Bool {
 // Takes a sample from the plant as it stands.
 pub fn Trail.new(plan: Layout, plant: Plant, spot: Spot) -> Trail {
   claim result.is_whole(plan) and result.at == plant.at
+  claim if plant.fits(plan) { result.is_just_taken(plan, plant, spot) }
 
   ahead = mass_ahead_of(plan, plant, spot)
   var dyes = List<Dye>()
   for index, unit in plan.units {
     invariant dyes.size == index
+    invariant if plant.fits(plan) {
+      every i, dye in dyes { is_first_dye(dye, plan, plant, spot, i) }
+    }
+
     invariant dyes.sum(dye => dye.total())
       == if index > spot.unit and ahead is not none { whole } else { 0 }
 
@@ -231,10 +238,19 @@ pub fn Trail.rewind(edit self, plan: Layout, film: Film) {
 fn Trail.undo_second(edit self, plan: Layout, movement: Movement, tips: [TimedAction]) {
   proved require @is_whole(plan)
   claim @is_whole(plan) and @at == old @at - 1
+  claim @undoes(old self, plan, movement.carried, movement.drawn, tips)
 
   for index, unit in plan.units {
     invariant @adds_up(plan) and @at == old @at
     invariant every link, parts in @returned { plan.links[link].to < index or parts == 0 }
+    invariant @only_retraces(old self, plan, movement.carried, tips)
+    invariant every i, dye in @dyes {
+      if i < index {
+        lacks_arrivals(dye, (old @dyes)[i], arrivals(plan, i, movement.carried, tips))
+      } else {
+        identical(dye, (old @dyes)[i])
+      }
+    }
 
     @undo_arrival(plan, index, unit, movement, tips)
   }
@@ -242,6 +258,14 @@ fn Trail.undo_second(edit self, plan: Layout, movement: Movement, tips: [TimedAc
   for index, unit in plan.units {
     invariant @adds_up(plan) and @at == old @at
     invariant every link, parts in @returned { plan.links[link].from >= index or parts == 0 }
+    invariant @only_retraces(old self, plan, movement.carried, tips)
+    invariant every i, dye in @dyes {
+      if i < index {
+        @has_undone(old self, plan, i, movement.carried, movement.drawn, tips)
+      } else {
+        lacks_arrivals(dye, (old @dyes)[i], arrivals(plan, i, movement.carried, tips))
+      }
+    }
 
     @undo_discharge(plan, index, unit, movement)
   }
@@ -265,6 +289,13 @@ fn Trail.undo_arrival(
   claim every link, parts in @returned { unit.inlets.has(link) or parts == (old @returned)[link] }
   claim every other, dye in @dyes { other == index or identical(dye, (old @dyes)[other]) }
   claim (old @credits).is_prefix_of(@credits)
+  claim lacks_arrivals(
+    @dyes[index],
+    (old @dyes)[index],
+    arrivals(plan, index, movement.carried, tips),
+  )
+  claim (old self).is_in_arrivals(plan, index, movement.carried, tips)
+    or (@credits == old @credits and @returned == old @returned)
   claim {
     division = Division {
       parts: (old @dyes)[index].total() - @dyes[index].total(),
@@ -305,6 +336,16 @@ fn Trail.undo_discharge(edit self, plan: Layout, index: Size, unit: Unit, moveme
   }
 
   claim every other, dye in @dyes { other == index or identical(dye, (old @dyes)[other]) }
+  claim index < movement.drawn.size
+  claim {
+    (dye, was, drawn) = (@dyes[index], (old @dyes)[index], movement.drawn[index])
+    dye.is_mixed == was.is_mixed
+      and dye.mass() == was.mass() + drawn
+      and (dye.is_mixed or dye.depth() <= was.depth() + drawn)
+      and (dye.total() == was.total()
+        or (drawn > 0 and any outlet in unit.outlets { (old @returned)[outlet] > 0 }))
+  }
+
   claim if outflow > 0 {
     is_portion(
       @dyes[index].total() - (old @dyes)[index].total(),
