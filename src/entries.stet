@@ -64,6 +64,20 @@ pub fn are_in_order(actions: [TimedAction], from: Second, until: Second) -> Bool
 }
 
 pub fn Event.action_in(self, plant: Layout) -> Action fails Rejection {
+  // An entry acts on the unit or the meter that it names, with the values that were logged.
+  claim if succeeds {
+    match (self, result) {
+      (:tip(logged), :tip(unit, load)) => plant.is_named(unit, logged.place) and load == logged
+      (:speed(belt, logged), :speed(unit, speed)) => plant.is_named(unit, belt) and speed == logged
+      (:flow(from, to, logged), :flow(link, rate)) => rate == logged
+        and plant.links.get(link) is some(meter)
+        and meter.drive is :meter
+        and plant.is_named(meter.from, from)
+        and plant.is_named(meter.to, to)
+      else => false
+    }
+  }
+
   match self {
     :tip(load) => :tip(plant.unit_named(load.place), load)
     :speed(belt, speed) => :speed(plant.belt_named(belt), speed)

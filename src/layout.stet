@@ -135,7 +135,12 @@ pub fn Layout.from_file(file: PlantFile) -> Layout fails Mistake {
 
 fn find(units: [Unit], name: Str) -> Size? { units.find_where(unit => unit.name == name) }
 
+pub spec fn Layout.is_named(self, unit: Int, name: Name) -> Bool { @units.get(unit)?.name == name }
+
 pub fn Layout.unit_named(self, name: Name) -> Size fails Rejection {
+  claim succeeds == any unit in @units { unit.name == name }
+  claim if succeeds { @is_named(result, name) }
+
   find(@units, name) else fail :no_unit(name)
 }
 

@@ -86,7 +86,7 @@ pub proof fn a_past_goes_on(past: Past, last: Plant) {
     past.states.size < 1 << 40,
     identical(last, past.state(past.end())),
     last.fits(past.plan)
-  claim if next_state(last, past.plan, logged_at(past.log, past.end())) is some(next) {
+  claim if next_state(last, past.plan, logged_at(past.log, past.end())) returns some(next) {
     Past { ..past, states: past.states + [next] }.is_true()
   }
 

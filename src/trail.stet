@@ -22,6 +22,15 @@ pub data Spot { unit: Size, position: Size = 0 }
 
 // A sample from a belt is taken at its head, unless it has a position.
 pub fn Spot.find(plan: Layout, place: Name, meters: Meters?) -> Spot fails Rejection {
+  claim if succeeds {
+    plan.is_named(result.unit, place)
+      and if plan.units[result.unit].kind is :belt(length) {
+        result.position <= length and result.position == (meters?.units else length)
+      } else {
+        meters is none
+      }
+  }
+
   unit = plan.unit_named(place)
   :belt(length) = plan.units[unit].kind else {
     if meters is not none { fail :not_a_belt(place) }
