@@ -1,9 +1,11 @@
 import random
-import ./amounts { Name, Speed }
+import ./amounts { Hundredths, Meters, Name, Rate, Speed, Stock, Thousandths, Tons }
 import ./entries { Entry }
 import ./helpers { above, actions_of, bin, conveyor, flow, layout_of, speed, tank, tip }
 import ./model { Model, Place, Step }
 import ./dye
+import ./layout { UnitFile }
+import ./report { Report }
 
 fn Tracer.trace_in(edit self, log: [Entry], spot: Spot, at: Second) -> Findings {
   actions = actions_of(@plan, log)
@@ -150,4 +152,92 @@ test "the tracer agrees with a plain model over a long, busy run" {
   }
 
   follow_along(steps)
+}
+
+// ## Any plant
+//
+// The claims only cover a search that returns, so these look for one that panics.
+
+type Few = Int where 0 <= it <= 3
+type Amount = least | little | several | most
+
+type AnyUnit =
+  | belt(Amount, to: Few)
+  | vessel(is_tank: Bool, opening: Amount, meter_to: Few?, overflow: (Amount, Few)?)
+
+type AnyEntry = truck(place: Few, Amount) | gauge(unit: Few, Amount)
+
+// Returns a number of the smallest units, for an amount whose largest is given.
+fn Amount.up_to(self, largest: Int) -> Int {
+  match self {
+    :least => 0
+    :little => 1
+    :several => 7
+    :most => largest
+  }
+}
+
+// A unit may feed any of the other three, or the exit.
+fn target(from: Int, choice: Few) -> Name {
+  if choice == from { "out" } else { Name("u{choice}") }
+}
+
+fn stock(amount: Amount) -> Stock { Stock(Thousandths.units(amount.up_to(100_000_000_000))) }
+
+fn AnyUnit.file(self, index: Int) -> UnitFile {
+  name = Name("u{index}")
+  match self {
+    :belt(length, to) =>
+      conveyor(name, Meters(Hundredths.units(1 + length.up_to(9_999_999))), target(index, to))
+    :vessel(is_tank, opening, meter_to, overflow) => {
+      meters: List<Name> = if meter_to is some(to) { [target(index, to)] } else { [] }
+      spill = overflow.map(((level, to)) => above(stock(level), target(index, to)))
+      if is_tank {
+        tank(name, meters, stock(opening), spill)
+      } else {
+        bin(name, meters, stock(opening), spill)
+      }
+    }
+  }
+}
+
+// Returns none for a reading of a unit that has no gauge.
+fn AnyEntry.logged(self, units: [AnyUnit], at: Second, ticket: Name) -> Entry? {
+  match self {
+    :truck(place, tons) =>
+      tip(at, ticket, Name("u{place}"), Tons(Thousandths.units(tons.up_to(10_000_000))))
+    :gauge(unit, amount) => match units[unit] {
+      :belt(_, _) => speed(at, Name("u{unit}"), Speed(Hundredths.units(amount.up_to(10_000))))
+      :vessel(_, _, meter_to, _) => flow(
+        at,
+        Name("u{unit}"),
+        target(unit, try meter_to),
+        Rate(Hundredths.units(amount.up_to(10_000_000))),
+      )
+    }
+  }
+}
+
+test "any plant, with the smallest and largest amounts, gets a whole answer at every spot" (
+  units: [AnyUnit; 4],
+  sent: List<(Few, AnyEntry)>,
+) {
+  plan = layout_of(List.filled_by(4, index => units[index].file(index)))
+  var log = List<Entry>()
+  for i, (at, entry) in sent {
+    if entry.logged(units, 3 * at, Name("T{i}")) is some(logged) { log.push(logged) }
+  }
+
+  var tracer = Tracer(plan, 5)
+  for at in [0, 1, 4, 11, 24] {
+    for index, unit in plan.units {
+      length: Size = if unit.kind is :belt(centimeters) { centimeters } else { 0 }
+      for position in [0, length / 2, length] {
+        findings = tracer.trace_in(log, Spot { unit: index, position }, at)
+        tickets = findings.credits.map(credit => credit.load.ticket)
+        expect Set.of(tickets).size == tickets.size
+        expect Report(findings, :by_origin).text().starts_with("grade ")
+      }
+    }
+  }
 }
