@@ -68,10 +68,6 @@ pub spec fn Belt.must_fall(self, distance: Int) -> Int {
   wholly_boarded_by(@stretches.items(), @odometer + distance - @length)
 }
 
-pub proof fn more_may_fall(belt: Belt, near: Int, far: Int) {
-  claim if near <= far { belt.may_fall(near) <= belt.may_fall(far) }
-}
-
 pub fn Belt.receive(edit self, mass: Mass) {
   claim @lies_as(old self) and @load() == old @load() + mass
 

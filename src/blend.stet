@@ -55,10 +55,7 @@ proof fn rounding_adds_up(first: Division, parts: Int, mass: Int, piece: Int, ta
 
   claim -first.mass <= error <= surplus
 
-  prove error * mass == surplus * piece + first.mass * (taken * mass - parts * piece)
-  prove first.mass * (taken * mass - parts * piece) <= 0
   prove first.mass * (taken * mass - parts * piece) >= -first.mass * mass
-  prove 0 <= surplus * piece <= surplus * mass
 }
 
 // Whether each inlet got its share.
@@ -100,10 +97,6 @@ pub inline fn Blend.return_to_inlets(
   claim every link, parts in returned { inlets.has(link) or parts == (old returned)[link] }
 
   for done, inlet in inlets {
-    invariant @at_first == Division { ..first, pieces: first.pieces + done }
-    invariant division.pays_inlets(inlets[..done], carried, returned)
-    invariant @mass == old @mass - total_through(inlets[..done], carried)
-    invariant @parts + returned.sum() == old @parts + (old returned).sum()
     invariant every link, parts in returned {
       inlets[..done].has(link) or parts == (old returned)[link]
     }
@@ -127,11 +120,6 @@ pub fn Blend.credit_trucks(edit self, unit: Size, tips: [TimedAction], edit cred
     invariant @at_first.parts == first.parts
       and @at_first.mass == first.mass
       and @at_first.pieces <= first.pieces + done
-    invariant earlier.is_prefix_of(credits)
-      and division.pays_trucks(unit, tips[..done], credits[earlier.size..])
-    invariant @mass == old @mass - tipped_into(tips[..done], unit)
-    invariant @parts + credits.sum(credit => credit.parts)
-      == old @parts + earlier.sum(credit => credit.parts)
 
     :tip(place, load) = tip.action else continue
     if place != unit { continue }

@@ -88,16 +88,11 @@ pub fn Dye.put_back(edit self, mass: Mass, parts: Parts) {
   spec stayed = @bands.items()
   if @bands.first() is some(front) and (@is_mixed or (parts == 0 and front.parts == 0)) {
     @bands[0] = Band { mass: front.mass + mass, parts: front.parts + parts }
-    proof {
-      depth_behind(stayed)
-      depth_behind(@bands.items())
-    }
+    proof { depth_behind(stayed) }
 
     prove @bands.items()[1..] == stayed[1..]
   } else {
     @bands.push_front(Band { mass, parts })
-    proof depth_behind(@bands.items())
-    prove @bands.items()[1..] == stayed
   }
 }
 

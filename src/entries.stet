@@ -52,10 +52,7 @@ pub fn are_in_order(actions: [TimedAction], from: Second, until: Second) -> Bool
   }
 
   var earliest = from
-  for done, timed in actions {
-    invariant earliest >= from and is_by_time(actions[..done])
-    invariant every i in 0..done { from <= actions[i].at <= earliest and actions[i].at < until }
-
+  for timed in actions {
     if not (earliest <= timed.at < until) { return false }
     earliest = timed.at
   }

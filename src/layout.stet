@@ -111,8 +111,7 @@ pub fn Layout.from_file(file: PlantFile) -> Layout fails Mistake {
   if file.units.size > max_units { fail Mistake { message: "there are over {max_units} units" } }
 
   var draft = Draft {}
-  for at, unit in file.units {
-    invariant draft.units.size == at and draft.links.is_empty()
+  for unit in file.units {
     invariant every i, added in draft.units {
       is_as_described(added, file.units[i]) and added.outlets.is_empty()
     }
@@ -121,8 +120,6 @@ pub fn Layout.from_file(file: PlantFile) -> Layout fails Mistake {
   }
 
   for from, unit in file.units {
-    invariant draft.units.size == file.units.size
-    invariant every i, added in draft.units { is_as_described(added, file.units[i]) }
     invariant every i, added in draft.units {
       if i < from { has_fitting_outlets(added, draft.links) } else { added.outlets.is_empty() }
     }
@@ -197,7 +194,6 @@ fn Draft.add_outlets(edit self, from: Size, file: UnitFile) fails Mistake {
     :belt(belt) => @add_link(from, belt.to, :head)
     :bin(vessel) | :tank(vessel) => {
       for to in vessel.metered_to {
-        invariant @extends(old self, from)
         invariant every outlet in @units[from].outlets { @links.get(outlet)?.drive == :meter }
 
         @add_link(from, to, :meter)

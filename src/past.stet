@@ -89,8 +89,6 @@ pub proof fn a_past_goes_on(past: Past, last: Plant) {
   claim if next_state(last, past.plan, logged_at(past.log, past.end())) returns some(next) {
     Past { ..past, states: past.states + [next] }.is_true()
   }
-
-  unfold past.is_true()
 }
 
 pub proof fn states_are_on_time(past: Past, at: Int) {
@@ -98,7 +96,6 @@ pub proof fn states_are_on_time(past: Past, at: Int) {
   claim past.state(at).at == at and past.state(at).fits(past.plan)
   decreases at - past.plan.start
 
-  unfold past.is_true()
   if at > past.plan.start { states_are_on_time(past, at - 1) }
 }
 
@@ -106,8 +103,6 @@ pub proof fn each_state_follows(past: Past, at: Int) {
   require past.is_true(), past.plan.start <= at < past.end()
   claim past.state(at).fits(past.plan) and past.state(at + 1).fits(past.plan)
   claim past.state(at + 1).follows(past.state(at), past.plan, logged_at(past.log, at))
-
-  unfold past.is_true()
 }
 
 // The plant at one time depends only on what's logged before it.
@@ -118,8 +113,6 @@ pub proof fn later_entries_dont_matter(one: Past, other: Past, at: Int) {
   claim identical(one.state(at), other.state(at))
   decreases at - one.plan.start
 
-  unfold one.is_true()
-  unfold other.is_true()
   if at > one.plan.start { later_entries_dont_matter(one, other, at - 1) }
 }
 
@@ -129,9 +122,6 @@ pub proof fn one_second_is_a_range(actions: [TimedAction], first: Int, end: Int,
   require every i, timed in actions { (timed.at == at) == (first <= i < end) }
   claim logged_at(actions, at) == actions[first..end]
 
-  prove actions == actions[..first] + actions[first..end] + actions[end..]
-
   filter_none(actions[..first], timed => timed.at == at)
   filter_all(actions[first..end], timed => timed.at == at)
-  filter_none(actions[end..], timed => timed.at == at)
 }

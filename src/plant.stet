@@ -8,9 +8,9 @@ part proofs/plant
 
 import ./amounts { Mass, Second }
 import ./belt { Belt }
-import ./entries { Action, TimedAction }
+import ./entries { TimedAction }
 import ./layout { Layout, Link, Unit }
-import ./past as history { Past, logged_at, next_state, one_second_is_a_range }
+import ./past { Past, logged_at, next_state, one_second_is_a_range }
 
 // `speed` is in centimeters a second.
 pub data UnitState { level: Mass, belt: Belt?, speed: Size = 0 }
@@ -133,8 +133,6 @@ pub proof fn a_stopped_belt_holds_its_load(
 
   claim after.has_held(before, belt)
   claim every outlet in plan.units[belt].outlets { after.carried.get(outlet) == 0 }
-
-  unfold after.follows(before, plan, actions)
 }
 
 // Whether a belt is stopped, and has all the ore that it had earlier, in the same places.
@@ -205,12 +203,6 @@ pub fn Plant.run(edit self, plan: Layout, actions: [TimedAction], until: Second)
 
   var next: Size = 0
   while @at < until {
-    invariant @fits(plan) and old @at <= @at <= max(until, old @at)
-    invariant entries.begins_second(actions, next, @at)
-    invariant every past: Past {
-      if past.leads_on(plan, old self, actions, until) { past.has(self) }
-    }
-
     invariant every belt in 0..plan.units.size {
       if (old self).stays_stopped(belt, actions) { @has_held(old self, belt) }
     }
@@ -243,21 +235,10 @@ pub inline fn Plant.step_from(
   }
 
   var end = first
-  while end < actions.size and actions[end].at == @at {
-    invariant first <= end <= actions.size and every i in first..end { actions[i].at == @at }
-
-    end += 1
-  }
+  while end < actions.size and actions[end].at == @at { end += 1 }
 
   proof one_second_is_a_range(actions, first, end, @at)
   @step(plan, actions[first..end])
-  prove identical(next_state(old self, plan, actions[first..end]), some(self))
-  prove every past: Past {
-    if past.leads_on(plan, old self, actions, @at) { past.has(self) }
-  } by {
-    unfold past.is_true()
-  }
-
   end
 }
 
@@ -268,24 +249,15 @@ pub fn Plant.step(edit self, plan: Layout, actions: [TimedAction]) {
   claim @follows(old self, plan, actions)
 
   @take_readings(actions)
-  spec metered = self
   @discharge(plan)
-  spec discharged = self
   @land(plan, actions)
   @at += 1
-  prove every index in 0..plan.units.size {
-    @units[index].has_moved(metered.units[index], @drawn[index])
-  }
-
-  proof unfold @follows(old self, plan, actions)
 }
 
 inline fn Plant.take_readings(edit self, actions: [TimedAction]) {
   claim @has_read(old self, actions)
 
-  for done, timed in actions {
-    invariant @has_read(old self, actions[..done])
-
+  for timed in actions {
     match timed.action {
       :speed(unit, speed) => @units[unit].speed = speed.units
       :flow(link, rate) => @rates[link] = amounts.mass_each_second(rate)
@@ -301,16 +273,7 @@ inline fn Plant.discharge(edit self, plan: Layout) {
   for index, unit in plan.units {
     invariant @has_discharged(old self, plan, index)
 
-    spec carried = @carried
     @drawn[index] = @units[index].discharge(unit, plan.links, @rates, edit @carried)
-    prove every i in 0..index {
-      every outlet in plan.units[i].outlets { @carried[outlet] == carried[outlet] }
-    }
-
-    prove every i in 0..index {
-      total_through(plan.units[i].outlets, @carried)
-        == total_through(plan.units[i].outlets, carried)
-    }
   }
 }
 
@@ -361,14 +324,7 @@ inline fn set_flows(
   claim every link, mass in carried { unit.outlets.has(link) or mass == (old carried)[link] }
 
   var demand: Mass = 0
-  for done, outlet in unit.outlets {
-    invariant demand == total_through(unit.outlets[..done], carried)
-    invariant every i in 0..done {
-      is_driven(unit.outlets[i], links, rates, carried, level - demand)
-    }
-
-    invariant every link, mass in carried { unit.outlets.has(link) or mass == (old carried)[link] }
-
+  for outlet in unit.outlets {
     carried[outlet] = match links[outlet].drive {
       :head => panic("only a belt has a head")
       :meter => rates[outlet]

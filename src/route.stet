@@ -5,8 +5,7 @@
 // head. In a bin, it's the ore ahead of it. In a tank, it's nothing.
 import ./entries { Load }
 import ./layout { Kind, Layout }
-import ./past as history { Past }
-import ./plant { Plant }
+import ./past { Past }
 import ./trail { Spot }
 
 // A sample's place and time.
@@ -88,7 +87,6 @@ pub proof fn there_are_no_shortcuts(past: Past, unit: Int, way: Int, at: Int, go
   claim progress_between(past, unit, at, goal.at) > way
   decreases goal.at - at
 
-  unfold could_reach(past, unit, way, at, goal)
   rest = max(way - progress(past, unit, at), 0)
   if at < goal.at and could_reach(past, unit, rest, at + 1, goal) {
     there_are_no_shortcuts(past, unit, rest, at + 1, goal)

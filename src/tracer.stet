@@ -35,15 +35,7 @@ pub fn Tracer.new(plan: Layout, interval: Int) -> Tracer {
     if past.is_true() and identical(past.plan, plan) { result.is_current(past) }
   }
 
-  first = Plant(plan)
-  prove identical(history.first_state(plan), some(first))
-  prove every past: Past {
-    if past.is_true() and identical(past.plan, plan) { past.has(first) }
-  } by {
-    unfold past.is_true()
-  }
-
-  Tracer { plan, interval, checkpoints: [first] }
+  Tracer { plan, interval, checkpoints: [Plant(plan)] }
 }
 
 // Call this when the log has changed at or after a time.
@@ -59,7 +51,6 @@ pub fn Tracer.forget_after(edit self, changed: Second) {
   claim every i, plant in old @checkpoints { plant.at > changed or i < @checkpoints.size }
 
   @checkpoints.truncate(@checkpoint_at_or_before(max(changed, @plan.start)) + 1)
-  prove every plant in @checkpoints { plant.at <= max(changed, @plan.start) }
   prove every was: Past {
     every now: Past {
       every plant in @checkpoints {
@@ -105,7 +96,6 @@ pub fn Tracer.trace<E: Copy>(
 
   var index = @checkpoint_at_or_before(at)
   while @checkpoints.size <= index {
-    invariant identical(@plan, old @plan) and @interval == old @interval
     invariant every past: Past {
       if (old self).is_current(past) and is_read_from(past) { @is_current(past) }
     }
@@ -122,8 +112,6 @@ pub fn Tracer.trace<E: Copy>(
   prove identical(first_trail(@plan, sampled, spot), some(sample))
   trail.rewind(@plan, latest)
   while index > 0 and not trail.is_finished() {
-    invariant trail.is_whole(@plan) and index < @checkpoints.size
-    invariant trail.is_finished() or trail.at == @checkpoints[index].at
     invariant every past: Past {
       if (old self).is_current(past) and is_read_from(past) {
         @is_current(past)
@@ -144,8 +132,6 @@ pub fn Tracer.trace<E: Copy>(
   prove identical(last_findings(trail, @plan), some(findings))
   prove every past: Past {
     if identical(past.plan, @plan) { identical(end_of_search(past, trail), some(trail)) }
-  } by {
-    unfold end_of_search(past, trail)
   }
 
   findings

@@ -3,7 +3,6 @@
 part plain, proofs/route, proofs/trail
 
 import ./amounts { Mass, Meters, Name, Second }
-import ./belt
 import ./blend { Blend, Credit, Division }
 import ./dye { Dye, Parts, is_portion, portion, whole }
 import ./entries { TimedAction }
@@ -87,8 +86,6 @@ pub fn Film.record(edit plant: Plant, plan: Layout, actions: [TimedAction], unti
   from = plant.at
   var carried = List<Mass>(), drawn = List<Mass>(), next: Size = 0
   while plant.at < until {
-    invariant from <= plant.at <= until
-    invariant plant.fits(plan) and entries.begins_second(actions, next, plant.at)
     invariant carried.size == (plant.at - from) * plan.links.size
       and drawn.size == (plant.at - from) * plan.units.size
     invariant every past: Past {
@@ -98,12 +95,10 @@ pub fn Film.record(edit plant: Plant, plan: Layout, actions: [TimedAction], unti
     }
 
     next = plant.step_from(plan, actions, next)
-    proof frames_grow(carried, drawn, plant, plan, from)
     carried.extend(plant.carried)
     drawn.extend(plant.drawn)
   }
 
-  proof tips_stay_in_order(actions)
   prove every at in from..until {
     logged_at(tips_in(actions), at) == tips_in(logged_at(actions, at))
   } by {
@@ -155,7 +150,6 @@ pub fn Trail.new(plan: Layout, plant: Plant, spot: Spot) -> Trail {
   ahead = mass_ahead_of(plan, plant, spot)
   var dyes = List<Dye>()
   for index, unit in plan.units {
-    invariant dyes.size == index
     invariant if plant.fits(plan) {
       every i, dye in dyes { is_first_dye(dye, plan, plant, spot, i) }
     }
@@ -216,30 +210,10 @@ pub fn Trail.rewind(edit self, plan: Layout, film: Film) {
 
     second = @at - 1
     var tips_start = tips_end
-    while tips_start > 0 and film.tips[tips_start - 1].at == second {
-      invariant 0 <= tips_start <= tips_end
-        and every i in tips_start..tips_end { film.tips[i].at == second }
-
-      tips_start -= 1
-    }
+    while tips_start > 0 and film.tips[tips_start - 1].at == second { tips_start -= 1 }
 
     proof history.one_second_is_a_range(film.tips, tips_start, tips_end, second)
-    spec later = self
-    movement = film.movement(plan, second)
-    tips = film.tips[tips_start..tips_end]
-    @undo_second(plan, movement, tips)
-    prove identical(earlier_trail(later, plan, movement.carried, movement.drawn, tips), some(self))
-    prove every past: Past {
-      if identical(past.plan, plan) and film.shows(past) {
-        identical(end_of_search(past, self), end_of_search(past, later))
-      }
-    } by {
-      prove movement.carried == past.state(later.at).carried
-        and movement.drawn == past.state(later.at).drawn
-      prove tips == tips_in(logged_at(past.log, second))
-      unfold end_of_search(past, later)
-    }
-
+    @undo_second(plan, film.movement(plan, second), film.tips[tips_start..tips_end])
     tips_end = tips_start
   }
 }
@@ -250,7 +224,6 @@ fn Trail.undo_second(edit self, plan: Layout, movement: Movement, tips: [TimedAc
   claim @undoes(old self, plan, movement.carried, movement.drawn, tips)
 
   for index, unit in plan.units {
-    invariant @adds_up(plan) and @at == old @at
     invariant every link, parts in @returned { plan.links[link].to < index or parts == 0 }
     invariant @only_retraces(old self, plan, movement.carried, tips)
     invariant every i, dye in @dyes {
@@ -265,7 +238,6 @@ fn Trail.undo_second(edit self, plan: Layout, movement: Movement, tips: [TimedAc
   }
 
   for index, unit in plan.units {
-    invariant @adds_up(plan) and @at == old @at
     invariant every link, parts in @returned { plan.links[link].from >= index or parts == 0 }
     invariant @only_retraces(old self, plan, movement.carried, tips)
     invariant every i, dye in @dyes {
@@ -366,7 +338,6 @@ fn Trail.undo_discharge(edit self, plan: Layout, index: Size, unit: Unit, moveme
 
   var parts: Parts = 0
   for done, outlet in unit.outlets {
-    invariant @returned.size == old @returned.size
     invariant parts == total_through(unit.outlets[..done], old @returned)
     invariant parts + @returned.sum() == (old @returned).sum()
     invariant every link, left in @returned {

@@ -141,19 +141,6 @@ proof fn a_sample_is_on_time(past: Past, trail: Trail, goal: Goal) {
   require past.is_true(), past.plan.start <= goal.at <= past.end()
   require trail.at == goal.at, trail.is_just_taken(past.plan, past.state(goal.at), goal.spot)
   claim trail.is_on_time(past, goal)
-
-  history.states_are_on_time(past, goal.at)
-  prove every unit in 0..past.plan.units.size {
-    every way in 0..=longest_way(kind_of(past.plan, unit), past.state(goal.at).units[unit]) {
-      could_reach(past, unit, way, goal.at, goal)
-        or trail.dyes[unit].depth() <= ore_within(past.state(goal.at).units[unit], way)
-    }
-  } by {
-    unfold could_reach(past, unit, way, goal.at, goal)
-    if past.state(goal.at).units[unit].belt is some(conveyor) {
-      belt.more_may_fall(conveyor, way_from(past.plan, goal.spot) + 1, way)
-    }
-  }
 }
 
 // What `Plant.follows` says of one unit, in terms of the way that its ore has to go.
@@ -181,7 +168,6 @@ proof fn a_unit_keeps_its_order(past: Past, unit: Int, at: Int) {
   history.each_state_follows(past, at)
   actions = logged_at(past.log, at)
   unfold after.follows(before, past.plan, actions)
-  prove tipped_into(tips_in(actions), unit) == tipped_into(actions, unit)
 }
 
 proof fn arrivals_are_on_time(past: Past, later: Trail, unit: Int, goal: Goal) {
@@ -201,13 +187,7 @@ proof fn arrivals_are_on_time(past: Past, later: Trail, unit: Int, goal: Goal) {
     could_reach(past, unit, way_on_landing(past, unit, at), later.at, goal)
   }
 
-  if 0 <= unit < past.plan.units.size {
-    a_unit_keeps_its_order(past, unit, at)
-    prove later.is_on_time_in(past, unit, goal)
-    prove 0
-      <= way_on_landing(past, unit, at)
-      <= longest_way(kind_of(past.plan, unit), past.state(later.at).units[unit])
-  }
+  if 0 <= unit < past.plan.units.size { a_unit_keeps_its_order(past, unit, at) }
 }
 
 spec fn Trail.is_second_before(self, later: Trail, past: Past) -> Bool {
@@ -238,11 +218,7 @@ proof fn a_unit_stays_on_time(
 
   after = past.state(later.at)
   tips = tips_in(logged_at(past.log, earlier.at))
-  rest = max(way - progress(past, unit, earlier.at), 0)
   a_unit_keeps_its_order(past, unit, earlier.at)
-  unfold could_reach(past, unit, way, earlier.at, goal)
-  prove not could_reach(past, unit, rest, later.at, goal)
-  prove later.is_on_time_in(past, unit, goal)
   prove earlier.has_undone(later, past.plan, unit, after.carried, after.drawn, tips)
   prove every link in past.plan.links {
     if later.is_in_arrivals(past.plan, link.to, after.carried, tips) {
@@ -262,9 +238,6 @@ proof fn a_second_stays_on_time(past: Past, earlier: Trail, later: Trail, goal: 
   tips = tips_in(logged_at(past.log, earlier.at))
   history.each_state_follows(past, earlier.at)
   prove every unit in 0..past.plan.units.size { earlier.is_on_time_in(past, unit, goal) } by {
-    a_unit_keeps_its_order(past, unit, earlier.at)
-    prove later.is_on_time_in(past, unit, goal)
-    prove earlier.has_undone(later, past.plan, unit, after.carried, after.drawn, tips)
     prove every way in 0..=longest_way(kind_of(past.plan, unit), before.units[unit]) {
       could_reach(past, unit, way, earlier.at, goal)
         or earlier.dyes[unit].depth() <= ore_within(before.units[unit], way)
@@ -279,7 +252,6 @@ proof fn a_second_stays_on_time(past: Past, earlier: Trail, later: Trail, goal: 
       could_supply(past, load, goal)
     }
   } by {
-    prove past.log.has(tip) and tip.at == earlier.at
     if tip.action is :tip(place, _) { arrivals_are_on_time(past, later, place, goal) }
   }
 }
@@ -289,7 +261,6 @@ proof fn a_search_stays_on_time(past: Past, trail: Trail, goal: Goal) {
   claim if end_of_search(past, trail) is some(end) { end.is_on_time(past, goal) }
   decreases trail.at
 
-  unfold end_of_search(past, trail)
   after = past.state(trail.at)
   tips = tips_in(logged_at(past.log, trail.at - 1))
   if not trail.is_finished()

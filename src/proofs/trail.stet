@@ -21,27 +21,6 @@ spec fn has_frames(carried: [Mass], drawn: [Mass], past: Past, from: Int, until:
   }
 }
 
-proof fn frames_grow(carried: [Mass], drawn: [Mass], plant: Plant, plan: Layout, from: Int) {
-  require plant.fits(plan), from < plant.at
-  require carried.size == (plant.at - 1 - from) * plan.links.size,
-    drawn.size == (plant.at - 1 - from) * plan.units.size
-  claim every past: Past {
-    if identical(past.plan, plan)
-        and past.has(plant)
-        and has_frames(carried, drawn, past, from, plant.at - 1) {
-      has_frames(carried + plant.carried, drawn + plant.drawn, past, from, plant.at)
-    }
-  }
-
-  prove has_frame(carried + plant.carried, plant.at - 1 - from, plant.carried, plan.links.size)
-  prove has_frame(drawn + plant.drawn, plant.at - 1 - from, plant.drawn, plan.units.size)
-}
-
 proof fn tips_of_one_second(actions: [TimedAction], at: Int) {
   claim logged_at(tips_in(actions), at) == tips_in(logged_at(actions, at))
-}
-
-proof fn tips_stay_in_order(actions: [TimedAction]) {
-  require entries.is_by_time(actions)
-  claim entries.is_by_time(tips_in(actions))
 }
