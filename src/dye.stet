@@ -49,7 +49,7 @@ pub spec fn Dye.total(self) -> Int { parts_in(@bands.items()) }
 
 pub spec fn Dye.mass(self) -> Int { mass_in(@bands.items()) }
 
-spec fn Dye.lead(self) -> Int { lead_of(@bands.items()) }
+pub spec fn Dye.lead(self) -> Int { lead_of(@bands.items()) }
 
 pub spec fn Dye.depth(self) -> Int {
   claim 0 <= result <= @mass()

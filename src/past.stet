@@ -22,6 +22,7 @@ pub spec fn Past.is_true(self) -> Bool {
   opaque
   identical(first_state(@plan), some(@states[0])) and every at in @plan.start..@end() {
     @state(at).fits(@plan)
+      and next_state(@state(at), @plan, logged_at(@log, at)) returns _
       and identical(next_state(@state(at), @plan, logged_at(@log, at)), some(@state(at + 1)))
   }
 }

@@ -142,16 +142,32 @@ pub spec fn Trail.is_whole(self, plan: Layout) -> Bool {
   @adds_up(plan) and every parts in @returned { parts == 0 }
 }
 
+// Whether a unit has the whole sample, with just this much ore ahead of it.
+spec fn is_taken_behind(dye: Dye, ahead: Int) -> Bool {
+  dye.total() == whole and (dye.is_mixed or (dye.lead() == ahead and dye.depth() == ahead + 1))
+}
+
 // Takes a sample from the plant as it stands.
 pub fn Trail.new(plan: Layout, plant: Plant, spot: Spot) -> Trail {
   claim result.is_whole(plan) and result.at == plant.at
   claim if plant.fits(plan) { result.is_just_taken(plan, plant, spot) }
+
+  // A sample only starts out as unlogged if the log has no ore at its spot. Otherwise it's in the
+  // ore that's there.
+  claim match mass_ahead_of(plan, plant, spot) {
+    none => result.unlogged == whole
+    some(mass) => result.dyes.get(spot.unit) is some(dye) and is_taken_behind(dye, mass)
+  }
 
   ahead = mass_ahead_of(plan, plant, spot)
   var dyes = List<Dye>()
   for index, unit in plan.units {
     invariant if plant.fits(plan) {
       every i, dye in dyes { is_first_dye(dye, plan, plant, spot, i) }
+    }
+
+    invariant if index > spot.unit and ahead is some(mass) {
+      dyes.get(spot.unit) is some(dye) and is_taken_behind(dye, mass)
     }
 
     invariant dyes.sum(dye => dye.total())
@@ -270,6 +286,8 @@ fn Trail.undo_arrival(
   claim every link, parts in @returned { unit.inlets.has(link) or parts == (old @returned)[link] }
   claim every other, dye in @dyes { other == index or identical(dye, (old @dyes)[other]) }
   claim (old @credits).is_prefix_of(@credits)
+
+  // The ore that landed is taken back, and only the sample's parts in that go anywhere.
   claim lacks_arrivals(
     @dyes[index],
     (old @dyes)[index],
@@ -277,6 +295,8 @@ fn Trail.undo_arrival(
   )
   claim (old self).is_in_arrivals(plan, index, movement.carried, tips)
     or (@credits == old @credits and @returned == old @returned)
+
+  // Each inlet and each truck gets its share of them by weight.
   claim {
     division = Division {
       parts: (old @dyes)[index].total() - @dyes[index].total(),
@@ -318,6 +338,8 @@ fn Trail.undo_discharge(edit self, plan: Layout, index: Size, unit: Unit, moveme
 
   claim every other, dye in @dyes { other == index or identical(dye, (old @dyes)[other]) }
   claim index < movement.drawn.size
+
+  // The ore that left is put back at the outlet, and only has parts if an outlet returned some.
   claim {
     (dye, was, drawn) = (@dyes[index], (old @dyes)[index], movement.drawn[index])
     dye.is_mixed == was.is_mixed
@@ -327,6 +349,7 @@ fn Trail.undo_discharge(edit self, plan: Layout, index: Size, unit: Unit, moveme
         or (drawn > 0 and any outlet in unit.outlets { (old @returned)[outlet] > 0 }))
   }
 
+  // Those are divided by weight between the logged ore and the unlogged.
   claim if outflow > 0 {
     is_portion(
       @dyes[index].total() - (old @dyes)[index].total(),
