@@ -192,7 +192,7 @@ fn Stretch.overhang(self, odometer: Size, position: Size) -> Int { odometer - @b
 
 fn Stretch.mass_in_front(self, distance: Int) -> Mass {
   require 0 <= distance < @length
-  claim result < @mass
+  claim result < @mass and result == @mass * distance / @length
 
   @mass.mul_div(distance, @length, :floor) else never
 }

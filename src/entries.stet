@@ -47,9 +47,7 @@ pub spec fn begins_second(actions: [TimedAction], position: Int, at: Int) -> Boo
 
 // Whether some actions are in order of time, from one time until just before another.
 pub fn are_in_order(actions: [TimedAction], from: Second, until: Second) -> Bool {
-  claim if result {
-    is_by_time(actions) and every timed in actions { from <= timed.at < until }
-  }
+  claim result == (is_by_time(actions) and every timed in actions { from <= timed.at < until })
 
   var earliest = from
   for timed in actions {
