@@ -65,18 +65,25 @@ A sample's reply is at most 1,400 bytes. After `OK` comes the expected grade, wi
 A refusal is `ERR`, a word and a sentence. After `busy` or `down`, try again later. The other words are `command`, `usage`, `value`, `place`, `early` (before the start), `future` (over five minutes ahead), `conflict` (that revision has other values), `stale` (a later one is logged) and `plant` (the plant's file no longer fits the log).
 
 ## How it works
-src/plant.stet runs the log forward a second at a time, to find how much ore moved where. src/trail.stet then follows the sample backward through those movements. src/tracer.stet keeps a checkpoint for every six hours, so that a search replays only the time that the sample's ore spent in the plant.
+src/plant.stet runs the log forward a second at a time, to find how much ore moved where. src/trail.stet then follows the sample backward through those movements. src/tracer.stet keeps a checkpoint for every six hours, so that a search replays only the time that the sample's ore spent in the plant. Three files are only there for claims to refer to: src/past.stet says what a log means, src/plain.stet is the search without checkpoints, and src/route.stet says when ore could have arrived. The longer proofs are in src/proofs/.
 
 With a year of readings each minute (1.6 million entries), the example plant took 30 ms to trace a sample from its tails, in under 70 MB. The first trace after a restart replays the whole log, which took 2.3 s. The largest plant takes about 0.4 s for each day that it replays. Samples are traced one at a time, and loggers are answered meanwhile. Checkpoints stay in memory, and grow by about 35 KB a year for each second that ore spends on belts.
 
 ## What's proved and what's tested
-Proved:
-- A report's shares total exactly 100%, and none is negative. Grouping the small sources loses nothing, and rounding moves no share by as much as 0.01%.
-- The grade is the weighted mean of the known grades among the loads that were found, to the nearest 0.001.
-- A belt that doesn't move gives up nothing, and nothing on it shifts. A belt that moves loses no ore and makes none. No part of one second's feed falls off, or is found at a position, before its front edge has been carried that far.
-- Following a sample back through one unit loses none of it, and makes none.
-- The rule for revisions: only a later one replaces an entry, and only an exact repeat is confirmed without being saved.
+Proved, for every plant and every log:
+- **Nothing is found early.** A search only credits a load that's in the log, was tipped before the sample was taken, and had a route to it in time. That route goes the whole length of each belt at its logged speeds, waits in each bin for the ore ahead of it, takes at least a second in each unit, and only uses a link while that's carrying ore.
+- **A stopped belt holds its load.** From a logged speed of 0 until a reading starts it again, nothing leaves a belt and nothing on it shifts. A moving belt loses no ore and makes none. Each second's feed starts to fall off no sooner than its front edge passes the head, and is all off once its back edge gets there.
+- **The plant follows its log.** A reading holds until the next, a meter carries its logged rate, and an overflow carries what's above its level. A unit's stock changes by just what arrived and what was drawn.
+- **Bins keep their order, and tanks mix.** In a search, a bin's latest arrival is behind all its other ore, and a tank's arrival gets its share of the sample by weight. So does each inlet and truck that fed a unit in the same second, and any unlogged ore. No part of the sample is lost or made, and at most a millionth isn't followed to the end.
+- **A report says what the search found.** Its shares total exactly 100%, and each is within 0.01 of what was found for that load, origin or kind of unknown ore. The 16 largest sources with at least 0.1% are named, and the rest are `small`. Each grade is the weighted mean of the known grades, to the nearest 0.001, and the percentage that has a grade is to the nearest 0.01.
+- **Checkpoints don't change an answer.** It's the one that a search with no checkpoints gives. That still holds after any late entry or correction, if the tracer is told a time that's no later than the change.
+- **The log keeps what it confirms.** An entry only gets `OK` once the store has saved it, and no other entry changes. The log takes it unless a later revision is logged, or the same one with other values. The log has one load for a ticket, and one reading for a gauge and a second. No change can remove an entry, replace it without a later revision, or leave the hours that it affects unmarked. No request is carried out until its token has passed.
 
-Checked on every trace: the parts of the sample that were found add up to the whole.
+Where those proofs stop:
+- They cover the calls that return. That a search never panics is only tested, on generated plants with the smallest and largest amounts.
+- Those about a search suppose that it's given what's logged, and told of each change. src/desk.stet does that, by reading the log back by time and passing on the first marked hour. That's only tested, against fresh answers, with generated corrections and with writes that race a trace.
+- That ore isn't found *late* is proved for one belt or one bin at a time, and tank mixing for one second. The shares over a whole route are only tested, against a plain model that runs forward.
+- Reading a request, reading the links and amounts in the plant's file, printing a report and sending it to the right station are only tested.
+- They take the word of Stet's libraries for the store and for checking a token. That a confirmed entry survives crashes and disk faults is only tested.
 
-The rest is only tested. That includes the whole plant's behavior: that ore arrives neither early nor late, that bins keep their order and that tanks mix. Those are compared with a plain model that runs forward. It also includes adding up by origin, printing the report, noticing late entries, and keeping confirmed entries through crashes and disk faults.
+Checked at run time as well: the parts that a search found add up to the whole sample, the entries that it replays are in order of time, and each change to the log keeps the rules above.
