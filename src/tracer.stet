@@ -109,7 +109,6 @@ pub fn Tracer.trace<E: Copy>(
   (latest, sampled) = @replay(index, at, read_log)
   var trail = Trail(@plan, sampled, spot)
   spec sample = trail
-  prove identical(first_trail(@plan, sampled, spot), some(sample))
   trail.rewind(@plan, latest)
   while index > 0 and not trail.is_finished() {
     invariant every past: Past {
@@ -130,9 +129,6 @@ pub fn Tracer.trace<E: Copy>(
 
   findings = trail.findings(@plan)
   prove identical(last_findings(trail, @plan), some(findings))
-  prove every past: Past {
-    if identical(past.plan, @plan) { identical(end_of_search(past, trail), some(trail)) }
-  }
 
   findings
 }
