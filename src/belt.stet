@@ -123,6 +123,11 @@ pub fn Belt.advance(edit self, distance: Size) -> Mass {
     wholly_boarded_by(loaded, reading + further) >= (old self).must_fall(distance + further)
   }
 
+  // The ore that may fall now, or in a later move, was already due before this one.
+  prove every further in 0..=@length {
+    boarded_before(loaded, reading + further) <= (old self).may_fall(distance + further)
+  }
+
   var fallen: Mass = 0
   while @stretches.first() is some(first) and first.overhang(@odometer, @length) >= first.length {
     invariant fallen + total(@stretches.items()) == total(loaded)
@@ -154,6 +159,12 @@ pub fn Belt.advance(edit self, distance: Size) -> Mass {
   prove every further in 0..=@length {
     cut + wholly_boarded_by(@stretches.items(), reading + further)
       >= wholly_boarded_by(uncut, reading + further)
+  }
+
+  // The cut comes from ore that had passed the head, so it was due however far the belt went on.
+  prove every further in 0..=@length {
+    cut + boarded_before(@stretches.items(), reading + further)
+      <= boarded_before(uncut, reading + further)
   }
 
   fallen + cut
