@@ -24,16 +24,16 @@ def stamp(second):
     return (START + datetime.timedelta(seconds=second)).strftime("%Y-%m-%dT%H:%M:%SZ")
 
 
-def launch(name, units):
+def launch(name, units, **settings):
     pathlib.Path("plant.json").write_text(json.dumps({"start": stamp(0), "units": units}))
     options = ["--listen", f"127.0.0.1:{PORT}", "--plant", "plant.json", "--data", name]
-    environment = {**os.environ, "TOKENS": f"test:{TOKEN}"}
+    environment = {**os.environ, "TOKENS": f"test:{TOKEN}", **settings}
     return subprocess.Popen([os.environ["PROGRAM"], *options], env=environment, stdout=subprocess.PIPE)
 
 
 @contextlib.contextmanager
-def serving(name, units):
-    server = launch(name, units)
+def serving(name, units, **settings):
+    server = launch(name, units, **settings)
     try:
         assert server.stdout.readline().startswith(b"listening")
         yield
@@ -107,12 +107,17 @@ def long_log(days):
         assert trace(f"ORIGINS tails {stamp(end)}") == before
 
 
-def largest_plant():
-    """100 tanks and 200 meters, all at the highest rate, in a ring that no ore ever leaves."""
-    units = [
+def ring():
+    """100 tanks and 200 meters, in a ring that no ore ever leaves."""
+    return [
         {"kind": "tank", "name": f"t{i}", "opening_tons": 100_000_000, "metered_to": [f"t{(i + k) % 100}" for k in (1, 2)]}
         for i in range(100)
     ]
+
+
+def largest_plant():
+    """Every meter runs at the highest rate."""
+    units = ring()
     with serving("largest", units):
         log([f"FLOW {unit['name']} {to} {stamp(0)} 100000" for unit in units for to in unit["metered_to"]])
         log([f"LOAD L{i} t{i % 100} {stamp(i)} 10000 1000000 pit" for i in range(10_000)])
@@ -131,6 +136,20 @@ def largest_plant():
             assert station.recv(2000).startswith(b"t ERR busy")
 
 
+def short_of_memory():
+    """Going back through six hours of the ring takes over 48 MB. A few minutes of it takes little."""
+    with serving("short", ring(), STET_MEMORY="48M"), connect() as stations:
+        stations.settimeout(20)
+        samples = {"before": 600, "large": DAY, "again": DAY, "after": 1}
+        for tag, second in samples.items():
+            stations.send(f"{TOKEN} {tag} TRACE t0 {stamp(second)}".encode())
+
+        replies = dict(stations.recv(2000).decode().split(" ", 1) for _ in samples)
+        answer = "OK\ngrade ? g/t for 0.00%\n100.00% unknown opening-stock\n"
+        refusal = "ERR down the server couldn't do that, so send it again later\n"
+        assert replies == {"before": answer, "large": refusal, "again": refusal, "after": answer}, replies
+
+
 def bad_plant():
     assert launch("bad", [{"kind": "belt", "name": "cv", "meters": 5, "to": "nowhere"}]).wait(10) == 2
     assert launch("bad", [{"kind": "bin", "name": "rom", "opening_tonnes": 5}]).wait(10) == 2
@@ -138,4 +157,5 @@ def bad_plant():
 
 long_log(int(sys.argv[1]) if len(sys.argv) > 1 else 14)
 largest_plant()
+short_of_memory()
 bad_plant()
