@@ -147,6 +147,7 @@ fn log_shift() {
 
 const all_a = "OK\ngrade 1.000 g/t for 100.00%\n100.00% load A north 1.000"
 const all_b = "OK\ngrade 3.000 g/t for 100.00%\n100.00% load B south 3.000"
+const all_opening = "OK\ngrade ? g/t for 0.00%\n100.00% unknown opening-stock"
 const all_unlogged = "OK\ngrade ? g/t for 0.00%\n100.00% unknown unlogged"
 
 test "a sample is traced to its loads or their origins" {
@@ -237,6 +238,27 @@ test "stations that ask at once each get the answer to their own question" {
       () => tasks.map_index(3, i => ask("TRACE {places[i]} 2027-03-01T00:00:01Z", "client-{i}")),
     )
     expect replies == [all_a, all_unlogged, all_a]
+  })
+}
+
+test "wherever a search is stopped, every station hears, and only that question is refused" {
+  with_server(() => {
+    expect ask("LOAD A rom 2027-03-01T00:00:00Z 60 1 north") == "OK"
+    questions = ["rom", "cv1", "rom", "mill"].map(place => "TRACE {place} 2027-03-01T00:00:01Z")
+    answers = [all_a, all_unlogged, all_a, all_opening]
+    since = checkpoint()
+    replies =
+      simulate(only: [:task_panic], () => tasks.map_index(4, i => ask(questions[i], "client-{i}")))
+
+    var refused = Set<Text>()
+    for i, reply in replies {
+      if reply == answers[i] { continue }
+      expect reply == "ERR {rejection.Rejection.down.describe()}"
+      refused.add(questions[i])
+    }
+
+    expect refused.size <= since.log_lines().count(line => line.contains("a trace was stopped"))
+    for i, question in questions { expect ask(question) == answers[i] }
   })
 }
 
