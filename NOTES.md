@@ -29,3 +29,4 @@ SPEC.md is a brief, so these were decided without the owner.
 - A share that rounds to 0.00% isn't listed.
 - The plant's file applies to the whole log, so correcting a belt's length corrects past answers. After a rebuild, move `start` forward and give new opening stocks. Earlier entries are then ignored, so each belt and meter needs a fresh reading.
 - Up to 256 samples wait their turn, and any more get `ERR busy`.
+- A search that runs out of memory gets `ERR down`, and the samples behind it are still answered.

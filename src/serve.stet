@@ -1,7 +1,6 @@
 // Receives datagrams, and answers each with one of its own.
 import error
 import net
-import queue
 import tasks
 import server/auth
 import server/config
@@ -16,29 +15,22 @@ import ./logbook { database }
 import ./protocol
 import ./rejection { Rejection }
 import ./trail { Spot }
+import ./waitlist { Caller, Waitlist }
 
 const max_request_size = 1_024
 const max_requests_at_once = 1_024
-const max_waiting_samples = 256
 const max_clock_error = 5m  // How far a client's clock may run ahead of the server's.
 
 pub data Server { socket: net.Socket, tokens: config.Tokens, layout: Layout }
 
 data Datagram { sender: net.Peer, bytes: List<u8> }
 
-// Where a reply goes.
-data Caller { peer: net.Peer, tag: Text }
-
 // Samples wait here for the one task that traces them, so that they can't crowd out the loggers.
-shared port Waiting = queue.Queue<(Caller, Question)> { handle }
-
-fn waiting(take request: queue.Request<(Caller, Question)>) -> queue.Response<(Caller, Question)> {
-  Waiting.handle(request)
-}
+shared port Waiting = Waitlist { add, take_next, askers, mark_answered }
 
 // Returns when it's canceled, or when the socket fails.
 pub fn Server.run(self) {
-  with Waiting = queue.Queue<(Caller, Question)>.new(max_waiting_samples) {
+  with Waiting = Waitlist() {
     tasks.cancel_when(() => @receive_requests(), () => @keep_tracing())
   }
 }
@@ -95,9 +87,7 @@ fn Server.carry_out(self, caller: Caller, words: [Str]) fails Rejection {
     :trace(sample, grouping) => {
       @check_time(sample.at)
       spot = Spot.find(@layout, sample.place, sample.meters)
-      if not queue.try_put(waiting, (caller, Question { spot, at: sample.at, grouping })) {
-        fail :busy
-      }
+      if not Waiting.add(caller, Question { spot, at: sample.at, grouping }) { fail :busy }
     }
   }
 }
@@ -125,22 +115,27 @@ fn save(entry: Entry, revision: Revision) fails Rejection {
 
 // ## Samples
 
-// A panic loses only the checkpoints, and the replies to samples that will be sent again.
+// If a search panics or runs out of memory, its question is refused and the checkpoints are lost.
 fn Server.keep_tracing(self) {
   while not tasks.is_canceled() {
-    tasks.isolated(() => @trace_samples()) catch stop { Log.line("a trace was stopped: {stop}") }
+    tasks.isolated(() => @trace_samples()) catch stop {
+      Log.line("a trace was stopped: {stop}")
+      @tell_askers(refusal(:down))
+    }
   }
 }
 
-// A station repeats its question while it waits, so each one in a batch is only worked out once.
 fn Server.trace_samples(self) {
   var desk = Desk(@layout)
-  while queue.pop_many(waiting, max_waiting_samples) is :ok(batch) {
-    for question, repeats in batch.group_by(((_, question)) => question) {
-      text = ("OK\n{desk.answer(question).text()}") catch reason { refusal(reason) }
-      for (caller, _) in repeats { @reply(caller, text) }
-    }
+  while waitlist.added.wait_for_item(() => Waiting.take_next()) is :ok(question) {
+    text = ("OK\n{desk.answer(question).text()}") catch reason { refusal(reason) }
+    @tell_askers(text)
   }
+}
+
+fn Server.tell_askers(self, text: Str) {
+  for caller in Waiting.askers() { @reply(caller, text) }
+  Waiting.mark_answered()
 }
 
 // ## Replies

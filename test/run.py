@@ -128,7 +128,6 @@ def largest_plant():
         # away, and the server still stops when it's told to.
         with connect() as station:
             station.send(f"{TOKEN} t TRACE t0 {stamp(900 * DAY)}".encode())
-            # The first hundred may leave the queue along with that search, so it takes four to fill it.
             for second in range(4):
                 for _ in range(100):
                     station.send(f"{TOKEN} t TRACE t0 {stamp(second)}".encode())
