@@ -57,6 +57,14 @@ test "a datagram without a valid token gets no reply, and changes nothing" {
   })
 }
 
+test "a request that isn't UTF-8 is refused, and not ignored" {
+  with_server(() => {
+    // The origin ends with an é in Latin-1.
+    latin: List<u8> = concat(["{token} r1 {load("T1", 90)}", [0xe9]])
+    expect exchange("a", latin) == "r1 ERR value the origin is malformed or out of range\n"
+  })
+}
+
 test "an entry has to name a real place, and a time between the start and now" {
   with_server(() => {
     expect ask("LOAD T1 pit 2027-03-01T08:00:00Z 90 2 north").starts_with("ERR place")
