@@ -41,6 +41,13 @@ test "a sample's location may have a position" {
   expect read(each("TRACE mill", "TRACE mill {at} 1")) fails :usage("TRACE place[@meters] time")
 }
 
+test "whatever follows a token and a tag, they can be read" (rest: List<u8>) {
+  datagram = concat(["secret q1 ", rest])
+  expect open_envelope(datagram) is some(envelope)
+    and envelope.token == "secret"
+    and envelope.tag == "q1"
+}
+
 test "no datagram makes the parser panic" (datagram: List<u8>) {
   envelope = open_envelope(datagram) else return
   _ = parse(envelope.words) catch _ { return }

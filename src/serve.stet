@@ -62,6 +62,11 @@ fn Server.handle(self, datagram: Datagram) {
   claim before Server.reply { auth.verify_token returned some(_) }
   claim never uses network except [Server.reply]
 
+  // Once its token has passed, a request is never ignored.
+  claim after auth.verify_token returned some(_) {
+    Server.reply called or Waiting.add returned true
+  }
+
   envelope = protocol.open_envelope(datagram.bytes) else return
   if auth.verify_token(credentials.any_from_text(envelope.token), @tokens) is none { return }
 
