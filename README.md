@@ -38,7 +38,7 @@ The plant's file is JSON, like example/plant.json. `start` is when the log begin
 Each unit in `metered_to` gets a logged flow. An `overflow` gets whatever that leaves above `above_tons`, so a train of tanks needs no meters.
 
 ## The protocol
-A request is one datagram of up to 1,024 bytes, with the words `TOKEN TAG COMMAND ARGUMENTS`. The token is one from TOKENS, which holds `name:token` pairs with commas between them. The tag is yours to choose, and the reply begins with it. A datagram without a valid token and tag gets no reply. Every request is safe to repeat, so send it again until it's answered.
+A request is one datagram of up to 1,024 bytes, with the words `TOKEN TAG COMMAND ARGUMENTS`. The token is one from TOKENS, which holds `name:token` pairs with commas between them. The tag is yours to choose, and the reply begins with it. A datagram that's longer, or lacks a valid token and tag, gets no reply. Every request is safe to repeat, so send it again until it's answered.
 
 | Command | Meaning |
 |-|-|

@@ -5,20 +5,25 @@ import ./rejection { Rejection }
 import ./report { Grouping }
 
 // The reply begins with the tag, so that a client can tell which request it answers.
-pub data Envelope { token: Str, tag: Name, words: List<Str> }
+pub data Envelope { token: Str, tag: Name, words: List<Text> }
 
 // `meters` is a position on a belt, from its tail.
 pub data Sample { place: Name, meters: Meters?, at: Second }
 
 pub type Request = log(Entry, Revision) | trace(Sample, Grouping)
 
+// Bytes that aren't UTF-8 spoil only their own word, which `parse` then refuses.
 pub fn open_envelope(datagram: [u8]) -> Envelope? {
-  words = (try datagram.utf8()).words().list()
+  words = datagram.words().list()
   if words.size < 2 { return none }
-  Envelope { token: words[0], tag: try Name.of(words[1]), words: copy words[2..] }
+  Envelope {
+    token: try words[0].utf8(),
+    tag: try Name.of(try words[1].utf8()),
+    words: words[2..].map(word => word.utf8_lossy()),
+  }
 }
 
-pub fn parse(words: [Str]) -> Request fails Rejection {
+pub fn parse(words: [Text]) -> Request fails Rejection {
   match words.first() else "" {
     "LOAD" => parse_load_entry(words)
     "SPEED" => parse_speed_entry(words)
@@ -29,7 +34,7 @@ pub fn parse(words: [Str]) -> Request fails Rejection {
   }
 }
 
-fn parse_load_entry(words: [Str]) -> Request fails Rejection {
+fn parse_load_entry(words: [Text]) -> Request fails Rejection {
   [_, ticket, place, at, tons, grade, origin, ..] =
     words else fail :usage("LOAD ticket place time tons grade origin [revision]")
   load = Load {
@@ -43,20 +48,20 @@ fn parse_load_entry(words: [Str]) -> Request fails Rejection {
   :log(Entry { at: second(at), event: :tip(load) }, revision(words[7..]))
 }
 
-fn parse_speed_entry(words: [Str]) -> Request fails Rejection {
+fn parse_speed_entry(words: [Text]) -> Request fails Rejection {
   [_, belt, at, speed, ..] = words else fail :usage("SPEED belt time meters-a-second [revision]")
   event = Event.speed(name(belt, "belt"), parse_speed(speed) else fail :value("speed"))
   :log(Entry { at: second(at), event }, revision(words[4..]))
 }
 
-fn parse_flow_entry(words: [Str]) -> Request fails Rejection {
+fn parse_flow_entry(words: [Text]) -> Request fails Rejection {
   [_, from, to, at, rate, ..] = words else fail :usage("FLOW from to time tons-an-hour [revision]")
   event =
     Event.flow(name(from, "place"), name(to, "place"), parse_rate(rate) else fail :value("rate"))
   :log(Entry { at: second(at), event }, revision(words[5..]))
 }
 
-fn parse_sample(words: [Str]) -> Sample fails Rejection {
+fn parse_sample(words: [Text]) -> Sample fails Rejection {
   [_, location, at] = words else fail :usage("{words[0]} place[@meters] time")
   (place, position) = location.cut('@')
   Sample {
@@ -76,7 +81,7 @@ fn second(word: Str) -> Second fails Rejection {
   amounts.parse_second(word) else fail :value("time")
 }
 
-fn revision(last_words: [Str]) -> Revision fails Rejection {
+fn revision(last_words: [Text]) -> Revision fails Rejection {
   if last_words.is_empty() { return 0 }
   if last_words is [word] and word.to_u64() is some(number) and u32.of(number) is some(valid) {
     return valid

@@ -1,4 +1,4 @@
-fn read(line: Str) -> Request { parse(line.words().list()) }
+fn read(line: Str) -> Request { parse(line.words().map(word => Text(word))) }
 
 test "a load is read exactly" {
   load = Load { ticket: "T1", place: "rom", tons: 90.125, grade: 2.4, origin: "north" }

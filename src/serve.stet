@@ -74,7 +74,7 @@ fn Server.handle(self, datagram: Datagram) {
   @carry_out(caller, envelope.words) catch reason { @reply(caller, refusal(reason)) }
 }
 
-fn Server.carry_out(self, caller: Caller, words: [Str]) fails Rejection {
+fn Server.carry_out(self, caller: Caller, words: [Text]) fails Rejection {
   // An entry is only confirmed once that very entry has been saved.
   claim before Server.reply {
     any protocol.parse(asked) returned :log(entry, revision) {
