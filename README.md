@@ -74,7 +74,7 @@ Proved, for every plant and every log:
 - **Nothing is found early.** A search only credits a load that's in the log, was tipped before the sample was taken, and had a route to it in time. That route goes the whole length of each belt at its logged speeds, waits in each bin for the ore ahead of it, takes at least a second in each unit, and only uses a link while that's carrying ore.
 - **A stopped belt holds its load.** From a logged speed of 0 until a reading starts it again, nothing leaves a belt and nothing on it shifts. A moving belt loses no ore and makes none. Each second's feed starts to fall off no sooner than its front edge passes the head, and is all off once its back edge gets there.
 - **The plant follows its log.** A reading holds until the next, a meter carries its logged rate, and an overflow carries what's above its level. A unit's stock changes by just what arrived and what was drawn.
-- **Bins keep their order, and tanks mix.** In a search, a bin's latest arrival is behind all its other ore, and a tank's arrival gets its share of the sample by weight. So does each inlet and truck that fed a unit in the same second, and any unlogged ore. No part of the sample is lost or made, and at most a millionth isn't followed to the end.
+- **Bins keep their order, and tanks mix.** A search starts in the ore at the sample's spot, and only starts as `unlogged` if the log has none there. From then on, a bin's latest arrival is behind all its other ore, and a tank's arrival gets its share of the sample by weight. So does each inlet and truck that fed a unit in the same second, and any unlogged ore. No part of the sample is lost or made, and at most a millionth isn't followed to the end.
 - **A report says what the search found.** Its shares total exactly 100%, and each is within 0.01 of what was found for that load, origin or kind of unknown ore. The 16 largest sources with at least 0.1% are named, and the rest are `small`. Each grade is the weighted mean of the known grades, to the nearest 0.001, and the percentage that has a grade is to the nearest 0.01.
 - **Checkpoints don't change an answer.** It's the one that a search with no checkpoints gives. That still holds after any late entry or correction, if the tracer is told a time that's no later than the change.
 - **The log keeps what it confirms.** An entry only gets `OK` once the store has saved it, and no other entry changes. The log takes it unless a later revision is logged, or the same one with other values. The log has one load for a ticket, and one reading for a gauge and a second. No change can remove an entry, replace it without a later revision, or leave the hours that it affects unmarked. No request is carried out until its token has passed.

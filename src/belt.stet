@@ -170,6 +170,12 @@ pub fn Belt.advance(edit self, distance: Size) -> Mass {
   fallen + cut
 }
 
+pub spec fn Belt.has_ore_at(self, position: Int) -> Bool {
+  (position == 0 and @pile > 0) or any stretch in @stretches {
+    stretch.boarded <= @odometer - position < stretch.boarded + stretch.length
+  }
+}
+
 // Returns how much ore is ahead of the ore at a position, which is measured from the tail. Returns
 // none if the belt is bare there.
 pub fn Belt.mass_ahead_of(self, position: Size) -> Mass? {
@@ -177,11 +183,7 @@ pub fn Belt.mass_ahead_of(self, position: Size) -> Mass? {
   claim if result is some(found) { found < @may_fall(@length - position + 1) }
 
   // Ore is found wherever there is some, and none that has wholly gone past is taken for it.
-  claim (result is not none)
-    == ((position == 0 and @pile > 0) or any stretch in @stretches {
-      stretch.boarded <= @odometer - position < stretch.boarded + stretch.length
-    })
-
+  claim (result is not none) == @has_ore_at(position)
   claim if result is some(found) { found >= @must_fall(@length - position) }
 
   var ahead: Mass = 0

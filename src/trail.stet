@@ -194,6 +194,17 @@ pub fn Trail.new(plan: Layout, plant: Plant, spot: Spot) -> Trail {
 // Returns how much of the unit's ore will leave before the sample would have, or none if the log
 // has no ore at that spot.
 fn mass_ahead_of(plan: Layout, plant: Plant, spot: Spot) -> Mass? {
+  // Ore is found wherever the log has some, and none that has gone past the spot is taken for it.
+  claim if plant.fits(plan) and plant.units.get(spot.unit) is some(state) {
+    match (state.belt, result) {
+      (some(conveyor), some(ahead)) => conveyor.has_ore_at(spot.position)
+        and ahead >= conveyor.must_fall(conveyor.length - spot.position)
+      (some(conveyor), none) => not conveyor.has_ore_at(spot.position)
+      (none, some(ahead)) => state.level > 0 and ahead == 0
+      (none, none) => state.level == 0
+    }
+  }
+
   match plan.units[spot.unit].kind {
     :belt(_) => plant.belt(spot.unit).mass_ahead_of(spot.position)
     :bin | :tank | :exit => if plant.level(spot.unit) > 0 { 0 } else { none }
