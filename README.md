@@ -42,7 +42,7 @@ A request is one datagram of up to 1,024 bytes, with the words `TOKEN TAG COMMAN
 
 | Command | Meaning |
 |-|-|
-| `LOAD ticket place time tons grade origin [revision]` | A truck tipped its load. The grade is in grams per ton, or `?` until it's assayed |
+| `LOAD ticket place time tons grade origin [revision]` | A truck tipped its load. The tons are dry, like a meter's. The grade is in grams per ton, or `?` until it's assayed |
 | `SPEED belt time meters-a-second [revision]` | A belt's speed from then on. 0 stops it |
 | `FLOW from to time tons-an-hour [revision]` | A meter's flow of dry ore from then on |
 | `TRACE place[@meters] time` | Which truckloads is this sample from? |
@@ -67,7 +67,9 @@ A refusal is `ERR`, a word and a sentence. After `busy` or `down`, try again lat
 ## How it works
 src/plant.stet runs the log forward a second at a time, to find how much ore moved where. src/trail.stet then follows the sample backward through those movements. src/tracer.stet keeps a checkpoint for every six hours, so that a search replays only the time that the sample's ore spent in the plant. Three files are only there for claims to refer to: src/past.stet says what a log means, src/plain.stet is the search without checkpoints, and src/route.stet says when ore could have arrived. The longer proofs are in src/proofs/.
 
-With a year of readings each minute (1.6 million entries), the example plant took 30 ms to trace a sample from its tails, in under 70 MB. The first trace after a restart replays the whole log, which took 2.3 s. The largest plant takes about 0.4 s for each day that it replays. Samples are traced one at a time, and loggers are answered meanwhile. Checkpoints stay in memory, and grow by about 35 KB a year for each second that ore spends on belts.
+With a year of readings each minute (1.6 million entries), the example plant took 30 ms to trace a sample from its tails, in under 70 MB. The first trace after a restart replays the whole log, which took 2.3 s. The largest plant takes about 0.4 s for each day that it replays. Samples are traced one at a time, and loggers are answered meanwhile, though they may wait a second or so.
+
+Checkpoints stay in memory, and grow by about 35 KB a year for each second that ore spends on belts. A search also holds six hours of entries at once, which took about 7 MB for each gauge that reports every second.
 
 ## What's proved and what's tested
 Proved, for every plant and every log:
@@ -83,7 +85,7 @@ Where those proofs stop:
 - They cover the calls that return. That a search never panics is only tested, on generated plants with the smallest and largest amounts.
 - Those about a search suppose that it's given what's logged, and told of each change. src/desk.stet does that, by reading the log back by time and passing on the first marked hour. That's only tested, against fresh answers, with generated corrections and with writes that race a trace.
 - That ore isn't found *late* is proved for one belt or one bin at a time, and tank mixing for one second. The shares over a whole route are only tested, against a plain model that runs forward.
-- Reading a request, reading the links and amounts in the plant's file, printing a report and sending it to the right station are only tested.
+- Reading a request, reading the links and amounts in the plant's file, printing a report and sending it to the right station are only tested. So is that every station hears when a search runs out of memory.
 - They take the word of Stet's libraries for the store and for checking a token. That a confirmed entry survives crashes and disk faults is only tested.
 
 Checked at run time as well: the parts that a search found add up to the whole sample, the entries that it replays are in order of time, and each change to the log keeps the rules above.
