@@ -64,6 +64,16 @@ A sample's reply is at most 1,400 bytes. After `OK` comes the expected grade, wi
 
 A refusal is `ERR`, a word and a sentence. After `busy` or `down`, try again later. The other words are `command`, `usage`, `value`, `place`, `early` (before the start), `future` (over five minutes ahead), `conflict` (that revision has other values), `stale` (a later one is logged) and `plant` (the plant's file no longer fits the log).
 
+## Limits
+- **Flows are believed.** A site that logs setpoints has to log 0 when a bin runs dry, or the difference goes downstream as `unlogged`.
+- **Readings never expire.** One that's 20 days old counts as fully as a fresh one, with no warning.
+- **A full bin spills its oldest ore.** When 50 t are tipped into it, the overflow gets the previous load.
+- **A grade may rest on very little.** With one assayed bag in 5,000 t, the reply is `grade 90.000 g/t for 0.00%`. An origin's line doesn't say how much of that origin was assayed.
+- **Tokens travel unencrypted,** and each may both log and ask, so the server belongs on the plant's own network.
+- **The first answer after a restart can take minutes,** with a year of the largest plant, or with a `start` in 1970. It replays the log from `start`, even where that's empty, and other questions wait.
+- **Checkpoints can fill the memory.** A 5 km belt whose gauges read 0.01 for a month, in place of 0, took 1.4 GB. Once memory runs out, later questions get `ERR down`.
+- **A rebuild makes earlier samples untraceable.** Removing a belt or a meter that has readings makes every sample after its first get `ERR plant`, and moving `start` forward makes earlier ones `ERR early`.
+
 ## How it works
 src/plant.stet runs the log forward a second at a time, to find how much ore moved where. src/trail.stet then follows the sample backward through those movements. src/tracer.stet keeps a checkpoint for every six hours, so that a search replays only the time that the sample's ore spent in the plant. Three files are only there for claims to refer to: src/past.stet says what a log means, src/plain.stet is the search without checkpoints, and src/route.stet says when ore could have arrived. The longer proofs are in src/proofs/.
 
