@@ -1,16 +1,20 @@
 // What the plant's loggers report.
-import ./amounts { Grade, Name, Rate, Second, Speed, Tons }
+import ./amounts { Grade, Name, Rate, Second, Speed, Stock, Tons }
 import ./layout { Layout }
 import ./rejection { Rejection }
 
 // A truckload, and where it was tipped. It has no grade until it has been assayed.
 pub data Load { ticket: Name, place: Name, tons: Tons, grade: Grade?, origin: Name }
 
+// What a bin or a tank held as a second began, give or take a margin.
+pub data Measurement { tons: Stock, margin: Stock }
+
 // A speed or a flow holds until the next one for that belt or meter.
 pub type Event =
   | tip(Load)
   | speed(belt: Name, speed: Speed)
   | flow(from: Name, to: Name, rate: Rate)
+  | stock(place: Name, measurement: Measurement)
 
 // Names what an event is about, for a message.
 pub fn Event.place(self) -> Text {
@@ -18,6 +22,7 @@ pub fn Event.place(self) -> Text {
     :tip(load) => load.place
     :speed(belt, _) => "the belt {belt}"
     :flow(from, to, _) => "the meter from {from} to {to}"
+    :stock(place, _) => "the bin or tank {place}"
   }
 }
 
@@ -31,6 +36,7 @@ pub type Action =
   | tip(unit: Size, load: Load)
   | speed(unit: Size, speed: Speed)
   | flow(link: Size, rate: Rate)
+  | stock(unit: Size, measurement: Measurement)
 
 pub data TimedAction { at: Second, action: Action }
 
@@ -69,6 +75,9 @@ pub fn Event.action_in(self, plant: Layout) -> Action fails Rejection {
         and meter.drive is :meter
         and plant.is_named(meter.from, from)
         and plant.is_named(meter.to, to)
+      (:stock(place, logged), :stock(unit, measurement)) => measurement == logged
+        and plant.is_named(unit, place)
+        and plant.units[unit].kind is :bin | :tank
       else => false
     }
   }
@@ -77,5 +86,6 @@ pub fn Event.action_in(self, plant: Layout) -> Action fails Rejection {
     :tip(load) => :tip(plant.unit_named(load.place), load)
     :speed(belt, speed) => :speed(plant.belt_named(belt), speed)
     :flow(from, to, rate) => :flow(plant.meter_between(from, to), rate)
+    :stock(place, measurement) => :stock(plant.vessel_named(place), measurement)
   }
 }

@@ -1,6 +1,6 @@
 // Helpers that several modules' tests share.
 import ./amounts { Grade, Meters, Name, Rate, Second, Speed, Stock, Tons }
-import ./entries { Entry, Load, TimedAction }
+import ./entries { Entry, Load, Measurement, TimedAction }
 import ./layout { BeltFile, ExitFile, Layout, OverflowFile, PlantFile, UnitFile, VesselFile }
 
 // Builds a plant, and adds an exit named "out".
@@ -44,6 +44,10 @@ pub fn speed(at: Second, name: Name, meters_a_second: Speed) -> Entry {
 // A rate of 3600 is one ton a second.
 pub fn flow(at: Second, from: Name, to: Name, rate: Rate) -> Entry {
   Entry { at, event: :flow(from, to, rate) }
+}
+
+pub fn measured(at: Second, place: Name, tons: Stock, margin: Stock = 0) -> Entry {
+  Entry { at, event: :stock(place, Measurement { tons, margin }) }
 }
 
 pub fn actions_of(plant: Layout, log: [Entry]) -> List<TimedAction> {

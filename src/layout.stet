@@ -147,6 +147,12 @@ pub fn Layout.belt_named(self, name: Name) -> Size fails Rejection {
   unit
 }
 
+pub fn Layout.vessel_named(self, name: Name) -> Size fails Rejection {
+  unit = @unit_named(name)
+  if @units[unit].kind is not :bin | :tank { fail :not_a_vessel(name) }
+  unit
+}
+
 // Returns the position of a link.
 pub fn Layout.meter_between(self, from: Name, to: Name) -> Size fails Rejection {
   link = Link { from: @unit_named(from), to: @unit_named(to), drive: :meter }

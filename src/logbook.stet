@@ -3,12 +3,13 @@
 import server/saved_state
 import server/store
 import ./amounts { Name, Rate, Second, Speed }
-import ./entries { Entry, Load, Revision }
+import ./entries { Entry, Load, Measurement, Revision }
 import ./rejection { Rejection }
 
 data LoadRow { revision: Revision, at: Second, load: Load }
 data SpeedRow { revision: Revision, speed: Speed }
 data FlowRow { revision: Revision, rate: Rate }
+data StockRow { revision: Revision, measurement: Measurement }
 data HourRow { version: Int }
 
 data LoadIndexes { at: store.Index<Second> }
@@ -23,6 +24,7 @@ pub type Logbook {
   loads: store.Table<Name, LoadRow, store.OnDisk, LoadIndexes> = store.Table(),
   speeds: store.Table<(Second, Name), SpeedRow, store.OnDisk> = store.Table(),
   flows: store.Table<(Second, Name, Name), FlowRow, store.OnDisk> = store.Table(),
+  stocks: store.Table<(Second, Name), StockRow, store.OnDisk> = store.Table(),
 
   // The version goes up with each change. Each hour of the log has the version that last changed
   // it.
@@ -46,6 +48,10 @@ pub Logbook is saved_state.Stored {
         before.flows,
         (_, was, now) => may_follow(was?.revision, now?.revision),
       )
+      and after.stocks.all_changes(
+        before.stocks,
+        (_, was, now) => may_follow(was?.revision, now?.revision),
+      )
     kept_entries = tx.keeps_rule("an entry stays until a later revision replaces it", only_revised)
     proved require kept_entries
 
@@ -60,7 +66,9 @@ pub Logbook is saved_state.Stored {
       before.speeds,
       (key, _, _) => after.is_marked(key.0, since),
     ) and after.flows.all_changes(before.flows, (key, _, _) => after.is_marked(key.0, since))
-    all_marked = left_marked and loads_marked and readings_marked
+    stocks_marked =
+      after.stocks.all_changes(before.stocks, (key, _, _) => after.is_marked(key.0, since))
+    all_marked = left_marked and loads_marked and readings_marked and stocks_marked
     kept_marking = tx.keeps_rule("a change marks each hour that it affects", all_marked)
     proved require kept_marking
 
@@ -106,6 +114,7 @@ spec fn Logbook.revision_of(self, entry: Entry) -> Revision? {
     :tip(load) => @loads.row(load.ticket)?.revision
     :speed(belt, _) => @speeds.row((entry.at, belt))?.revision
     :flow(from, to, _) => @flows.row((entry.at, from, to))?.revision
+    :stock(place, _) => @stocks.row((entry.at, place))?.revision
   }
 }
 
@@ -114,6 +123,8 @@ spec fn Logbook.holds(self, entry: Entry, revision: Revision) -> Bool {
     :tip(load) => @loads.row(load.ticket) == LoadRow { revision, at: entry.at, load }
     :speed(belt, speed) => @speeds.row((entry.at, belt)) == SpeedRow { revision, speed }
     :flow(from, to, rate) => @flows.row((entry.at, from, to)) == FlowRow { revision, rate }
+    :stock(place, measurement) => @stocks.row((entry.at, place))
+      == StockRow { revision, measurement }
   }
 }
 
@@ -124,11 +135,12 @@ spec fn are_rivals(a: Entry, b: Entry) -> Bool {
     (:speed(one, _), :speed(other, _)) => a.at == b.at and one == other
     (:flow(from, to, _), :flow(source, target, _)) =>
       a.at == b.at and from == source and to == target
+    (:stock(one, _), :stock(other, _)) => a.at == b.at and one == other
     else => false
   }
 }
 
-// A ticket counts once, as does a gauge's reading for one second.
+// A ticket counts once, as does a gauge's reading or a unit's measurement for one second.
 pub proof fn nothing_is_logged_twice(
   book: Logbook,
   a: Entry,
@@ -179,6 +191,12 @@ pub fn Logbook.record(edit self, entry: Entry, revision: Revision) fails Rejecti
       if not is_news(logged?.revision, revision, logged == row) { return }
       @flows.put((entry.at, from, to), row)
     }
+    :stock(place, measurement) => {
+      row = StockRow { revision, measurement }
+      logged = @stocks.get((entry.at, place))
+      if not is_news(logged?.revision, revision, logged == row) { return }
+      @stocks.put((entry.at, place), row)
+    }
   }
 
   @mark_changed(entry.at)
@@ -222,6 +240,11 @@ pub fn Logbook.entries_between(self, from: Second, until: Second) -> List<Entry>
   for row in @flows.all().from(from).before(until) {
     (at, source, to) = row.key()
     found.push(Entry { at, event: :flow(source, to, row.value().rate) })
+  }
+
+  for row in @stocks.all().from(from).before(until) {
+    (at, place) = row.key()
+    found.push(Entry { at, event: :stock(place, row.value().measurement) })
   }
 
   found.sort_by_int(entry => entry.at)

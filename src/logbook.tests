@@ -1,13 +1,19 @@
 import server/saved_state { fake_tx, run_rules }
-import ./helpers { flow, speed, tip }
+import ./helpers { flow, measured, speed, tip }
 
 test "entries come back in order of time, from one time until just before another" {
-  log = [tip(10, "B", "rom", 1), speed(11, "cv", 1), flow(12, "a", "b", 1), tip(13, "A", "rom", 1)]
+  log = [
+    tip(10, "B", "rom", 1),
+    speed(11, "cv", 1),
+    flow(12, "a", "b", 1),
+    tip(13, "A", "rom", 1),
+    measured(14, "rom", 5, 1),
+  ]
   var book = Logbook()
   for entry in reverse log { book.record(entry, 0) }
 
-  from = each(10..=14)
-  until = each(from..=14)
+  from = each(10..=15)
+  until = each(from..=15)
   expect book.entries_between(from, until) == copy log[from - 10..until - 10]
 }
 
@@ -20,7 +26,7 @@ test "a change is noticed at its hour, and a load that's moved at both of its ho
   book.record(tip(3_700, "A", "rom", 1), 0)
   expect book.first_change_since(version) is none
 
-  book.record(each(speed(7_200, "cv", 1), flow(10_799, "a", "b", 1)), 0)
+  book.record(each(speed(7_200, "cv", 1), flow(10_799, "a", "b", 1), measured(7_200, "rom", 1)), 0)
   expect book.first_change_since(version) == 7_200
 
   book.record(tip(20_000, "A", "rom", 1), 1)
@@ -29,18 +35,20 @@ test "a change is noticed at its hour, and a load that's moved at both of its ho
 }
 
 type Few = Int where 0 <= it <= 2
+type Kind = truck | belt | meter | survey
 
 // Makes an entry whose values follow from what it's about and its revision, as an honest logger's
 // do.
-fn honest_entry(kind: Few, which: Few, revision: Few) -> Entry {
+fn honest_entry(kind: Kind, which: Few, revision: Few) -> Entry {
   match kind {
-    0 => tip(revision, Name("T{which}"), "rom", 1)
-    1 => speed(which, "cv", Speed(amounts.Hundredths(revision)))
-    else => flow(which, "a", "b", Rate(amounts.Hundredths(revision)))
+    :truck => tip(revision, Name("T{which}"), "rom", 1)
+    :belt => speed(which, "cv", Speed(amounts.Hundredths(revision)))
+    :meter => flow(which, "a", "b", Rate(amounts.Hundredths(revision)))
+    :survey => measured(which, "rom", amounts.Stock(amounts.Thousandths(revision)))
   }
 }
 
-fn log_after(sent: [(Few, Few, Few)]) -> List<Entry> {
+fn log_after(sent: [(Kind, Few, Few)]) -> List<Entry> {
   var book = Logbook()
   for (kind, which, revision) in sent {
     book.record(honest_entry(kind, which, revision), u32(revision)) catch :stale {}
@@ -50,16 +58,22 @@ fn log_after(sent: [(Few, Few, Few)]) -> List<Entry> {
 }
 
 test "the log is the same whatever the order, and however often each entry arrives" (
-  sent: List<(Few, Few, Few)>,
+  sent: List<(Kind, Few, Few)>,
 ) {
   expect log_after(sent) == log_after(sent.reversed())
-  expect log_after(sent) == log_after(sent.sorted() + sent)
+  expect log_after(sent)
+    == log_after(sent.sorted_by(((kind, which, revision)) => (Int(kind), which, revision)) + sent)
 }
 
 // Returns the rule that a change breaks, in a log that has one entry of each kind.
 fn broken_by(change: fn(edit Logbook)) -> Text {
   var before = Logbook()
-  for entry in [tip(0, "A", "rom", 1), speed(0, "cv", 1), flow(0, "a", "b", 1)] {
+  for entry in [
+    tip(0, "A", "rom", 1),
+    speed(0, "cv", 1),
+    flow(0, "a", "b", 1),
+    measured(0, "rom", 1),
+  ] {
     before.record(entry, 1)
   }
 
@@ -78,6 +92,7 @@ test "a change can't remove an entry, or replace it without a later revision" {
   expect broken_by((edit book) => book.loads.remove("A")) == rule
   expect broken_by((edit book) => book.speeds.remove((0, "cv"))) == rule
   expect broken_by((edit book) => book.flows.remove((0, "a", "b"))) == rule
+  expect broken_by((edit book) => book.stocks.remove((0, "rom"))) == rule
   expect broken_by((edit book) => book.move_load(1, each(0, 1))) == rule
 }
 
@@ -87,6 +102,9 @@ test "a change has to mark the hours that it affects" {
     == rule
   expect broken_by((edit book) => book.flows.put((1, "a", "b"), FlowRow { revision: 0, rate: 1 }))
     == rule
+
+  survey = StockRow { revision: 0, measurement: Measurement { tons: 1, margin: 0 } }
+  expect broken_by((edit book) => book.stocks.put((1, "rom"), survey)) == rule
 
   choices: List<List<Second>> = [[0], [3_600], [0, 3_600]]
   for marked in choices {

@@ -261,7 +261,7 @@ inline fn Plant.take_readings(edit self, actions: [TimedAction]) {
     match timed.action {
       :speed(unit, speed) => @units[unit].speed = speed.units
       :flow(link, rate) => @rates[link] = amounts.mass_each_second(rate)
-      :tip(_, _) => {}
+      :tip(_, _) | :stock(_, _) => {}
     }
   }
 }

@@ -8,6 +8,7 @@ pub type Rejection =
   | value(field: Text)
   | no_unit(Name)
   | not_a_belt(Name)
+  | not_a_vessel(Name)
   | no_meter(from: Name, to: Name)
   | off_belt(Name)
   | early
@@ -25,6 +26,7 @@ pub fn Rejection.describe(self) -> Text {
     :value(field) => "value the {field} is malformed or out of range"
     :no_unit(name) => "place the plant has no unit named {name}"
     :not_a_belt(name) => "place {name} isn't a belt"
+    :not_a_vessel(name) => "place {name} isn't a bin or a tank"
     :no_meter(from, to) => "place there is no meter from {from} to {to}"
     :off_belt(name) => "place that's past the end of {name}"
     :early => "early that time is before the log begins"
