@@ -1,14 +1,14 @@
 // Runs the plant forward through its log, a second at a time. This works out how much ore is where,
 // and not whose it is.
 //
-// In each second, every unit first gives up ore that it held as the second began. That ore, and any
-// truckloads, then land at the second's end. So the order of the units doesn't matter, even in a
-// loop, and no ore passes through a unit in no time.
+// As a second begins, any measurement corrects its unit's stock. Every unit then gives up ore that
+// it holds. That ore, and any truckloads, land at the second's end. So the order of the units
+// doesn't matter, even in a loop, and no ore passes through a unit in no time.
 part proofs/plant
 
 import ./amounts { Mass, Second }
 import ./belt { Belt }
-import ./entries { TimedAction }
+import ./entries { Measurement, TimedAction }
 import ./layout { Layout, Link, Unit }
 import ./past { Past, logged_at, next_state, one_second_is_a_range }
 
@@ -19,12 +19,16 @@ pub data UnitState { level: Mass, belt: Belt?, speed: Size = 0 }
 //
 // `carried` and `drawn` are what moved in the second before it. If a unit's outlets carried more
 // than was drawn from it, the rest is ore that was never logged.
+//
+// `corrections` is what measurements added as that second began: a surplus, or if it's negative, a
+// shortfall. Most seconds have no measurement, and then it's empty.
 pub type Plant {
   pub readonly at: Second,
   pub readonly units: List<UnitState>,
-  pub readonly rates: List<Mass>,    // What each link's meter shows for one second.
-  pub readonly carried: List<Mass>,  // By link.
-  pub readonly drawn: List<Mass>,    // By unit.
+  pub readonly rates: List<Mass>,            // What each link's meter shows for one second.
+  pub readonly carried: List<Mass>,          // By link.
+  pub readonly drawn: List<Mass>,            // By unit.
+  pub readonly corrections: List<Int> = [],  // By unit.
 }
 
 // ## What a second does
@@ -58,6 +62,19 @@ pub spec fn rate_after(actions: [TimedAction], meter: Int, earlier: Int) -> Int 
   rate_after(actions[..actions.size - 1], meter, earlier)
 }
 
+// A stock that's outside a measurement's margin moves to the nearer end.
+pub spec fn stock_after(actions: [TimedAction], vessel: Int, earlier: Int) -> Int {
+  last = actions.last() else return earlier
+  stock = stock_after(actions[..actions.size - 1], vessel, earlier)
+  if last.action is :stock(unit, measurement) and unit == vessel {
+    (tons, margin) = (measurement.tons.units * 360, measurement.margin.units * 360)
+    if stock < tons - margin { return tons - margin }
+    if stock > tons + margin { return tons + margin }
+  }
+
+  stock
+}
+
 pub spec fn tipped_into(actions: [TimedAction], place: Int) -> Int {
   actions.sum(timed => if timed.action is :tip(unit, load) and unit == place {
     load.tons.units * 360
@@ -81,9 +98,9 @@ spec fn is_driven(outlet: Int, links: [Link], rates: [Mass], carried: [Mass], le
   }
 }
 
-// Whether a unit that was in this state gave up what its meters and its overflow call for.
-pub spec fn UnitState.gives_up(
-  self,
+// Whether a unit that held `level` gave up what its meters and its overflow call for.
+pub spec fn gives_up(
+  level: Int,
   unit: Unit,
   links: [Link],
   rates: [Mass],
@@ -91,9 +108,9 @@ pub spec fn UnitState.gives_up(
   drawn: Int,
 ) -> Bool {
   outflow = total_through(unit.outlets, carried)
-  drawn == (if unit.kind is :exit { @level } else { min(outflow, @level) })
+  drawn == (if unit.kind is :exit { level } else { min(outflow, level) })
     and (unit.kind is not :belt(_) or drawn == outflow)
-    and every outlet in unit.outlets { is_driven(outlet, links, rates, carried, @level - outflow) }
+    and every outlet in unit.outlets { is_driven(outlet, links, rates, carried, level - outflow) }
 }
 
 // Whether a belt has moved by one second at its speed, and dropped `drawn`.
@@ -111,11 +128,14 @@ pub spec fn Plant.follows(self, before: Plant, plan: Layout, actions: [TimedActi
     and (every link, rate in @rates { rate == rate_after(actions, link, before.rates[link]) })
     and every index, unit in plan.units {
       (was, now, drawn) = (before.units[index], @units[index], @drawn[index])
+      stock = stock_after(actions, index, was.level)
       now.speed == speed_after(actions, index, was.speed)
-        and was.gives_up(unit, plan.links, @rates, @carried, drawn)
+        and correction_of(@corrections, index) == stock - was.level
+        and (unit.kind is :bin | :tank or stock == was.level)
+        and gives_up(stock, unit, plan.links, @rates, @carried, drawn)
         and now.has_moved(was, drawn)
         and now.level
-          == was.level - drawn + total_through(unit.inlets, @carried) + tipped_into(actions, index)
+          == stock - drawn + total_through(unit.inlets, @carried) + tipped_into(actions, index)
     }
 }
 
@@ -180,6 +200,8 @@ pub fn Plant.new(plan: Layout) -> Plant {
 }
 
 pub fn Plant.level(self, unit: Size) -> Mass { @units[unit].level }
+
+pub fn correction_of(corrections: [Int], unit: Int) -> Int { corrections.get(unit) else 0 }
 
 pub fn Plant.belt(self, unit: Size) -> read Belt {
   @units[unit].belt else panic("that unit is a belt")
@@ -249,6 +271,7 @@ pub fn Plant.step(edit self, plan: Layout, actions: [TimedAction]) {
   claim @follows(old self, plan, actions)
 
   @take_readings(actions)
+  @correct_stocks(plan, actions)
   @discharge(plan)
   @land(plan, actions)
   @at += 1
@@ -264,6 +287,38 @@ inline fn Plant.take_readings(edit self, actions: [TimedAction]) {
       :tip(_, _) | :stock(_, _) => {}
     }
   }
+}
+
+inline fn Plant.correct_stocks(edit self, plan: Layout, actions: [TimedAction]) {
+  proved require @fits(plan)
+  claim @has_corrected(old self, plan, actions)
+
+  @corrections.clear()
+  for done, timed in actions {
+    invariant @has_corrected(old self, plan, actions[..done])
+
+    :stock(unit, measurement) = timed.action else continue
+    if plan.units[unit].kind is not :bin | :tank { panic("only a bin or a tank is measured") }
+    stock = corrected(@units[unit].level, measurement)
+    @corrections.grow_to(plan.units.size, 0)
+    @corrections[unit] += stock - @units[unit].level
+    @units[unit].level = stock
+  }
+}
+
+fn corrected(stock: Mass, measurement: Measurement) -> Mass {
+  spec tons = measurement.tons.units * 360
+  spec margin = measurement.margin.units * 360
+
+  // The stock ends up within the margin, and no smaller change would have put it there.
+  claim (result - tons).abs() <= margin
+  claim every other in tons - margin..=tons + margin {
+    (result - stock).abs() <= (other - stock).abs()
+  }
+
+  middle = amounts.mass_of(measurement.tons)
+  leeway = amounts.mass_of(measurement.margin)
+  stock.clamp(middle - leeway, middle + leeway)
 }
 
 inline fn Plant.discharge(edit self, plan: Layout) {
@@ -288,7 +343,7 @@ fn UnitState.discharge(
   proved require @fits(unit)
     and layout.has_fitting_outlets(unit, links)
     and layout.is_rising(unit.outlets)
-  claim (old self).gives_up(unit, links, rates, carried, result)
+  claim gives_up(old @level, unit, links, rates, carried, result)
   claim @has_moved(old self, result)
   claim @fits(unit) and @speed == old @speed and @level == old @level - result
   claim every link, mass in carried { unit.outlets.has(link) or mass == (old carried)[link] }

@@ -1,5 +1,5 @@
 import ./entries { Entry }
-import ./helpers { above, actions_of, bin, conveyor, flow, layout_of, speed, tank, tip }
+import ./helpers { above, actions_of, bin, conveyor, flow, layout_of, measured, speed, tank, tip }
 
 const ton = 360_000
 
@@ -52,4 +52,24 @@ test "a meter's flow goes on when its bin is empty, and an exit keeps nothing" {
 
   expect seen == [(ton, ton), (ton, ton), (ton, 0)]
   expect plant.level(0) == 0 and plant.level(1) == ton
+}
+
+test "a stock moves to the nearer end of a measurement's margin, if it's outside that" {
+  plan = layout_of([bin("rom", [], opening_tons: 50)])
+  expect tons_at(plan, [measured(0, "rom", each(45, 50, 55), 5)], 1) == [50, 0]
+  expect tons_at(plan, [measured(0, "rom", 44, 5)], 1) == [49, 0]
+  expect tons_at(plan, [measured(0, "rom", 56, 5)], 1) == [51, 0]
+  expect tons_at(plan, [measured(0, "rom", 0)], 1) == [0, 0]
+  expect tons_at(plan, [measured(0, "rom", 0, 100_000_000)], 1) == [50, 0]
+}
+
+test "a correction comes before anything moves in its second" {
+  plan = layout_of([
+    tank("sump", ["left"], overflow: above(5, "right")),
+    bin("left", []),
+    bin("right", []),
+  ])
+  log = [tip(3, "A", "sump", 20), flow(3, "sump", "left", 3600), measured(3, "sump", 9)]
+  expect tons_at(plan, log, 3) == [0, 0, 0, 0]
+  expect tons_at(plan, log, 4) == [25, 1, 3, 0]
 }

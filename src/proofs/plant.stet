@@ -13,16 +13,30 @@ spec fn Plant.has_read(self, before: Plant, actions: [TimedAction]) -> Bool {
     }
 }
 
+spec fn Plant.has_corrected(self, before: Plant, plan: Layout, actions: [TimedAction]) -> Bool {
+  before.fits(plan)
+    and @fits(plan)
+    and identical(self, Plant { ..before, units: @units, corrections: @corrections })
+    and every index, unit in plan.units {
+      (was, now) = (before.units[index], @units[index])
+      identical(now, UnitState { ..was, level: now.level })
+        and now.level == stock_after(actions, index, was.level)
+        and correction_of(@corrections, index) == now.level - was.level
+        and (unit.kind is :bin | :tank or now.level == was.level)
+    }
+}
+
 // Whether the first `count` units have given up their ore, and the rest are as they were.
 spec fn Plant.has_discharged(self, before: Plant, plan: Layout, count: Int) -> Bool {
   before.fits(plan)
     and @fits(plan)
     and @at == before.at
     and @rates == before.rates
+    and @corrections == before.corrections
     and every index, unit in plan.units {
       (was, now, drawn) = (before.units[index], @units[index], @drawn[index])
       if index < count {
-        was.gives_up(unit, plan.links, @rates, @carried, drawn)
+        gives_up(was.level, unit, plan.links, @rates, @carried, drawn)
           and now.has_moved(was, drawn)
           and now.speed == was.speed
           and now.level == was.level - drawn
