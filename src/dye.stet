@@ -163,6 +163,44 @@ proof fn lead_within(bands: [Band], count: Int) {
   claim if parts_in(bands[..count]) > 0 { lead_of(bands) <= mass_in(bands[..count - 1]) }
 }
 
+// Undoes a surplus of `mass`, and returns the parts of the sample that lay in it.
+pub fn Dye.take_front(edit self, mass: Mass) -> Parts {
+  spec bands = (old self).bands.items()
+
+  claim @total() + result == old @total() and @mass() + mass == old @mass()
+  claim @is_mixed == old @is_mixed
+
+  // A surplus is the first in line. It has none of the sample if all of that is behind it, and the
+  // whole of it if none is.
+  claim if old @lead() >= mass { result == 0 }
+  claim @depth() == max(old @depth() - mass, 0)
+
+  // The ore behind it stays as it was, and a band that it shares is divided by weight.
+  claim @bands.size <= bands.size and every i, band in @bands {
+    was = bands[bands.size - @bands.size + i]
+    band == was
+      or (i == 0 and is_portion(was.parts - band.parts, was.parts, was.mass - band.mass, was.mass))
+  }
+
+  // In a tank, a surplus's share of the sample is its share of all the ore.
+  claim if @is_mixed and mass > 0 { is_portion(result, old @total(), mass, old @mass()) }
+
+  var wanted = mass, taken: Parts = 0
+  while wanted > 0 {
+    front = @bands.pop_front() else panic("the bands cover all the ore that was added")
+    if front.mass > wanted {
+      parts = portion(front.parts, wanted, front.mass)
+      @bands.push_front(Band { mass: front.mass - wanted, parts: front.parts - parts })
+      return taken + parts
+    }
+
+    wanted -= front.mass
+    taken += front.parts
+  }
+
+  taken
+}
+
 // The parts that lie in `mass` of some evenly dyed ore.
 pub fn portion(parts: Parts, mass: Mass, out_of: Mass) -> Parts {
   require mass <= out_of

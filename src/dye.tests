@@ -23,3 +23,14 @@ test "parts that don't divide evenly stay behind" {
   dye.put_back(3, 100)
   expect List.filled_by(3, _ => dye.take_back(1)) == [33, 33, 34]
 }
+
+test "a surplus is the first ore in a bin, and has its share of a tank" {
+  var line = Dye(is_mixed: false), mix = Dye(is_mixed: true)
+  for parts in [400, 0, 600] {
+    line.put_back(10, parts)
+    mix.put_back(10, parts)
+  }
+
+  expect [3, 12, 9, 6].map(mass => line.take_front(mass)) == [180, 420, 160, 240]
+  expect [3, 12, 9, 6].map(mass => mix.take_front(mass)) == [100, 400, 300, 200]
+}

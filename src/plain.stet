@@ -35,7 +35,10 @@ pub spec fn end_of_search(past: Past, trail: Trail) -> Trail? {
   if trail.is_finished() or trail.at <= past.plan.start { return trail }
   tips = tips_in(logged_at(past.log, trail.at - 1))
   plant = past.state(trail.at)
-  end_of_search(past, try earlier_trail(trail, past.plan, plant.carried, plant.drawn, tips))
+  end_of_search(
+    past,
+    try earlier_trail(trail, past.plan, plant.carried, plant.drawn, plant.corrections, tips),
+  )
 }
 
 spec fn tips_in(actions: [TimedAction]) -> [TimedAction] {
@@ -57,14 +60,17 @@ fn earlier_trail(
   plan: Layout,
   carried: [Mass],
   drawn: [Mass],
+  corrections: [Int],
   tips: [TimedAction],
 ) -> Trail? {
   proved require trail.is_whole(plan)
   claim if result is some(earlier) { earlier.is_whole(plan) and earlier.at == trail.at - 1 }
-  claim if result is some(earlier) { earlier.undoes(trail, plan, carried, drawn, tips) }
+  claim if result is some(earlier) {
+    earlier.undoes(trail, plan, carried, drawn, corrections, tips)
+  }
 
   var earlier = copy trail
-  earlier.undo_second(plan, Movement { carried, drawn }, tips)
+  earlier.undo_second(plan, Movement { carried, drawn, corrections }, tips)
   earlier
 }
 

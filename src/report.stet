@@ -15,6 +15,7 @@ type Source =
   | small(count: Size)
   | opening_stock
   | unlogged
+  | surplus
 
 data Amount { source: Source, parts: Parts }
 data Share { source: Source, percent: Hundredths }
@@ -43,7 +44,7 @@ spec fn was_found(amount: Amount, credits: [Credit]) -> Bool {
       loads = credits.filter(credit => credit.load.origin == name)
       amount.parts == loads.sum(credit => credit.parts) and is_mean_grade(grade, loads)
     }
-    :small(_) | :opening_stock | :unlogged => false
+    :small(_) | :opening_stock | :unlogged | :surplus => false
   }
 }
 
@@ -56,7 +57,7 @@ pub fn Report.new(findings: Findings, grouping: Grouping) -> Report {
   spec ranked = largest_first(known_amounts(findings.credits, grouping))
   spec named = count_named(ranked)
 
-  claim result.shares.size == named + 3
+  claim result.shares.size == named + 4
 
   // The largest sources are named. None is given another's ore, or any that's unknown.
   claim every i in 0..named {
@@ -75,6 +76,8 @@ pub fn Report.new(findings: Findings, grouping: Grouping) -> Report {
     and stands_for(result.shares[named + 1].percent, findings.opening)
   claim result.shares[named + 2].source is :unlogged
     and stands_for(result.shares[named + 2].percent, findings.unlogged)
+  claim result.shares[named + 3].source is :surplus
+    and stands_for(result.shares[named + 3].percent, findings.surplus)
 
   // Every load that was found counts toward the grade, however small its share. The percentage that
   // has a grade is to the nearest 0.01.
@@ -85,6 +88,7 @@ pub fn Report.new(findings: Findings, grouping: Grouping) -> Report {
   unknown = [
     Amount { source: :opening_stock, parts: findings.opening },
     Amount { source: :unlogged, parts: findings.unlogged },
+    Amount { source: :surplus, parts: findings.surplus },
   ]
   listed = group_small(largest_first(known), findings.faint) + unknown
   prove listed.sum(amount => amount.parts) == whole
@@ -242,6 +246,7 @@ fn Source.label(self) -> Text {
     :small(count) => "small {count}"
     :opening_stock => "unknown opening-stock"
     :unlogged => "unknown unlogged"
+    :surplus => "unknown surplus"
   }
 }
 

@@ -6,10 +6,15 @@ fn credit(ticket: Str, parts: Parts, grade: Grade? = 2, origin: Name = "pit") ->
   Credit { load: Load { ticket: Name(ticket), place: "rom", tons: 90, grade, origin }, parts }
 }
 
-// Whatever the credits and `opening` leave over is unlogged.
-fn lines(credits: [Credit], grouping: Grouping = :by_load, opening: Parts = 0) -> List<Text> {
-  unlogged = whole - opening - credits.sum(each => each.parts)
-  Report(Findings { credits, opening, unlogged, faint: 0 }, grouping)
+// Whatever the credits, `opening` and `surplus` leave over is unlogged.
+fn lines(
+  credits: [Credit],
+  grouping: Grouping = :by_load,
+  opening: Parts = 0,
+  surplus: Parts = 0,
+) -> List<Text> {
+  unlogged = whole - opening - surplus - credits.sum(each => each.parts)
+  Report(Findings { credits, opening, unlogged, surplus, faint: 0 }, grouping)
     .text()
     .lines()
     .map(line => Text(line))
@@ -39,6 +44,16 @@ test "unknown ore is labeled, and doesn't count as barren" {
     "15.00% unknown unlogged",
   ]
   expect lines([]) == ["grade ? g/t for 0.00%", "100.00% unknown unlogged"]
+}
+
+test "a surplus is labeled like the other unknown ore, however small it is" {
+  grouping = each(Grouping.all)
+  expect lines([], grouping, opening: 60 * percent, surplus: percent / 100) == [
+    "grade ? g/t for 0.00%",
+    "60.00% unknown opening-stock",
+    "39.99% unknown unlogged",
+    "0.01% unknown surplus",
+  ]
 }
 
 test "sources under 0.1% are grouped, and still count toward the grade" {
@@ -80,7 +95,8 @@ test "the longest report leaves room in a datagram for its tag" {
     10_000,
     i => credit(long, if i < 16 { 3 * percent } else { percent / 1000 }, 1_000_000, long),
   )
-  expect lines(credits, opening: 20 * percent).join("\n").size <= 1_400 - "{long} OK\n\n".size
+  expect lines(credits, opening: 15 * percent, surplus: 15 * percent).join("\n").size
+    <= 1_400 - "{long} OK\n\n".size
 }
 
 test "the printed shares total one hundred" (weights: List<u16>, grouping: Grouping) {

@@ -8,9 +8,11 @@ import ./dye { Dye, Parts, is_portion, portion, whole }
 import ./entries { TimedAction }
 import ./layout { Kind, Layout, Unit }
 import ./past as history { Past, logged_at }
-import ./plant { Plant, UnitState, tipped_into, total_through }
+import ./plant { Plant, UnitState, correction_of, tipped_into, total_through }
 import ./rejection { Rejection }
-import ./route { Goal, could_reach, could_supply, kind_of, progress, way_from, way_on_landing }
+import ./route {
+  Goal, could_reach, could_supply, kind_of, progress, way_from, way_on_landing, way_once_corrected,
+}
 
 // A tank never quite gives up the last of any ore, so the search ends when this little is left.
 const negligible = whole / 1_000_000
@@ -46,20 +48,22 @@ pub data Findings {
   credits: List<Credit>,
   opening: Parts,   // It was in the plant before the log began.
   unlogged: Parts,  // It was seen where the log has no ore.
+  surplus: Parts,   // A measurement added it.
   faint: Parts,     // It's too little to follow further.
-} where credits.sum(credit => credit.parts) + opening + unlogged + faint == whole
+} where credits.sum(credit => credit.parts) + opening + unlogged + surplus + faint == whole
 
 // ## What happened in a span of time
 
 // What moved in one second, as a Plant has it.
-data Movement { carried: [Mass], drawn: [Mass] }
+data Movement { carried: [Mass], drawn: [Mass], corrections: [Int] }
 
-// `carried` and `drawn` hold each second's Movement in turn.
+// `carried`, `drawn` and `corrections` hold each second's Movement in turn.
 pub type Film {
   pub readonly from: Second,
   pub readonly until: Second,
   carried: List<Mass>,
   drawn: List<Mass>,
+  corrections: List<List<Int>>,
   tips: List<TimedAction>,
 }
   claim entries.is_by_time(@tips) and every tip in @tips { tip.at < @until }
@@ -68,6 +72,7 @@ pub type Film {
 pub spec fn Film.shows(self, past: Past) -> Bool {
   past.plan.start <= @from
     and has_frames(@carried, @drawn, past, @from, @until)
+    and has_corrections(@corrections, past, @from, @until)
     and every at in @from..@until { logged_at(@tips, at) == tips_in(logged_at(past.log, at)) }
 }
 
@@ -84,19 +89,23 @@ pub fn Film.record(edit plant: Plant, plan: Layout, actions: [TimedAction], unti
   }
 
   from = plant.at
-  var carried = List<Mass>(), drawn = List<Mass>(), next: Size = 0
+  var carried = List<Mass>(), drawn = List<Mass>(), corrections = List<List<Int>>(), next: Size = 0
   while plant.at < until {
     invariant carried.size == (plant.at - from) * plan.links.size
       and drawn.size == (plant.at - from) * plan.units.size
+      and corrections.size == plant.at - from
     invariant every past: Past {
       if past.leads_on(plan, old plant, actions, until) {
-        past.has(plant) and has_frames(carried, drawn, past, from, plant.at)
+        past.has(plant)
+          and has_frames(carried, drawn, past, from, plant.at)
+          and has_corrections(corrections, past, from, plant.at)
       }
     }
 
     next = plant.step_from(plan, actions, next)
     carried.extend(plant.carried)
     drawn.extend(plant.drawn)
+    corrections.push(plant.corrections)
   }
 
   prove every at in from..until {
@@ -105,7 +114,8 @@ pub fn Film.record(edit plant: Plant, plan: Layout, actions: [TimedAction], unti
     tips_of_one_second(actions, at)
   }
 
-  Film { from, until, carried, drawn, tips: actions.filter(timed => timed.action is :tip(_, _)) }
+  tips = actions.filter(timed => timed.action is :tip(_, _))
+  Film { from, until, carried, drawn, corrections, tips }
 }
 
 fn Film.movement(self, plan: Layout, at: Second) -> Movement {
@@ -115,6 +125,7 @@ fn Film.movement(self, plan: Layout, at: Second) -> Movement {
   Movement {
     carried: @carried[frame * links..(frame + 1) * links],
     drawn: @drawn[frame * units..(frame + 1) * units],
+    corrections: @corrections[frame],
   }
 }
 
@@ -126,6 +137,7 @@ pub type Trail {
   returned: List<Parts>,  // What's on its way back through each link, partway through a second.
   credits: List<Credit> = [],
   unlogged: Parts = 0,
+  surplus: Parts = 0,
   in_plant: Parts = whole,
 }
 
@@ -134,7 +146,7 @@ spec fn Trail.adds_up(self, plan: Layout) -> Bool {
   @dyes.size == plan.units.size
     and @returned.size == plan.links.size
     and @in_plant == @dyes.sum(dye => dye.total()) + @returned.sum()
-    and @credits.sum(credit => credit.parts) + @unlogged + @in_plant == whole
+    and @credits.sum(credit => credit.parts) + @unlogged + @surplus + @in_plant == whole
 }
 
 // The same, between seconds.
@@ -149,7 +161,7 @@ spec fn is_taken_behind(dye: Dye, ahead: Int) -> Bool {
 
 // Takes a sample from the plant as it stands.
 pub fn Trail.new(plan: Layout, plant: Plant, spot: Spot) -> Trail {
-  claim result.is_whole(plan) and result.at == plant.at
+  claim result.is_whole(plan) and result.at == plant.at and result.surplus == 0
   claim if plant.fits(plan) { result.is_just_taken(plan, plant, spot) }
 
   // A sample only starts out as unlogged if the log has no ore at its spot. Otherwise it's in the
@@ -248,7 +260,7 @@ pub fn Trail.rewind(edit self, plan: Layout, film: Film) {
 fn Trail.undo_second(edit self, plan: Layout, movement: Movement, tips: [TimedAction]) {
   proved require @is_whole(plan)
   claim @is_whole(plan) and @at == old @at - 1
-  claim @undoes(old self, plan, movement.carried, movement.drawn, tips)
+  claim @undoes(old self, plan, movement.carried, movement.drawn, movement.corrections, tips)
 
   for index, unit in plan.units {
     invariant every link, parts in @returned { plan.links[link].to < index or parts == 0 }
@@ -269,13 +281,23 @@ fn Trail.undo_second(edit self, plan: Layout, movement: Movement, tips: [TimedAc
     invariant @only_retraces(old self, plan, movement.carried, tips)
     invariant every i, dye in @dyes {
       if i < index {
-        @has_undone(old self, plan, i, movement.carried, movement.drawn, tips)
+        @has_undone(old self, plan, i, movement.carried, movement.drawn, 0, tips)
       } else {
         lacks_arrivals(dye, (old @dyes)[i], arrivals(plan, i, movement.carried, tips))
       }
     }
 
     @undo_discharge(plan, index, unit, movement)
+  }
+
+  for index, correction in movement.corrections {
+    invariant @is_whole(plan) and @only_retraces(old self, plan, movement.carried, tips)
+    invariant every i in 0..plan.units.size {
+      undone = if i < index { correction_of(movement.corrections, i) } else { 0 }
+      @has_undone(old self, plan, i, movement.carried, movement.drawn, undone, tips)
+    }
+
+    @undo_correction(index, correction)
   }
 
   @at -= 1
@@ -293,7 +315,10 @@ fn Trail.undo_arrival(
 ) {
   proved require @adds_up(plan) and plan.units.get(index) == unit
   proved require every inlet in unit.inlets { @returned[inlet] == 0 }
-  claim @adds_up(plan) and @at == old @at and @unlogged == old @unlogged
+  claim @adds_up(plan)
+    and @at == old @at
+    and @unlogged == old @unlogged
+    and @surplus == old @surplus
   claim every link, parts in @returned { unit.inlets.has(link) or parts == (old @returned)[link] }
   claim every other, dye in @dyes { other == index or identical(dye, (old @dyes)[other]) }
   claim (old @credits).is_prefix_of(@credits)
@@ -342,7 +367,7 @@ fn Trail.undo_discharge(edit self, plan: Layout, index: Size, unit: Unit, moveme
   spec outflow = total_through(unit.outlets, movement.carried)
 
   proved require @adds_up(plan) and plan.units.get(index) == unit
-  claim @adds_up(plan) and @at == old @at and @credits == old @credits
+  claim @adds_up(plan) and @at == old @at and @credits == old @credits and @surplus == old @surplus
   claim every link, parts in @returned {
     parts == if unit.outlets.has(link) { 0 } else { (old @returned)[link] }
   }
@@ -389,6 +414,41 @@ fn Trail.undo_discharge(edit self, plan: Layout, index: Size, unit: Unit, moveme
   @mark_unlogged(parts - logged)
 }
 
+// A surplus is taken off the front of the unit's ore, and a shortfall is put back there.
+fn Trail.undo_correction(edit self, index: Size, correction: Int) {
+  spec was = (old @dyes)[index]
+
+  // Whatever lay in a surplus is labeled as that, and can't be followed back to a truck.
+  claim identical(self, Trail { ..old self, dyes: @dyes, surplus: @surplus, in_plant: @in_plant })
+  claim @dyes.size == old @dyes.size and index < @dyes.size
+  claim every other, dye in @dyes { other == index or identical(dye, (old @dyes)[other]) }
+  claim @dyes[index].is_mixed == was.is_mixed and @dyes[index].mass() == was.mass() - correction
+  claim @surplus - old @surplus == was.total() - @dyes[index].total()
+  claim @surplus + @in_plant == old @surplus + old @in_plant and @surplus >= old @surplus
+
+  // A shortfall has none of the sample in it. In a bin, it was ahead of all the sample.
+  claim if correction <= 0 {
+    @surplus == old @surplus and (was.is_mixed or @dyes[index].lead() == was.lead() - correction)
+  }
+
+  // In a bin, a surplus has all of a sample that's within it, and none of one that's behind it. In
+  // a tank, it has its share by weight.
+  claim if not was.is_mixed and was.total() > 0 {
+    @dyes[index].depth() == max(was.depth() - correction, 0)
+  }
+
+  claim if was.lead() >= correction { @surplus == old @surplus }
+  claim if was.is_mixed and correction > 0 {
+    is_portion(@surplus - old @surplus, was.total(), correction, was.mass())
+  }
+
+  if correction <= 0 { return @dyes[index].put_back(-correction, 0) }
+
+  parts = @dyes[index].take_front(correction)
+  @surplus += parts
+  @in_plant -= parts
+}
+
 fn Trail.mark_unlogged(edit self, parts: Parts) {
   @unlogged += parts
   @in_plant -= parts
@@ -400,7 +460,7 @@ pub fn Trail.findings(self, plan: Layout) -> Findings {
 
   // Ore is only opening stock if it was followed back to the start, and at most a millionth of the
   // sample isn't followed to the end.
-  claim result.credits == @credits and result.unlogged == @unlogged
+  claim result.credits == @credits and result.unlogged == @unlogged and result.surplus == @surplus
   claim result.opening == if @at == plan.start { @in_plant } else { 0 }
   claim result.opening + result.faint == @in_plant and result.faint * 1_000_000 <= whole
 
@@ -409,6 +469,7 @@ pub fn Trail.findings(self, plan: Layout) -> Findings {
     credits: @credits,
     opening: if @at == plan.start { left } else { 0 },
     unlogged: @unlogged,
+    surplus: @surplus,
     faint: if @at == plan.start { 0 } else { left },
   }
 }

@@ -1,5 +1,5 @@
 import ./entries { Entry }
-import ./helpers { above, actions_of, bin, conveyor, flow, layout_of, speed, tank, tip }
+import ./helpers { above, actions_of, bin, conveyor, flow, layout_of, measured, speed, tank, tip }
 
 fn follow(plan: Layout, log: [Entry], spot: Spot, at: Second) -> Findings {
   var plant = Plant(plan)
@@ -12,8 +12,11 @@ fn follow(plan: Layout, log: [Entry], spot: Spot, at: Second) -> Findings {
 // Lists a sample's sources by name, with their percentages.
 fn sources(plan: Layout, log: [Entry], place: Str, at: Second, position: Size = 0) -> Text {
   findings = follow(plan, log, Spot { unit: plan.unit_named(amounts.Name(place)), position }, at)
-  named = findings.credits.map(credit => (Text(credit.load.ticket), credit.parts))
-    + [(Text("opening"), findings.opening), (Text("unlogged"), findings.unlogged)]
+  named = findings.credits.map(credit => (Text(credit.load.ticket), credit.parts)) + [
+    (Text("opening"), findings.opening),
+    (Text("unlogged"), findings.unlogged),
+    (Text("surplus"), findings.surplus),
+  ]
   named.sorted()
     .filter(source => source.1 > 0)
     .map(((name, parts)) => "{name} {(100 * F64(parts) / F64(whole)).to_fixed(1)}")
@@ -67,6 +70,57 @@ test "what a meter shows beyond the logged ore is unknown, at each outlet alike"
   plan = layout_of([bin("rom", ["left", "right"]), tank("left", []), tank("right", [])])
   log = [tip(0, "A", "rom", 5), flow(1, "rom", "left", 3600), flow(1, "rom", "right", 3600)]
   expect sources(plan, log, each("left", "right"), 11) == "A 25.0, unlogged 75.0"
+}
+
+test "a bin's shortfall is the ore nearest its outlet, which goes nowhere" {
+  plan = layout_of([bin("rom", ["mill"]), tank("mill", [])])
+  log = [
+    tip(0, "A", "rom", 10),
+    tip(1, "B", "rom", 10),
+    tip(2, "C", "rom", 10),
+    measured(5, "rom", 15),
+    flow(5, "rom", "mill", 3600),
+  ]
+  expect sources(plan, log, "rom", 5) == "A 100.0"
+  expect sources(plan, log, "rom", each(6, 9)) == "B 100.0"
+  expect sources(plan, log, "mill", 20) == "B 33.3, C 66.7"
+}
+
+test "a bin's surplus goes ahead of its loads, and is unknown wherever it travels" {
+  plan = layout_of([bin("rom", ["cv"]), conveyor("cv", 2, "mill"), tank("mill", [])])
+  log = [
+    tip(0, "A", "rom", 10),
+    tip(1, "B", "rom", 10),
+    speed(0, "cv", 1),
+    measured(5, "rom", 25),
+    flow(5, "rom", "cv", 3600),
+  ]
+  expect sources(plan, log, "rom", each(5, 10, 19)) == "A 100.0"
+  expect sources(plan, log, "rom", each(6, 9)) == "surplus 100.0"
+  expect sources(plan, log, "mill", 33) == "A 40.0, B 40.0, surplus 20.0"
+}
+
+test "a tank loses evenly, and a surplus is mixed in before a truck of the same second" {
+  plan = layout_of([tank("mix", [], opening_tons: 10)])
+  log = [
+    tip(0, "A", "mix", 30),
+    measured(1, "mix", 20),
+    tip(2, "B", "mix", 25),
+    measured(2, "mix", 25),
+  ]
+  expect sources(plan, log, "mix", each(1, 2)) == "A 75.0, opening 25.0"
+  expect sources(plan, log, "mix", 3) == "A 30.0, B 50.0, opening 10.0, surplus 10.0"
+}
+
+test "a shortfall doesn't come back as a later surplus, or through a meter" {
+  plan = layout_of([each(bin("rom", ["mill"]), tank("rom", ["mill"])), tank("mill", [])])
+  log = [
+    tip(0, "A", "rom", 10),
+    measured(1, "rom", 0),
+    measured(2, "rom", 10),
+    flow(1, "rom", "mill", 3600),
+  ]
+  expect sources(plan, log, "mill", 21) == "surplus 50.0, unlogged 50.0"
 }
 
 test "the search ends once all but a millionth is found" {

@@ -57,14 +57,15 @@ spec fn Trail.has_undone(
   unit: Int,
   carried: [Mass],
   drawn: [Mass],
+  correction: Int,
   tips: [TimedAction],
 ) -> Bool {
   @dyes.get(unit) is some(dye)
     and later.dyes.get(unit) is some(was)
     and drawn.get(unit) is some(left)
     and dye.is_mixed == was.is_mixed
-    and dye.mass() == was.mass() - arrivals(plan, unit, carried, tips) + left
-    and (dye.is_mixed or dye.depth() <= was.depth() + left)
+    and dye.mass() == was.mass() - arrivals(plan, unit, carried, tips) + left - correction
+    and (dye.is_mixed or dye.depth() <= max(was.depth() + left - correction, 0))
     and (dye.depth() == 0
       or was.depth() > 0
       or (left > 0 and any i, link in plan.links {
@@ -80,10 +81,12 @@ spec fn Trail.undoes(
   plan: Layout,
   carried: [Mass],
   drawn: [Mass],
+  corrections: [Int],
   tips: [TimedAction],
 ) -> Bool {
-  @only_retraces(later, plan, carried, tips)
-    and every unit in 0..plan.units.size { @has_undone(later, plan, unit, carried, drawn, tips) }
+  @only_retraces(later, plan, carried, tips) and every unit in 0..plan.units.size {
+    @has_undone(later, plan, unit, carried, drawn, correction_of(corrections, unit), tips)
+  }
 }
 
 // ## What holds at each second of the search
@@ -148,18 +151,22 @@ proof fn a_unit_keeps_its_order(past: Past, unit: Int, at: Int) {
   spec (before, after) = (past.state(at), past.state(at + 1))
   spec kind = kind_of(past.plan, unit)
   spec gain = progress(past, unit, at)
+  spec correction = correction_of(after.corrections, unit)
 
   require past.is_true(), past.plan.start <= at < past.end(), 0 <= unit < past.plan.units.size
 
   claim before.fits(past.plan) and after.fits(past.plan)
   claim after.units[unit].level
     == before.units[unit].level
+      + correction
       - after.drawn[unit]
       + arrivals(past.plan, unit, after.carried, tips_in(logged_at(past.log, at)))
-  claim kind is :belt(_) or (gain == after.drawn[unit] and gain <= before.units[unit].level)
+  claim kind is :belt(_)
+    or (gain == after.drawn[unit] and gain <= before.units[unit].level + correction)
+  claim kind is :bin | :tank or correction == 0
   claim ore_within(after.units[unit], 0) == 0
   claim ore_within(after.units[unit], way_on_landing(past, unit, at))
-    <= before.units[unit].level - after.drawn[unit]
+    <= before.units[unit].level + correction - after.drawn[unit]
   claim every way in gain..=longest_way(kind, before.units[unit]) {
     after.drawn[unit] + ore_within(after.units[unit], way - gain)
       <= ore_within(before.units[unit], way)
@@ -195,7 +202,14 @@ spec fn Trail.is_second_before(self, later: Trail, past: Past) -> Bool {
   @at == later.at - 1
     and past.plan.start <= @at
     and later.dyes.size == past.plan.units.size
-    and @undoes(later, past.plan, after.carried, after.drawn, tips_in(logged_at(past.log, @at)))
+    and @undoes(
+      later,
+      past.plan,
+      after.carried,
+      after.drawn,
+      after.corrections,
+      tips_in(logged_at(past.log, @at)),
+    )
 }
 
 proof fn a_unit_stays_on_time(
@@ -219,7 +233,8 @@ proof fn a_unit_stays_on_time(
   after = past.state(later.at)
   tips = tips_in(logged_at(past.log, earlier.at))
   a_unit_keeps_its_order(past, unit, earlier.at)
-  prove earlier.has_undone(later, past.plan, unit, after.carried, after.drawn, tips)
+  correction = correction_of(after.corrections, unit)
+  prove earlier.has_undone(later, past.plan, unit, after.carried, after.drawn, correction, tips)
   prove every link in past.plan.links {
     if later.is_in_arrivals(past.plan, link.to, after.carried, tips) {
       could_reach(past, link.to, way_on_landing(past, link.to, earlier.at), later.at, goal)
@@ -265,7 +280,8 @@ proof fn a_search_stays_on_time(past: Past, trail: Trail, goal: Goal) {
   tips = tips_in(logged_at(past.log, trail.at - 1))
   if not trail.is_finished()
       and trail.at > past.plan.start
-      and earlier_trail(trail, past.plan, after.carried, after.drawn, tips) is some(earlier) {
+      and earlier_trail(trail, past.plan, after.carried, after.drawn, after.corrections, tips)
+        is some(earlier) {
     a_second_stays_on_time(past, earlier, trail, goal)
     a_search_stays_on_time(past, earlier, goal)
   }

@@ -21,6 +21,10 @@ spec fn has_frames(carried: [Mass], drawn: [Mass], past: Past, from: Int, until:
   }
 }
 
+spec fn has_corrections(corrections: [List<Int>], past: Past, from: Int, until: Int) -> Bool {
+  every at in from..until { corrections.get(at - from) == past.state(at + 1).corrections }
+}
+
 proof fn tips_of_one_second(actions: [TimedAction], at: Int) {
   claim logged_at(tips_in(actions), at) == tips_in(logged_at(actions, at))
 }
