@@ -5,9 +5,9 @@ import system { FakeDisk, FakeEnv }
 import server/rules
 import server/saved_state
 import server/saved_state_disk
-import ./amounts { Hundredths, Name, Rate, Speed, Thousandths, Tons }
+import ./amounts { Hundredths, Name, Rate, Speed, Stock, Thousandths, Tons }
 import ./entries { Entry, Revision }
-import ./helpers { above, actions_of, bin, conveyor, flow, layout_of, speed, tank, tip }
+import ./helpers { above, actions_of, bin, conveyor, flow, layout_of, measured, speed, tank, tip }
 
 with Fs, Disk, FileInfo, FileControl = FakeDisk.new(), Env = FakeEnv {}
 with saved_state.Store = saved_state_disk.open_in(database, "data")
@@ -61,7 +61,7 @@ fn question_at(unit: Size, offset: Offset) -> Question {
 type Offset = Int where 0 <= it < seconds
 type Few = Int where 0 <= it <= 3
 type Interval = Int where 1 <= it <= 7
-type Gauge = truck(ticket: Few) | belt | meter
+type Gauge = truck(ticket: Few) | belt | meter | bin_level | tank_level
 type Step = log(Gauge, Offset, amount: Few, revision: Few) | ask(Offset)
 type Steps = List<Step> where it.size <= 24
 
@@ -70,6 +70,8 @@ fn entry_of(gauge: Gauge, offset: Offset, amount: Few) -> Entry {
     :truck(ticket) => tip(start + offset, Name("T{ticket}"), "rom", Tons(Thousandths(amount)))
     :belt => speed(start + offset, "cv", Speed(Hundredths(amount)))
     :meter => flow(start + offset, "rom", "cv", Rate(Hundredths(1_800) * amount))
+    :bin_level => measured(start + offset, "rom", Stock(Thousandths(amount)), 0.25)
+    :tank_level => measured(start + offset, "mill", Stock(Thousandths(amount)))
   }
 }
 
@@ -99,10 +101,11 @@ test "after any late entries and corrections, an answer is the same as a fresh o
 // In a generated list, the plant seldom runs for long enough that a stale checkpoint would show.
 test "the same holds over a long, busy run" {
   seed = each(0..7)
+  kinds = each(3, 5)  // Without measurements, and with them.
   var rng = random.new(seed), steps = List<Step>()
   for round in 0..40 {
-    gauges = [Gauge.truck(rng.below(4)), :belt, :meter]
-    steps.push(:log(gauges[rng.below(3)], rng.below(seconds), rng.below(4), round / 10))
+    gauges = [Gauge.truck(rng.below(4)), :belt, :meter, :bin_level, :tank_level]
+    steps.push(:log(gauges[rng.below(kinds)], rng.below(seconds), rng.below(4), round / 10))
     if rng.below(3) > 0 { steps.push(:ask(seconds - 1 - rng.below(4))) }
   }
 

@@ -7,9 +7,9 @@
 //     feed         -> mill (tank), which overflows to surge
 //     mill         -> back (belt) -> rom
 //     surge (bin)  -> out, by a meter and by overflow
-import ./amounts { Hundredths, Name, Rate, Speed, Thousandths, Tons }
+import ./amounts { Hundredths, Name, Rate, Speed, Stock, Thousandths, Tons }
 import ./entries { Entry }
-import ./helpers { above, bin, conveyor, flow, layout_of, speed, tank, tip }
+import ./helpers { above, bin, conveyor, flow, layout_of, measured, speed, tank, tip }
 import ./layout { Layout }
 
 pub type Place = rom | feed | mill | back | surge | out
@@ -21,14 +21,23 @@ pub table Meter | from: Place | to: Place {
   surge_to_out  | :surge      | :out
 }
 
+pub table Vessel | place: Place {
+  rom            | :rom
+  mill           | :mill
+  surge          | :surge
+}
+
 pub type Few = Int where 0 <= it <= 3
+pub type Several = Int where 0 <= it <= 8
 
 // A truck brings, and a meter moves each second, that many sacks. A belt moves that many meters.
+// A survey and its margin are in sacks too.
 pub type Step =
   | truck(Place, Few)
   | meter(Meter, Few)
   | feed_speed(Few)
   | back_speed(Few)
+  | survey(Vessel, sacks: Several, margin: Few)
   | wait(Few)
 
 // A sack is 6 kg, so that it divides evenly over the meters that a belt moves in a second.
@@ -86,6 +95,9 @@ fn scoop(edit line: List<Lump>, kg: F64) -> List<Lump> {
   taken
 }
 
+// The least and the most kilograms that a place could hold.
+data Survey { place: Place, least: F64, most: F64 }
+
 pub type Model {
   pub readonly now: Int = 0,
   pub readonly log: List<Entry> = [],
@@ -94,6 +106,7 @@ pub type Model {
   speeds: List<Int> = [0, 0, 0, 0, 0, 0],
   rates: List<Int> = [0, 0, 0, 0],
   landing: List<Lump>,
+  surveys: List<Survey> = [],  // Those of this second.
 }
 
 pub fn Model.new() -> Model {
@@ -120,9 +133,25 @@ pub fn Model.apply(edit self, step: Step) {
     }
     :feed_speed(meters) => @set_speed(:feed, meters)
     :back_speed(meters) => @set_speed(:back, meters)
+    :survey(vessel, sacks, margin) => {
+      // The log has one measurement for a place and a second, so another is a correction of it.
+      @log.retain(entry => {
+        not (entry.at == @now and entry.event is :stock(place, _) and place == vessel.name)
+      })
+
+      @surveys.retain(survey => survey.place != vessel.place)
+      @log.push(measured(@now, Name(vessel.name), tons_in(sacks), tons_in(margin)))
+      @surveys.push(Survey {
+        place: vessel.place,
+        least: F64(sacks - margin) * sack_kilograms,
+        most: F64(sacks + margin) * sack_kilograms,
+      })
+    }
     :wait(seconds) => for _ in 0..seconds { @tick() }
   }
 }
+
+fn tons_in(sacks: Several) -> Stock { Stock(Thousandths.units(6 * sacks)) }
 
 fn Model.set_speed(edit self, belt: Place, meters: Few) {
   @log.push(speed(@now, Name(belt.name), Speed(Hundredths(meters))))
@@ -134,6 +163,8 @@ fn Model.land(edit self, place: Place, lump: Lump) {
 }
 
 fn Model.tick(edit self) {
+  for survey in replace(edit @surveys, []) { @correct(survey) }
+
   @move_belt(:feed, :mill)
   @move_belt(:back, :rom)
   @drain(:rom, none)
@@ -151,6 +182,16 @@ fn Model.tick(edit self) {
   }
 
   @now += 1
+}
+
+fn Model.correct(edit self, survey: Survey) {
+  edit line = @held[Int(survey.place)]
+  stock = weight(blend(line))
+  if stock > survey.most { _ = scoop(edit line, stock - survey.most) }
+  if stock < survey.least - dust {
+    line.insert(0, lump_of("surplus", survey.least - stock))
+    if survey.place is :mill { line = [blend(line)] }
+  }
 }
 
 fn Model.move_belt(edit self, belt: Place, to: Place) {

@@ -1,7 +1,7 @@
 import random
 import ./amounts { Hundredths, Meters, Name, Rate, Speed, Stock, Thousandths, Tons }
 import ./entries { Entry }
-import ./helpers { above, actions_of, bin, conveyor, flow, layout_of, speed, tank, tip }
+import ./helpers { above, actions_of, bin, conveyor, flow, layout_of, measured, speed, tank, tip }
 import ./model { Model, Place, Step }
 import ./dye
 import ./layout { UnitFile }
@@ -110,6 +110,7 @@ fn fractions(findings: Findings) -> Map<Text, F64> {
   var parts = Map.of(findings.credits, credit => (Text(credit.load.ticket), credit.parts))
   parts["opening"] = findings.opening
   parts["unlogged"] = findings.unlogged
+  parts["surplus"] = findings.surplus
   Map.of_pairs(parts.map((source, amount) => (source, F64(amount) / F64(dye.whole))))
 }
 
@@ -140,6 +141,7 @@ test "the tracer agrees with a plain model" (steps: List<Step>) { follow_along(s
 
 // Generated lists are mostly too short for ore to get around the loop.
 test "the tracer agrees with a plain model over a long, busy run" {
+  is_surveyed = each(false, true)
   var rng = random.new(each(0..10)), steps = List<Step>()
   for _ in 0..40 {
     steps.push(:truck(Place.all[rng.below(6)], rng.below(4)))
@@ -148,6 +150,10 @@ test "the tracer agrees with a plain model over a long, busy run" {
     steps.push(
       if rng.below(2) == 0 { :feed_speed(rng.below(4)) } else { :back_speed(rng.below(4)) }
     )
+    if is_surveyed {
+      steps.push(:survey(model.Vessel.all[rng.below(3)], rng.below(9), rng.below(4)))
+    }
+
     steps.push(:wait(rng.below(4)))
   }
 
@@ -165,7 +171,10 @@ type AnyUnit =
   | belt(Amount, to: Few)
   | vessel(is_tank: Bool, opening: Amount, meter_to: Few?, overflow: (Amount, Few)?)
 
-type AnyEntry = truck(place: Few, Amount) | gauge(unit: Few, Amount)
+type AnyEntry =
+  | truck(place: Few, Amount)
+  | gauge(unit: Few, Amount)
+  | survey(unit: Few, Amount, margin: Amount)
 
 // Returns a number of the smallest units, for an amount whose largest is given.
 fn Amount.up_to(self, largest: Int) -> Int {
@@ -201,11 +210,15 @@ fn AnyUnit.file(self, index: Int) -> UnitFile {
   }
 }
 
-// Returns none for a reading of a unit that has no gauge.
+// Returns none for a reading of a unit that has no gauge, or a survey of a belt.
 fn AnyEntry.logged(self, units: [AnyUnit], at: Second, ticket: Name) -> Entry? {
   match self {
     :truck(place, tons) =>
       tip(at, ticket, Name("u{place}"), Tons(Thousandths.units(tons.up_to(10_000_000))))
+    :survey(unit, tons, margin) => match units[unit] {
+      :belt(_, _) => none
+      :vessel(_, _, _, _) => measured(at, Name("u{unit}"), stock(tons), stock(margin))
+    }
     :gauge(unit, amount) => match units[unit] {
       :belt(_, _) => speed(at, Name("u{unit}"), Speed(Hundredths.units(amount.up_to(10_000))))
       :vessel(_, _, meter_to, _) => flow(
