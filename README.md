@@ -45,13 +45,14 @@ A request is one datagram of up to 1,024 bytes, with the words `TOKEN TAG COMMAN
 | `LOAD ticket place time tons grade origin [revision]` | A truck tipped its load. The tons are dry, like a meter's. The grade is in grams per ton, or `?` until it's assayed |
 | `SPEED belt time meters-a-second [revision]` | A belt's speed from then on. 0 stops it |
 | `FLOW from to time tons-an-hour [revision]` | A meter's flow of dry ore from then on |
+| `STOCK place time tons margin [revision]` | A bin or a tank held that many dry tons, give or take the margin, as that second began |
 | `TRACE place[@meters] time` | Which truckloads is this sample from? |
 | `ORIGINS place[@meters] time` | The same, added up by origin |
 
 - Tags and names have 1 to 24 letters, digits, `-`, `_` or `.`. Times are RFC 3339, in whole seconds.
-- Tons (up to 10,000) and grades (1,000,000) have up to three decimal places. Speeds (100), flows (100,000) and meters (100,000) have up to two.
+- A load's tons (up to 10,000), a stock and its margin (100,000,000) and grades (1,000,000) have up to three decimal places. Speeds (100), flows (100,000) and meters (100,000) have up to two.
 - An entry gets `OK` once it's on disk. Entries may come late and in any order.
-- To correct an entry, send it with a higher revision. The first is 0. A load is known by its ticket, and a reading by its belt or meter and its time.
+- To correct an entry, send it with a higher revision. The first is 0. A load is known by its ticket, a reading by its belt or meter and its time, and a measurement by its place and time.
 
 A sample's reply is at most 1,400 bytes. After `OK` comes the expected grade, with the percentage of the sample whose grade is known. Then come the shares, which total exactly 100.00%:
 
@@ -61,8 +62,17 @@ A sample's reply is at most 1,400 bytes. After `OK` comes the expected grade, wi
 | `small COUNT` | All the other known sources |
 | `unknown opening-stock` | Ore that was in the plant before the log began |
 | `unknown unlogged` | Ore that was sampled or metered where the log has none |
+| `unknown surplus` | Ore that a measurement added |
 
 A refusal is `ERR`, a word and a sentence. After `busy` or `down`, try again later. The other words are `command`, `usage`, `value`, `place`, `early` (before the start), `future` (over five minutes ahead), `conflict` (that revision has other values), `stale` (a later one is logged) and `plant` (the plant's file no longer fits the log).
+
+## Measuring a stock
+A unit's stock is worked out from trucks and meters, so their errors add up until a `STOCK` entry puts it right. If the stock is within the margin, ends included, nothing changes, so a noisy sensor corrects only real drift, and a large enough margin cancels a measurement. Otherwise the stock moves to the nearer end.
+
+- Ore that's taken away is a **shortfall**, and goes nowhere. A bin loses the ore nearest its outlet, and a tank loses evenly.
+- Ore that's added is a **surplus**, and has no grade. It goes ahead of all the rest in a bin, and is mixed into a tank.
+
+**A measurement corrects only what follows it.** Samples at or before its second keep their answers, however far the stock had drifted by then. The correction comes before anything moves in that second, so a truck of that second lands afterward.
 
 ## Limits
 - **Flows are believed.** A site that logs setpoints has to log 0 when a bin runs dry, or the difference goes downstream as `unlogged`.

@@ -19,11 +19,13 @@ const plant_file = `
   ]}
   `
 
-fn with_server(scene: fn()) {
+fn with_server(scene: fn()) { with_plant(plant_file, scene) }
+
+fn with_plant(plant: Str, scene: fn()) {
   scenarios.run(
     main,
     settings: ["--listen", "127.0.0.1:8090", "--plant", "plant.json", "TOKENS=lab:{token}"],
-    files: [("plant.json", plant_file)],
+    files: [("plant.json", plant)],
     scene,
   )
 }
@@ -289,5 +291,133 @@ test "an edited plant applies to the whole log, and entries that no longer fit a
 
     restart_with(renamed.replace("T00:00:00Z", "T02:00:00Z"))
     expect ask("TRACE mill 2027-03-01T02:01:31Z").ends_with("100.00% unknown opening-stock")
+  })
+}
+
+// ## Measured stocks
+
+const surveyed_plant = `
+  {"start": "2027-01-01T00:00:00Z", "units": [
+    {"kind": "bin", "name": "rom", "metered_to": ["out"]},
+    {"kind": "tank", "name": "mix", "overflow": {"above_tons": 100, "to": "spill"}},
+    {"kind": "belt", "name": "cv", "meters": 10, "to": "out"},
+    {"kind": "exit", "name": "out"},
+    {"kind": "exit", "name": "spill"}
+  ]}
+  `
+
+// Sends a request in which a time such as 00:06:00 is on that plant's first day.
+fn ask_on_day(request: Str) -> Text {
+  words = request.words().map(word => {
+    if word.size == 8 and word.has(':') { "2027-01-01T{word}Z" } else { Text(word) }
+  })
+
+  ask(words.join(" "))
+}
+
+fn log_on_day(requests: [Str]) {
+  for request in requests { expect ask_on_day(request) == "OK" }
+}
+
+const north_a = "OK\ngrade 2.000 g/t for 100.00%\n100.00% load A north 2.000"
+const south_b = "OK\ngrade 1.000 g/t for 100.00%\n100.00% load B south 1.000"
+const all_surplus = "OK\ngrade ? g/t for 0.00%\n100.00% unknown surplus"
+
+test "a bin's measurement puts the trace right, however it's corrected and whatever comes late" {
+  with_plant(surveyed_plant, () => {
+    // A shortfall.
+    log_on_day([
+      "LOAD A rom 00:00:00 100 2 north",
+      "LOAD B rom 00:00:10 100 1 south",
+      "FLOW rom out 00:01:00 360",
+    ])
+    expect ask_on_day("TRACE rom 00:09:20") == north_a
+    log_on_day(["STOCK rom 00:06:00 120 0"])
+    expect ask_on_day("TRACE rom 00:09:19") == north_a
+    expect ask_on_day("TRACE rom 00:09:20") == south_b
+
+    // A surplus, with a margin.
+    log_on_day(["STOCK rom 00:06:00 200 10 1"])
+    for at in ["00:06:00", "00:09:20"] { expect ask_on_day("TRACE rom {at}") == north_a }
+    for at in ["00:06:01", "00:09:19"] { expect ask_on_day("TRACE rom {at}") == all_surplus }
+
+    // At the margin's end.
+    log_on_day(["STOCK rom 00:06:00 175 5 2"])
+    expect ask_on_day("TRACE rom 00:17:39") == north_a
+    expect ask_on_day("TRACE rom 00:17:40") == south_b
+    expect ask_on_day("STOCK rom 00:06:00 175 5 2") == "OK"
+    expect ask_on_day("STOCK rom 00:06:00 175 6 2").starts_with("ERR conflict")
+    expect ask_on_day("STOCK rom 00:06:00 175 6 1").starts_with("ERR stale")
+
+    // A late truck, and one in the same second.
+    log_on_day([
+      "STOCK rom 00:06:00 120 0 3",
+      "LOAD C rom 00:05:00 40 3 west",
+      "LOAD D rom 00:06:00 10 3 west",
+    ])
+    expect ask_on_day("TRACE out 00:06:00") == north_a
+    expect ask_on_day("TRACE out 00:06:01") == south_b
+
+    power_loss()
+    start([])
+    expect ask_on_day("TRACE out 00:06:01") == south_b
+  })
+}
+
+test "a tank loses evenly and mixes a surplus in, and its overflow draws on the corrected stock" {
+  with_plant(surveyed_plant, () => {
+    log_on_day([
+      "LOAD E mix 00:00:00 30 4 north",
+      "LOAD F mix 00:00:00 10 2 south",
+      "STOCK mix 00:01:00 20 0",
+      "STOCK mix 00:02:00 25 0",
+    ])
+    expect ask_on_day("TRACE mix 00:01:01").lines() == [
+      "OK",
+      "grade 3.500 g/t for 100.00%",
+      "75.00% load E north 4.000",
+      "25.00% load F south 2.000",
+    ]
+    expect ask_on_day("ORIGINS mix 00:02:01").lines() == [
+      "OK",
+      "grade 3.500 g/t for 80.00%",
+      "60.00% origin north 4.000",
+      "20.00% origin south 2.000",
+      "20.00% unknown surplus",
+    ]
+
+    log_on_day(["STOCK mix 00:03:00 125 0"])
+    expect ask_on_day("TRACE spill 00:03:01").lines() == [
+      "OK",
+      "grade 3.500 g/t for 16.00%",
+      "12.00% load E north 4.000",
+      "4.00% load F south 2.000",
+      "84.00% unknown surplus",
+    ]
+  })
+}
+
+test "a measurement has to be of a bin or a tank, at a time between the start and now" {
+  with_plant(surveyed_plant, () => {
+    for place in ["cv", "out"] {
+      expect ask_on_day("STOCK {place} 00:01:00 5 0") == "ERR place {place} isn't a bin or a tank"
+    }
+
+    expect ask_on_day("STOCK pit 00:01:00 5 0").starts_with("ERR place")
+    expect ask_on_day("STOCK rom 00:01:00 5").starts_with("ERR usage")
+    expect ask_on_day("STOCK rom 00:01:00 5 -1").starts_with("ERR value")
+    expect ask("STOCK rom 2026-12-31T23:59:59Z 5 0").starts_with("ERR early")
+    expect ask("STOCK rom 2027-03-01T09:10:00Z 5 0").starts_with("ERR future")
+  })
+}
+
+test "a measurement isn't ignored if its bin becomes an exit" {
+  with_plant(surveyed_plant, () => {
+    log_on_day(["STOCK rom 00:01:00 5 0"])
+    restart_with(
+      surveyed_plant.replace(`"bin", "name": "rom", "metered_to": ["out"]`, `"exit", "name": "rom"`)
+    )
+    expect ask_on_day("TRACE mix 00:01:01")
+      .starts_with("ERR plant the plant's file lacks the bin or tank rom")
   })
 }

@@ -1,6 +1,6 @@
 // Reads requests. A datagram holds one, as the words TOKEN TAG COMMAND ARGUMENTS.
-import ./amounts { Grade, Hundredths, Meters, Name, Rate, Second, Speed, Thousandths, Tons }
-import ./entries { Entry, Event, Load, Revision }
+import ./amounts { Grade, Hundredths, Meters, Name, Rate, Second, Speed, Stock, Thousandths, Tons }
+import ./entries { Entry, Event, Load, Measurement, Revision }
 import ./rejection { Rejection }
 import ./report { Grouping }
 
@@ -28,6 +28,7 @@ pub fn parse(words: [Text]) -> Request fails Rejection {
     "LOAD" => parse_load_entry(words)
     "SPEED" => parse_speed_entry(words)
     "FLOW" => parse_flow_entry(words)
+    "STOCK" => parse_stock_entry(words)
     "TRACE" => :trace(parse_sample(words), :by_load)
     "ORIGINS" => :trace(parse_sample(words), :by_origin)
     else => fail :command
@@ -61,6 +62,18 @@ fn parse_flow_entry(words: [Text]) -> Request fails Rejection {
   :log(Entry { at: second(at), event }, revision(words[5..]))
 }
 
+fn parse_stock_entry(words: [Text]) -> Request fails Rejection {
+  [_, place, at, tons, margin, ..] =
+    words else fail :usage("STOCK place time tons margin [revision]")
+  measurement = Measurement {
+    tons: parse_stock(tons) else fail :value("stock"),
+    margin: parse_stock(margin) else fail :value("margin"),
+  }
+
+  event = Event.stock(name(place, "place"), measurement)
+  :log(Entry { at: second(at), event }, revision(words[5..]))
+}
+
 fn parse_sample(words: [Text]) -> Sample fails Rejection {
   [_, location, at] = words else fail :usage("{words[0]} place[@meters] time")
   (place, position) = location.cut('@')
@@ -91,6 +104,8 @@ fn revision(last_words: [Text]) -> Revision fails Rejection {
 }
 
 fn parse_tons(word: Str) -> Tons? { Tons.of(try Thousandths.read(word)) }
+
+fn parse_stock(word: Str) -> Stock? { Stock.of(try Thousandths.read(word)) }
 
 fn parse_grade(word: Str) -> Grade? { Grade.of(try Thousandths.read(word)) }
 

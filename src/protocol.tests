@@ -32,6 +32,19 @@ test "speeds and flows are read exactly, or refused" {
   expect read("FLOW a b {at} {each("-1", "100000.01", "0.001")}") fails :value("rate")
 }
 
+test "a measured stock is read exactly, or refused" {
+  at = "1970-01-01T00:01:00Z"
+  expect read("STOCK rom {at} 0.001 100000000 2") == :log(
+    Entry { at: 60, event: :stock("rom", Measurement { tons: 0.001, margin: 100_000_000 }) },
+    2,
+  )
+  expect read("STOCK rom {at} 5") fails :usage(_)
+
+  bad = each("-1", "100000000.001", "0.0001")
+  expect read("STOCK rom {at} {bad} 0") fails :value("stock")
+  expect read("STOCK rom {at} 5 {bad}") fails :value("margin")
+}
+
 test "a sample's location may have a position" {
   at = "1970-01-01T00:01:00Z"
   expect read("TRACE mill {at}") == :trace(Sample { place: "mill", meters: none, at: 60 }, :by_load)
