@@ -29,6 +29,19 @@ pub fn mass_each_second(rate: Rate) -> Mass { rate.units }
 
 pub fn mass_of(tons: Stock) -> Mass { tons.units * mass_per_kilogram }
 
+// Prints a mass in tons, to three decimal places.
+pub fn tons_text(mass: i128) -> Text {
+  kilograms = nearest_kilograms(mass)
+  "{kilograms / 1_000}.{Int(kilograms % 1_000).zero_pad(3)}"
+}
+
+fn nearest_kilograms(mass: i128) -> i128 {
+  require mass >= 0
+  claim -180 < result * 360 - mass <= 180  // A half is rounded up.
+
+  (mass + mass_per_kilogram / 2) / mass_per_kilogram
+}
+
 fn is_name(text: Str) -> Bool {
   1 <= text.size <= max_name_size
     and text.bytes.all(c => c is 'a'..='z' | 'A'..='Z' | '0'..='9' | '-' | '_' | '.')
