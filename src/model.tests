@@ -98,6 +98,17 @@ fn scoop(edit line: List<Lump>, kg: F64) -> List<Lump> {
 // The least and the most kilograms that a place could hold.
 data Survey { place: Place, least: F64, most: F64 }
 
+// The kilograms that one second added to a place or took from it, and what it began with once any
+// survey had corrected it.
+data Turnover {
+  surplus: F64 = 0.0,
+  shortfall: F64 = 0.0,
+  stock: F64 = 0.0,
+  inflow: F64 = 0.0,
+  unlogged: F64 = 0.0,
+  outflow: F64 = 0.0,
+}
+
 pub type Model {
   pub readonly now: Int = 0,
   pub readonly log: List<Entry> = [],
@@ -106,7 +117,8 @@ pub type Model {
   speeds: List<Int> = [0, 0, 0, 0, 0, 0],
   rates: List<Int> = [0, 0, 0, 0],
   landing: List<Lump>,
-  surveys: List<Survey> = [],  // Those of this second.
+  surveys: List<Survey> = [],        // Those of this second.
+  books: List<List<Turnover>> = [],  // By second, and then by place.
 }
 
 pub fn Model.new() -> Model {
@@ -163,7 +175,9 @@ fn Model.land(edit self, place: Place, lump: Lump) {
 }
 
 fn Model.tick(edit self) {
+  @books.push(List.filled(6, Turnover {}))
   for survey in replace(edit @surveys, []) { @correct(survey) }
+  for place, line in @held { @books[@now][place].stock = weight(blend(line)) }
 
   @move_belt(:feed, :mill)
   @move_belt(:back, :rom)
@@ -174,6 +188,7 @@ fn Model.tick(edit self) {
 
   for place in Place.all {
     lump = replace(edit @landing[Int(place)], Lump())
+    @books[@now][Int(place)].inflow = weight(lump)
     if weight(lump) > dust { @held[Int(place)].push(lump) }
   }
 
@@ -187,6 +202,8 @@ fn Model.tick(edit self) {
 fn Model.correct(edit self, survey: Survey) {
   edit line = @held[Int(survey.place)]
   stock = weight(blend(line))
+  @books[@now][Int(survey.place)].shortfall = max(stock - survey.most, 0.0)
+  @books[@now][Int(survey.place)].surplus = max(survey.least - stock, 0.0)
   if stock > survey.most { _ = scoop(edit line, stock - survey.most) }
   if stock < survey.least - dust {
     line.insert(0, lump_of("surplus", survey.least - stock))
@@ -217,6 +234,8 @@ fn Model.drain(edit self, place: Place, overflow: (F64, Place)?) {
   if total == 0.0 { return }
 
   var ore = blend(scoop(edit @held[Int(place)], total))
+  @books[@now][Int(place)].outflow = total
+  @books[@now][Int(place)].unlogged = total - weight(ore)
   if total - weight(ore) > dust { ore = blend([ore, lump_of("unlogged", total - weight(ore))]) }
   for (to, kg) in outlets { @land(to, scaled(ore, kg / total)) }
 }
@@ -231,4 +250,19 @@ pub fn Model.sample(self, place: Place, meters: Int) -> Map<Text, F64> {
 
   lump = line.first() else return lump_of("unlogged", 1.0)
   scaled(lump, 1.0 / weight(lump))
+}
+
+// Returns a balance's seven figures, in kilograms. The second `to` has to have passed.
+pub fn Model.balance(self, place: Place, from: Int, to: Int) -> [F64; 7] {
+  seconds = @books[from..to + 1].map(places => places[Int(place)])
+  (moved, surveyed) = (seconds[..to - from], seconds[1..])
+  [
+    seconds[0].stock,
+    moved.sum(second => second.inflow),
+    surveyed.sum(second => second.surplus),
+    moved.sum(second => second.unlogged),
+    moved.sum(second => second.outflow),
+    surveyed.sum(second => second.shortfall),
+    seconds[to - from].stock,
+  ]
 }

@@ -1,6 +1,8 @@
 // Traces samples in a log of any length. It keeps the plant's state at regular checkpoints, so that
 // a search only replays the time that it goes back through, and holds one interval's film at once.
+// A balance starts from a checkpoint too, and replays its period.
 import ./amounts { Second }
+import ./balance { Balance, Period }
 import ./entries { TimedAction }
 import ./layout { Layout }
 import ./past as history { Past }
@@ -95,16 +97,7 @@ pub fn Tracer.trace<E: Copy>(
   }
 
   var index = @checkpoint_at_or_before(at)
-  while @checkpoints.size <= index {
-    invariant every past: Past {
-      if (old self).is_current(past) and is_read_from(past) { @is_current(past) }
-    }
-
-    var plant = copy @checkpoints[@checkpoints.size - 1]
-    until = plant.at + @interval
-    plant.run(@plan, fetch(plant.at, until, read_log), until)
-    @checkpoints.push(plant)
-  }
+  @add_checkpoints(index, read_log)
 
   (latest, sampled) = @replay(index, at, read_log)
   var trail = Trail(@plan, sampled, spot)
@@ -131,6 +124,62 @@ pub fn Tracer.trace<E: Copy>(
   prove identical(last_findings(trail, @plan), some(findings))
 
   findings
+}
+
+// `read_log` is as for `trace`.
+pub fn Tracer.balance<E: Copy>(
+  edit self,
+  period: Period,
+  read_log: fn(Second, Second) -> List<TimedAction> fails E,
+) -> Balance fails E {
+  require period.from >= @plan.start
+
+  // The checkpoints stay right, even if a read fails.
+  claim every past: Past {
+    if (old self).is_current(past) and is_read_from(past) { @is_current(past) }
+  }
+
+  // Each figure is what one run from the start gives.
+  claim every past: Past {
+    if succeeds and (old self).is_current(past) and is_read_from(past) and period.to < past.end() {
+      result.is_true_of(past, period)
+    }
+  }
+
+  index = @checkpoint_at_or_before(period.from)
+  @add_checkpoints(index, read_log)
+
+  var plant = copy @checkpoints[index], totals = Balance(0)
+  while plant.at <= period.to {
+    until = min(plant.at + @interval, period.to + 1)
+    totals.tally(period, edit plant, @plan, fetch(plant.at, until, read_log), until)
+  }
+
+  totals
+}
+
+// Runs on from the last checkpoint, until there's one at `index`.
+fn Tracer.add_checkpoints<E: Copy>(
+  edit self,
+  index: Size,
+  read_log: fn(Second, Second) -> List<TimedAction> fails E,
+) fails E {
+  claim identical(@plan, old @plan) and @interval == old @interval
+  claim if succeeds { index < @checkpoints.size }
+  claim every past: Past {
+    if (old self).is_current(past) and is_read_from(past) { @is_current(past) }
+  }
+
+  while @checkpoints.size <= index {
+    invariant every past: Past {
+      if (old self).is_current(past) and is_read_from(past) { @is_current(past) }
+    }
+
+    var plant = copy @checkpoints[@checkpoints.size - 1]
+    until = plant.at + @interval
+    plant.run(@plan, fetch(plant.at, until, read_log), until)
+    @checkpoints.push(plant)
+  }
 }
 
 // Every read goes through here, so that claims can name it.

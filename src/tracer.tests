@@ -12,6 +12,11 @@ fn Tracer.trace_in(edit self, log: [Entry], spot: Spot, at: Second) -> Findings 
   @trace(spot, at, (from, until) => actions.filter(timed => from <= timed.at < until))
 }
 
+fn Tracer.balance_in(edit self, log: [Entry], period: Period) -> Balance {
+  actions = actions_of(@plan, log)
+  @balance(period, (from, until) => actions.filter(timed => from <= timed.at < until))
+}
+
 const belt_meters = 30
 
 fn circuit() -> Layout {
@@ -59,6 +64,18 @@ test "a search reads only as far back as the sample's ore" {
   })
 
   expect earliest == 80
+}
+
+test "a balance reads only from the checkpoint before it, and an interval at a time" {
+  var tracer = Tracer(circuit(), 10), reads = List<(Int, Int)>()
+  _ = tracer.trace_in(steady_log(), Spot { unit: 0 }, 100)
+  actions = actions_of(circuit(), steady_log())
+  _ = tracer.balance(Period { unit: 0, from: 45, to: 60 }, (from, until) => {
+    reads.push((from, until))
+    actions.filter(timed => from <= timed.at < until)
+  })
+
+  expect reads == [(40, 50), (50, 60), (60, 61)]
 }
 
 type MetersASecond = Int where 0 <= it <= 12
@@ -128,12 +145,37 @@ fn expect_agreement(plain: Model, edit tracer: Tracer) {
   }
 }
 
-// Takes the steps, and compares a sample from every spot after each wait.
+// Compares balances up to the last second that has passed, over no time, a little and all of it.
+fn expect_same_balances(plain: Model, edit tracer: Tracer) {
+  to = Second.of(plain.now - 1) else return
+  for vessel in model.Vessel.all {
+    for from in [to, max(to - 3, 0), 0] {
+      found = tracer.balance_in(plain.log, Period { unit: Int(vessel.place), from, to })
+      masses = [
+        found.opening,
+        found.inflow,
+        found.surplus,
+        found.unlogged,
+        found.outflow,
+        found.shortfall,
+        found.closing,
+      ]
+      for i, kilograms in plain.balance(vessel.place, from, to) {
+        expect (F64(Int(masses[i])) / 360.0 - kilograms).abs() <= 1e-6
+      }
+    }
+  }
+}
+
+// Takes the steps. After each wait, it compares a sample from every spot, and each unit's balance.
 fn follow_along(steps: [Step]) {
   var plain = Model(), tracer = Tracer(model.plan(), 5)
   for step in steps {
     plain.apply(step)
-    if step is :wait(_) { expect_agreement(plain, edit tracer) }
+    if step is :wait(_) {
+      expect_same_balances(plain, edit tracer)
+      expect_agreement(plain, edit tracer)
+    }
   }
 }
 
@@ -244,6 +286,12 @@ test "any plant, with the smallest and largest amounts, gets a whole answer at e
   var tracer = Tracer(plan, 5)
   for at in [0, 1, 4, 11, 24] {
     for index, unit in plan.units {
+      if unit.kind is :bin | :tank {
+        first = tracer.balance_in(log, Period { unit: index, from: 0, to: at })
+        next = tracer.balance_in(log, Period { unit: index, from: at, to: 24 })
+        expect next.opening == first.closing and next.text().lines().size == 7
+      }
+
       length: Size = if unit.kind is :belt(centimeters) { centimeters } else { 0 }
       for position in [0, length / 2, length] {
         findings = tracer.trace_in(log, Spot { unit: index, position }, at)
