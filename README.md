@@ -48,6 +48,7 @@ A request is one datagram of up to 1,024 bytes, with the words `TOKEN TAG COMMAN
 | `STOCK place time tons margin [revision]` | A bin or a tank held that many dry tons, give or take the margin, as that second began |
 | `TRACE place[@meters] time` | Which truckloads is this sample from? |
 | `ORIGINS place[@meters] time` | The same, added up by origin |
+| `BALANCE place from to` | What came into this bin or tank, what left it, and how far off were the meters? |
 
 - Tags and names have 1 to 24 letters, digits, `-`, `_` or `.`. Times are RFC 3339, in whole seconds.
 - A load's tons (up to 10,000), a stock and its margin (100,000,000) and grades (1,000,000) have up to three decimal places. Speeds (100), flows (100,000) and meters (100,000) have up to two.
@@ -66,13 +67,27 @@ A sample's reply is at most 1,400 bytes. After `OK` comes the expected grade, wi
 
 A refusal is `ERR`, a word and a sentence. After `busy` or `down`, try again later. The other words are `command`, `usage`, `value`, `place`, `early` (before the start), `future` (over five minutes ahead), `conflict` (that revision has other values), `stale` (a later one is logged) and `plant` (the plant's file no longer fits the log).
 
-## Measuring a stock
+## Stocks and balances
 A unit's stock is worked out from trucks and meters, so their errors add up until a `STOCK` entry puts it right. If the stock is within the margin, ends included, nothing changes, so a noisy sensor corrects only real drift, and a large enough margin cancels a measurement. Otherwise the stock moves to the nearer end.
 
 - Ore that's taken away is a **shortfall**, and goes nowhere. A bin loses the ore nearest its outlet, and a tank loses evenly.
 - Ore that's added is a **surplus**, and has no grade. It goes ahead of all the rest in a bin, and is mixed into a tank.
 
 **A measurement corrects only what follows it.** Samples at or before its second keep their answers, however far the stock had drifted by then. The correction comes before anything moves in that second, so a truck of that second lands afterward.
+
+A balance covers a bin or a tank from the start of second `from` to the start of second `to`, which may be the same. After `OK` come these seven lines, each a word and tons, such as `shortfall 50.000`:
+
+| Word | Tons |
+|-|-|
+| `opening` | The stock at `from` |
+| `in` | From trucks and other units |
+| `surplus` | Added by measurements |
+| `unlogged` | Metered out when the unit had none to give |
+| `out` | All that its meters and overflow carried, `unlogged` included |
+| `shortfall` | Taken away by measurements |
+| `closing` | The stock at `to` |
+
+Unlike a sample, `opening` and `closing` reflect a measurement in their own second. So a balance from one survey to the next shows the later one's correction, and not the earlier one's. Each figure is rounded by itself to three decimal places, halves up, so the printed ones may not quite add up. A balance waits its turn like a sample, with the same refusals, and gets `ERR value` if `to` is before `from`.
 
 ## Limits
 - **Flows are believed.** A site that logs setpoints has to log 0 when a bin runs dry, or the difference goes downstream as `unlogged`.

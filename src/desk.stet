@@ -3,6 +3,7 @@ import error
 import tasks
 import server/store
 import ./amounts { Second }
+import ./balance { Period }
 import ./entries { TimedAction }
 import ./layout { Layout }
 import ./logbook { Logbook, database }
@@ -14,7 +15,7 @@ import ./trail { Spot }
 // A longer interval takes less memory for checkpoints, and more for each search.
 const checkpoint_seconds = 6 * 3_600
 
-pub data Question { spot: Spot, at: Second, grouping: Grouping }
+pub type Question = trace(spot: Spot, at: Second, grouping: Grouping) | balance(Period)
 
 // `version` is that of the log that the checkpoints came from.
 pub type Desk { plan: Layout, tracer: Tracer, version: Int = 0 }
@@ -23,16 +24,21 @@ pub fn Desk.new(plan: Layout, interval: Int = checkpoint_seconds) -> Desk {
   Desk { plan, tracer: Tracer(plan, interval) }
 }
 
-// The whole search reads one version of the log, whatever is logged meanwhile.
-pub fn Desk.answer(edit self, question: Question) -> Report fails Rejection {
+// The whole answer comes from one version of the log, whatever is logged meanwhile.
+pub fn Desk.answer(edit self, question: Question) -> Text fails Rejection {
   book = database.state()
   if book.first_change_since(@version) is some(changed) { @tracer.forget_after(changed) }
   @version = book.version
 
   plan = @plan
-  findings =
-    @tracer.trace(question.spot, question.at, (from, until) => read_log(book, plan, from, until))
-  Report(findings, question.grouping)
+  match question {
+    :trace(spot, at, grouping) => {
+      findings = @tracer.trace(spot, at, (from, until) => read_log(book, plan, from, until))
+      Report(findings, grouping).text()
+    }
+    :balance(period) =>
+      @tracer.balance(period, (from, until) => read_log(book, plan, from, until)).text()
+  }
 }
 
 fn read_log(book: Frozen<Logbook>, plan: Layout, from: Second, until: Second) -> List<TimedAction>

@@ -49,20 +49,27 @@ fn PlainLog.send(edit self, entry: Entry, revision: Revision) -> Bool {
 // Replays the whole log, with no checkpoints.
 fn PlainLog.answer(self, question: Question) -> Text {
   log = @rows.entry_list().sorted_by(row => row.key).map(row => row.value.1)
-  actions = actions_of(circuit(), log).filter(timed => timed.at < question.at)
+  actions = actions_of(circuit(), log)
   var tracer = Tracer(circuit(), 1_000)
-  Report(tracer.trace(question.spot, question.at, (_, _) => actions), question.grouping).text()
+  match question {
+    :trace(spot, at, grouping) => Report(
+      tracer.trace(spot, at, (_, _) => actions.filter(timed => timed.at < at)),
+      grouping,
+    ).text()
+    :balance(period) =>
+      tracer.balance(period, (_, _) => actions.filter(timed => timed.at <= period.to)).text()
+  }
 }
 
 fn question_at(unit: Size, offset: Offset) -> Question {
-  Question { spot: Spot { unit, position: 200 }, at: start + offset, grouping: :by_load }
+  :trace(Spot { unit, position: 200 }, start + offset, :by_load)
 }
 
 type Offset = Int where 0 <= it < seconds
 type Few = Int where 0 <= it <= 3
 type Interval = Int where 1 <= it <= 7
 type Gauge = truck(ticket: Few) | belt | meter | bin_level | tank_level
-type Step = log(Gauge, Offset, amount: Few, revision: Few) | ask(Offset)
+type Step = log(Gauge, Offset, amount: Few, revision: Few) | ask(Offset) | balance(Offset, Offset)
 type Steps = List<Step> where it.size <= 24
 
 fn entry_of(gauge: Gauge, offset: Offset, amount: Few) -> Entry {
@@ -85,7 +92,11 @@ fn follow_along(steps: [Step], interval: Interval) {
       }
       :ask(offset) => for unit in 0..4 {
         question = question_at(unit, offset)
-        expect desk.answer(question).text() == plain.answer(question)
+        expect desk.answer(question) == plain.answer(question)
+      }
+      :balance(one, other) => for unit in [0, 2] {
+        period = Period { unit, from: start + min(one, other), to: start + max(one, other) }
+        expect desk.answer(:balance(period)) == plain.answer(:balance(period))
       }
     }
   }
@@ -106,6 +117,7 @@ test "the same holds over a long, busy run" {
   for round in 0..40 {
     gauges = [Gauge.truck(rng.below(4)), :belt, :meter, :bin_level, :tank_level]
     steps.push(:log(gauges[rng.below(kinds)], rng.below(seconds), rng.below(4), round / 10))
+    if round % 4 == 0 { steps.push(:balance(round % seconds, seconds - 1)) }
     if rng.below(3) > 0 { steps.push(:ask(seconds - 1 - rng.below(4))) }
   }
 
@@ -129,16 +141,16 @@ test "a trace that races some writes sees one version of the log, and the next s
   expect Set.of(versions).size == 3
 
   var desk = Desk(circuit(), 4)
-  if each(false, true) { expect desk.answer(question).text() == versions[0] }
+  if each(false, true) { expect desk.answer(question) == versions[0] }
 
   (answers, _) = simulate(
     only: [],
     () => tasks.all(
-      () => List.filled_by(2, _ => desk.answer(question).text()),
+      () => List.filled_by(2, _ => desk.answer(question)),
       () => for entry in writes { expect send(entry, 1) },
     ),
   )
   seen = answers.map(answer => versions.find(answer) else panic("no version gives {answer}"))
   expect seen.is_sorted()
-  expect desk.answer(question).text() == versions[2]
+  expect desk.answer(question) == versions[2]
 }

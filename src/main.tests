@@ -294,7 +294,7 @@ test "an edited plant applies to the whole log, and entries that no longer fit a
   })
 }
 
-// ## Measured stocks
+// ## Measured stocks and balances
 
 const surveyed_plant = `
   {"start": "2027-01-01T00:00:00Z", "units": [
@@ -319,6 +319,16 @@ fn log_on_day(requests: [Str]) {
   for request in requests { expect ask_on_day(request) == "OK" }
 }
 
+// Returns a balance's figures, without their words or any zeros after the point.
+fn balance_of(period: Str) -> Text {
+  reply = ask_on_day("BALANCE {period}")
+  expect reply.starts_with("OK\n")
+  reply.lines()[1..]
+    .map(line => line.cut(' ').1?.to_float() else panic("no figure in {line}"))
+    .map(tons => "{tons}")
+    .join(", ")
+}
+
 const north_a = "OK\ngrade 2.000 g/t for 100.00%\n100.00% load A north 2.000"
 const south_b = "OK\ngrade 1.000 g/t for 100.00%\n100.00% load B south 1.000"
 const all_surplus = "OK\ngrade ? g/t for 0.00%\n100.00% unknown surplus"
@@ -335,14 +345,26 @@ test "a bin's measurement puts the trace right, however it's corrected and whate
     log_on_day(["STOCK rom 00:06:00 120 0"])
     expect ask_on_day("TRACE rom 00:09:19") == north_a
     expect ask_on_day("TRACE rom 00:09:20") == south_b
+    expect ask_on_day("BALANCE rom 00:00:00 00:06:00").lines() == [
+      "OK",
+      "opening 0.000",
+      "in 200.000",
+      "surplus 0.000",
+      "unlogged 0.000",
+      "out 30.000",
+      "shortfall 50.000",
+      "closing 120.000",
+    ]
 
     // A surplus, with a margin.
     log_on_day(["STOCK rom 00:06:00 200 10 1"])
     for at in ["00:06:00", "00:09:20"] { expect ask_on_day("TRACE rom {at}") == north_a }
     for at in ["00:06:01", "00:09:19"] { expect ask_on_day("TRACE rom {at}") == all_surplus }
+    expect balance_of("rom 00:00:00 00:06:00") == "0, 200, 20, 0, 30, 0, 190"
 
     // At the margin's end.
     log_on_day(["STOCK rom 00:06:00 175 5 2"])
+    expect balance_of("rom 00:00:00 00:06:00") == "0, 200, 0, 0, 30, 0, 170"
     expect ask_on_day("TRACE rom 00:17:39") == north_a
     expect ask_on_day("TRACE rom 00:17:40") == south_b
     expect ask_on_day("STOCK rom 00:06:00 175 5 2") == "OK"
@@ -355,11 +377,16 @@ test "a bin's measurement puts the trace right, however it's corrected and whate
       "LOAD C rom 00:05:00 40 3 west",
       "LOAD D rom 00:06:00 10 3 west",
     ])
+    expect balance_of("rom 00:00:00 00:06:00") == "0, 240, 0, 0, 30, 90, 120"
     expect ask_on_day("TRACE out 00:06:00") == north_a
     expect ask_on_day("TRACE out 00:06:01") == south_b
+    expect balance_of("rom 00:06:00 00:06:01") == "120, 10, 0, 0, 0.1, 0, 129.9"
 
+    // A bin that runs dry, after a restart.
     power_loss()
     start([])
+    expect balance_of("rom 00:06:00 01:06:00") == "120, 10, 0, 230, 360, 0, 0"
+    expect balance_of("rom 00:06:00 00:06:00") == "120, 0, 0, 0, 0, 0, 120"
     expect ask_on_day("TRACE out 00:06:01") == south_b
   })
 }
@@ -394,6 +421,7 @@ test "a tank loses evenly and mixes a surplus in, and its overflow draws on the 
       "4.00% load F south 2.000",
       "84.00% unknown surplus",
     ]
+    expect balance_of("mix 00:00:00 00:04:00") == "0, 40, 105, 0, 25, 20, 100"
   })
 }
 
@@ -408,6 +436,44 @@ test "a measurement has to be of a bin or a tank, at a time between the start an
     expect ask_on_day("STOCK rom 00:01:00 5 -1").starts_with("ERR value")
     expect ask("STOCK rom 2026-12-31T23:59:59Z 5 0").starts_with("ERR early")
     expect ask("STOCK rom 2027-03-01T09:10:00Z 5 0").starts_with("ERR future")
+  })
+}
+
+test "a balance has to be of a bin or a tank, forward in time between the start and now" {
+  with_plant(surveyed_plant, () => {
+    for place in ["cv", "out", "pit"] {
+      expect ask_on_day("BALANCE {place} 00:00:00 00:01:00").starts_with("ERR place")
+    }
+
+    expect ask_on_day("BALANCE rom 00:02:00 00:01:00")
+      == "ERR value that period ends before it begins"
+
+    // A time that isn't allowed is refused as such, even if the period is backward too.
+    for (time, refusal) in [
+      ("2026-12-31T23:59:59Z", "ERR early"),
+      ("2027-03-01T09:10:00Z", "ERR future"),
+    ] {
+      expect ask_on_day("BALANCE rom {time} 00:01:00").starts_with(refusal)
+      expect ask_on_day("BALANCE rom 00:01:00 {time}").starts_with(refusal)
+    }
+  })
+}
+
+test "a balance and a sample that race a measurement each get their own answer, from before or after" {
+  with_server(() => {
+    expect ask("LOAD A rom 2027-03-01T00:00:00Z 60 1 north") == "OK"
+    requests = [
+      "BALANCE rom 2027-03-01T00:00:00Z 2027-03-01T00:00:01Z",
+      "STOCK rom 2027-03-01T00:00:01Z 70 0",
+      "TRACE rom 2027-03-01T00:00:02Z",
+    ]
+    before = ask(requests[0])
+    replies = simulate(only: [], () => tasks.map_index(3, i => ask(requests[i], "client-{i}")))
+    after = ask(requests[0])
+    expect before.ends_with("closing 60.000") and after.ends_with("closing 70.000")
+    expect replies[0] == before or replies[0] == after
+    expect replies[1] == "OK"
+    expect replies[2] == all_a or replies[2] == all_surplus
   })
 }
 

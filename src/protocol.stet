@@ -10,7 +10,10 @@ pub data Envelope { token: Str, tag: Name, words: List<Text> }
 // `meters` is a position on a belt, from its tail.
 pub data Sample { place: Name, meters: Meters?, at: Second }
 
-pub type Request = log(Entry, Revision) | trace(Sample, Grouping)
+pub type Request =
+  | log(Entry, Revision)
+  | trace(Sample, Grouping)
+  | balance(place: Name, from: Second, to: Second)
 
 // Bytes that aren't UTF-8 spoil only their own word, which `parse` then refuses.
 pub fn open_envelope(datagram: [u8]) -> Envelope? {
@@ -31,6 +34,7 @@ pub fn parse(words: [Text]) -> Request fails Rejection {
     "STOCK" => parse_stock_entry(words)
     "TRACE" => :trace(parse_sample(words), :by_load)
     "ORIGINS" => :trace(parse_sample(words), :by_origin)
+    "BALANCE" => parse_balance(words)
     else => fail :command
   }
 }
@@ -86,6 +90,11 @@ fn parse_sample(words: [Text]) -> Sample fails Rejection {
     },
     at: second(at),
   }
+}
+
+fn parse_balance(words: [Text]) -> Request fails Rejection {
+  [_, place, from, to] = words else fail :usage("BALANCE place from to")
+  :balance(name(place, "place"), second(from), second(to))
 }
 
 fn name(word: Str, field: Str) -> Name fails Rejection { Name.of(word) else fail :value(field) }

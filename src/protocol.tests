@@ -54,6 +54,13 @@ test "a sample's location may have a position" {
   expect read(each("TRACE mill", "TRACE mill {at} 1")) fails :usage("TRACE place[@meters] time")
 }
 
+test "a balance has a place and two times" {
+  at = "1970-01-01T00:01:00Z"
+  expect read("BALANCE rom {at} 1970-01-01T00:02:00Z") == :balance("rom", 60, 120)
+  expect read(each("BALANCE rom {at}", "BALANCE rom {at} {at} 1")) fails :usage(_)
+  expect read("BALANCE rom {at} noon") fails :value("time")
+}
+
 test "whatever follows a token and a tag, they can be read" (rest: List<u8>) {
   datagram = concat(["secret q1 ", rest])
   expect open_envelope(datagram) is some(envelope)

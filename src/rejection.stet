@@ -13,6 +13,7 @@ pub type Rejection =
   | off_belt(Name)
   | early
   | future
+  | backward
   | conflict
   | stale
   | misfit(at: Second, place: Text)
@@ -31,6 +32,7 @@ pub fn Rejection.describe(self) -> Text {
     :off_belt(name) => "place that's past the end of {name}"
     :early => "early that time is before the log begins"
     :future => "future that time hasn't come yet"
+    :backward => "value that period ends before it begins"
     :conflict => "conflict this revision is already logged with other values"
     :stale => "stale a later revision is already logged"
     :misfit(at, place) =>

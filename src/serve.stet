@@ -8,6 +8,7 @@ import server/credentials
 import server/rules
 import server/saved_state
 import ./amounts { Second }
+import ./balance { Period }
 import ./desk { Desk, Question }
 import ./entries { Entry, Revision }
 import ./layout { Layout }
@@ -25,7 +26,8 @@ pub data Server { socket: net.Socket, tokens: config.Tokens, layout: Layout }
 
 data Datagram { sender: net.Peer, bytes: List<u8> }
 
-// Samples wait here for the one task that traces them, so that they can't crowd out the loggers.
+// Samples and balances wait here for the one task that answers them, so that they can't crowd out
+// the loggers.
 shared port Waiting = Waitlist { add, take_next, askers, mark_answered }
 
 // Returns when it's canceled, or when the socket fails.
@@ -92,7 +94,14 @@ fn Server.carry_out(self, caller: Caller, words: [Text]) fails Rejection {
     :trace(sample, grouping) => {
       @check_time(sample.at)
       spot = Spot.find(@layout, sample.place, sample.meters)
-      if not Waiting.add(caller, Question { spot, at: sample.at, grouping }) { fail :busy }
+      if not Waiting.add(caller, :trace(spot, sample.at, grouping)) { fail :busy }
+    }
+    :balance(place, from, to) => {
+      @check_time(from)
+      @check_time(to)
+      unit = @layout.vessel_named(place)
+      if to < from { fail :backward }
+      if not Waiting.add(caller, :balance(Period { unit, from, to })) { fail :busy }
     }
   }
 }
@@ -118,7 +127,7 @@ fn save(entry: Entry, revision: Revision) fails Rejection {
   }
 }
 
-// ## Samples
+// ## Samples and balances
 
 // If a search panics or runs out of memory, its question is refused and the checkpoints are lost.
 fn Server.keep_tracing(self) {
@@ -133,7 +142,7 @@ fn Server.keep_tracing(self) {
 fn Server.trace_samples(self) {
   var desk = Desk(@layout)
   while waitlist.added.wait_for_item(() => Waiting.take_next()) is :ok(question) {
-    text = ("OK\n{desk.answer(question).text()}") catch reason { refusal(reason) }
+    text = ("OK\n{desk.answer(question)}") catch reason { refusal(reason) }
     @tell_askers(text)
   }
 }

@@ -1,4 +1,4 @@
-// The samples that have yet to be answered. They're kept here, and not in the task that traces
+// The questions that have yet to be answered. They're kept here, and not in the task that answers
 // them, so that they're still known if that task is stopped.
 import net
 import tasks
@@ -6,7 +6,7 @@ import ./desk { Question }
 
 const max_waiting = 256
 
-// This is woken whenever a sample is added.
+// This is woken whenever a question is added.
 pub const added = tasks.Notify.new()
 
 // Where a reply goes.
