@@ -62,14 +62,25 @@ def log(requests):
                 assert reply == b"t OK\n", reply
 
 
-def trace(request):
-    """Returns the grade's line, and each share's label with its hundredths of a percent."""
+def ask(request):
     began = time.monotonic()
     with connect() as client:
         client.send(f"{TOKEN} t {request}".encode())
         reply = client.recv(2000)
     print(f"{time.monotonic() - began:.3f} s: {request}")
+    return reply
 
+
+def balance(place, first, last):
+    """Returns each word's kilograms."""
+    status, *lines = ask(f"BALANCE {place} {stamp(first)} {stamp(last)}").decode().splitlines()
+    assert status == "t OK", status
+    return {word: int(tons.replace(".", "")) for word, tons in map(str.split, lines)}
+
+
+def trace(request):
+    """Returns the grade's line, and each share's label with its hundredths of a percent."""
+    reply = ask(request)
     status, grade, *lines = reply.decode().splitlines() + [""]
     assert status == "t OK" and len(reply) <= 1400, reply
     pairs = [line.split("% ") for line in lines if line]
@@ -107,6 +118,34 @@ def long_log(days):
         assert trace(f"ORIGINS tails {stamp(end)}") == before
 
 
+def drifting_scale():
+    """A bin keeps up with 100 t an hour, but its scale reads 2% low. It's surveyed daily for 20 days."""
+    units = [{"kind": "bin", "name": "rom", "metered_to": ["out"]}, {"kind": "exit", "name": "out"}]
+    end = 20 * DAY
+    with serving("drifting", units):
+        log([f"LOAD T{hour} rom {stamp(hour * 3600)} 100 1 pit" for hour in range(20 * 24 + 1)])
+        log([f"FLOW rom out {stamp(3600)} 98"])
+        question = f"TRACE rom {stamp(end + 1800)}"
+        assert trace(question)[1] == {"load T469 pit 1.000": 100_00}
+
+        log([f"STOCK rom {stamp(day)} 100 5" for day in range(DAY, end + 1, DAY)])
+        assert trace(question)[1] == {"load T479 pit 1.000": 100_00}
+        figures = balance("rom", DAY, end)
+        assert figures["shortfall"] == figures["in"] * 2 // 100 == 912_000, figures
+
+
+def largest_measurements():
+    """For a day, a bin is measured as full and as empty in turn, each second."""
+    units = [{"kind": "bin", "name": "rom", "metered_to": ["mill"]}, {"kind": "tank", "name": "mill"}]
+    with serving("measured", units):
+        log([f"FLOW rom mill {stamp(0)} 36000"])
+        log([f"STOCK rom {stamp(second)} {second % 2 * 100_000_000} 0" for second in range(DAY + 1)])
+        assert trace(f"TRACE mill {stamp(DAY)}")[1] == {"unknown surplus": 50_00, "unknown unlogged": 50_00}
+
+        added, metered = DAY // 2 * 100_000_000_000, DAY // 2 * 10_000
+        assert list(balance("rom", 0, DAY).values()) == [0, 0, added, metered, 2 * metered, added - metered, 0]
+
+
 def ring():
     """100 tanks and 200 meters, in a ring that no ore ever leaves."""
     return [
@@ -123,6 +162,7 @@ def largest_plant():
         log([f"LOAD L{i} t{i % 100} {stamp(i)} 10000 1000000 pit" for i in range(10_000)])
         _, shares = trace(f"ORIGINS t0 {stamp(DAY)}")
         assert shares == {"origin pit 1000000.000": 99, "unknown opening-stock": 99_01}, shares
+        assert balance("t0", 0, DAY)["closing"] == 101_000_000_000
 
         # This search takes minutes. Meanwhile loggers are answered, a flood of samples is turned
         # away, and the server still stops when it's told to.
@@ -155,6 +195,8 @@ def bad_plant():
 
 
 long_log(int(sys.argv[1]) if len(sys.argv) > 1 else 14)
+drifting_scale()
+largest_measurements()
 largest_plant()
 short_of_memory()
 bad_plant()
