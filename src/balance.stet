@@ -116,16 +116,65 @@ pub fn Balance.tally(
 
   var next: Size = 0
   while plant.at < until {
-    (second, level, first) = (plant.at, plant.level(period.unit), next)
-    next = plant.step_from(plan, actions, first)
-
-    correction = correction_of(plant.corrections, period.unit)
-    if second == period.from { self = Balance(level + correction) }
-    if second > period.from { @add_correction(correction) }
-    if period.from <= second < period.to {
-      @add_movement(plant, plan, period.unit, actions[first..next])
+    invariant every past: Past {
+      if past.leads_on(plan, old plant, actions, until)
+          and (old self).keeps_up(past, period, old plant.at) {
+        past.has(plant) and @keeps_up(past, period, plant.at)
+      }
     }
+
+    (level, first) = (plant.level(period.unit), next)
+    next = plant.step_from(plan, actions, first)
+    @add_second(period, level, plant, plan, actions[first..next])
   }
+}
+
+// Counts the second that the plant has just run. The unit held `level` before it.
+fn Balance.add_second(
+  edit self,
+  period: Period,
+  level: Mass,
+  plant: Plant,
+  plan: Layout,
+  actions: [TimedAction],
+) {
+  claim every past: Past {
+    if past.is_true()
+        and identical(past.plan, plan)
+        and past.has(plant)
+        and plan.start < plant.at <= period.to + 1
+        and plan.units.get(period.unit)?.kind is some(:bin | :tank)
+        and level == level_at(past, period.unit, plant.at - 1)
+        and actions == logged_at(past.log, plant.at - 1)
+        and (old self).keeps_up(past, period, plant.at - 1) {
+      @keeps_up(past, period, plant.at)
+    }
+  } by {
+    a_second_adds_up(past, period.unit, plant.at - 1)
+  }
+
+  second = plant.at - 1
+  correction = correction_of(plant.corrections, period.unit)
+  if second == period.from { self = Balance(level + correction) }
+  if second > period.from { @add_correction(correction) }
+  if period.from <= second < period.to { @add_movement(plant, plan, period.unit, actions) }
+}
+
+// What `Plant.follows` says of a bin or a tank, in a balance's terms.
+proof fn a_second_adds_up(past: Past, unit: Int, at: Int) {
+  spec after = past.state(at + 1)
+  spec stock = stock_at(past, unit, at)
+  spec drawn = outflow_at(past, unit, at) - unlogged_at(past, unit, at)
+
+  require past.is_true(), past.plan.start <= at < past.end()
+  require past.plan.units.get(unit)?.kind is some(:bin | :tank)
+
+  claim stock == level_at(past, unit, at) + correction_of(after.corrections, unit)
+  claim after.drawn.get(unit) is some(mass) and mass == drawn
+  claim level_at(past, unit, at + 1) == stock - drawn + inflow_at(past, unit, at)
+
+  history.each_state_follows(past, at)
+  unfold after.follows(past.state(at), past.plan, logged_at(past.log, at))
 }
 
 // There's nothing to count until the period has begun.
@@ -138,10 +187,19 @@ fn Balance.add_correction(edit self, correction: Int) {
   @closing += correction
 }
 
-// Counts the second that the plant has just run, in which `actions` were logged.
 fn Balance.add_movement(edit self, plant: Plant, plan: Layout, unit: Size, actions: [TimedAction]) {
+  spec arrived = total_through(plan.units[unit].inlets, plant.carried) + tipped_into(actions, unit)
+  spec carried = total_through(plan.units[unit].outlets, plant.carried)
+
+  claim @opening == old @opening and @surplus == old @surplus and @shortfall == old @shortfall
+  claim @inflow == old @inflow + arrived and @outflow == old @outflow + carried
+  claim @unlogged == old @unlogged + carried - plant.drawn[unit]
+
   var inflow: Mass = plan.units[unit].inlets.sum(inlet => plant.carried[inlet])
-  for timed in actions {
+  for done, timed in actions {
+    invariant inflow
+      == total_through(plan.units[unit].inlets, plant.carried) + tipped_into(actions[..done], unit)
+
     if timed.action is :tip(place, load) and place == unit { inflow += amounts.mass_of(load.tons) }
   }
 

@@ -187,10 +187,20 @@ pub fn Dye.take_front(edit self, mass: Mass) -> Parts {
 
   var wanted = mass, taken: Parts = 0
   while wanted > 0 {
+    invariant @bands.size <= bands.size and @bands.items() == bands[bands.size - @bands.size..]
+    invariant parts_in(@bands.items()) + taken == parts_in(bands)
+    invariant mass_in(@bands.items()) + mass - wanted == mass_in(bands)
+    invariant depth_of(@bands.items()) == max(depth_of(bands) - (mass - wanted), 0)
+    invariant if lead_of(bands) >= mass { taken == 0 and lead_of(@bands.items()) >= wanted }
+
+    proof if @bands.size > 0 { depth_behind(@bands.items()) }
     front = @bands.pop_front() else panic("the bands cover all the ore that was added")
     if front.mass > wanted {
       parts = portion(front.parts, wanted, front.mass)
+      spec behind = @bands.items()
       @bands.push_front(Band { mass: front.mass - wanted, parts: front.parts - parts })
+      prove @bands.items()[1..] == behind
+      proof depth_behind(@bands.items())
       return taken + parts
     }
 

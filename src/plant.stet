@@ -252,6 +252,7 @@ pub inline fn Plant.step_from(
     and entries.begins_second(actions, first, @at)
   claim @fits(plan) and @at == old @at + 1 and entries.begins_second(actions, result, @at)
   claim @follows(old self, plan, logged_at(actions, old @at))
+  claim first <= result and actions[first..result] == logged_at(actions, old @at)
   claim every past: Past {
     if past.leads_on(plan, old self, actions, @at) { past.has(self) }
   }

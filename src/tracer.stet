@@ -151,6 +151,12 @@ pub fn Tracer.balance<E: Copy>(
 
   var plant = copy @checkpoints[index], totals = Balance(0)
   while plant.at <= period.to {
+    invariant every past: Past {
+      if (old self).is_current(past) and is_read_from(past) and period.to < past.end() {
+        past.has(plant) and totals.keeps_up(past, period, plant.at)
+      }
+    }
+
     until = min(plant.at + @interval, period.to + 1)
     totals.tally(period, edit plant, @plan, fetch(plant.at, until, read_log), until)
   }
