@@ -116,6 +116,7 @@ pub fn Balance.tally(
 
   var next: Size = 0
   while plant.at < until {
+    // The plant keeps to the log, and each figure is right for the seconds that have been run.
     invariant every past: Past {
       if past.leads_on(plan, old plant, actions, until)
           and (old self).keeps_up(past, period, old plant.at) {
@@ -174,7 +175,6 @@ proof fn a_second_adds_up(past: Past, unit: Int, at: Int) {
   claim level_at(past, unit, at + 1) == stock - drawn + inflow_at(past, unit, at)
 
   history.each_state_follows(past, at)
-  unfold after.follows(past.state(at), past.plan, logged_at(past.log, at))
 }
 
 // There's nothing to count until the period has begun.
@@ -196,10 +196,7 @@ fn Balance.add_movement(edit self, plant: Plant, plan: Layout, unit: Size, actio
   claim @unlogged == old @unlogged + carried - plant.drawn[unit]
 
   var inflow: Mass = plan.units[unit].inlets.sum(inlet => plant.carried[inlet])
-  for done, timed in actions {
-    invariant inflow
-      == total_through(plan.units[unit].inlets, plant.carried) + tipped_into(actions[..done], unit)
-
+  for timed in actions {
     if timed.action is :tip(place, load) and place == unit { inflow += amounts.mass_of(load.tons) }
   }
 

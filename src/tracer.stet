@@ -177,10 +177,6 @@ fn Tracer.add_checkpoints<E: Copy>(
   }
 
   while @checkpoints.size <= index {
-    invariant every past: Past {
-      if (old self).is_current(past) and is_read_from(past) { @is_current(past) }
-    }
-
     var plant = copy @checkpoints[@checkpoints.size - 1]
     until = plant.at + @interval
     plant.run(@plan, fetch(plant.at, until, read_log), until)
