@@ -28,6 +28,7 @@ None.
 - A shortfall takes the ore nearest a bin's outlet, or evenly from a tank. A surplus goes ahead of all of a bin's ore, or is mixed into a tank, and has no grade.
 - A correction comes before anything moves in its second. Meters and the overflow draw on the corrected stock, and a truck of that second lands afterward.
 - Unlike a sample, a balance's `opening` and `closing` reflect a measurement in their own second. Each figure is rounded by itself, halves up.
+- A balance that has several faults is refused first for `from`, then `to`, then its place, and last for running backward.
 - Ore that's fed to a stopped belt piles up at its tail, and moves off together when the belt starts.
 - A sample from an empty unit or a bare part of a belt is 100% `unlogged`, and not an error.
 - A truck may tip into any unit. To cancel a load, correct its weight to 0. Tickets are never reused.

@@ -1,6 +1,6 @@
 # Whose Ore Is This
 
-A UDP server that traces a sample taken anywhere in a processing plant back to the truckloads of ore that it probably came from. Loggers send it deliveries, belt speeds and flow rates. A sampling station sends a place and a time, and gets each source's share of the sample and the expected grade.
+A UDP server that traces a sample taken anywhere in a processing plant back to the truckloads of ore that it probably came from. Loggers send it deliveries, belt speeds, flow rates and measured stocks. A sampling station sends a place and a time, and gets each source's share of the sample and the expected grade.
 
 ## Try it
 
@@ -97,10 +97,12 @@ Unlike a sample, `opening` and `closing` reflect a measurement in their own seco
 - **Tokens travel unencrypted,** and each may both log and ask, so the server belongs on the plant's own network.
 - **The first answer after a restart can take minutes,** with a year of the largest plant, or with a `start` in 1970. It replays the log from `start`, even where that's empty, and other questions wait.
 - **Checkpoints can fill the memory.** A 5 km belt whose gauges read 0.01 for a month, in place of 0, took 1.4 GB. Once memory runs out, later questions get `ERR down`.
-- **A rebuild makes earlier samples untraceable.** Removing a belt or a meter that has readings makes every sample after its first get `ERR plant`, and moving `start` forward makes earlier ones `ERR early`.
+- **A rebuild makes earlier samples untraceable.** Removing a belt or a meter that has readings, or a bin or a tank that has measurements, makes every sample after its first get `ERR plant`, and moving `start` forward makes earlier ones `ERR early`.
+- **A long balance takes a while,** since it replays its whole period, and other questions wait. A year of the example plant took 4 s, and 200 days of the largest took 32 s.
+- **A unit can't hold over 25 trillion tons.** It takes some 256,000 of the largest surpluses to get there, and later questions then get `ERR down` until those are corrected.
 
 ## How it works
-src/plant.stet runs the log forward a second at a time, to find how much ore moved where. src/trail.stet then follows the sample backward through those movements. src/tracer.stet keeps a checkpoint for every six hours, so that a search replays only the time that the sample's ore spent in the plant. Three files are only there for claims to refer to: src/past.stet says what a log means, src/plain.stet is the search without checkpoints, and src/route.stet says when ore could have arrived. The longer proofs are in src/proofs/.
+src/plant.stet runs the log forward a second at a time, to find how much ore moved where. src/trail.stet then follows the sample backward through those movements. src/tracer.stet keeps a checkpoint for every six hours, so that a search replays only the time that the sample's ore spent in the plant. src/balance.stet adds up a unit's figures as a period is replayed. Three files are only there for claims to refer to: src/past.stet says what a log means, src/plain.stet is the search without checkpoints, and src/route.stet says when ore could have arrived. The longer proofs are in src/proofs/.
 
 With a year of readings each minute (1.6 million entries), the example plant took 30 ms to trace a sample from its tails, in under 70 MB. The first trace after a restart replays the whole log, which took 2.3 s. The largest plant takes about 0.4 s for each day that it replays. Samples are traced one at a time, and loggers are answered meanwhile, though they may wait a second or so.
 
@@ -108,19 +110,21 @@ Checkpoints stay in memory, and grow by about 35 KB a year for each second that 
 
 ## What's proved and what's tested
 Proved, for every plant and every log:
-- **Nothing is found early.** A search only credits a load that's in the log, was tipped before the sample was taken, and had a route to it in time. That route goes the whole length of each belt at its logged speeds, waits in each bin for the ore ahead of it, takes at least a second in each unit, and only uses a link while that's carrying ore.
+- **Nothing is found early.** A search only credits a load that's in the log, was tipped before the sample was taken, and had a route to it in time. That route goes the whole length of each belt at its logged speeds, waits in each bin for the ore ahead of it (more after a surplus, and less after a shortfall), takes at least a second in each unit, and only uses a link while that's carrying ore.
 - **A stopped belt holds its load.** From a logged speed of 0 until a reading starts it again, nothing leaves a belt and nothing on it shifts. A moving belt loses no ore and makes none. Each second's feed starts to fall off no sooner than its front edge passes the head, and is all off once its back edge gets there.
-- **The plant follows its log.** A reading holds until the next, a meter carries its logged rate, and an overflow carries what's above its level. A unit's stock changes by just what arrived and what was drawn.
+- **The plant follows its log.** A reading holds until the next, a meter carries its logged rate, and an overflow carries what's above its level. Before anything moves in its second, a measurement moves the stock to the nearer end of its margin, unless it's already within it. Otherwise a unit's stock changes by just what arrived and what was drawn.
 - **Bins keep their order, and tanks mix.** A search starts in the ore at the sample's spot, and only starts as `unlogged` if the log has none there. From then on, a bin's latest arrival is behind all its other ore, and a tank's arrival gets its share of the sample by weight. So does each inlet and truck that fed a unit in the same second, and any unlogged ore. No part of the sample is lost or made, and at most a millionth isn't followed to the end.
+- **A correction isn't anyone's ore.** When a search goes back through a surplus, the part of the sample that lay in it is labeled `surplus`, and isn't followed any further. That's the ore at a bin's outlet, or a tank's share by weight, and the ore behind it keeps its order. When it goes back through a shortfall, none of the sample is in the ore that was taken away.
+- **A balance adds up.** Before rounding, opening + in + surplus + unlogged − out − shortfall is exactly closing, and the next period opens with that closing. Each figure is what the log gives for that period, and is rounded to the nearest kilogram, halves up.
 - **A report says what the search found.** Its shares total exactly 100%, and each is within 0.01 of what was found for that load, origin or kind of unknown ore. The 16 largest sources with at least 0.1% are named, and the rest are `small`. Each grade is the weighted mean of the known grades, to the nearest 0.001, and the percentage that has a grade is to the nearest 0.01.
-- **Checkpoints don't change an answer.** It's the one that a search with no checkpoints gives. That still holds after any late entry or correction, if the tracer is told a time that's no later than the change.
-- **The log keeps what it confirms.** An entry only gets `OK` once the store has saved it, and no other entry changes. The log takes it unless a later revision is logged, or the same one with other values. The log has one load for a ticket, and one reading for a gauge and a second. No change can remove an entry, replace it without a later revision, or leave the hours that it affects unmarked. No request is carried out until its token has passed.
+- **Checkpoints don't change an answer.** A sample's or a balance's is the one that a run with no checkpoints gives. That still holds after any late entry or correction, if the tracer is told a time that's no later than the change.
+- **The log keeps what it confirms.** An entry only gets `OK` once the store has saved it, and no other entry changes. The log takes it unless a later revision is logged, or the same one with other values. The log has one load for a ticket, one reading for a gauge and a second, and one measurement for a place and a second. No change can remove an entry, replace it without a later revision, or leave the hours that it affects unmarked. No request is carried out until its token has passed.
 
 Where those proofs stop:
-- They cover the calls that return. That a search never panics is only tested, on generated plants with the smallest and largest amounts.
-- Those about a search suppose that it's given what's logged, and told of each change. src/desk.stet does that, by reading the log back by time and passing on the first marked hour. That's only tested, against fresh answers, with generated corrections and with writes that race a trace.
-- That ore isn't found *late* is proved for one belt or one bin at a time, and tank mixing for one second. The shares over a whole route are only tested, against a plain model that runs forward.
-- Reading a request, reading the links and amounts in the plant's file, printing a report and sending it to the right station are only tested. So is that every station hears when a search runs out of memory.
+- They cover the calls that return. That a search or a balance never panics is only tested, on generated plants with the smallest and largest amounts.
+- Those about a search or a balance suppose that it's given what's logged, and told of each change. src/desk.stet does that, by reading the log back by time and passing on the first marked hour. That's only tested, against fresh answers, with generated corrections and with writes that race a trace.
+- That ore isn't found *late* is proved for one belt or one bin at a time, and tank mixing and corrections for one second. The shares over a whole route are only tested, against a plain model that runs forward. So is that a shortfall turns up nowhere along it.
+- Reading a request, reading the links and amounts in the plant's file, printing a report or a balance and sending it to the right station are only tested. So is that every station hears when a search runs out of memory.
 - They take the word of Stet's libraries for the store and for checking a token. That a confirmed entry survives crashes and disk faults is only tested.
 
 Checked at run time as well: the parts that a search found add up to the whole sample, the entries that it replays are in order of time, and each change to the log keeps the rules above.
