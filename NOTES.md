@@ -1,7 +1,7 @@
 # Notes
 
 ## Open questions
-None.
+- **Should the lab be told that a ticket has no load?** It isn't. The assay gets `OK`, and counts once the load is logged, since a refusal would make answers depend on the order of datagrams (rule 6). So a mistyped ticket goes unnoticed.
 
 ## Rules that must always hold
 1. The shares of a sample total exactly 100%. What's small or unknown is grouped and labeled, and never credited to a named source.
@@ -14,6 +14,8 @@ None.
 8. A balance adds up: before rounding, opening + in + surplus + unlogged − out − shortfall is exactly closing, and the next period opens with that closing.
 9. Surplus is never credited to a truck or an origin, and a shortfall never turns up anywhere later.
 10. No measurement makes ore appear in a unit before it could have arrived there, or changes the order of the loads in a bin.
+11. An assay changes only grades, and never a share or a balance.
+12. A load has the same grade in every part of a reply, and at every place in the plant.
 
 ## Other rules
 - A logged flow is a measurement, and not a setpoint. If a meter shows ore leaving a unit that the log has emptied, that ore is real, and dilutes the shares downstream as `unlogged`.
@@ -32,6 +34,9 @@ None.
 - Ore that's fed to a stopped belt piles up at its tail, and moves off together when the belt starts.
 - A sample from an empty unit or a bare part of a belt is 100% `unlogged`, and not an error.
 - A truck may tip into any unit. To cancel a load, correct its weight to 0. Tickets are never reused.
+- A load's grade is its assay's, or the one that `LOAD` gave if it has no assay or that was withdrawn. An assay has no time, so it counts for every sample that has the load's ore.
+- A load and its assay each have their own revisions. An assay still stands after its load is corrected, even to another grade, and repeating the `LOAD` is no conflict.
+- A withdrawal is a revision like any other. It may arrive before the assay that it withdraws, which is then `stale`.
 - A grade is given however little of the ore is assayed.
 - A search ends when no more than a millionth of the sample is left to follow. That counts as `small`.
 - A share that rounds to 0.00% isn't listed.
