@@ -3,8 +3,12 @@ import ./amounts { Grade, Name, Rate, Second, Speed, Stock, Tons }
 import ./layout { Layout }
 import ./rejection { Rejection }
 
-// A truckload, and where it was tipped. It has no grade until it has been assayed.
+// A truckload, and where it was tipped. The weighbridge may not know its grade.
 pub data Load { ticket: Name, place: Name, tons: Tons, grade: Grade?, origin: Name }
+
+// The lab's grade for a truckload, or none to withdraw it. It has no time and moves no ore, so it
+// isn't an Event.
+pub data Assay { ticket: Name, grade: Grade? }
 
 // What a bin or a tank held as a second began, give or take a margin.
 pub data Measurement { tons: Stock, margin: Stock }

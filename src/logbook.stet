@@ -2,14 +2,15 @@
 // on how often each one arrived.
 import server/saved_state
 import server/store
-import ./amounts { Name, Rate, Second, Speed }
-import ./entries { Entry, Load, Measurement, Revision }
+import ./amounts { Grade, Name, Rate, Second, Speed }
+import ./entries { Assay, Entry, Load, Measurement, Revision }
 import ./rejection { Rejection }
 
 data LoadRow { revision: Revision, at: Second, load: Load }
 data SpeedRow { revision: Revision, speed: Speed }
 data FlowRow { revision: Revision, rate: Rate }
 data StockRow { revision: Revision, measurement: Measurement }
+data AssayRow { revision: Revision, grade: Grade? }
 data HourRow { version: Int }
 
 data LoadIndexes { at: store.Index<Second> }
@@ -25,9 +26,10 @@ pub type Logbook {
   speeds: store.Table<(Second, Name), SpeedRow, store.OnDisk> = store.Table(),
   flows: store.Table<(Second, Name, Name), FlowRow, store.OnDisk> = store.Table(),
   stocks: store.Table<(Second, Name), StockRow, store.OnDisk> = store.Table(),
+  assays: store.Table<Name, AssayRow, store.OnDisk> = store.Table(),
 
-  // The version goes up with each change. Each hour of the log has the version that last changed
-  // it.
+  // The version goes up with each change but an assay, which is in no hour. Each hour of the log
+  // has the version that last changed it.
   pub readonly version: Int = 0,
   hours: store.Table<Second, HourRow> = store.Table(),
 }
@@ -50,6 +52,10 @@ pub Logbook is saved_state.Stored {
       )
       and after.stocks.all_changes(
         before.stocks,
+        (_, was, now) => may_follow(was?.revision, now?.revision),
+      )
+      and after.assays.all_changes(
+        before.assays,
         (_, was, now) => may_follow(was?.revision, now?.revision),
       )
     kept_entries = tx.keeps_rule("an entry stays until a later revision replaces it", only_revised)
@@ -164,6 +170,8 @@ pub fn Logbook.record(edit self, entry: Entry, revision: Revision) fails Rejecti
     }
   }
 
+  claim identical(@assays, old @assays)
+
   // It's confirmed unless a rival has the same revision or a later one.
   claim succeeds
     == (is_repeat
@@ -200,6 +208,38 @@ pub fn Logbook.record(edit self, entry: Entry, revision: Revision) fails Rejecti
   }
 
   @mark_changed(entry.at)
+}
+
+// The load needn't have been logged yet. No checkpoint has a grade in it, so no hour is marked.
+pub fn Logbook.record_assay(edit self, assay: Assay, revision: Revision) fails Rejection {
+  spec sent = AssayRow { revision, grade: assay.grade }
+  spec logged_before = (old @assays).row(assay.ticket)
+
+  // An assay that's confirmed is in the log, and nothing else there changes.
+  claim if succeeds { @assays.row(assay.ticket) == sent }
+  claim @assays.differs_only_at(old @assays, assay.ticket)
+  claim identical(self, Logbook { ..old self, assays: @assays })
+
+  // It's confirmed unless its ticket has another with the same revision or a later one.
+  claim succeeds
+    == (logged_before == sent
+      or logged_before is none
+      or (logged_before is some(earlier) and earlier.revision < revision))
+  claim if fails or logged_before == sent { identical(self, old self) }
+
+  row = AssayRow { revision, grade: assay.grade }
+  logged = @assays.get(assay.ticket)
+  if is_news(logged?.revision, revision, logged == row) { @assays.put(assay.ticket, row) }
+}
+
+// The lab's grade for a ticket, unless it has sent none or has withdrawn it.
+pub spec fn Logbook.assay_of(self, ticket: Name) -> Grade? { (try @assays.row(ticket)).grade }
+
+// Returns the grade that a load counts as having.
+pub fn Logbook.grade_of(self, load: Load) -> Grade? {
+  claim result == if @assay_of(load.ticket) is some(assayed) { assayed } else { load.grade }
+
+  @assays.get(load.ticket)?.grade else load.grade
 }
 
 fn Logbook.mark_changed(edit self, at: Second) {

@@ -65,6 +65,41 @@ test "the log is the same whatever the order, and however often each entry arriv
     == log_after(sent.sorted_by(((kind, which, revision)) => (Int(kind), which, revision)) + sent)
 }
 
+fn truckload(ticket: Name, grade: Grade?) -> Load {
+  Load { ticket, place: "rom", tons: 1, grade, origin: "pit" }
+}
+
+test "an assay stands in for its own load's grade, until it's withdrawn" {
+  estimate: Grade? = each(none, 4)
+  var book = Logbook()
+  expect book.grade_of(truckload("A", estimate)) == estimate
+
+  book.record_assay(Assay { ticket: "A", grade: 0 }, 0)
+  expect book.grade_of(truckload("A", estimate)) == 0
+  expect book.grade_of(truckload("B", estimate)) == estimate
+
+  book.record_assay(Assay { ticket: "A", grade: none }, 1)
+  expect book.grade_of(truckload("A", estimate)) == estimate
+}
+
+test "only a later revision replaces an assay or its withdrawal, whatever the load's revision" {
+  assay = Assay { ticket: "A", grade: each(none, 6) }
+  var book = Logbook()
+  book.record(tip(0, "A", "rom", 1), 5)
+  for _ in 0..2 { book.record_assay(assay, 1) }
+  expect book.record_assay(Assay { ..assay, grade: 0 }, 1) fails :conflict
+  expect book.record_assay(assay, 0) fails :stale
+}
+
+test "an assay changes no entry and marks no hour, so it spoils no checkpoint" {
+  var book = Logbook()
+  book.record(tip(0, "A", "rom", 1), 0)
+  version = book.version
+  book.record_assay(Assay { ticket: "A", grade: 6 }, 0)
+  expect book.first_change_since(version) is none
+  expect book.entries_between(0, 1) == [tip(0, "A", "rom", 1)]
+}
+
 // Returns the rule that a change breaks, in a log that has one entry of each kind.
 fn broken_by(change: fn(edit Logbook)) -> Text {
   var before = Logbook()
@@ -76,6 +111,8 @@ fn broken_by(change: fn(edit Logbook)) -> Text {
   ] {
     before.record(entry, 1)
   }
+
+  before.record_assay(Assay { ticket: "A", grade: 6 }, 1)
 
   var after = copy before, tx = fake_tx("", Moment.epoch())
   change(edit after)
@@ -93,7 +130,9 @@ test "a change can't remove an entry, or replace it without a later revision" {
   expect broken_by((edit book) => book.speeds.remove((0, "cv"))) == rule
   expect broken_by((edit book) => book.flows.remove((0, "a", "b"))) == rule
   expect broken_by((edit book) => book.stocks.remove((0, "rom"))) == rule
+  expect broken_by((edit book) => book.assays.remove("A")) == rule
   expect broken_by((edit book) => book.move_load(1, each(0, 1))) == rule
+  expect broken_by((edit book) => book.assays.put("A", AssayRow { revision: 1, grade: 7 })) == rule
 }
 
 test "a change has to mark the hours that it affects" {
