@@ -4,13 +4,14 @@ import tasks
 import server/store
 import ./amounts { Second }
 import ./balance { Period }
-import ./entries { TimedAction }
+import ./blend { Credit }
+import ./entries { Load, TimedAction }
 import ./layout { Layout }
 import ./logbook { Logbook, database }
 import ./rejection { Rejection }
 import ./report { Grouping, Report }
 import ./tracer { Tracer }
-import ./trail { Spot }
+import ./trail { Findings, Spot }
 
 // A longer interval takes less memory for checkpoints, and more for each search.
 const checkpoint_seconds = 6 * 3_600
@@ -34,11 +35,42 @@ pub fn Desk.answer(edit self, question: Question) -> Text fails Rejection {
   match question {
     :trace(spot, at, grouping) => {
       findings = @tracer.trace(spot, at, (from, until) => read_log(book, plan, from, until))
-      Report(findings, grouping).text()
+      Report(read_assays(book, findings), grouping).text()
     }
     :balance(period) =>
       @tracer.balance(period, (from, until) => read_log(book, plan, from, until)).text()
   }
+}
+
+// Assays are only looked at once the search is over, so they can't steer it.
+fn read_assays(book: Frozen<Logbook>, findings: Findings) -> Findings fails Rejection {
+  store.read_state(copy book, state => regrade(findings, state)) catch error.Error(e) {
+    Log.line("can't read the assays: {e}")
+    fail :down
+  }
+}
+
+fn regrade(findings: Findings, book: Logbook) -> Findings {
+  // Only grades change. The same loads have the same parts of the sample, as does the unknown ore.
+  claim result == Findings { ..findings, credits: result.credits }
+  claim result.credits.size == findings.credits.size
+  claim every i, credit in result.credits {
+    was = findings.credits[i]
+    credit.parts == was.parts and credit.load == Load { ..was.load, grade: credit.load.grade }
+  }
+
+  // A load has its assay's grade if there is one, and otherwise the one that it was logged with.
+  claim every i, credit in result.credits {
+    logged = findings.credits[i].load
+    credit.load.grade == (book.assay_of(logged.ticket) else logged.grade)
+  }
+
+  credits = findings.credits.map(credit => Credit {
+    load: Load { ..credit.load, grade: book.grade_of(credit.load) },
+    parts: credit.parts,
+  })
+
+  Findings { ..findings, credits }
 }
 
 fn read_log(book: Frozen<Logbook>, plan: Layout, from: Second, until: Second) -> List<TimedAction>

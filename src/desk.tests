@@ -5,8 +5,9 @@ import system { FakeDisk, FakeEnv }
 import server/rules
 import server/saved_state
 import server/saved_state_disk
-import ./amounts { Hundredths, Name, Rate, Speed, Stock, Thousandths, Tons }
-import ./entries { Entry, Revision }
+import ./amounts { Grade, Hundredths, Name, Rate, Speed, Stock, Thousandths, Tons }
+import ./dye
+import ./entries { Assay, Entry, Revision }
 import ./helpers { above, actions_of, bin, conveyor, flow, layout_of, measured, speed, tank, tip }
 
 with Fs, Disk, FileInfo, FileControl = FakeDisk.new(), Env = FakeEnv {}
@@ -31,8 +32,19 @@ fn send(entry: Entry, revision: Revision) -> Bool {
   true
 }
 
-// The log as a plain map, from what each entry is about.
-type PlainLog { rows: Map<Text, (Revision, Entry)> = Map() }
+fn send_assay(assay: Assay, revision: Revision) -> Bool {
+  database.change(
+    rules.no_caller(),
+    (book, _) => book.record_assay(assay, revision),
+  ) catch Rejection(_) {
+    return false
+  }
+
+  true
+}
+
+// The log as a plain map, from what each entry is about, and every assay that was confirmed.
+type PlainLog { rows: Map<Text, (Revision, Entry)> = Map(), assays: List<(Revision, Assay)> = [] }
 
 fn PlainLog.send(edit self, entry: Entry, revision: Revision) -> Bool {
   key = if entry.event is :tip(load) {
@@ -46,9 +58,30 @@ fn PlainLog.send(edit self, entry: Entry, revision: Revision) -> Bool {
   true
 }
 
+fn PlainLog.latest_assay(self, ticket: Name) -> (Revision, Assay)? {
+  @assays.filter(sent => sent.1.ticket == ticket).max_by(sent => sent.0)
+}
+
+fn PlainLog.send_assay(edit self, assay: Assay, revision: Revision) -> Bool {
+  if @latest_assay(assay.ticket) is some(row) and row.0 >= revision {
+    return row == (revision, assay)
+  }
+
+  @assays.push((revision, assay))
+  true
+}
+
+// Returns an entry as it would be if the lab had sent the whole load again.
+fn PlainLog.as_assayed(self, entry: Entry) -> Entry {
+  :tip(load) = entry.event else return entry
+  (_, assay) = @latest_assay(load.ticket) else return entry
+  if assay.grade is none { return entry }
+  Entry { at: entry.at, event: :tip(Load { ..load, grade: assay.grade }) }
+}
+
 // Replays the whole log, with no checkpoints.
 fn PlainLog.answer(self, question: Question) -> Text {
-  log = @rows.entry_list().sorted_by(row => row.key).map(row => row.value.1)
+  log = @rows.entry_list().sorted_by(row => row.key).map(row => @as_assayed(row.value.1))
   actions = actions_of(circuit(), log)
   var tracer = Tracer(circuit(), 1_000)
   match question {
@@ -61,20 +94,32 @@ fn PlainLog.answer(self, question: Question) -> Text {
   }
 }
 
-fn question_at(unit: Size, offset: Offset) -> Question {
-  :trace(Spot { unit, position: 200 }, start + offset, :by_load)
+fn question_at(unit: Size, offset: Offset, grouping: Grouping = :by_load) -> Question {
+  :trace(Spot { unit, position: 200 }, start + offset, grouping)
 }
 
 type Offset = Int where 0 <= it < seconds
 type Few = Int where 0 <= it <= 3
 type Interval = Int where 1 <= it <= 7
 type Gauge = truck(ticket: Few) | belt | meter | bin_level | tank_level
-type Step = log(Gauge, Offset, amount: Few, revision: Few) | ask(Offset) | balance(Offset, Offset)
+
+type Step =
+  | log(Gauge, Offset, amount: Few, revision: Few)
+  | assay(ticket: Few, grade: Grade?, revision: Few)
+  | ask(Offset)
+  | balance(Offset, Offset)
+
 type Steps = List<Step> where it.size <= 24
 
 fn entry_of(gauge: Gauge, offset: Offset, amount: Few) -> Entry {
   match gauge {
-    :truck(ticket) => tip(start + offset, Name("T{ticket}"), "rom", Tons(Thousandths(amount)))
+    :truck(ticket) => tip(
+      start + offset,
+      Name("T{ticket}"),
+      "rom",
+      Tons(Thousandths(amount)),
+      if ticket % 2 == 0 { 1 } else { none },
+    )
     :belt => speed(start + offset, "cv", Speed(Hundredths(amount)))
     :meter => flow(start + offset, "rom", "cv", Rate(Hundredths(1_800) * amount))
     :bin_level => measured(start + offset, "rom", Stock(Thousandths(amount)), 0.25)
@@ -90,9 +135,15 @@ fn follow_along(steps: [Step], interval: Interval) {
         entry = entry_of(gauge, offset, amount)
         expect send(entry, u32(revision)) == plain.send(entry, u32(revision))
       }
+      :assay(ticket, grade, revision) => {
+        assay = Assay { ticket: Name("T{ticket}"), grade }
+        expect send_assay(assay, u32(revision)) == plain.send_assay(assay, u32(revision))
+      }
       :ask(offset) => for unit in 0..4 {
-        question = question_at(unit, offset)
-        expect desk.answer(question) == plain.answer(question)
+        for grouping in Grouping.all {
+          question = question_at(unit, offset, grouping)
+          expect desk.answer(question) == plain.answer(question)
+        }
       }
       :balance(one, other) => for unit in [0, 2] {
         period = Period { unit, from: start + min(one, other), to: start + max(one, other) }
@@ -124,6 +175,61 @@ test "the same holds over a long, busy run" {
   follow_along(steps, seed + 1)
 }
 
+// Four trucks, of which two have no grade. All are in the mill and its overflow by the last second.
+fn running_plant() -> List<Step> {
+  List.filled_by(4, i => Step.log(:truck(i), i, 1, 0))
+    + [Step.log(:belt, 0, 2, 0), Step.log(:meter, 0, 1, 0)]
+}
+
+test "the same holds as a running plant's loads are assayed and corrected" {
+  var rng = random.new(each(0..4)), steps = running_plant()
+  grades: List<Grade?> = [none, 0, 4.125, 1_000_000]
+  for round in 0..16 {
+    steps.push(:assay(rng.below(4), grades[rng.below(4)], rng.below(round / 4 + 1)))
+    if round % 4 == 0 {
+      steps.push(:log(:truck(rng.below(4)), rng.below(4), rng.below(4), round / 4))
+    }
+
+    steps.push(:ask(seconds - 1 - rng.below(4)))
+  }
+
+  follow_along(steps, 4)
+}
+
+// Returns a trace's lines for its shares, without their grades.
+fn shares_in(answer: Str) -> List<Text> {
+  answer.lines()[1..].map(line => {
+    Text(
+      if line.contains(" load ") or line.contains(" origin ") { line.cut_last(' ').0 } else { line }
+    )
+  })
+}
+
+test "assays change no share and no balance, and a load shows one grade at every place" (
+  grades: [Grade?; 4],
+) {
+  follow_along(running_plant(), 4)
+  var desk = Desk(circuit(), 4)
+  samples = Grouping.all.flat_map(
+    grouping => List.filled_by(4, unit => question_at(unit, seconds - 1, grouping))
+  )
+  balance = Question.balance(Period { unit: 2, from: start, to: start + seconds })
+  shares = samples.map(sample => shares_in(desk.answer(sample)))
+  figures = desk.answer(balance)
+
+  for i, grade in grades { expect send_assay(Assay { ticket: Name("T{i}"), grade }, 0) }
+
+  answers = samples.map(sample => desk.answer(sample))
+  expect answers.map(answer => shares_in(answer)) == shares and desk.answer(balance) == figures
+
+  lines = answers.flat_map(answer => answer.lines().map(line => Text(line)))
+  for i in 0..4 {
+    shown =
+      lines.filter(line => line.contains(" load T{i} ")).map(line => Text(line.cut('%').1 else ""))
+    expect shown.size >= 2 and Set.of(shown).size == 1
+  }
+}
+
 test "a trace that races some writes sees one version of the log, and the next sees them all" {
   var plain = PlainLog {}
   for entry in [entry_of(:truck(0), 0, 3), entry_of(:belt, 0, 2), entry_of(:meter, 0, 1)] {
@@ -153,4 +259,48 @@ test "a trace that races some writes sees one version of the log, and the next s
   seen = answers.map(answer => versions.find(answer) else panic("no version gives {answer}"))
   expect seen.is_sorted()
   expect desk.answer(question) == versions[2]
+}
+
+test "a trace that races an assay and a correction sees one version of the log" {
+  var plain = PlainLog {}
+  for entry in [entry_of(:truck(0), 0, 3), entry_of(:belt, 0, 2), entry_of(:meter, 0, 1)] {
+    expect send(entry, 0) and plain.send(entry, 0)
+  }
+
+  // The assay comes second, so it mustn't be seen with the shares from before the correction.
+  (moved, assay) = (entry_of(:truck(0), 7, 3), Assay { ticket: "T0", grade: 6 })
+  question = question_at(2, 12)
+  var versions: List<Text> = [plain.answer(question)]
+  expect plain.send(moved, 1)
+  versions.push(plain.answer(question))
+  expect plain.send_assay(assay, 0)
+  versions.push(plain.answer(question))
+  expect Set.of(versions).size == 3
+
+  var desk = Desk(circuit(), 4)
+  (answer, _) = simulate(
+    only: [],
+    () => tasks.all(
+      () => desk.answer(question),
+      () => { expect send(moved, 1) and send_assay(assay, 0) },
+    ),
+  )
+  expect versions.has(answer) and desk.answer(question) == versions[2]
+}
+
+test "a sample is refused if its assays can't be read, and isn't given the weighbridge's grades" {
+  var opened = saved_state_disk.open_in(database, "unreadable")
+  opened.fail_reads("T0")
+  with saved_state.Store = edit opened {
+    load = Load { ticket: "T0", place: "rom", tons: 1, grade: 1, origin: "pit" }
+    findings = Findings {
+      credits: [Credit { load, parts: dye.whole }],
+      opening: 0,
+      unlogged: 0,
+      surplus: 0,
+      faint: 0,
+    }
+
+    expect read_assays(database.state(), findings) fails :down
+  }
 }
