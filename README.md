@@ -1,6 +1,6 @@
 # Whose Ore Is This
 
-A UDP server that traces a sample taken anywhere in a processing plant back to the truckloads of ore that it probably came from. Loggers send it deliveries, belt speeds, flow rates and measured stocks. A sampling station sends a place and a time, and gets each source's share of the sample and the expected grade.
+A UDP server that traces a sample taken anywhere in a processing plant back to the truckloads of ore that it probably came from. Loggers send it deliveries, belt speeds, flow rates and measured stocks, and the lab sends it assays. A sampling station sends a place and a time, and gets each source's share of the sample and the expected grade.
 
 ## Try it
 
@@ -42,7 +42,8 @@ A request is one datagram of up to 1,024 bytes, with the words `TOKEN TAG COMMAN
 
 | Command | Meaning |
 |-|-|
-| `LOAD ticket place time tons grade origin [revision]` | A truck tipped its load. The tons are dry, like a meter's. The grade is in grams per ton, or `?` until it's assayed |
+| `LOAD ticket place time tons grade origin [revision]` | A truck tipped its load. The tons are dry, like a meter's. The grade is in grams per ton, or `?` if it isn't known |
+| `ASSAY ticket grade [revision]` | The lab's grade for that truckload, in place of the one that `LOAD` gave. `?` withdraws the assay |
 | `SPEED belt time meters-a-second [revision]` | A belt's speed from then on. 0 stops it |
 | `FLOW from to time tons-an-hour [revision]` | A meter's flow of dry ore from then on |
 | `STOCK place time tons margin [revision]` | A bin or a tank held that many dry tons, give or take the margin, as that second began |
@@ -53,7 +54,7 @@ A request is one datagram of up to 1,024 bytes, with the words `TOKEN TAG COMMAN
 - Tags and names have 1 to 24 letters, digits, `-`, `_` or `.`. Times are RFC 3339, in whole seconds.
 - A load's tons (up to 10,000), a stock and its margin (100,000,000) and grades (1,000,000) have up to three decimal places. Speeds (100), flows (100,000) and meters (100,000) have up to two.
 - An entry gets `OK` once it's on disk. Entries may come late and in any order.
-- To correct an entry, send it with a higher revision. The first is 0. A load is known by its ticket, a reading by its belt or meter and its time, and a measurement by its place and time.
+- To correct an entry, send it with a higher revision. The first is 0. A load or an assay is known by its ticket, a reading by its belt or meter and its time, and a measurement by its place and time.
 
 A sample's reply is at most 1,400 bytes. After `OK` comes the expected grade, with the percentage of the sample whose grade is known. Then come the shares, which total exactly 100.00%:
 
@@ -66,6 +67,11 @@ A sample's reply is at most 1,400 bytes. After `OK` comes the expected grade, wi
 | `unknown surplus` | Ore that a measurement added |
 
 A refusal is `ERR`, a word and a sentence. After `busy` or `down`, try again later. The other words are `command`, `usage`, `value`, `place`, `early` (before the start), `future` (over five minutes ahead), `conflict` (that revision has other values), `stale` (a later one is logged) and `plant` (the plant's file no longer fits the log).
+
+## Assays
+An assay has no time. It counts for every sample that has the load's ore, even one that was traced before: on the load's line, in its origin's grade, in the expected grade and in the percentage that has a grade. A grade of 0 is a known grade. An assay never changes a share or a balance.
+
+An assay's revisions are its own, apart from its load's. It may arrive before the load, and **it still stands after the load is corrected,** even to another grade. To go back to the grade that `LOAD` gave, send `?` with a higher revision.
 
 ## Stocks and balances
 A unit's stock is worked out from trucks and meters, so their errors add up until a `STOCK` entry puts it right. If the stock is within the margin, ends included, nothing changes, so a noisy sensor corrects only real drift, and a large enough margin cancels a measurement. Otherwise the stock moves to the nearer end.
@@ -94,6 +100,7 @@ Unlike a sample, `opening` and `closing` reflect a measurement in their own seco
 - **Readings never expire.** One that's 20 days old counts as fully as a fresh one, with no warning.
 - **A full bin spills its oldest ore.** When 50 t are tipped into it, the overflow gets the previous load.
 - **A grade may rest on very little.** With one assayed bag in 5,000 t, the reply is `grade 90.000 g/t for 0.00%`. An origin's line doesn't say how much of that origin was assayed.
+- **A mistyped ticket isn't noticed.** Its assay gets `OK`, and counts for any load that has that ticket, now or later, until it's withdrawn.
 - **Tokens travel unencrypted,** and each may both log and ask, so the server belongs on the plant's own network.
 - **The first answer after a restart can take minutes,** with a year of the largest plant, or with a `start` in 1970. It replays the log from `start`, even where that's empty, and other questions wait.
 - **Checkpoints can fill the memory.** A 5 km belt whose gauges read 0.01 for a month, in place of 0, took 1.4 GB. Once memory runs out, later questions get `ERR down`.

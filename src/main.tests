@@ -487,3 +487,127 @@ test "a measurement isn't ignored if its bin becomes an exit" {
       .starts_with("ERR plant the plant's file lacks the bin or tank rom")
   })
 }
+
+// ## Assays
+
+// Returns a reply's lines after its OK.
+fn answer_to(request: Str) -> List<Text> {
+  reply = ask_on_day(request)
+  expect reply.starts_with("OK\n")
+  reply.lines()[1..].map(line => Text(line))
+}
+
+test "an assay gives a load its grade, until it's assayed again or withdrawn" {
+  with_plant(surveyed_plant, () => {
+    log_on_day([
+      "LOAD E mix 00:00:00 30 4 north",
+      "LOAD F mix 00:00:00 10 2 south",
+      "STOCK mix 00:01:00 20 0",
+      "STOCK mix 00:02:00 25 0",
+      "STOCK mix 00:03:00 125 0",
+    ])
+
+    // A load that had no grade.
+    log_on_day([
+      "STOCK mix 00:10:00 0 0",
+      "LOAD G mix 00:10:00 30 ? north",
+      "LOAD H mix 00:10:00 10 2 north",
+    ])
+    unassayed = [
+      "grade 2.000 g/t for 25.00%",
+      "75.00% load G north ?",
+      "25.00% load H north 2.000",
+    ].map(line => Text(line))
+    expect answer_to("TRACE mix 00:10:01") == unassayed
+    log_on_day(["ASSAY G 6"])
+    expect answer_to("TRACE mix 00:10:01")
+      == ["grade 5.000 g/t for 100.00%", "75.00% load G north 6.000", "25.00% load H north 2.000"]
+    expect answer_to("ORIGINS mix 00:10:01")
+      == ["grade 5.000 g/t for 100.00%", "100.00% origin north 5.000"]
+
+    // An estimate is replaced.
+    log_on_day(["ASSAY E 8"])
+    expect answer_to("TRACE mix 00:01:01")
+      == ["grade 6.500 g/t for 100.00%", "75.00% load E north 8.000", "25.00% load F south 2.000"]
+    expect answer_to("TRACE spill 00:03:01") == [
+      "grade 6.500 g/t for 16.00%",
+      "12.00% load E north 8.000",
+      "4.00% load F south 2.000",
+      "84.00% unknown surplus",
+    ]
+    expect balance_of("mix 00:00:00 00:04:00") == "0, 40, 105, 0, 25, 20, 100"
+
+    // A re-assay.
+    log_on_day(["ASSAY G 0 1"])
+    expect ask("ASSAY G 3 1").starts_with("ERR conflict")
+    expect ask("ASSAY G 6").starts_with("ERR stale")
+    expect answer_to("TRACE mix 00:10:01")
+      == ["grade 0.500 g/t for 100.00%", "75.00% load G north 0.000", "25.00% load H north 2.000"]
+
+    // Withdrawn.
+    log_on_day(["ASSAY E ? 1", "ASSAY G ? 2"])
+    expect answer_to("TRACE mix 00:01:01")
+      == ["grade 3.500 g/t for 100.00%", "75.00% load E north 4.000", "25.00% load F south 2.000"]
+    expect answer_to("TRACE mix 00:10:01") == unassayed
+
+    // After a restart.
+    log_on_day(["ASSAY H 4.125"])
+    power_loss()
+    start([])
+    expect answer_to("ORIGINS mix 00:10:01")
+      == ["grade 4.125 g/t for 25.00%", "100.00% origin north 4.125"]
+
+    // Refusals.
+    expect ask("ASSAY G").starts_with("ERR usage")
+    for rest in ["-1 3", "1.2345 3", "1000000.001 3", "2 x"] {
+      expect ask("ASSAY G {rest}").starts_with("ERR value")
+    }
+  })
+}
+
+test "an assay may arrive before its load, and stands when the load is repeated or corrected" {
+  with_plant(surveyed_plant, () => {
+    sent = ["ASSAY A 2", "LOAD A rom 00:00:00 100 7 north"]
+    log_on_day(if each(false, true) { sent.reversed() } else { copy sent[..] })
+    expect ask_on_day("TRACE rom 00:00:01") == north_a
+    log_on_day(sent)
+    expect ask_on_day("LOAD A rom 00:00:00 100 2 north").starts_with("ERR conflict")
+
+    log_on_day(["LOAD A mix 00:00:00 90 9 north 1"])
+    expect ask_on_day("TRACE mix 00:00:01") == north_a
+
+    log_on_day(["ASSAY A ? 1"])
+    expect ask_on_day("TRACE mix 00:00:01").ends_with("load A north 9.000")
+  })
+}
+
+test "when a load, two assays of it and a sample arrive at once, one assay stands" {
+  with_server(() => {
+    question = "TRACE rom 2027-03-01T00:00:01Z"
+    requests = ["ASSAY A 3", "ASSAY A 4", "LOAD A rom 2027-03-01T00:00:00Z 60 1 north", question]
+    replies = simulate(only: [], () => tasks.map_index(4, i => ask(requests[i], "client-{i}")))
+    expect replies[..3].sorted() == ["ERR {rejection.Rejection.conflict.describe()}", "OK", "OK"]
+
+    assayed = all_a.replace("1.000", if replies[0] == "OK" { "3.000" } else { "4.000" })
+    expect replies[3] == all_unlogged or replies[3] == all_a or replies[3] == assayed
+    expect ask(question) == assayed
+  })
+}
+
+test "an assay that can't be saved isn't confirmed" {
+  with_server(() => {
+    set_disk_fault(:full)
+    expect ask("ASSAY A 3").starts_with("ERR down")
+    set_disk_fault(:ok)
+    expect ask("ASSAY A 4") == "OK"
+  })
+}
+
+test "whatever fails, a confirmed assay is kept" {
+  with_server(() => {
+    reply = simulate(() => ask("ASSAY A 3"))
+    power_loss()
+    start([])
+    if reply == "OK" { expect ask("ASSAY A 4", "later").starts_with("ERR conflict") }
+  })
+}

@@ -1,6 +1,6 @@
 // Reads requests. A datagram holds one, as the words TOKEN TAG COMMAND ARGUMENTS.
 import ./amounts { Grade, Hundredths, Meters, Name, Rate, Second, Speed, Stock, Thousandths, Tons }
-import ./entries { Entry, Event, Load, Measurement, Revision }
+import ./entries { Assay, Entry, Event, Load, Measurement, Revision }
 import ./rejection { Rejection }
 import ./report { Grouping }
 
@@ -12,6 +12,7 @@ pub data Sample { place: Name, meters: Meters?, at: Second }
 
 pub type Request =
   | log(Entry, Revision)
+  | assay(Assay, Revision)
   | trace(Sample, Grouping)
   | balance(place: Name, from: Second, to: Second)
 
@@ -32,6 +33,7 @@ pub fn parse(words: [Text]) -> Request fails Rejection {
     "SPEED" => parse_speed_entry(words)
     "FLOW" => parse_flow_entry(words)
     "STOCK" => parse_stock_entry(words)
+    "ASSAY" => parse_assay(words)
     "TRACE" => :trace(parse_sample(words), :by_load)
     "ORIGINS" => :trace(parse_sample(words), :by_origin)
     "BALANCE" => parse_balance(words)
@@ -46,7 +48,7 @@ fn parse_load_entry(words: [Text]) -> Request fails Rejection {
     ticket: name(ticket, "ticket"),
     place: name(place, "place"),
     tons: parse_tons(tons) else fail :value("weight"),
-    grade: if grade == "?" { none } else { parse_grade(grade) else fail :value("grade") },
+    grade: grade_if_known(grade),
     origin: name(origin, "origin"),
   }
 
@@ -78,6 +80,12 @@ fn parse_stock_entry(words: [Text]) -> Request fails Rejection {
   :log(Entry { at: second(at), event }, revision(words[5..]))
 }
 
+fn parse_assay(words: [Text]) -> Request fails Rejection {
+  [_, ticket, grade, ..] = words else fail :usage("ASSAY ticket grade [revision]")
+  assay = Assay { ticket: name(ticket, "ticket"), grade: grade_if_known(grade) }
+  :assay(assay, revision(words[3..]))
+}
+
 fn parse_sample(words: [Text]) -> Sample fails Rejection {
   [_, location, at] = words else fail :usage("{words[0]} place[@meters] time")
   (place, position) = location.cut('@')
@@ -101,6 +109,10 @@ fn name(word: Str, field: Str) -> Name fails Rejection { Name.of(word) else fail
 
 fn second(word: Str) -> Second fails Rejection {
   amounts.parse_second(word) else fail :value("time")
+}
+
+fn grade_if_known(word: Str) -> Grade? fails Rejection {
+  if word == "?" { none } else { parse_grade(word) else fail :value("grade") }
 }
 
 fn revision(last_words: [Text]) -> Revision fails Rejection {

@@ -45,6 +45,16 @@ test "a measured stock is read exactly, or refused" {
   expect read("STOCK rom {at} 5 {bad}") fails :value("margin")
 }
 
+test "an assay is read exactly, or refused" {
+  expect read("ASSAY T1 0") == :assay(Assay { ticket: "T1", grade: 0 }, 0)
+  expect read("ASSAY T1 1000000 2") == :assay(Assay { ticket: "T1", grade: 1_000_000 }, 2)
+  expect read("ASSAY T1 ? 4294967295") == :assay(Assay { ticket: "T1", grade: none }, 4_294_967_295)
+  expect read(each("ASSAY", "ASSAY T1")) fails :usage("ASSAY ticket grade [revision]")
+  expect read("ASSAY {each("T/1", "?", "n".repeat(25))} 2") fails :value("ticket")
+  expect read("ASSAY T1 {each("-1", "0.0001", "1000000.001", "??")}") fails :value("grade")
+  expect read("ASSAY T1 2 {each("-1", "4294967296", "1 2")}") fails :value("revision")
+}
+
 test "a sample's location may have a position" {
   at = "1970-01-01T00:01:00Z"
   expect read("TRACE mill {at}") == :trace(Sample { place: "mill", meters: none, at: 60 }, :by_load)

@@ -10,7 +10,7 @@ import server/saved_state
 import ./amounts { Second }
 import ./balance { Period }
 import ./desk { Desk, Question }
-import ./entries { Entry, Revision }
+import ./entries { Assay, Entry, Revision }
 import ./layout { Layout }
 import ./logbook { database }
 import ./protocol
@@ -77,11 +77,14 @@ fn Server.handle(self, datagram: Datagram) {
 }
 
 fn Server.carry_out(self, caller: Caller, words: [Text]) fails Rejection {
-  // An entry is only confirmed once that very entry has been saved.
+  // An entry or an assay is only confirmed once that very one has been saved.
   claim before Server.reply {
-    any protocol.parse(asked) returned :log(entry, revision) {
+    (any protocol.parse(asked) returned :log(entry, revision) {
       asked == words and save(entry, revision) returned _
-    }
+    })
+      or any protocol.parse(asked) returned :assay(assay, revision) {
+        asked == words and save_assay(assay, revision) returned _
+      }
   }
 
   match protocol.parse(words) {
@@ -89,6 +92,10 @@ fn Server.carry_out(self, caller: Caller, words: [Text]) fails Rejection {
       @check_time(entry.at)
       _ = entry.event.action_in(@layout)
       save(entry, revision)
+      @reply(caller, "OK")
+    }
+    :assay(assay, revision) => {
+      save_assay(assay, revision)
       @reply(caller, "OK")
     }
     :trace(sample, grouping) => {
@@ -123,6 +130,22 @@ fn save(entry: Entry, revision: Revision) fails Rejection {
     (book, _) => book.record(entry, revision),
   ) catch error.Error(e) {
     Log.line("can't save an entry: {e}")
+    fail :down
+  }
+}
+
+// Returns once the assay is on disk.
+fn save_assay(assay: Assay, revision: Revision) fails Rejection {
+  claim if succeeds { saved_state.Database.change returned _ }
+  claim if succeeds {
+    logbook.Logbook.record_assay(assay: assay, revision: revision) returned _
+  }
+
+  database.change(
+    rules.no_caller(),
+    (book, _) => book.record_assay(assay, revision),
+  ) catch error.Error(e) {
+    Log.line("can't save an assay: {e}")
     fail :down
   }
 }
