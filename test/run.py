@@ -146,6 +146,25 @@ def largest_measurements():
         assert list(balance("rom", 0, DAY).values()) == [0, 0, added, metered, 2 * metered, added - metered, 0]
 
 
+def many_assays(count=50_000):
+    """Every load is in the one sample. Half get the highest grade, and then half of those lose it."""
+    with serving("assayed", [{"kind": "tank", "name": "mix"}]):
+        log([f"LOAD {i:024} mix {stamp(i)} 1 {'?' if i % 4 else 0} pit" for i in range(count)])
+        question = f"ORIGINS mix {stamp(count)}"
+        figures = balance("mix", 0, count)
+        assert trace(question) == ("grade 0.000 g/t for 25.00%", {"origin pit 0.000": 100_00})
+
+        log([f"ASSAY {i:024} 1000000" for i in range(count) if i % 4 < 2])
+        assert trace(question) == ("grade 1000000.000 g/t for 50.00%", {"origin pit 1000000.000": 100_00})
+        log([f"ASSAY {i:024} ? 4294967295" for i in range(0, count, 4)])
+
+    with serving("assayed", [{"kind": "tank", "name": "mix"}]):
+        grade, shares = trace(f"TRACE mix {stamp(count)}")
+        assert abs(float(grade.split()[1]) - 500_000) < 1 and grade.endswith("50.00%"), grade
+        assert shares == {f"small {count}": 100_00}, shares
+        assert balance("mix", 0, count) == figures
+
+
 def ring():
     """100 tanks and 200 meters, in a ring that no ore ever leaves."""
     return [
@@ -197,6 +216,7 @@ def bad_plant():
 long_log(int(sys.argv[1]) if len(sys.argv) > 1 else 14)
 drifting_scale()
 largest_measurements()
+many_assays()
 largest_plant()
 short_of_memory()
 bad_plant()
