@@ -65,6 +65,9 @@ fn regrade(findings: Findings, book: Logbook) -> Findings {
     credit.load.grade == (book.assay_of(logged.ticket) else logged.grade)
   }
 
+  // A lookup for each load is slow even in an empty table.
+  if not book.has_assays() { return findings }
+
   credits = findings.credits.map(credit => Credit {
     load: Load { ..credit.load, grade: book.grade_of(credit.load) },
     parts: credit.parts,

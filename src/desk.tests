@@ -292,6 +292,7 @@ test "a sample is refused if its assays can't be read, and isn't given the weigh
   var opened = saved_state_disk.open_in(database, "unreadable")
   opened.fail_reads("T0")
   with saved_state.Store = edit opened {
+    expect send_assay(Assay { ticket: "T1", grade: 6 }, 0)  // With no assays, none would be read.
     load = Load { ticket: "T0", place: "rom", tons: 1, grade: 1, origin: "pit" }
     findings = Findings {
       credits: [Credit { load, parts: dye.whole }],

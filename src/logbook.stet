@@ -235,6 +235,12 @@ pub fn Logbook.record_assay(edit self, assay: Assay, revision: Revision) fails R
 // The lab's grade for a ticket, unless it has sent none or has withdrawn it.
 pub spec fn Logbook.assay_of(self, ticket: Name) -> Grade? { (try @assays.row(ticket)).grade }
 
+pub fn Logbook.has_assays(self) -> Bool {
+  claim result or every ticket: Name { @assay_of(ticket) is none }
+
+  @assays.size() > 0
+}
+
 // Returns the grade that a load counts as having.
 pub fn Logbook.grade_of(self, load: Load) -> Grade? {
   claim result == if @assay_of(load.ticket) is some(assayed) { assayed } else { load.grade }
