@@ -120,3 +120,28 @@ test "the grade is never richer than the best load, or poorer than the worst" (
 
   expect grades.any(grade => grade <= mean) and grades.any(grade => grade >= mean)
 }
+
+type Weight = Int where 1 <= it <= 3
+
+// Small weights make for ties, in the order of the lines and in who gets a spare 0.01%.
+test "grades make no difference to the shares, or to which sources are named" (
+  loads: [(Weight, Grade?); 20],
+  grouping: Grouping,
+) {
+  scale = whole / loads.sum(each => each.0)
+  reports = [false, true].map(is_graded => {
+    credits = List.filled_by(loads.size, i => {
+      credit(
+        "T{i}",
+        loads[i].0 * scale,
+        if is_graded { loads[i].1 } else { none },
+        Name("P{i % 18}"),
+      )
+    })
+
+    lines(credits, grouping)[1..]
+      .map(line => Text(if line.contains("small") { line[..] } else { line.cut_last(' ').0 }))
+  })
+
+  expect reports[0] == reports[1]
+}
