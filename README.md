@@ -109,9 +109,9 @@ Unlike a sample, `opening` and `closing` reflect a measurement in their own seco
 - **A unit can't hold over 25 trillion tons.** It takes some 256,000 of the largest surpluses to get there, and later questions then get `ERR down` until those are corrected.
 
 ## How it works
-src/plant.stet runs the log forward a second at a time, to find how much ore moved where. src/trail.stet then follows the sample backward through those movements. src/tracer.stet keeps a checkpoint for every six hours, so that a search replays only the time that the sample's ore spent in the plant. src/balance.stet adds up a unit's figures as a period is replayed. Three files are only there for claims to refer to: src/past.stet says what a log means, src/plain.stet is the search without checkpoints, and src/route.stet says when ore could have arrived. The longer proofs are in src/proofs/.
+src/plant.stet runs the log forward a second at a time, to find how much ore moved where. src/trail.stet then follows the sample backward through those movements. src/tracer.stet keeps a checkpoint for every six hours, so that a search replays only the time that the sample's ore spent in the plant. src/desk.stet then gives the loads that were found their assays, so an assay spoils no checkpoint. src/balance.stet adds up a unit's figures as a period is replayed. Three files are only there for claims to refer to: src/past.stet says what a log means, src/plain.stet is the search without checkpoints, and src/route.stet says when ore could have arrived. The longer proofs are in src/proofs/.
 
-With a year of readings each minute (1.6 million entries), the example plant took 30 ms to trace a sample from its tails, in under 70 MB. The first trace after a restart replays the whole log, which took 2.3 s. The largest plant takes about 0.4 s for each day that it replays. Samples are traced one at a time, and loggers are answered meanwhile, though they may wait a second or so.
+With a year of readings each minute (1.6 million entries), the example plant took 30 ms to trace a sample from its tails, in under 70 MB. The first trace after a restart replays the whole log, which took 2.3 s. The largest plant takes about 0.4 s for each day that it replays. A sample that had a million assayed loads in it took about 8 s and 580 MB. Samples are traced one at a time, and loggers are answered meanwhile, though they may wait a second or so.
 
 Checkpoints stay in memory, and grow by about 35 KB a year for each second that ore spends on belts. A search also holds six hours of entries at once, which took about 7 MB for each gauge that reports every second.
 
@@ -123,13 +123,15 @@ Proved, for every plant and every log:
 - **Bins keep their order, and tanks mix.** A search starts in the ore at the sample's spot, and only starts as `unlogged` if the log has none there. From then on, a bin's latest arrival is behind all its other ore, and a tank's arrival gets its share of the sample by weight. So does each inlet and truck that fed a unit in the same second, and any unlogged ore. No part of the sample is lost or made, and at most a millionth isn't followed to the end.
 - **A correction isn't anyone's ore.** When a search goes back through a surplus, the part of the sample that lay in it is labeled `surplus`, and isn't followed any further. That's the ore at a bin's outlet, or a tank's share by weight, and the ore behind it keeps its order. When it goes back through a shortfall, none of the sample is in the ore that was taken away.
 - **A balance adds up.** Before rounding, opening + in + surplus + unlogged − out − shortfall is exactly closing, and the next period opens with that closing. Each figure is what the log gives for that period, and is rounded to the nearest kilogram, halves up.
+- **An assay changes only grades.** Once a search is over, each load that it found is given its ticket's assay, or keeps the grade from `LOAD` if there's none or that was withdrawn. That doesn't depend on where or when the sample was taken, and nothing else that the search found changes. Logging an assay changes no load, reading or measurement, which are all that a search or a balance is worked out from. Logging one of those changes no assay.
 - **A report says what the search found.** Its shares total exactly 100%, and each is within 0.01 of what was found for that load, origin or kind of unknown ore. The 16 largest sources with at least 0.1% are named, and the rest are `small`. Each grade is the weighted mean of the known grades, to the nearest 0.001, and the percentage that has a grade is to the nearest 0.01.
 - **Checkpoints don't change an answer.** A sample's or a balance's is the one that a run with no checkpoints gives. That still holds after any late entry or correction, if the tracer is told a time that's no later than the change.
-- **The log keeps what it confirms.** An entry only gets `OK` once the store has saved it, and no other entry changes. The log takes it unless a later revision is logged, or the same one with other values. The log has one load for a ticket, one reading for a gauge and a second, and one measurement for a place and a second. No change can remove an entry, replace it without a later revision, or leave the hours that it affects unmarked. No request is carried out until its token has passed.
+- **The log keeps what it confirms.** An entry, which may be an assay, only gets `OK` once the store has saved it, and no other entry changes. The log takes it unless a later revision is logged, or the same one with other values. The log has one load and one assay for a ticket, one reading for a gauge and a second, and one measurement for a place and a second. No change can remove an entry, replace it without a later revision, or leave the hours that it affects unmarked. No request is carried out until its token has passed.
 
 Where those proofs stop:
 - They cover the calls that return. That a search or a balance never panics is only tested, on generated plants with the smallest and largest amounts.
 - Those about a search or a balance suppose that it's given what's logged, and told of each change. src/desk.stet does that, by reading the log back by time and passing on the first marked hour. That's only tested, against fresh answers, with generated corrections and with writes that race a trace.
+- That every report is made from the assayed grades, as of the same version of the log as its search, is only tested. So is that a grade never decides a tie between shares, or which way one is rounded.
 - That ore isn't found *late* is proved for one belt or one bin at a time, and tank mixing and corrections for one second. The shares over a whole route are only tested, against a plain model that runs forward. So is that a shortfall turns up nowhere along it.
 - Reading a request, reading the links and amounts in the plant's file, printing a report or a balance and sending it to the right station are only tested. So is that every station hears when a search runs out of memory.
 - They take the word of Stet's libraries for the store and for checking a token. That a confirmed entry survives crashes and disk faults is only tested.
