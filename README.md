@@ -116,24 +116,29 @@ With a year of readings each minute (1.6 million entries), the example plant too
 Checkpoints stay in memory, and grow by about 35 KB a year for each second that ore spends on belts. A search also holds six hours of entries at once, which took about 7 MB for each gauge that reports every second.
 
 ## What's proved and what's tested
+A *search* is the work of following a sample back to its trucks, and a *report* is the shares and the grade that are made from what it found. A *checkpoint* is the plant's state at some time, kept so that a later question can start from there.
+
 Proved, for every plant and every log:
-- **Nothing is found early.** A search only credits a load that's in the log, was tipped before the sample was taken, and had a route to it in time. That route goes the whole length of each belt at its logged speeds, waits in each bin for the ore ahead of it (more after a surplus, and less after a shortfall), takes at least a second in each unit, and only uses a link while that's carrying ore.
-- **A stopped belt holds its load.** From a logged speed of 0 until a reading starts it again, nothing leaves a belt and nothing on it shifts. A moving belt loses no ore and makes none. Each second's feed starts to fall off no sooner than its front edge passes the head, and is all off once its back edge gets there.
-- **The plant follows its log.** A reading holds until the next, a meter carries its logged rate, and an overflow carries what's above its level. Before anything moves in its second, a measurement moves the stock to the nearer end of its margin, unless it's already within it. Otherwise a unit's stock changes by just what arrived and what was drawn.
-- **Bins keep their order, and tanks mix.** A search starts in the ore at the sample's spot, and only starts as `unlogged` if the log has none there. From then on, a bin's latest arrival is behind all its other ore, and a tank's arrival gets its share of the sample by weight. So does each inlet and truck that fed a unit in the same second, and any unlogged ore. No part of the sample is lost or made, and at most a millionth isn't followed to the end.
-- **A correction isn't anyone's ore.** When a search goes back through a surplus, the part of the sample that lay in it is labeled `surplus`, and isn't followed any further. That's the ore at a bin's outlet, or a tank's share by weight, and the ore behind it keeps its order. When it goes back through a shortfall, none of the sample is in the ore that was taken away.
+- **No load is found early.** A search only finds a load that's in the log, was tipped before the sample was taken, and had a route to it in time. That route rides each belt at its logged speeds, waits in each bin for the ore ahead of it, takes at least a second in each unit, and only uses a link while that's carrying ore.
+- **A stopped belt holds its load.** From a logged speed of 0 until a reading starts it again, nothing leaves a belt and nothing on it shifts. A moving belt loses no ore and makes none. Ore falls off once it has been carried the belt's length, to within one second's travel.
+- **The plant follows its log.** A reading holds until the next, a meter carries its logged rate, and an overflow carries what's above its level. A measurement moves a stock that's outside its margin to the nearer end, before anything moves in that second. Otherwise a stock changes by just what arrived and what left.
+- **A search accounts for the whole sample.** It starts in the ore at the sample's spot (on a belt, to within one second's travel), or as `unlogged` if the log has no ore there. No part of the sample is lost or made, and at most a millionth isn't followed to the end.
+- **Bins keep their order, and tanks mix,** in each step of a search. What arrives in a bin is behind all its other ore, and what arrives in a tank gets its share of the sample by weight. Ore that arrives or leaves in the same second is shared by weight too, among trucks, inlets and unlogged ore.
+- **A surplus or a shortfall isn't anyone's ore,** in each step of a search. The part of a sample that lay in a surplus is labeled `surplus`, and is followed no further. That's the ore at a bin's outlet, or a tank's share by weight. None of a sample is in the ore that a shortfall took away.
 - **A balance adds up.** Before rounding, opening + in + surplus + unlogged − out − shortfall is exactly closing, and the next period opens with that closing. Each figure is what the log gives for that period, and is rounded to the nearest kilogram, halves up.
-- **An assay changes only grades.** Once a search is over, each load that it found is given its ticket's assay, or keeps the grade from `LOAD` if there's none or that was withdrawn. That doesn't depend on where or when the sample was taken, and nothing else that the search found changes. Logging an assay changes no load, reading or measurement, which are all that a search or a balance is worked out from. Logging one of those changes no assay.
-- **A report says what the search found.** Its shares total exactly 100%, and each is within 0.01 of what was found for that load, origin or kind of unknown ore. The 16 largest sources with at least 0.1% are named, and the rest are `small`. Each grade is the weighted mean of the known grades, to the nearest 0.001, and the percentage that has a grade is to the nearest 0.01.
-- **Checkpoints don't change an answer.** A sample's or a balance's is the one that a run with no checkpoints gives. That still holds after any late entry or correction, if the tracer is told a time that's no later than the change.
-- **The log keeps what it confirms.** An entry, which may be an assay, only gets `OK` once the store has saved it, and no other entry changes. The log takes it unless a later revision is logged, or the same one with other values. The log has one load and one assay for a ticket, one reading for a gauge and a second, and one measurement for a place and a second. No change can remove an entry, replace it without a later revision, or leave the hours that it affects unmarked. No request is carried out until its token has passed.
+- **An assay changes only grades.** Each load that a search found gets its ticket's assay, wherever and whenever the sample was taken. With no assay, or a withdrawn one, it keeps the grade from `LOAD`. Nothing else that the search found changes. Logging an assay changes no load, reading or measurement, and logging one of those changes no assay.
+- **A report says what the search found.** Its shares total exactly 100%, and each is within 0.01 of the percentage that was found. The 16 largest sources that were found to have at least 0.1% are named, and the rest are `small`. Each grade is the weighted mean of the known grades that were found, to the nearest 0.001. The percentage that has a grade is to the nearest 0.01.
+- **Checkpoints don't change an answer.** A search or a balance gives what it would with no checkpoints, even after a late entry or a correction.
+- **The log keeps what it confirms.** An entry or an assay only gets `OK` once it's saved, and saving it changes no other. The log takes it unless it's `stale` or a `conflict`. Nothing is removed, replaced without a later revision, or logged twice.
+- **No request is carried out until its token has passed.**
 
 Where those proofs stop:
-- They cover the calls that return. That a search or a balance never panics is only tested, on generated plants with the smallest and largest amounts.
-- Those about a search or a balance suppose that it's given what's logged, and told of each change. src/desk.stet does that, by reading the log back by time and passing on the first marked hour. That's only tested, against fresh answers, with generated corrections and with writes that race a trace.
-- That every report is made from the assayed grades, as of the same version of the log as its search, is only tested. So is that a grade never decides a tie between shares, or which way one is rounded.
-- That ore isn't found *late* is proved for one belt or one bin at a time, and tank mixing and corrections for one second. The shares over a whole route are only tested, against a plain model that runs forward. So is that a shortfall turns up nowhere along it.
-- Reading a request, reading the links and amounts in the plant's file, printing a report or a balance and sending it to the right station are only tested. So is that every station hears when a search runs out of memory.
-- They take the word of Stet's libraries for the store and for checking a token. That a confirmed entry survives crashes and disk faults is only tested.
+- **That the shares are the true ones is only tested,** against a plain model that runs forward. A step of a search covers one unit for one second, and the rules for steps aren't proved of a whole route. So it's only tested that ore isn't found *late*, that unknown ore isn't found early, and that a shortfall never turns up downstream.
+- **What a search finds isn't exact.** Its steps round, so a source with exactly 0.1% may be called `small`. Gold in the last millionth is left out of the grade.
+- **That an answer uses the log as it stands is only tested.** The proofs suppose that a search or a balance is given the right entries and is told of each late one, and that its report is given the assayed grades. src/desk.stet does that, from one version of the log. It's tested with generated corrections, and with entries that arrive during a search.
+- That a grade never decides a tie between shares, or which way one is rounded, is only tested.
+- Reading a request or the plant's file, refusing a time as `early` or `future`, printing an answer and sending it to the right station are only tested.
+- Nothing is proved about how long an answer takes, or that there is one. That a search or a balance never panics is only tested, on generated plants with the smallest and largest amounts. So is that every station hears when a search runs out of memory.
+- Stet's libraries are trusted to save the log and to check a token. That a confirmed entry survives crashes and disk faults is only tested.
 
-Checked at run time as well: the parts that a search found add up to the whole sample, the entries that it replays are in order of time, and each change to the log keeps the rules above.
+Also checked as the server runs: the parts that a search found add up to the whole sample, entries are replayed in order of time, and no change removes an entry or replaces it without a later revision.
