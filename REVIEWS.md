@@ -56,3 +56,44 @@ The limits that the owner has accepted on believed flows, old readings, a full b
 - A second server on the same port or data (refused), data behind a link (works), and data replaced while in use (`ERR down`).
 - Files cut short. The server refuses to start, but for a journal that's cut after a kill: then it logs the torn line, and runs without the entries that were cut off.
 - Not tried: a full disk, running out of memory, and the limit of 25 trillion tons.
+
+## 2027-01-08, at e66320f
+A second look at the same code, where the review above didn't go. Its two bugs are still open. One more was found, of speed. No wrong answer or lost entry was found.
+
+`start` and the times are as above.
+
+### Bug
+**3. Correcting an old ticket's origin or grade holds up every station for about two minutes.**
+
+The plant has 100 units. The bin `rom` is metered to `t1`. The tanks `t1` to `t98` each open with 20 t and overflow above 20 t into the next, and the last into the exit `out`. Log `FLOW rom t1 00:00:00 200`, and a truck every half hour through 2024 and 2025, numbered from `LOAD T0 rom 00:00:00 100 2 pit`.
+
+Ask `ORIGINS out 2025-12-31T00:00:00Z` once, so that the slow first answer (117 s) is over. Then ask it again after each of these:
+
+| Sent just before | The question took |
+|-|-|
+| Nothing | 0.4 s |
+| `ASSAY T47 3` | 0.4 s |
+| `LOAD T48 rom 2024-01-02T00:00:00Z 100 2 east 1`, which changes only the origin | 117 s |
+| `LOAD T49 rom 2024-01-02T00:30:00Z 100 2.5 pit 1`, which changes only the grade | 103 s |
+
+After T48's correction, another station's `TRACE rom 2025-12-31T00:00:00Z` waited 116 s. The wait comes once after a correction, and grows with the ticket's age: 3.5 s for a month, and about a minute for a year. In the example plant, T48's correction took a trace from 0.06 s to 5.9 s.
+
+The answers are right, but should take the usual 0.4 s. Neither correction moves any ore, both loads left the plant two years before the sample, and the reply is the same as before. A clerk who corrects old tickets one by one can cause the wait each time. README.md warns of such waits only after a restart and for a long balance.
+
+### For the owner to decide
+Each was seen on the built server, and the documents allow it.
+- **A reading that was sent with the wrong time can't be withdrawn,** as a load, an assay or a measurement can. It can only be given its neighbor's value, and then it hides a later correction of that neighbor. With 100 t an hour from 00:00, a stray reading at 01:00 was set to 100 too. Correcting the 00:00 reading to 200 then gave `out 1100.000` for ten hours, where the logger meant 2,000.
+- **An origin with a space and a number in it is read as a revision.** `LOAD A mix 00:00:00 50 1 pit 3` and `LOAD B mix 00:00:00 50 5 pit 4` both got `OK`, and ORIGINS gave `100.00% origin pit 3.000`. Correcting A to `pit-3` with revision 1 got `ERR stale`.
+- **A search that runs out of memory slows the next station, and so does each repeat of it,** which README.md says to send after `ERR down`. With a month of bug 3's plant and `STET_MEMORY=48M`, a balance that took under 0.01 s took 5 s after each refused trace. That's as long as the first answer after a restart.
+
+### What was tried
+- Writes that fail, by a limit on the size of files, in place of a full disk. Entries got `ERR down`, questions were still answered, and logging went on once the limit was lifted. After a kill, the balance had just the tons that got `OK`.
+- Searches that run out of memory while a logger writes. Every entry got `OK`, and was there after a kill.
+- The limit of 25 trillion tons. It was as README.md says, and correcting the measurements brought the answers back.
+- The data's files deleted, or with one bit flipped, one at a time, after a stop and after a kill. The server refused to start, said `ERR down`, or gave the same answers.
+- 98 gauges that report each second for 12 hours (4.2 million entries). A trace took 3 to 7 s and 650 MB, and a logger waited at most 1.5 s. A sample with 60,000 origins took 0.6 s.
+- Plant files with misplaced, repeated, null or too precise fields, a byte order mark, no units, the units in another order, and `start` moved each way.
+- Five tanks in a row against the textbook curve, which agreed to about 0.01. Two loads piled on a stopped belt, sampled at each edge of the pile and in the seconds around its arrival.
+- Floods of bad tokens, blanks and 60 KB datagrams, callers that leave before their reply, a sender's port of 0, and IPv6.
+- A leap second, which counts as the next second, and two requests in one datagram, which were refused.
+- Not tried: a disk that's really full, and listening on several interfaces.
