@@ -611,3 +611,21 @@ test "whatever fails, a confirmed assay is kept" {
     if reply == "OK" { expect ask("ASSAY A 4", "later").starts_with("ERR conflict") }
   })
 }
+
+// ## Stale corrections
+
+test "a stale correction is told which revision stands, and the next one is taken" {
+  with_plant(surveyed_plant, () => {
+    log_on_day(["ASSAY G ? 2", "STOCK rom 00:06:00 120 0 3"])
+
+    // The weighbridge means the origin "pit 3".
+    log_on_day(["STOCK mix 00:20:00 0 0", "LOAD J mix 00:20:00 50 1 pit 3"])
+    expect ask_on_day("LOAD J mix 00:20:00 50 1 pit-3 1")
+      == "ERR stale revision 3 is already logged"
+    log_on_day(["LOAD J mix 00:20:00 50 1 pit-3 4"])
+    expect answer_to("TRACE mix 00:20:01")[1..] == ["100.00% load J pit-3 1.000"]
+
+    expect ask_on_day("ASSAY G 6") == "ERR stale revision 2 is already logged"
+    expect ask_on_day("STOCK rom 00:06:00 120 0") == "ERR stale revision 3 is already logged"
+  })
+}
