@@ -629,3 +629,23 @@ test "a stale correction is told which revision stands, and the next one is take
     expect ask_on_day("STOCK rom 00:06:00 120 0") == "ERR stale revision 3 is already logged"
   })
 }
+
+test "whatever is corrected, a stale refusal names the revision that stands" {
+  with_server(() => {
+    at = "2027-03-01T08:00:00Z"
+    entry = each(
+      load("T1", 90),
+      "ASSAY T1 3",
+      "SPEED cv1 {at} 2",
+      "FLOW rom cv1 {at} 60",
+      "STOCK rom {at} 5 0",
+    )
+
+    for standing in [1, 2, 40, 4_294_967_295] {
+      expect ask("{entry} {standing}") == "OK"
+      for sent in [0, standing / 2, standing - 1] {
+        expect ask("{entry} {sent}") == "ERR stale revision {standing} is already logged"
+      }
+    }
+  })
+}
