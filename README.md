@@ -66,7 +66,7 @@ A sample's reply is at most 1,400 bytes. After `OK` comes the expected grade, wi
 | `unknown unlogged` | Ore that was sampled or metered where the log has none |
 | `unknown surplus` | Ore that a measurement added |
 
-A refusal is `ERR`, a word and a sentence. After `busy` or `down`, try again later. The other words are `command`, `usage`, `value`, `place`, `early` (before the start), `future` (over five minutes ahead), `conflict` (that revision has other values), `stale` (a later one is logged) and `plant` (the plant's file no longer fits the log).
+A refusal is `ERR`, a word and a sentence. After `busy` or `down`, try again later. The other words are `command`, `usage`, `value`, `place`, `early` (before the start), `future` (over five minutes ahead), `conflict` (that revision has other values), `stale` (a later one is logged, as in `ERR stale revision 3 is already logged`, so a correction needs 4) and `plant` (the plant's file no longer fits the log).
 
 ## Assays
 An assay has no time. It counts for every sample that has the load's ore, even one that was traced before: on the load's line, in its origin's grade, in the expected grade and in the percentage that has a grade. A grade of 0 is a known grade. An assay never changes a share or a balance.

@@ -109,7 +109,7 @@ fn is_news(logged: Revision?, sent: Revision, is_same: Bool) -> Bool fails Rejec
   claim (succeeds and not result) == (logged == sent and is_same)
 
   current = logged else return true
-  if sent < current { fail :stale }
+  if sent < current { fail :stale(current) }
   if sent == current and not is_same { fail :conflict }
   sent > current
 }
@@ -179,6 +179,9 @@ pub fn Logbook.record(edit self, entry: Entry, revision: Revision) fails Rejecti
       or (logged_before is some(earlier) and earlier < revision))
   claim if fails or is_repeat { identical(self, old self) }
 
+  // A stale one is told which revision stands.
+  claim if logged_before is some(later) and later > revision { fails :stale(later) }
+
   match entry.event {
     :tip(load) => {
       row = LoadRow { revision, at: entry.at, load }
@@ -226,6 +229,9 @@ pub fn Logbook.record_assay(edit self, assay: Assay, revision: Revision) fails R
       or logged_before is none
       or (logged_before is some(earlier) and earlier.revision < revision))
   claim if fails or logged_before == sent { identical(self, old self) }
+
+  // A stale one is told which revision stands.
+  claim if logged_before?.revision is some(later) and later > revision { fails :stale(later) }
 
   row = AssayRow { revision, grade: assay.grade }
   logged = @assays.get(assay.ticket)

@@ -51,7 +51,7 @@ fn honest_entry(kind: Kind, which: Few, revision: Few) -> Entry {
 fn log_after(sent: [(Kind, Few, Few)]) -> List<Entry> {
   var book = Logbook()
   for (kind, which, revision) in sent {
-    book.record(honest_entry(kind, which, revision), u32(revision)) catch :stale {}
+    book.record(honest_entry(kind, which, revision), u32(revision)) catch :stale(_) {}
   }
 
   book.entries_between(0, 3)
@@ -88,7 +88,7 @@ test "only a later revision replaces an assay or its withdrawal, whatever the lo
   book.record(tip(0, "A", "rom", 1), 5)
   for _ in 0..2 { book.record_assay(assay, 1) }
   expect book.record_assay(Assay { ..assay, grade: 0 }, 1) fails :conflict
-  expect book.record_assay(assay, 0) fails :stale
+  expect book.record_assay(assay, 0) fails :stale(1)
 }
 
 test "an assay changes no entry and marks no hour, so it spoils no checkpoint" {

@@ -1,6 +1,7 @@
 // Why a request was refused. The client gets "ERR", a word for programs and a sentence for people.
 
 import ./amounts { Name, Second }
+import ./entries { Revision }
 
 pub type Rejection =
   | command
@@ -15,7 +16,7 @@ pub type Rejection =
   | future
   | backward
   | conflict
-  | stale
+  | stale(standing: Revision)
   | misfit(at: Second, place: Text)
   | busy
   | down
@@ -34,7 +35,7 @@ pub fn Rejection.describe(self) -> Text {
     :future => "future that time hasn't come yet"
     :backward => "value that period ends before it begins"
     :conflict => "conflict this revision is already logged with other values"
-    :stale => "stale a later revision is already logged"
+    :stale(standing) => "stale revision {standing} is already logged"
     :misfit(at, place) =>
       "plant the plant's file lacks {place}, which was logged at {Moment.from_seconds(at)}"
     :busy => "busy too many samples are waiting, so send it again later"
