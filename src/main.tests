@@ -649,3 +649,30 @@ test "whatever is corrected, a stale refusal names the revision that stands" {
     }
   })
 }
+
+// ## Small sources
+
+const mixing_plant = `
+  {"start": "2027-01-01T00:00:00Z", "units": [
+    {"kind": "bin", "name": "rom", "metered_to": ["mix"]},
+    {"kind": "tank", "name": "mix"}
+  ]}
+  `
+
+test "a source with exactly 0.1% is named, and one with 0.095% isn't" {
+  with_plant(mixing_plant, () => {
+    log_on_day([
+      "LOAD A mix 00:00:00 999 1 north",
+      "LOAD B rom 00:00:00 1 9 south",
+      "FLOW rom mix 00:00:01 100",
+      "FLOW rom mix 00:00:37 0",
+    ])
+    expect answer_to("TRACE mix 00:05:00").last() == "0.10% load B south 9.000"
+    expect answer_to("ORIGINS mix 00:05:00").last() == "0.10% origin south 9.000"
+
+    log_on_day(["LOAD A mix 00:00:00 1049 1 north 1"])
+    for command in ["TRACE", "ORIGINS"] {
+      expect answer_to("{command} mix 00:05:00").last() == "0.10% small 1"
+    }
+  })
+}
