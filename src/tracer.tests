@@ -1,6 +1,6 @@
 import random
 import ./amounts { Hundredths, Meters, Name, Rate, Speed, Stock, Thousandths, Tons }
-import ./entries { Entry }
+import ./entries { Entry, Load }
 import ./helpers { above, actions_of, bin, conveyor, flow, layout_of, measured, speed, tank, tip }
 import ./model { Model, Place, Step }
 import ./dye
@@ -200,6 +200,41 @@ test "the tracer agrees with a plain model over a long, busy run" {
   }
 
   follow_along(steps)
+}
+
+type TonsAnHour = Int where 36 <= it <= 3_600
+type SumpKilograms = Int where 0 <= it <= 2_000
+
+// A search rounds at each step, and leaves the last of the ore in the sump unfollowed.
+test "however a source gets there, it's named if it has 0.1%, and small if it has under 0.099%" (
+  rate: TonsAnHour,
+  sump_holds: SumpKilograms,
+  is_drained: Bool,
+  grouping: report.Grouping,
+) {
+  // One ton of B is mixed into the rest. Then it's sampled there, or once it has flushed the sump.
+  level = Stock(Thousandths.units(sump_holds))
+  plan = layout_of([
+    bin("rom", [], 0, above(0, "mix")),
+    bin("pile", ["rom"]),
+    tank("mix", ["sump"]),
+    tank("sump", [], 0, above(level, "out")),
+  ])
+  feed = [tip(0, "B", "pile", 1), flow(1, "pile", "rom", Rate(Hundredths(rate)))]
+  seconds = 3_600 / rate
+  last_rate = Rate(Hundredths(3_600 - seconds * rate))
+  ends = [flow(1 + seconds, "pile", "rom", last_rate), flow(2 + seconds, "pile", "rom", 0)]
+  drain = [flow(110, "mix", "sump", 3600)]
+  spot = Spot { unit: if is_drained { 3 } else { 2 } }
+
+  rests: List<(Tons, Bool)> = [(999, true), (1_009.102, false)]
+  for (rest, is_named) in rests {
+    north = Load { ticket: "A", place: "mix", tons: rest, grade: 1, origin: "north" }
+    log = copy feed[..] + ends + drain + [Entry { at: 0, event: :tip(north) }]
+    var tracer = Tracer(plan, 50)
+    text = Report(tracer.trace_in(log, spot, 200), grouping).text()
+    expect text.contains(" pit ") == is_named and text.ends_with(" small 1") != is_named
+  }
 }
 
 // ## Any plant
