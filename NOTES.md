@@ -19,7 +19,7 @@
 
 ## Other rules
 - A logged flow is a measurement, and not a setpoint. If a meter shows ore leaving a unit that the log has emptied, that ore is real, and dilutes the shares downstream as `unlogged`.
-- A source is a truckload, or with ORIGINS, its origin. It's `small` if it's under 0.1%, or outside the 16 largest.
+- A source is a truckload, or with ORIGINS, its origin. It's `small` if it's outside the 16 largest, or the search finds it to have under 0.0995%. So one of them with 0.1% is always named, and one with under 0.099% never is.
 - Anyone with a token may both log and ask.
 - Belts and meters stand still from the plant's start until their first reading, and belts start bare. A reading holds until the next, however old it is, and no answer warns of a silent gauge.
 - An answer reflects what has been logged so far, so it can change when a late entry arrives.

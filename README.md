@@ -60,7 +60,7 @@ A sample's reply is at most 1,400 bytes. After `OK` comes the expected grade, wi
 
 | After the percentage | Meaning |
 |-|-|
-| `load TICKET ORIGIN GRADE`, `origin NAME GRADE` | One of the 16 largest sources, with at least 0.1% |
+| `load TICKET ORIGIN GRADE`, `origin NAME GRADE` | One of the 16 largest sources. It's always named if it has 0.1%, and never if it has under 0.099% |
 | `small COUNT` | All the other known sources |
 | `unknown opening-stock` | Ore that was in the plant before the log began |
 | `unknown unlogged` | Ore that was sampled or metered where the log has none |
@@ -127,14 +127,14 @@ Proved, for every plant and every log:
 - **A surplus or a shortfall isn't anyone's ore,** in each step of a search. The part of a sample that lay in a surplus is labeled `surplus`, and is followed no further. That's the ore at a bin's outlet, or a tank's share by weight. None of a sample is in the ore that a shortfall took away.
 - **A balance adds up.** Before rounding, opening + in + surplus + unlogged − out − shortfall is exactly closing, and the next period opens with that closing. Each figure is what the log gives for that period, and is rounded to the nearest kilogram, halves up.
 - **An assay changes only grades.** Each load that a search found gets its ticket's assay, wherever and whenever the sample was taken. With no assay, or a withdrawn one, it keeps the grade from `LOAD`. Nothing else that the search found changes. Logging an assay changes no load, reading or measurement, and logging one of those changes no assay.
-- **A report says what the search found.** Its shares total exactly 100%, and each is within 0.01 of the percentage that was found. The 16 largest sources that were found to have at least 0.1% are named, and the rest are `small`. Each grade is the weighted mean of the known grades that were found, to the nearest 0.001. The percentage that has a grade is to the nearest 0.01.
+- **A report says what the search found.** Its shares total exactly 100%, and each is within 0.01 of the percentage that was found. The 16 largest sources that were found to have at least 0.0995% are named, and the rest are `small`. Each grade is the weighted mean of the known grades that were found, to the nearest 0.001. The percentage that has a grade is to the nearest 0.01.
 - **Checkpoints don't change an answer.** A search or a balance gives what it would with no checkpoints, even after a late entry or a correction.
 - **The log keeps what it confirms.** An entry or an assay only gets `OK` once it's saved, and saving it changes no other. The log takes it unless it's `stale` or a `conflict`. Nothing is removed, replaced without a later revision, or logged twice.
 - **No request is carried out until its token has passed.**
 
 Where those proofs stop:
 - **That the shares are the true ones is only tested,** against a plain model that runs forward. A step of a search covers one unit for one second, and the rules for steps aren't proved of a whole route. So it's only tested that ore isn't found *late*, that unknown ore isn't found early, and that a shortfall never turns up downstream.
-- **What a search finds isn't exact.** Its steps round, so a source with exactly 0.1% may be called `small`. Gold in the last millionth is left out of the grade.
+- **What a search finds isn't exact.** Its steps round, so it's only tested that a source which really has 0.1% is named, and that one with under 0.099% isn't. Gold in the last millionth is left out of the grade.
 - **That an answer uses the log as it stands is only tested.** The proofs suppose that a search or a balance is given the right entries and is told of each late one, and that its report is given the assayed grades. src/desk.stet does that, from one version of the log. It's tested with generated corrections, and with entries that arrive during a search.
 - That a grade never decides a tie between shares, or which way one is rounded, is only tested.
 - Reading a request or the plant's file, refusing a time as `early` or `future`, printing an answer and sending it to the right station are only tested.

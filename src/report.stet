@@ -4,8 +4,11 @@ import ./blend { Credit }
 import ./dye { Parts, whole }
 import ./trail { Findings }
 
-const max_named = 16                  // That many lines always fit in one datagram.
-const smallest_named = whole / 1_000  // 0.1%
+const max_named = 16  // That many lines always fit in one datagram.
+
+// A source with 0.1% has to be named, and one with under 0.099% mustn't be. A search rounds, and
+// leaves up to a millionth unfollowed, so the line is drawn halfway between them.
+const smallest_named = whole / 1_000_000 * 995
 
 pub type Grouping = by_load | by_origin
 
@@ -48,9 +51,21 @@ spec fn was_found(amount: Amount, credits: [Credit]) -> Bool {
   }
 }
 
-// A source is named if it has at least 0.1%, and is one of the 16 largest.
+// A source is named if it was found to have at least 0.0995%, and is one of the 16 largest.
 spec fn count_named(known: [Amount]) -> Int {
-  min(known.count(amount => amount.parts * 1_000 >= whole), 16)
+  min(known.count(amount => amount.parts * 1_000_000 >= 995 * whole), 16)
+}
+
+proof fn the_largest_are_counted(ranked: [Amount]) {
+  spec count = ranked.count(amount => amount.parts * 1_000_000 >= 995 * whole)
+
+  require every j, amount in ranked {
+    every i in 0..j { ranked[i].parts >= amount.parts }
+  }
+
+  claim every i, amount in ranked { (i < count) == (amount.parts * 1_000_000 >= 995 * whole) }
+
+  if ranked.size > 0 { the_largest_are_counted(ranked[..ranked.size - 1]) }
 }
 
 pub fn Report.new(findings: Findings, grouping: Grouping) -> Report {
@@ -65,6 +80,14 @@ pub fn Report.new(findings: Findings, grouping: Grouping) -> Report {
       and result.shares[i].source == ranked[i].source
       and stands_for(result.shares[i].percent, ranked[i].parts)
   }
+
+  // None of the 16 largest is small if it could have 0.1%, with all that a search may leave
+  // unfollowed. None is named if it has under 0.099%.
+  claim every i in named..min(ranked.size, 16) {
+    (ranked[i].parts + whole / 1_000_000) * 1_000 < whole
+  }
+
+  claim every i in 0..named { ranked[i].parts * 100_000 >= 99 * whole }
 
   // The rest are one group, and the unknown ore has its own labels.
   claim result.shares[named].source is :small(count) and count == ranked.size - named
@@ -95,6 +118,7 @@ pub fn Report.new(findings: Findings, grouping: Grouping) -> Report {
   shares = apportion(listed)
   prove every i, share in shares { stands_for(share.percent, listed[i].parts) }
   prove every amount in ranked { known.has(amount) }
+  proof the_largest_are_counted(ranked)
   graded = Hundredths(100).mul_div(graded_parts(findings.credits), whole, :half_up)
     else panic("no more than the whole sample is graded")
   Report { shares, grade: expected_grade(findings.credits), graded }

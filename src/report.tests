@@ -56,15 +56,16 @@ test "a surplus is labeled like the other unknown ore, however small it is" {
   ]
 }
 
-test "sources under 0.1% are grouped, and still count toward the grade" {
+test "sources under 0.099% are grouped, and still count toward the grade" {
+  least = 99 * percent / 1_000
   credits = [
-    credit("A", whole - 3 * percent / 10 + 2, 1),
+    credit("A", whole - percent / 10 - 2 * least + 2, 1),
     credit("B", percent / 10, 1),
-    credit("C", percent / 10 - 1, 501),
-    credit("D", percent / 10 - 1, 501),
+    credit("C", least - 1, 501),
+    credit("D", least - 1, 501),
   ]
   expect lines(credits) == [
-    "grade 2.000 g/t for 100.00%",
+    "grade 1.990 g/t for 100.00%",
     "99.70% load A pit 1.000",
     "0.10% load B pit 1.000",
     "0.20% small 2",
