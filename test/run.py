@@ -194,6 +194,26 @@ def largest_plant():
             assert station.recv(2000).startswith(b"t ERR busy")
 
 
+def repeats():
+    """A station repeats itself during a first trace, which takes some seconds, and a load is assayed."""
+    with serving("repeats", ring()), connect() as first, connect() as other:
+        log([f"LOAD A t0 {stamp(0)} 1 2 pit", f"STOCK t0 {stamp(0)} 0 0"])
+        request = f"{TOKEN} t TRACE t0 {stamp(100 * DAY)}".encode()
+        for _ in range(300):
+            first.send(request)
+            time.sleep(0.005)
+        log(["ASSAY A 3"])
+        first.send(request)
+        other.send(f"{TOKEN} t TRACE t0 {stamp(1)}".encode())
+
+        # The first request may have been answered from before the assay, but the last may not.
+        before, after = (f"t OK\ngrade {g}.000 g/t for 100.00%\n100.00% load A pit {g}.000\n" for g in (2, 3))
+        reply = other.recv(2000).decode()
+        assert reply == after, reply
+        while (reply := first.recv(2000).decode()) != after:
+            assert reply == before, reply
+
+
 def short_of_memory():
     """Going back through six hours of the ring takes over 48 MB. A few minutes of it takes little."""
     with serving("short", ring(), STET_MEMORY="48M"), connect() as stations:
@@ -218,5 +238,6 @@ drifting_scale()
 largest_measurements()
 many_assays()
 largest_plant()
+repeats()
 short_of_memory()
 bad_plant()
