@@ -18,10 +18,26 @@ data Request { caller: Caller, question: Question }
 pub type Waitlist { waiting: List<Request>, in_hand: List<Request> }
   claim @waiting.size <= max_waiting
 
+  // However often a request is repeated, it has at most one place.
+  claim are_different(@waiting + @in_hand)
+
+spec fn are_different(requests: [Request]) -> Bool {
+  every j, request in requests {
+    every i in 0..j { requests[i] != request }
+  }
+}
+
 pub fn Waitlist.new() -> Waitlist { Waitlist { waiting: [], in_hand: [] } }
 
 // Returns false if too many are waiting.
 pub fn Waitlist.add(edit self, take caller: Caller, question: Question) -> Bool {
+  spec request = Request { caller: old caller, question }
+
+  // A repeat is never refused, and takes no place from anyone else.
+  claim if (old @waiting).has(request) or (old @in_hand).has(request) {
+    result and @waiting == old @waiting
+  }
+
   if @waiting.size >= max_waiting { return false }
   @waiting.push(Request { caller, question })
   added.wake_all()
