@@ -16,6 +16,8 @@
 10. No measurement makes ore appear in a unit before it could have arrived there, or changes the order of the loads in a bin.
 11. An assay changes only grades, and never a share or a balance.
 12. A load has the same grade in every part of a reply, and at every place in the plant.
+13. An answer reflects every entry that got `OK` before its request was sent, even if that request is a repeat.
+14. However often a station repeats a request, it takes at most one of the 256 places.
 
 ## Other rules
 - A logged flow is a measurement, and not a setpoint. If a meter shows ore leaving a unit that the log has emptied, that ore is real, and dilutes the shares downstream as `unlogged`.
@@ -41,6 +43,7 @@
 - A search ends when no more than a millionth of the sample is left to follow. That counts as `small`.
 - A share that rounds to 0.00% isn't listed.
 - The plant's file applies to the whole log, so correcting a belt's length corrects past answers. After a rebuild, move `start` forward and give new opening stocks. Earlier entries are then ignored, so each belt and meter needs a fresh reading, and earlier samples can't be traced.
-- Up to 256 samples and balances wait their turn, and any more get `ERR busy`.
+- Up to 256 different requests for samples and balances wait their turn, and any more get `ERR busy`. Those that are being traced have no place.
+- A repeat of a request that's being traced gets a search and a reply of its own, after those who are waiting. It only needs a place once the first reply is sent, and gets one even if all 256 are taken.
 - Checkpoints aren't saved, so the first answer after a restart replays the log from `start`. Their memory has no limit.
 - A search that runs out of memory gets `ERR down`, and the samples behind it are still answered.

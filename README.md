@@ -40,6 +40,8 @@ Each unit in `metered_to` gets a logged flow. An `overflow` gets whatever that l
 ## The protocol
 A request is one datagram of up to 1,024 bytes, with the words `TOKEN TAG COMMAND ARGUMENTS`. The token is one from TOKENS, which holds `name:token` pairs with commas between them. The tag is yours to choose, and the reply begins with it. A datagram that's longer, or lacks a valid token and tag, gets no reply. Every request is safe to repeat, so send it again until it's answered.
 
+Up to 256 different questions wait their turn. A *repeat* is the same question with the same tag, from the same address and port. It's never `busy`, and takes no place of its own. If the first is still waiting, they share one reply. If the first is being traced, that reply comes first, and the repeat then gets its own, which reflects all that was logged before the repeat was sent. To tell two such replies apart, ask with a new tag.
+
 | Command | Meaning |
 |-|-|
 | `LOAD ticket place time tons grade origin [revision]` | A truck tipped its load. The tons are dry, like a meter's. The grade is in grams per ton, or `?` if it isn't known |

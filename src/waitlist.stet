@@ -14,9 +14,11 @@ pub data Caller { peer: net.Peer, tag: Text }
 
 data Request { caller: Caller, question: Question }
 
-// The requests in hand are those whose question is being traced.
-pub type Waitlist { waiting: List<Request>, in_hand: List<Request> }
-  claim @waiting.size <= max_waiting
+// The requests in hand are those whose question is being traced. `repeated` has those of them that
+// were sent again meanwhile.
+pub type Waitlist { waiting: List<Request>, in_hand: List<Request>, repeated: List<Request> }
+  // Those in hand have given up their places, and may come back even if those have been taken.
+  claim @waiting.size + @in_hand.size <= 2 * max_waiting
 
   // However often a request is repeated, it has at most one place.
   claim are_different(@waiting + @in_hand)
@@ -27,25 +29,40 @@ spec fn are_different(requests: [Request]) -> Bool {
   }
 }
 
-pub fn Waitlist.new() -> Waitlist { Waitlist { waiting: [], in_hand: [] } }
+pub fn Waitlist.new() -> Waitlist { Waitlist { waiting: [], in_hand: [], repeated: [] } }
 
-// Returns false if too many are waiting.
+// Returns false if too many other requests are waiting.
 pub fn Waitlist.add(edit self, take caller: Caller, question: Question) -> Bool {
-  spec request = Request { caller: old caller, question }
+  spec sent = Request { caller: old caller, question }
 
   // A repeat is never refused, and takes no place from anyone else.
-  claim if (old @waiting).has(request) or (old @in_hand).has(request) {
+  claim if (old @waiting).has(sent) or (old @in_hand).has(sent) {
     result and @waiting == old @waiting
   }
 
-  if @waiting.size >= max_waiting { return false }
-  @waiting.push(Request { caller, question })
+  // No new request gets in once 256 are waiting. One that gets in has a search still to come.
+  claim @waiting.size <= max(old @waiting.size, 256)
+  claim if result {
+    @waiting.has(sent) or (@in_hand.has(sent) and @repeated.has(sent))
+  }
+
+  request = Request { caller, question }
+  if @waiting.has(request) { return true }
+  if @in_hand.has(request) {
+    @repeated.push_unique(request)
+    return true
+  }
+
+  if @waiting.size >= max_waiting or @waiting.size + @in_hand.size >= 2 * max_waiting {
+    return false
+  }
+
+  @waiting.push(request)
   added.wake_all()
   true
 }
 
-// Takes the oldest question in hand. A station repeats its question while it waits, so the repeats
-// so far come with it. Any later one waits its turn, since the log may have changed by then.
+// Takes the oldest question in hand, for everyone who has asked it so far.
 pub fn Waitlist.take_next(edit self) -> Question? {
   // Nobody is dropped, or given the answer to another question.
   claim (result is none) == old @waiting.is_empty()
@@ -63,4 +80,13 @@ pub fn Waitlist.take_next(edit self) -> Question? {
 // Returns those who asked the question that's in hand.
 pub fn Waitlist.askers(self) -> List<Caller> { @in_hand.map(request => request.caller) }
 
-pub fn Waitlist.mark_answered(edit self) { @in_hand.clear() }
+// A request that was repeated during its search waits again, since the log may have changed between
+// the two. It still gets this answer, or a station that kept repeating might never get one.
+pub fn Waitlist.mark_answered(edit self) {
+  claim (old @waiting).is_prefix_of(@waiting)
+  claim every request in old @in_hand { @waiting.has(request) == (old @repeated).has(request) }
+
+  @waiting.append(@in_hand.filter(request => @repeated.has(request)))
+  @in_hand.clear()
+  @repeated.clear()
+}

@@ -188,10 +188,10 @@ def largest_plant():
         with connect() as station:
             station.send(f"{TOKEN} t TRACE t0 {stamp(900 * DAY)}".encode())
             for second in range(4):
-                for _ in range(100):
-                    station.send(f"{TOKEN} t TRACE t0 {stamp(second)}".encode())
+                for tag in range(100):
+                    station.send(f"{TOKEN} t{tag} TRACE t0 {stamp(second)}".encode())
                 log([f"LOAD M{second} t0 {stamp(second)} 1 1 pit"])
-            assert station.recv(2000).startswith(b"t ERR busy")
+            assert station.recv(2000).startswith(b"t56 ERR busy")
 
 
 def repeats():
