@@ -34,6 +34,21 @@ test "a change is noticed at its hour, and a load that's moved at both of its ho
   expect book.entries_between(0, 7_200).is_empty()
 }
 
+test "a correction of only a load's origin or grade spoils no checkpoint" {
+  var book = Logbook()
+  load = truckload("A", 2)
+  book.record(Entry { at: 0, event: :tip(load) }, 0)
+  version = book.version
+
+  corrected = Entry {
+    at: 0,
+    event: :tip(each(Load { ..load, origin: "east" }, Load { ..load, grade: 2.5 })),
+  }
+
+  book.record(corrected, 1)
+  expect book.first_change_since(version) is none and book.entries_between(0, 1) == [corrected]
+}
+
 type Few = Int where 0 <= it <= 2
 type Kind = truck | belt | meter | survey
 

@@ -233,11 +233,12 @@ def bad_plant():
     assert launch("bad", [{"kind": "bin", "name": "rom", "opening_tonnes": 5}]).wait(10) == 2
 
 
-long_log(int(sys.argv[1]) if len(sys.argv) > 1 else 14)
-drifting_scale()
-largest_measurements()
-many_assays()
-largest_plant()
-repeats()
-short_of_memory()
-bad_plant()
+if __name__ == "__main__":
+    long_log(int(sys.argv[1]) if len(sys.argv) > 1 else 14)
+    drifting_scale()
+    largest_measurements()
+    many_assays()
+    largest_plant()
+    repeats()
+    short_of_memory()
+    bad_plant()
