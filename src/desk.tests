@@ -106,6 +106,7 @@ type Gauge = truck(ticket: Few) | belt | meter | bin_level | tank_level
 type Step =
   | log(Gauge, Offset, amount: Few, revision: Few)
   | assay(ticket: Few, grade: Grade?, revision: Few)
+  | relabel(ticket: Few, origin: Few, grade: Grade?)
   | ask(Offset)
   | balance(Offset, Offset)
 
@@ -138,6 +139,14 @@ fn follow_along(steps: [Step], interval: Interval) {
       :assay(ticket, grade, revision) => {
         assay = Assay { ticket: Name("T{ticket}"), grade }
         expect send_assay(assay, u32(revision)) == plain.send_assay(assay, u32(revision))
+      }
+      :relabel(ticket, origin, grade) => {
+        (revision, logged) = plain.rows.get("T{ticket}") else continue
+        :tip(load) = logged.event else panic("a ticket is a load's")
+        relabeled = Load { ..load, origin: Name("pit-{origin}"), grade }
+        entry = Entry { at: logged.at, event: :tip(relabeled) }
+        next = revision + 1
+        expect send(entry, next) and plain.send(entry, next)
       }
       :ask(offset) => for unit in 0..4 {
         for grouping in Grouping.all {
@@ -190,6 +199,21 @@ test "the same holds as a running plant's loads are assayed and corrected" {
       steps.push(:log(:truck(rng.below(4)), rng.below(4), rng.below(4), round / 4))
     }
 
+    steps.push(:ask(seconds - 1 - rng.below(4)))
+  }
+
+  follow_along(steps, 4)
+}
+
+test "the same holds as origins and grades are corrected, even just after a load was moved" {
+  var rng = random.new(each(0..4)), steps = running_plant() + [Step.ask(seconds - 1)]
+  for round in 0..12 {
+    ticket = rng.below(4)
+    if round % 3 == 0 {
+      steps.push(:log(:truck(ticket), rng.below(4), rng.below(4), 3))
+    }
+
+    steps.push(:relabel(ticket, rng.below(4), if round % 2 == 0 { 2.5 } else { none }))
     steps.push(:ask(seconds - 1 - rng.below(4)))
   }
 

@@ -146,6 +146,14 @@ spec fn are_rivals(a: Entry, b: Entry) -> Bool {
   }
 }
 
+// Whether two entries are the same, but for a load's origin and grade.
+spec fn move_the_same_ore(a: Entry, b: Entry) -> Bool {
+  a.at == b.at and match (a.event, b.event) {
+    (:tip(one), :tip(other)) => one == Load { ..other, origin: one.origin, grade: one.grade }
+    else => a.event == b.event
+  }
+}
+
 // A ticket counts once, as does a gauge's reading or a unit's measurement for one second.
 pub proof fn nothing_is_logged_twice(
   book: Logbook,
@@ -171,6 +179,15 @@ pub fn Logbook.record(edit self, entry: Entry, revision: Revision) fails Rejecti
   }
 
   claim identical(@assays, old @assays)
+
+  // A correction that moves no ore marks no hour, so it spoils no checkpoint.
+  claim every earlier: Entry {
+    every number: Revision {
+      if (old self).holds(earlier, number) and move_the_same_ore(entry, earlier) {
+        @version == old @version and identical(@hours, old @hours)
+      }
+    }
+  }
 
   // It's confirmed unless a rival has the same revision or a later one.
   claim succeeds

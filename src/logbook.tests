@@ -63,6 +63,22 @@ fn honest_entry(kind: Kind, which: Few, revision: Few) -> Entry {
   }
 }
 
+test "a later revision is noticed just if it moves other ore" (
+  kind: Kind,
+  first: Few,
+  second: Few,
+  is_east: Bool,
+  grade: Grade?,
+) {
+  origin: Name = if is_east { "east" } else { "pit" }
+  var book = Logbook(), correction = honest_entry(kind, 0, second)
+  if correction.event is :tip(load) { correction.event = :tip(Load { ..load, origin, grade }) }
+  book.record(honest_entry(kind, 0, first), 0)
+  version = book.version
+  book.record(correction, 1)
+  expect (book.first_change_since(version) is none) == (first == second)
+}
+
 fn log_after(sent: [(Kind, Few, Few)]) -> List<Entry> {
   var book = Logbook()
   for (kind, which, revision) in sent {
