@@ -45,5 +45,6 @@
 - The plant's file applies to the whole log, so correcting a belt's length corrects past answers. After a rebuild, move `start` forward and give new opening stocks. Earlier entries are then ignored, so each belt and meter needs a fresh reading, and earlier samples can't be traced.
 - Up to 256 different requests for samples and balances wait their turn, and any more get `ERR busy`. Those that are being traced have no place.
 - A repeat of a request that's being traced gets a search and a reply of its own, after those who are waiting. It only needs a place once the first reply is sent, and gets one even if all 256 are taken.
+- A correction that moves no ore doesn't slow the next question. That's one which changes only a load's origin or grade, or sends an entry's values again at a later revision.
 - Checkpoints aren't saved, so the first answer after a restart replays the log from `start`. Their memory has no limit.
 - A search that runs out of memory gets `ERR down`, and the samples behind it are still answered.

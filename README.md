@@ -130,14 +130,14 @@ Proved, for every plant and every log:
 - **A balance adds up.** Before rounding, opening + in + surplus + unlogged − out − shortfall is exactly closing, and the next period opens with that closing. Each figure is what the log gives for that period, and is rounded to the nearest kilogram, halves up.
 - **An assay changes only grades.** Each load that a search found gets its ticket's assay, wherever and whenever the sample was taken. With no assay, or a withdrawn one, it keeps the grade from `LOAD`. Nothing else that the search found changes. Logging an assay changes no load, reading or measurement, and logging one of those changes no assay.
 - **A report says what the search found.** Its shares total exactly 100%, and each is within 0.01 of the percentage that was found. The 16 largest sources that were found to have at least 0.0995% are named, and the rest are `small`. Each grade is the weighted mean of the known grades that were found, to the nearest 0.001. The percentage that has a grade is to the nearest 0.01.
-- **Checkpoints don't change an answer.** A search or a balance gives what it would with no checkpoints, even after a late entry or a correction.
+- **Checkpoints don't change an answer.** A search or a balance gives what it would with no checkpoints, even after a late entry or a correction. No origin or grade makes a difference to a checkpoint, and the log reports no change for a correction that moves no ore.
 - **The log keeps what it confirms.** An entry or an assay only gets `OK` once it's saved, and saving it changes no other. The log takes it unless it's `stale` or a `conflict`. Nothing is removed, replaced without a later revision, or logged twice.
 - **No request is carried out until its token has passed.**
 
 Where those proofs stop:
 - **That the shares are the true ones is only tested,** against a plain model that runs forward. A step of a search covers one unit for one second, and the rules for steps aren't proved of a whole route. So it's only tested that ore isn't found *late*, that unknown ore isn't found early, and that a shortfall never turns up downstream.
 - **What a search finds isn't exact.** Its steps round, so it's only tested that a source which really has 0.1% is named, and that one with under 0.099% isn't. Gold in the last millionth is left out of the grade.
-- **That an answer uses the log as it stands is only tested.** The proofs suppose that a search or a balance is given the right entries and is told of each late one, and that its report is given the assayed grades. src/desk.stet does that, from one version of the log. It's tested with generated corrections, and with entries that arrive during a search.
+- **That an answer uses the log as it stands is only tested.** The proofs suppose that a search or a balance is given the right entries and is told of each late one that moves ore, and that its report is given the assayed grades. src/desk.stet does that, from one version of the log. It's tested with generated corrections, and with entries that arrive during a search.
 - That a grade never decides a tie between shares, or which way one is rounded, is only tested.
 - Reading a request or the plant's file, refusing a time as `early` or `future`, printing an answer and sending it to the right station are only tested.
 - Nothing is proved about how long an answer takes, or that there is one. That a search or a balance never panics is only tested, on generated plants with the smallest and largest amounts. So is that every station hears when a search runs out of memory.

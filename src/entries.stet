@@ -50,6 +50,16 @@ pub spec fn is_by_time(actions: [TimedAction]) -> Bool {
   }
 }
 
+// Whether two lists move the same ore in the same way, whoever's it is and whatever its grade.
+pub spec fn are_alike(ours: [TimedAction], theirs: [TimedAction]) -> Bool {
+  ours.size == theirs.size and every i, timed in ours {
+    match (timed.action, theirs[i].action) {
+      (:tip(unit, load), :tip(place, other)) => unit == place and load.tons == other.tons
+      else => timed.action == theirs[i].action
+    }
+  }
+}
+
 // Whether the actions before a position are just those from before a time.
 pub spec fn begins_second(actions: [TimedAction], position: Int, at: Int) -> Bool {
   0 <= position <= actions.size and every i, timed in actions { (i < position) == (timed.at < at) }

@@ -13,6 +13,11 @@ data StockRow { revision: Revision, measurement: Measurement }
 data AssayRow { revision: Revision, grade: Grade? }
 data HourRow { version: Int }
 
+// Whether two loads put the same ore in the plant. No checkpoint has an origin or a grade in it.
+fn LoadRow.tips_like(self, other: LoadRow) -> Bool {
+  @at == other.at and @load.place == other.load.place and @load.tons == other.load.tons
+}
+
 data LoadIndexes { at: store.Index<Second> }
 
 LoadIndexes is store.Indexes<Name, LoadRow> {
@@ -28,8 +33,8 @@ pub type Logbook {
   stocks: store.Table<(Second, Name), StockRow, store.OnDisk> = store.Table(),
   assays: store.Table<Name, AssayRow, store.OnDisk> = store.Table(),
 
-  // The version goes up with each change but an assay, which is in no hour. Each hour of the log
-  // has the version that last changed it.
+  // The version goes up with each change to how ore moved. Each hour of the log has the version
+  // that last changed that.
   pub readonly version: Int = 0,
   hours: store.Table<Second, HourRow> = store.Table(),
 }
@@ -63,18 +68,27 @@ pub Logbook is saved_state.Stored {
 
     // The desk relies on the next two rules to tell which of its checkpoints are out of date.
     since = before.version
-    left_marked = after.loads.all_old_rows(before.loads, row => after.is_marked(row.at, since))
-    loads_marked = after.loads.all_changes(before.loads, (_, _, now) => {
-      now is some(row) and after.is_marked(row.at, since)
+    loads_marked = after.loads.all_changes(before.loads, (_, was, now) => {
+      now is some(row) and match was {
+        some(replaced) => replaced.tips_like(row)
+          or (after.is_marked(replaced.at, since) and after.is_marked(row.at, since))
+        none => after.is_marked(row.at, since)
+      }
     })
 
-    readings_marked = after.speeds.all_changes(
-      before.speeds,
-      (key, _, _) => after.is_marked(key.0, since),
-    ) and after.flows.all_changes(before.flows, (key, _, _) => after.is_marked(key.0, since))
-    stocks_marked =
-      after.stocks.all_changes(before.stocks, (key, _, _) => after.is_marked(key.0, since))
-    all_marked = left_marked and loads_marked and readings_marked and stocks_marked
+    speeds_marked = after.speeds.all_changes(before.speeds, (key, was, now) => {
+      was?.speed == now?.speed or after.is_marked(key.0, since)
+    })
+
+    flows_marked = after.flows.all_changes(before.flows, (key, was, now) => {
+      was?.rate == now?.rate or after.is_marked(key.0, since)
+    })
+
+    stocks_marked = after.stocks.all_changes(before.stocks, (key, was, now) => {
+      was?.measurement == now?.measurement or after.is_marked(key.0, since)
+    })
+
+    all_marked = loads_marked and speeds_marked and flows_marked and stocks_marked
     kept_marking = tx.keeps_rule("a change marks each hour that it affects", all_marked)
     proved require kept_marking
 
@@ -204,26 +218,32 @@ pub fn Logbook.record(edit self, entry: Entry, revision: Revision) fails Rejecti
       row = LoadRow { revision, at: entry.at, load }
       logged = @loads.get(load.ticket)
       if not is_news(logged?.revision, revision, logged == row) { return }
-      if logged is some(replaced) { @mark_changed(replaced.at) }
       @loads.put(load.ticket, row)
+      if logged is some(replaced) {
+        if replaced.tips_like(row) { return }
+        @mark_changed(replaced.at)
+      }
     }
     :speed(belt, speed) => {
       row = SpeedRow { revision, speed }
       logged = @speeds.get((entry.at, belt))
       if not is_news(logged?.revision, revision, logged == row) { return }
       @speeds.put((entry.at, belt), row)
+      if logged?.speed == speed { return }
     }
     :flow(from, to, rate) => {
       row = FlowRow { revision, rate }
       logged = @flows.get((entry.at, from, to))
       if not is_news(logged?.revision, revision, logged == row) { return }
       @flows.put((entry.at, from, to), row)
+      if logged?.rate == rate { return }
     }
     :stock(place, measurement) => {
       row = StockRow { revision, measurement }
       logged = @stocks.get((entry.at, place))
       if not is_news(logged?.revision, revision, logged == row) { return }
       @stocks.put((entry.at, place), row)
+      if logged?.measurement == measurement { return }
     }
   }
 
@@ -276,7 +296,7 @@ fn Logbook.mark_changed(edit self, at: Second) {
   @hours.put(at - at % seconds_per_hour, HourRow { version: @version })
 }
 
-// Returns a time before which the log is as it was at an earlier version, or none if all of it is.
+// Returns a time before which ore moves as it did at an earlier version, or none if it always does.
 pub fn Logbook.first_change_since(self, version: Int) -> Second? {
   claim every hour: Second {
     if @hours.row(hour) is some(mark) and mark.version > version {

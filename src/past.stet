@@ -1,6 +1,6 @@
 // What a log means, for claims to refer to: the plant at each second, from one run that begins at
 // the start and has no checkpoints. None of this is ever run.
-import ./entries { TimedAction }
+import ./entries { TimedAction, are_alike }
 import ./layout { Layout }
 import ./plant { Plant }
 
@@ -66,12 +66,18 @@ pub spec fn Past.leads_on(
     and @has_logged(actions, plant.at, until)
 }
 
-// Whether this past has an earlier one's log, but for any changes at or after a time.
+// Whether this past has an earlier one's log, but for any origins and grades, and any changes at or
+// after a time.
 pub spec fn Past.amends(self, earlier: Past, changed: Int) -> Bool {
   @is_true()
     and identical(@plan, earlier.plan)
     and @end() <= earlier.end()
-    and @has_logged(earlier.log, @plan.start, changed)
+    and @moves_ore_like(earlier, changed)
+}
+
+// Whether two logs are the same before a time, but for their loads' origins and grades.
+pub spec fn Past.moves_ore_like(self, other: Past, until: Int) -> Bool {
+  every at in @plan.start..until { are_alike(logged_at(@log, at), logged_at(other.log, at)) }
 }
 
 // ## Lemmas
@@ -106,15 +112,23 @@ pub proof fn each_state_follows(past: Past, at: Int) {
   claim past.state(at + 1).follows(past.state(at), past.plan, logged_at(past.log, at))
 }
 
-// The plant at one time depends only on what's logged before it.
+// The plant at one time depends only on what's logged before it, and on no origin or grade.
 pub proof fn later_entries_dont_matter(one: Past, other: Past, at: Int) {
   require one.is_true(), other.is_true(), identical(one.plan, other.plan)
   require one.plan.start <= at <= min(one.end(), other.end())
-  require one.has_logged(other.log, one.plan.start, at)
+  require one.moves_ore_like(other, at)
   claim identical(one.state(at), other.state(at))
   decreases at - one.plan.start
 
-  if at > one.plan.start { later_entries_dont_matter(one, other, at - 1) }
+  if at > one.plan.start {
+    later_entries_dont_matter(one, other, at - 1)
+    plant.labels_dont_matter(
+      one.state(at - 1),
+      one.plan,
+      logged_at(one.log, at - 1),
+      logged_at(other.log, at - 1),
+    )
+  }
 }
 
 // In a list that's in order of time, one second's actions are all together.

@@ -270,6 +270,7 @@ pub fn Plant.step(edit self, plan: Layout, actions: [TimedAction]) {
   proved require @fits(plan)
   claim @fits(plan) and @at == old @at + 1
   claim @follows(old self, plan, actions)
+  claim @has_stages(old self, plan, actions)
 
   @take_readings(actions)
   @correct_stocks(plan, actions)

@@ -40,7 +40,7 @@ pub fn Tracer.new(plan: Layout, interval: Int) -> Tracer {
   Tracer { plan, interval, checkpoints: [Plant(plan)] }
 }
 
-// Call this when the log has changed at or after a time.
+// Call this when the log has changed at or after a time, in more than an origin or a grade.
 pub fn Tracer.forget_after(edit self, changed: Second) {
   // Whatever the change was, the checkpoints that are left are right for the new log.
   claim every was: Past {
