@@ -83,11 +83,11 @@ pub fn Report.new(findings: Findings, grouping: Grouping) -> Report {
 
   // None of the 16 largest is small if it could have 0.1%, with all that a search may leave
   // unfollowed. None is named if it has under 0.099%.
-  claim every i in named..min(ranked.size, 16) {
+  claim every i in result.shares.size - 4..min(ranked.size, 16) {
     (ranked[i].parts + whole / 1_000_000) * 1_000 < whole
   }
 
-  claim every i in 0..named { ranked[i].parts * 100_000 >= 99 * whole }
+  claim every i in 0..result.shares.size - 4 { ranked[i].parts * 100_000 >= 99 * whole }
 
   // The rest are one group, and the unknown ore has its own labels.
   claim result.shares[named].source is :small(count) and count == ranked.size - named
