@@ -36,14 +36,23 @@ def quickly(request):
     return reply.decode().splitlines()[1:]
 
 
-def warm_up():
-    ask(f"TRACE rom {END}")
+def trace_pile(ticket):
+    ask(f"TRACE rom {END}")  # This one makes the checkpoints, and may be slow.
+    assert quickly(f"TRACE pile {END}")[1:] == [f"100.00% load {ticket} low 0.500"]
+    origins = ["grade 1.864 g/t for 100.00%", "90.91% origin pit 2.000", "9.09% origin low 0.500"]
+    assert quickly(f"ORIGINS out {END}") == origins
 
 
 def old_pile():
     log([f"LOAD T{i} rom {stamp(i * 1800)} 100 2 pit" for i in range(17_520)])
     log([f"LOAD P pile {stamp(0)} 10000 0.5 low", f"FLOW rom t1 {stamp(0)} 200", f"FLOW pile t1 {stamp(363 * DAY)} 20"])
-    warm_up()
+    trace_pile("P")
+
+
+def pile_in_use():
+    log([f"LOAD Q{day} pile {stamp(day * DAY + DAY // 2)} 100 0.5 low" for day in range(365)])
+    log([f"STOCK pile {stamp(151 * DAY)} 15050 0"])
+    trace_pile("Q5")
 
 
 def old_tickets():
@@ -73,6 +82,7 @@ def repeats_after_restart():
 
 with serving("year", UNITS):
     old_pile()
+    pile_in_use()
     old_tickets()
     moved_ore()
 

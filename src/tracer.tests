@@ -237,6 +237,45 @@ test "however a source gets there, it's named if it has 0.1%, and small if it ha
   }
 }
 
+// ## Ore that lies still
+
+const hour = 3_600
+const day = 24 * hour
+
+// Returns what a search finds, and how many seconds it replays once the checkpoints are made.
+fn Tracer.measure(edit self, log: [Entry], spot: Spot, at: Second) -> (Findings, Int) {
+  actions = actions_of(@plan, log)
+  _ = @trace_in(log, Spot { unit: @plan.units.size - 1 }, at)
+  var replayed = 0
+  findings = @trace(spot, at, (from, until) => {
+    replayed += until - from
+    actions.filter(timed => from <= timed.at < until)
+  })
+
+  (findings, replayed)
+}
+
+// A tank never gives up the last few parts of a sample, so those are still there all along.
+test "a sample with old ore from a pile doesn't replay the days that it lay there" {
+  plan =
+    layout_of([bin("pile", ["mill"]), bin("rom", ["mill"]), tank("mill", [], 20, above(20, "out"))])
+  low = Load { ticket: "P", place: "pile", tons: 10_000, grade: 0.5, origin: "low" }
+  log = List.filled_by(6 * 48, i => tip(i * 1_800, Name("T{i}"), "rom", 100, 2)) + [
+    Entry { at: 0, event: :tip(low) },
+    flow(0, "rom", "mill", 200),
+    flow(5 * day, "pile", "mill", 20),
+  ]
+
+  var tracer = Tracer(plan, hour)
+  (at_pile, briefly) = tracer.measure(log, Spot { unit: 0 }, 6 * day)
+  expect at_pile.credits.map(credit => credit.load) == [low] and briefly <= hour
+
+  (at_exit, replayed) = tracer.measure(log, Spot { unit: 3 }, 6 * day)
+  expect Report(at_exit, :by_origin).text().lines()
+    == ["grade 1.864 g/t for 100.00%", "90.91% origin pit 2.000", "9.09% origin low 0.500"]
+  expect replayed <= day + hour
+}
+
 // ## Any plant
 //
 // The claims only cover a search that returns, so these look for one that panics.
