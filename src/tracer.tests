@@ -276,6 +276,46 @@ test "a sample with old ore from a pile doesn't replay the days that it lay ther
   expect replayed <= day + hour
 }
 
+type PileWork = truck(Few) | stack(Few) | reclaim(Few) | survey(model.Several)
+
+fn PileWork.logged(self, at: Second) -> Entry {
+  match self {
+    :truck(tons) => tip(at, Name("T{at}"), "pile", Tons(Thousandths(tons)))
+    :stack(rate) => flow(at, "yard", "pile", Rate(Hundredths(360) * rate))
+    :reclaim(rate) => flow(at, "pile", "out", Rate(Hundredths(180) * rate))
+    :survey(tons) => measured(at, "pile", Stock(Thousandths(5 * tons)))
+  }
+}
+
+// The ore at a bin's outlet came all in one second, or was there at the start.
+fn expect_quick_samples(work: [PileWork]) {
+  plan = layout_of([bin("pile", ["out"], 2), bin("yard", ["pile"], 1_000)])
+  log = List.filled_by(work.size, i => work[i].logged(3 * i))
+  var tracer = Tracer(plan, 10), plain = Tracer(plan, 1_000_000)
+  for at in 0..3 * work.size + 60 by 7 {
+    (findings, replayed) = tracer.measure(log, Spot { unit: 0 }, at)
+    expect findings == plain.trace_in(log, Spot { unit: 0 }, at)
+    expect replayed <= at % 10 + 10
+  }
+}
+
+test "whatever is done to a bin, only the time when the sample came or went is replayed" (
+  work: List<PileWork>,
+) {
+  expect_quick_samples(work)
+}
+
+test "the same holds for a bin that's busy for a long time" {
+  var rng = random.new(each(0..12))
+  kinds = each(3, 4)  // Without surveys, and with them.
+  expect_quick_samples(List.filled_by(80, _ => {
+    amount = rng.below(4)
+    [PileWork.truck(amount), :stack(amount), :reclaim(amount), :survey(5 + amount)][rng.below(
+      kinds
+    )]
+  }))
+}
+
 // ## Any plant
 //
 // The claims only cover a search that returns, so these look for one that panics.
