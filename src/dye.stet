@@ -7,55 +7,58 @@ pub const whole = 1_000_000_000_000_000
 
 pub type Parts = Int where it >= 0
 
-// Ore through which some parts are evenly spread.
-data Band { mass: Mass, parts: Parts } where mass > 0
+// Ore through which some parts are evenly spread. `gap` is the undyed ore between it and the band
+// in front.
+data Band { mass: Mass, parts: Parts, gap: Mass = 0 } where mass > 0 and parts > 0
 
-// The bands cover all of the unit's ore, starting with the next to leave. A mixed unit has one.
-pub type Dye { pub readonly is_mixed: Bool, bands: Deque<Band> = Deque() }
-  claim if @is_mixed { @bands.size <= 1 }
+// The bands start with the next to leave, and have undyed ore `ahead` of them and `behind` them. So
+// ore can come and go around a sample without touching them. A mixed unit needs no bands.
+pub type Dye {
+  pub readonly is_mixed: Bool,
+  pub readonly mass: Mass = 0,
+  pub readonly parts: Parts = 0,
+  ahead: Mass = 0,
+  behind: Mass = 0,
+  bands: Deque<Band> = Deque(),
+}
+  claim @mass > 0 or @parts == 0
+  claim if @is_mixed or @parts == 0 {
+    @bands.size == 0 and @ahead == 0 and @behind == 0
+  } else {
+    @parts == parts_in(@bands.items())
+      and @mass == @ahead + mass_in(@bands.items()) + @behind
+      and @bands.first()?.gap == 0
+  }
 
 pub fn Dye.new(is_mixed: Bool) -> Dye {
-  claim result.is_mixed == is_mixed
-    and result.mass() == 0
-    and result.total() == 0
-    and result.depth() == 0
+  claim result.is_mixed == is_mixed and result.mass == 0 and result.parts == 0
 
   Dye { is_mixed }
 }
 
-spec fn parts_in(bands: [Band]) -> Int { bands.sum(band => band.parts) }
+spec fn parts_in(bands: [Band]) -> Int {
+  claim result >= bands.size and (bands.size > 0 or result == 0)
 
-spec fn mass_in(bands: [Band]) -> Int { bands.sum(band => band.mass) }
+  bands.sum(band => band.parts)
+}
+
+spec fn mass_in(bands: [Band]) -> Int {
+  claim result >= bands.size and (bands.size > 0 or result == 0)
+
+  bands.sum(band => band.gap + band.mass)
+}
 
 // How much ore has to leave before the first of the sample does.
-spec fn lead_of(bands: [Band]) -> Int {
-  claim 0 <= result <= mass_in(bands)
-  claim (result == mass_in(bands)) == (parts_in(bands) == 0)
-
-  front = bands.first() else return 0
-  if front.parts > 0 { 0 } else { front.mass + lead_of(bands[1..]) }
+pub spec fn Dye.lead(self) -> Int {
+  if @parts == 0 { @mass } else { @ahead }
 }
 
 // How much ore has to leave before all of the sample has.
-spec fn depth_of(bands: [Band]) -> Int {
-  claim 0 <= result <= mass_in(bands)
-  claim (result == 0) == (parts_in(bands) == 0)
-
-  back = bands.last() else return 0
-  if back.parts > 0 { mass_in(bands) } else { depth_of(bands[..bands.size - 1]) }
-}
-
-pub spec fn Dye.total(self) -> Int { parts_in(@bands.items()) }
-
-pub spec fn Dye.mass(self) -> Int { mass_in(@bands.items()) }
-
-pub spec fn Dye.lead(self) -> Int { lead_of(@bands.items()) }
-
 pub spec fn Dye.depth(self) -> Int {
-  claim 0 <= result <= @mass()
-  claim (result == 0) == (@total() == 0)
+  claim 0 <= result <= @mass
+  claim (result == 0) == (@parts == 0)
 
-  depth_of(@bands.items())
+  if @parts == 0 { 0 } else { @mass - @behind }
 }
 
 // Whether `share` is the parts that lie in `mass` of some evenly dyed ore, rounded down.
@@ -63,16 +66,10 @@ pub spec fn is_portion(share: Int, parts: Int, mass: Int, out_of: Int) -> Bool {
   share * out_of <= parts * mass < (share + 1) * out_of
 }
 
-pub fn Dye.parts(self) -> Parts {
-  claim result == @total()
-
-  @bands.map(band => band.parts).sum()
-}
-
 // Undoes a discharge, in which `mass` left the unit and took `parts` of the sample with it.
 pub fn Dye.put_back(edit self, mass: Mass, parts: Parts) {
   require mass > 0 or parts == 0
-  claim @total() == old @total() + parts and @mass() == old @mass() + mass
+  claim @parts == old @parts + parts and @mass == old @mass + mass
   claim @is_mixed == old @is_mixed
 
   // Unless it's mixed, the ore that left was ahead of all that stayed.
@@ -81,44 +78,41 @@ pub fn Dye.put_back(edit self, mass: Mass, parts: Parts) {
   }
 
   claim if not @is_mixed {
-    @depth() == if @total() == 0 { 0 } else { mass + old @depth() }
+    @depth() == if @parts == 0 { 0 } else { mass + old @depth() }
   }
 
-  if mass == 0 { return }
-  spec stayed = @bands.items()
-  if @bands.first() is some(front) and (@is_mixed or (parts == 0 and front.parts == 0)) {
-    @bands[0] = Band { mass: front.mass + mass, parts: front.parts + parts }
-    proof { depth_behind(stayed) }
-
-    prove @bands.items()[1..] == stayed[1..]
-  } else {
+  if parts > 0 and not @is_mixed {
+    if edit @bands.first() is some(front) { front.gap = @ahead } else { @behind = @mass }
     @bands.push_front(Band { mass, parts })
+    @ahead = 0
+  } else if not @bands.is_empty() {
+    @ahead += mass
   }
-}
 
-proof fn depth_behind(bands: [Band]) {
-  require bands.size > 0
-  claim depth_of(bands)
-    == if parts_in(bands) == 0 { 0 } else { bands[0].mass + depth_of(bands[1..]) }
+  @mass += mass
+  @parts += parts
 }
 
 // Undoes the latest arrival, of `mass`, and returns the parts of the sample that came in with it.
 pub fn Dye.take_back(edit self, mass: Mass) -> Parts {
   spec bands = (old self).bands.items()
 
-  claim @total() + result == old @total() and @mass() + mass == old @mass()
+  require mass <= @mass
+  claim @parts + result == old @parts and @mass + mass == old @mass
   claim @is_mixed == old @is_mixed
 
   // The latest arrival is the last in line. It brought none of the sample if all of that is ahead
   // of it, and the whole of it if none is.
-  claim if old @depth() <= @mass() { result == 0 }
-  claim if old @lead() >= @mass() { result == old @total() }
+  claim if old @depth() <= @mass { result == 0 }
+  claim if old @lead() >= @mass { result == old @parts }
   claim @depth() <= old @depth()
 
   // The ore ahead of it stays as it was, and a band that it shares is divided by weight.
+  claim @lead() == min(old @lead(), @mass)
   claim @bands.size <= bands.size and every i, band in @bands {
     band == bands[i]
       or (i == @bands.size - 1
+        and band.gap == bands[i].gap
         and is_portion(
           bands[i].parts - band.parts,
           bands[i].parts,
@@ -128,46 +122,42 @@ pub fn Dye.take_back(edit self, mass: Mass) -> Parts {
   }
 
   // In a tank, an arrival's share of the sample is its share of all the ore.
-  claim if @is_mixed and mass > 0 { is_portion(result, old @total(), mass, old @mass()) }
+  claim if @is_mixed and mass > 0 { is_portion(result, old @parts, mass, old @mass) }
+
+  if @bands.is_empty() { return @take_evenly(mass) }
 
   var wanted = mass, taken: Parts = 0
-  while wanted > 0 {
+  while wanted > @behind and @bands.pop_back() is some(newest) {
     invariant @bands.size <= bands.size and @bands.items() == bands[..@bands.size]
-    invariant parts_in(@bands.items()) + taken == parts_in(bands)
-    invariant mass_in(@bands.items()) + mass - wanted == mass_in(bands)
-    invariant if taken == 0 {
-      depth_of(@bands.items()) == depth_of(bands)
-    } else {
-      depth_of(bands) > mass_in(@bands.items())
-    }
+    invariant parts_in(@bands.items()) + taken == @parts
+    invariant @ahead + mass_in(@bands.items()) + @behind + mass - wanted == @mass
+    invariant @bands.size > 0 or @behind == 0
+    invariant if @bands.size == bands.size { @behind == old @behind } else { old @behind < mass }
+    invariant mass - wanted + @behind >= old @behind
 
-    newest = @bands.pop_back() else panic("the bands cover all the ore that has arrived")
-    proof lead_within(bands, @bands.size + 1)
-    proof lead_within(bands, @bands.size)
+    wanted -= @behind
     if newest.mass > wanted {
       parts = portion(newest.parts, wanted, newest.mass)
-      @bands.push_back(Band { mass: newest.mass - wanted, parts: newest.parts - parts })
-      return taken + parts
+      @bands.push_back(Band { ..newest, mass: newest.mass - wanted, parts: newest.parts - parts })
+      (wanted, taken, @behind) = (0, taken + parts, 0)
+      break
     }
 
-    wanted -= newest.mass
-    taken += newest.parts
+    (wanted, taken, @behind) = (wanted - newest.mass, taken + newest.parts, newest.gap)
   }
 
-  proof lead_within(bands, @bands.size)
+  if @bands.is_empty() { (@ahead, @behind) = (0, 0) } else { @behind -= wanted }
+  @mass -= mass
+  @parts -= taken
   taken
-}
-
-proof fn lead_within(bands: [Band], count: Int) {
-  require 0 <= count <= bands.size
-  claim if parts_in(bands[..count]) > 0 { lead_of(bands) <= mass_in(bands[..count - 1]) }
 }
 
 // Undoes a surplus of `mass`, and returns the parts of the sample that lay in it.
 pub fn Dye.take_front(edit self, mass: Mass) -> Parts {
   spec bands = (old self).bands.items()
 
-  claim @total() + result == old @total() and @mass() + mass == old @mass()
+  require mass <= @mass
+  claim @parts + result == old @parts and @mass + mass == old @mass
   claim @is_mixed == old @is_mixed
 
   // A surplus is the first in line. It has none of the sample if all of that is behind it, and the
@@ -183,31 +173,47 @@ pub fn Dye.take_front(edit self, mass: Mass) -> Parts {
   }
 
   // In a tank, a surplus's share of the sample is its share of all the ore.
-  claim if @is_mixed and mass > 0 { is_portion(result, old @total(), mass, old @mass()) }
+  claim if @is_mixed and mass > 0 { is_portion(result, old @parts, mass, old @mass) }
+
+  if @bands.is_empty() { return @take_evenly(mass) }
 
   var wanted = mass, taken: Parts = 0
-  while wanted > 0 {
-    invariant @bands.size <= bands.size and @bands.items() == bands[bands.size - @bands.size..]
-    invariant parts_in(@bands.items()) + taken == parts_in(bands)
-    invariant mass_in(@bands.items()) + mass - wanted == mass_in(bands)
-    invariant depth_of(@bands.items()) == max(depth_of(bands) - (mass - wanted), 0)
-    invariant if lead_of(bands) >= mass { taken == 0 and lead_of(@bands.items()) >= wanted }
-
-    proof if @bands.size > 0 { depth_behind(@bands.items()) }
-    front = @bands.pop_front() else panic("the bands cover all the ore that was added")
-    if front.mass > wanted {
-      parts = portion(front.parts, wanted, front.mass)
-      spec behind = @bands.items()
-      @bands.push_front(Band { mass: front.mass - wanted, parts: front.parts - parts })
-      prove @bands.items()[1..] == behind
-      proof depth_behind(@bands.items())
-      return taken + parts
+  while wanted > @ahead and @bands.pop_front() is some(front) {
+    invariant @bands.size <= bands.size and every i, band in @bands {
+      was = bands[bands.size - @bands.size + i]
+      band == if i == 0 { Band { ..was, gap: 0 } } else { was }
     }
 
-    wanted -= front.mass
-    taken += front.parts
+    invariant parts_in(@bands.items()) + taken == @parts
+    invariant @ahead + mass_in(@bands.items()) + @behind + mass - wanted == @mass
+    invariant @bands.size > 0 or @ahead == 0
+    invariant if old @ahead >= mass { taken == 0 and @ahead >= wanted }
+
+    wanted -= @ahead
+    if front.mass > wanted {
+      parts = portion(front.parts, wanted, front.mass)
+      @bands.push_front(Band { mass: front.mass - wanted, parts: front.parts - parts })
+      (wanted, taken, @ahead) = (0, taken + parts, 0)
+      break
+    }
+
+    (wanted, taken) = (wanted - front.mass, taken + front.parts)
+    @ahead = if edit @bands.first() is some(next) { replace(edit next.gap, 0) } else { 0 }
   }
 
+  if @bands.is_empty() { (@ahead, @behind) = (0, 0) } else { @ahead -= wanted }
+  @mass -= mass
+  @parts -= taken
+  taken
+}
+
+// Takes ore from a unit that's mixed, or has none of the sample.
+inline fn Dye.take_evenly(edit self, mass: Mass) -> Parts {
+  proved require @bands.size == 0
+
+  taken = portion(@parts, mass, @mass)
+  @mass -= mass
+  @parts -= taken
   taken
 }
 

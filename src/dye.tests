@@ -5,7 +5,7 @@ test "in a bin, ore leaves in the order that it arrived" {
   dye.put_back(5, 0)
   dye.put_back(5, 0)
   dye.put_back(10, 400)
-  expect dye.bands.size == 4
+  expect dye.bands.size == 2
   expect [10, 5, 15, 1, 9].map(mass => dye.take_back(mass)) == [0, 300, 300, 40, 360]
 }
 
@@ -15,7 +15,7 @@ test "in a tank, every arrival has its share of the mix" {
   expect dye.take_back(10) == 100
   dye.put_back(10, 0)
   expect dye.take_back(10) == 90
-  expect dye.take_back(90) == 810 and dye.parts() == 0
+  expect dye.take_back(90) == 810 and dye.parts == 0
 }
 
 test "parts that don't divide evenly stay behind" {

@@ -145,7 +145,7 @@ pub type Trail {
 spec fn Trail.adds_up(self, plan: Layout) -> Bool {
   @dyes.size == plan.units.size
     and @returned.size == plan.links.size
-    and @in_plant == @dyes.sum(dye => dye.total()) + @returned.sum()
+    and @in_plant == @dyes.sum(dye => dye.parts) + @returned.sum()
     and @credits.sum(credit => credit.parts) + @unlogged + @surplus + @in_plant == whole
 }
 
@@ -156,7 +156,7 @@ pub spec fn Trail.is_whole(self, plan: Layout) -> Bool {
 
 // Whether a unit has the whole sample, with just this much ore ahead of it.
 spec fn is_taken_behind(dye: Dye, ahead: Int) -> Bool {
-  dye.total() == whole and (dye.is_mixed or (dye.lead() == ahead and dye.depth() == ahead + 1))
+  dye.parts == whole and (dye.is_mixed or (dye.lead() == ahead and dye.depth() == ahead + 1))
 }
 
 // Takes a sample from the plant as it stands.
@@ -182,7 +182,7 @@ pub fn Trail.new(plan: Layout, plant: Plant, spot: Spot) -> Trail {
       dyes.get(spot.unit) is some(dye) and is_taken_behind(dye, mass)
     }
 
-    invariant dyes.sum(dye => dye.total())
+    invariant dyes.sum(dye => dye.parts)
       == if index > spot.unit and ahead is not none { whole } else { 0 }
 
     var dye = Dye(is_mixed: unit.kind is :tank | :exit)
@@ -335,7 +335,7 @@ fn Trail.undo_arrival(
   // Each inlet and each truck gets its share of them by weight.
   claim {
     division = Division {
-      parts: (old @dyes)[index].total() - @dyes[index].total(),
+      parts: (old @dyes)[index].parts - @dyes[index].parts,
       mass: total_through(unit.inlets, movement.carried) + tipped_into(tips, index),
       pieces: unit.inlets.size + tips.size,
     }
@@ -379,16 +379,16 @@ fn Trail.undo_discharge(edit self, plan: Layout, index: Size, unit: Unit, moveme
   claim {
     (dye, was, drawn) = (@dyes[index], (old @dyes)[index], movement.drawn[index])
     dye.is_mixed == was.is_mixed
-      and dye.mass() == was.mass() + drawn
+      and dye.mass == was.mass + drawn
       and (dye.is_mixed or dye.depth() <= was.depth() + drawn)
-      and (dye.total() == was.total()
+      and (dye.parts == was.parts
         or (drawn > 0 and any outlet in unit.outlets { (old @returned)[outlet] > 0 }))
   }
 
   // Those are divided by weight between the logged ore and the unlogged.
   claim if outflow > 0 {
     is_portion(
-      @dyes[index].total() - (old @dyes)[index].total(),
+      @dyes[index].parts - (old @dyes)[index].parts,
       came_back,
       movement.drawn[index],
       outflow,
@@ -422,8 +422,8 @@ fn Trail.undo_correction(edit self, index: Size, correction: Int) {
   claim identical(self, Trail { ..old self, dyes: @dyes, surplus: @surplus, in_plant: @in_plant })
   claim @dyes.size == old @dyes.size and index < @dyes.size
   claim every other, dye in @dyes { other == index or identical(dye, (old @dyes)[other]) }
-  claim @dyes[index].is_mixed == was.is_mixed and @dyes[index].mass() == was.mass() - correction
-  claim @surplus - old @surplus == was.total() - @dyes[index].total()
+  claim @dyes[index].is_mixed == was.is_mixed and @dyes[index].mass == was.mass - correction
+  claim @surplus - old @surplus == was.parts - @dyes[index].parts
   claim @surplus + @in_plant == old @surplus + old @in_plant and @surplus >= old @surplus
 
   // A shortfall has none of the sample in it. In a bin, it was ahead of all the sample.
@@ -433,13 +433,13 @@ fn Trail.undo_correction(edit self, index: Size, correction: Int) {
 
   // In a bin, a surplus has all of a sample that's within it, and none of one that's behind it. In
   // a tank, it has its share by weight.
-  claim if not was.is_mixed and was.total() > 0 {
+  claim if not was.is_mixed and was.parts > 0 {
     @dyes[index].depth() == max(was.depth() - correction, 0)
   }
 
   claim if was.lead() >= correction { @surplus == old @surplus }
   claim if was.is_mixed and correction > 0 {
-    is_portion(@surplus - old @surplus, was.total(), correction, was.mass())
+    is_portion(@surplus - old @surplus, was.parts, correction, was.mass)
   }
 
   if correction <= 0 { return @dyes[index].put_back(-correction, 0) }
@@ -464,7 +464,7 @@ pub fn Trail.findings(self, plan: Layout) -> Findings {
   claim result.opening == if @at == plan.start { @in_plant } else { 0 }
   claim result.opening + result.faint == @in_plant and result.faint * 1_000_000 <= whole
 
-  left = @dyes.sum(dye => dye.parts())
+  left = @dyes.sum(dye => dye.parts)
   Findings {
     credits: @credits,
     opening: if @at == plan.start { left } else { 0 },

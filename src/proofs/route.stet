@@ -17,8 +17,7 @@ spec fn Trail.is_in_arrivals(
   tips: [TimedAction],
 ) -> Bool {
   @dyes.get(unit) is some(dye)
-    and dye.depth()
-      > if dye.is_mixed { 0 } else { dye.mass() - arrivals(plan, unit, carried, tips) }
+    and dye.depth() > if dye.is_mixed { 0 } else { dye.mass - arrivals(plan, unit, carried, tips) }
 }
 
 // Whether the sample has only gone back into the trucks and the links that could have brought it.
@@ -46,7 +45,7 @@ spec fn Trail.only_retraces(
 
 spec fn lacks_arrivals(dye: Dye, later: Dye, arrived: Int) -> Bool {
   dye.is_mixed == later.is_mixed
-    and dye.mass() == later.mass() - arrived
+    and dye.mass == later.mass - arrived
     and dye.depth() <= later.depth()
 }
 
@@ -64,7 +63,7 @@ spec fn Trail.has_undone(
     and later.dyes.get(unit) is some(was)
     and drawn.get(unit) is some(left)
     and dye.is_mixed == was.is_mixed
-    and dye.mass() == was.mass() - arrivals(plan, unit, carried, tips) + left - correction
+    and dye.mass == was.mass - arrivals(plan, unit, carried, tips) + left - correction
     and (dye.is_mixed or dye.depth() <= max(was.depth() + left - correction, 0))
     and (dye.depth() == 0
       or was.depth() > 0
@@ -110,7 +109,7 @@ spec fn Trail.is_on_time_in(self, past: Past, unit: Int, goal: Goal) -> Bool {
   @dyes.get(unit) is some(dye)
     and past.state(@at).units.get(unit) is some(state)
     and dye.is_mixed == (kind is :tank | :exit)
-    and dye.mass() == state.level
+    and dye.mass == state.level
     and every way in 0..=longest_way(kind, state) {
       could_reach(past, unit, way, @at, goal) or dye.depth() <= ore_within(state, way)
     }
@@ -132,7 +131,7 @@ spec fn Trail.is_just_taken(self, plan: Layout, plant: Plant, spot: Spot) -> Boo
 spec fn is_first_dye(dye: Dye, plan: Layout, plant: Plant, spot: Spot, unit: Int) -> Bool {
   plant.units.get(unit) is some(state)
     and dye.is_mixed == (kind_of(plan, unit) is :tank | :exit)
-    and dye.mass() == state.level
+    and dye.mass == state.level
     and (dye.depth() == 0
       or (unit == spot.unit
         and (dye.is_mixed or dye.depth() <= ore_within(state, way_from(plan, spot) + 1))))
