@@ -40,7 +40,7 @@
 - A load and its assay each have their own revisions. An assay still stands after its load is corrected, even to another grade, and repeating the `LOAD` is no conflict.
 - A withdrawal is a revision like any other. It may arrive before the assay that it withdraws, which is then `stale`.
 - A grade is given however little of the ore is assayed.
-- A search ends when no more than a millionth of the sample is left to follow. That counts as `small`.
+- A search ends when no more than a millionth of the sample is left to follow. That counts as `small`. Once it has gone back a day, it also gives up each hour on any unit that holds at most a billionth, and that comes out of the same millionth.
 - A share that rounds to 0.00% isn't listed.
 - The plant's file applies to the whole log, so correcting a belt's length corrects past answers. After a rebuild, move `start` forward and give new opening stocks. Earlier entries are then ignored, so each belt and meter needs a fresh reading, and earlier samples can't be traced.
 - Up to 256 different requests for samples and balances wait their turn, and any more get `ERR busy`. Those that are being traced have no place.

@@ -207,6 +207,15 @@ pub fn Dye.take_front(edit self, mass: Mass) -> Parts {
   taken
 }
 
+// Removes the sample and leaves the ore. Returns the parts that were there.
+pub fn Dye.wash_out(edit self) -> Parts {
+  claim result == old @parts and @parts == 0 and @mass == old @mass and @is_mixed == old @is_mixed
+
+  parts = @parts
+  self = Dye { is_mixed: @is_mixed, mass: @mass }
+  parts
+}
+
 // Takes ore from a unit that's mixed, or has none of the sample.
 inline fn Dye.take_evenly(edit self, mass: Mass) -> Parts {
   proved require @bands.size == 0

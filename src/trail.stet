@@ -17,6 +17,11 @@ import ./route {
 // A tank never quite gives up the last of any ore, so the search ends when this little is left.
 const negligible = whole / 1_000_000
 
+// Those last parts would seem to be on the move for as long as other ore lay in a bin. So a search
+// that has gone back this many seconds gives up on them, at regular times from then on.
+const first_sweep = 24 * 3_600
+const between_sweeps = 3_600
+
 // Where a sample is taken. On a belt, `position` is in centimeters from the tail. In a bin it's
 // taken at the outlet.
 pub data Spot { unit: Size, position: Size = 0 }
@@ -133,11 +138,13 @@ fn Film.movement(self, plan: Layout, at: Second) -> Movement {
 
 pub type Trail {
   pub readonly at: Second,
+  sampled_at: Second,
   dyes: List<Dye>,        // One for each unit.
   returned: List<Parts>,  // What's on its way back through each link, partway through a second.
   credits: List<Credit> = [],
   unlogged: Parts = 0,
   surplus: Parts = 0,
+  faint: Parts = 0,
   in_plant: Parts = whole,
 }
 
@@ -146,7 +153,8 @@ spec fn Trail.adds_up(self, plan: Layout) -> Bool {
   @dyes.size == plan.units.size
     and @returned.size == plan.links.size
     and @in_plant == @dyes.sum(dye => dye.parts) + @returned.sum()
-    and @credits.sum(credit => credit.parts) + @unlogged + @surplus + @in_plant == whole
+    and @credits.sum(credit => credit.parts) + @unlogged + @surplus + @faint + @in_plant == whole
+    and @faint <= negligible
 }
 
 // The same, between seconds.
@@ -198,7 +206,13 @@ pub fn Trail.new(plan: Layout, plant: Plant, spot: Spot) -> Trail {
     dyes.push(dye)
   }
 
-  var trail = Trail { at: plant.at, dyes, returned: List.filled(plan.links.size, Parts(0)) }
+  var trail = Trail {
+    at: plant.at,
+    sampled_at: plant.at,
+    dyes,
+    returned: List.filled(plan.links.size, Parts(0)),
+  }
+
   if ahead is none { trail.mark_unlogged(whole) }
   trail
 }
@@ -223,7 +237,7 @@ fn mass_ahead_of(plan: Layout, plant: Plant, spot: Spot) -> Mass? {
   }
 }
 
-pub fn Trail.is_finished(self) -> Bool { @in_plant <= negligible }
+pub fn Trail.is_finished(self) -> Bool { @in_plant + @faint <= negligible }
 
 // Goes back through a film that ends where the trail has got to.
 pub fn Trail.rewind(edit self, plan: Layout, film: Film) {
@@ -301,7 +315,38 @@ fn Trail.undo_second(edit self, plan: Layout, movement: Movement, tips: [TimedAc
   }
 
   @at -= 1
+  age = @sampled_at - @at
+  if age >= first_sweep and age % between_sweeps == 0 { @sweep(plan) }
 }
+
+// Gives up on the parts in each unit that has very few.
+fn Trail.sweep(edit self, plan: Layout) {
+  proved require @is_whole(plan)
+  claim @is_whole(plan)
+  claim identical(self, Trail { ..old self, dyes: @dyes, faint: @faint, in_plant: @in_plant })
+
+  // A unit keeps all of its parts, unless it has at most a billionth of the sample.
+  claim every index, dye in @dyes {
+    was = (old @dyes)[index]
+    identical(dye, was)
+      or (was.parts * 1_000_000_000 <= whole
+        and dye.parts == 0
+        and dye.mass == was.mass
+        and dye.is_mixed == was.is_mixed)
+  }
+
+  for index in 0..@dyes.size {
+    invariant @is_whole(plan)
+
+    if not @is_faint(@dyes[index].parts) { continue }
+    parts = @dyes[index].wash_out()
+    @faint += parts
+    @in_plant -= parts
+  }
+}
+
+// Each time, a sweep may use only a little of what's left of the millionth, so that never runs out.
+fn Trail.is_faint(self, parts: Parts) -> Bool { 0 < parts <= (negligible - @faint) / 1_000 }
 
 // All that lands in a unit in one second is blended, so its parts are divided by weight, among the
 // unit's inlets and its trucks.
@@ -462,7 +507,7 @@ pub fn Trail.findings(self, plan: Layout) -> Findings {
   // sample isn't followed to the end.
   claim result.credits == @credits and result.unlogged == @unlogged and result.surplus == @surplus
   claim result.opening == if @at == plan.start { @in_plant } else { 0 }
-  claim result.opening + result.faint == @in_plant and result.faint * 1_000_000 <= whole
+  claim result.opening + result.faint == @in_plant + @faint and result.faint * 1_000_000 <= whole
 
   left = @dyes.sum(dye => dye.parts)
   Findings {
@@ -470,6 +515,6 @@ pub fn Trail.findings(self, plan: Layout) -> Findings {
     opening: if @at == plan.start { left } else { 0 },
     unlogged: @unlogged,
     surplus: @surplus,
-    faint: if @at == plan.start { 0 } else { left },
+    faint: @faint + if @at == plan.start { 0 } else { left },
   }
 }

@@ -131,3 +131,14 @@ test "the search ends once all but a millionth is found" {
   expect 0 < findings.faint <= whole / 1_000_000 and findings.opening == 0
   expect findings.credits.size < 20
 }
+
+test "the last few parts in a tank are given up after a day" {
+  plan = layout_of([bin("rom", ["mill"], 1_000), tank("mill", [], 1, above(1, "out"))])
+  end = each(first_sweep - 1, first_sweep)
+  log = [flow(0, "rom", "mill", 36)]
+  findings = follow(plan, log, Spot { unit: 1 }, end)
+
+  // Each second's arrival is 1/101 of the mill's ore, so its share of 100 parts rounds to none.
+  expect findings.faint == if end == first_sweep { 100 } else { 0 }
+  expect findings.opening == whole - findings.faint
+}
