@@ -1,6 +1,7 @@
 # Notes
 
 ## Open questions
+- **Should a grade rest on under a billionth of a sample?** A search that goes back over a day gives up such traces, so that they can't keep it busy while other ore lies in a bin. That changes the count on a `small` line. But if a trace was the only graded ore of a sample or an origin, that grade is now `?`, and a trace can decide which of two tied shares gets a spare 0.01%.
 - **Should the lab be told that a ticket has no load?** It isn't. The assay gets `OK`, and counts once the load is logged, since a refusal would make answers depend on the order of datagrams (rule 6). So a mistyped ticket goes unnoticed.
 
 ## Rules that must always hold

@@ -107,13 +107,14 @@ Unlike a sample, `opening` and `closing` reflect a measurement in their own seco
 - **The first answer after a restart can take minutes,** with a year of the largest plant, or with a `start` in 1970. It replays the log from `start`, even where that's empty, and other questions wait.
 - **Checkpoints can fill the memory.** A 5 km belt whose gauges read 0.01 for a month, in place of 0, took 1.4 GB. Once memory runs out, later questions get `ERR down`.
 - **A rebuild makes earlier samples untraceable.** Removing a belt or a meter that has readings, or a bin or a tank that has measurements, makes every sample after its first get `ERR plant`, and moving `start` forward makes earlier ones `ERR early`.
+- **A sample with many old deliveries in it takes a while.** The time that they lay in a bin costs next to nothing, but each six hours in which any of them arrived is replayed, as is each in which a surplus in the sample was added. That's up to 0.1 s each in the largest plant, so a sample with a truck from every day of a year takes about half a minute.
 - **A long balance takes a while,** since it replays its whole period, and other questions wait. A year of the example plant took 4 s, and 200 days of the largest took 32 s.
 - **A unit can't hold over 25 trillion tons.** It takes some 256,000 of the largest surpluses to get there, and later questions then get `ERR down` until those are corrected.
 
 ## How it works
-src/plant.stet runs the log forward a second at a time, to find how much ore moved where. src/trail.stet then follows the sample backward through those movements. src/tracer.stet keeps a checkpoint for every six hours, so that a search replays only the time that the sample's ore spent in the plant. src/desk.stet then gives the loads that were found their assays, so an assay spoils no checkpoint. src/balance.stet adds up a unit's figures as a period is replayed. Three files are only there for claims to refer to: src/past.stet says what a log means, src/plain.stet is the search without checkpoints, and src/route.stet says when ore could have arrived. The longer proofs are in src/proofs/.
+src/plant.stet runs the log forward a second at a time, to find how much ore moved where. src/trail.stet then follows the sample backward through those movements. src/tracer.stet keeps a checkpoint for every six hours, and src/stay.stet notes which ore stayed in its unit from each to the next. A search replays only the six hours in which some of the sample's ore left a truck or a unit, or was added as a surplus, and src/skip.stet takes it over the rest. src/desk.stet then gives the loads that were found their assays, so an assay spoils no checkpoint. src/balance.stet adds up a unit's figures as a period is replayed. Three files are only there for claims to refer to: src/past.stet says what a log means, src/plain.stet is the search without checkpoints, and src/route.stet says when ore could have arrived. The longer proofs are in src/proofs/.
 
-With a year of readings each minute (1.6 million entries), the example plant took 30 ms to trace a sample from its tails, in under 70 MB. The first trace after a restart replays the whole log, which took 2.3 s. The largest plant takes about 0.4 s for each day that it replays. A sample that had a million assayed loads in it took about 8 s and 580 MB. Samples are traced one at a time, and loggers are answered meanwhile, though they may wait a second or so.
+With a year of readings each minute (1.6 million entries), the example plant took 30 ms to trace a sample from its tails, in under 70 MB. The first trace after a restart replays the whole log, which took 2.3 s. The largest plant takes about 0.4 s for each day that it replays, and under a second for a sample with year-old ore from a pile. A sample that had a million assayed loads in it took about 8 s and 580 MB. Samples are traced one at a time, and loggers are answered meanwhile, though they may wait a second or so.
 
 Checkpoints stay in memory, and grow by about 35 KB a year for each second that ore spends on belts. A search also holds six hours of entries at once, which took about 7 MB for each gauge that reports every second.
 
@@ -130,7 +131,7 @@ Proved, for every plant and every log:
 - **A balance adds up.** Before rounding, opening + in + surplus + unlogged − out − shortfall is exactly closing, and the next period opens with that closing. Each figure is what the log gives for that period, and is rounded to the nearest kilogram, halves up.
 - **An assay changes only grades.** Each load that a search found gets its ticket's assay, wherever and whenever the sample was taken. With no assay, or a withdrawn one, it keeps the grade from `LOAD`. Nothing else that the search found changes. Logging an assay changes no load, reading or measurement, and logging one of those changes no assay.
 - **A report says what the search found.** Its shares total exactly 100%, and each is within 0.01 of the percentage that was found. The 16 largest sources that were found to have at least 0.0995% are named, and the rest are `small`. Each grade is the weighted mean of the known grades that were found, to the nearest 0.001. The percentage that has a grade is to the nearest 0.01.
-- **Checkpoints don't change an answer.** A search or a balance gives what it would with no checkpoints, even after a late entry or a correction. No origin or grade makes a difference to a checkpoint, and the log reports no change for a correction that moves no ore.
+- **Checkpoints don't change an answer.** A search or a balance gives what it would with no checkpoints and no time skipped, even after a late entry or a correction. No origin or grade makes a difference to a checkpoint, and the log reports no change for a correction that moves no ore.
 - **The log keeps what it confirms.** An entry or an assay only gets `OK` once it's saved, and saving it changes no other. The log takes it unless it's `stale` or a `conflict`. Nothing is removed, replaced without a later revision, or logged twice.
 - **No request is carried out until its token has passed.**
 
@@ -143,4 +144,4 @@ Where those proofs stop:
 - Nothing is proved about how long an answer takes, or that there is one. That a search or a balance never panics is only tested, on generated plants with the smallest and largest amounts. So is that every station hears when a search runs out of memory.
 - Stet's libraries are trusted to save the log and to check a token. That a confirmed entry survives crashes and disk faults is only tested.
 
-Also checked as the server runs: the parts that a search found add up to the whole sample, entries are replayed in order of time, and no change removes an entry or replaces it without a later revision.
+Also checked as the server runs: the parts that a search found add up to the whole sample, a search that skips time has each unit's stock right, entries are replayed in order of time, and no change removes an entry or replaces it without a later revision.

@@ -23,21 +23,16 @@ pub type Balance {
 
 // ## What a balance means
 
-// A unit's stock as a second begins, before any measurement of that second.
-spec fn level_at(past: Past, unit: Int, at: Int) -> Int {
-  past.state(at).units.get(unit)?.level else 0
-}
-
 spec fn stock_at(past: Past, unit: Int, at: Int) -> Int {
-  stock_after(logged_at(past.log, at), unit, level_at(past, unit, at))
+  stock_after(logged_at(past.log, at), unit, past.level(unit, at))
 }
 
 spec fn surplus_at(past: Past, unit: Int, at: Int) -> Int {
-  max(stock_at(past, unit, at) - level_at(past, unit, at), 0)
+  max(stock_at(past, unit, at) - past.level(unit, at), 0)
 }
 
 spec fn shortfall_at(past: Past, unit: Int, at: Int) -> Int {
-  max(level_at(past, unit, at) - stock_at(past, unit, at), 0)
+  max(past.level(unit, at) - stock_at(past, unit, at), 0)
 }
 
 spec fn inflow_at(past: Past, unit: Int, at: Int) -> Int {
@@ -66,11 +61,7 @@ pub spec fn Balance.is_true_until(self, past: Past, period: Period, until: Int) 
     and @outflow == moved.sum(at => outflow_at(past, unit, at))
     and @shortfall == measured.sum(at => shortfall_at(past, unit, at))
     and @closing
-      == if until > period.to {
-        stock_at(past, unit, period.to)
-      } else {
-        level_at(past, unit, until)
-      }
+      == if until > period.to { stock_at(past, unit, period.to) } else { past.level(unit, until) }
 }
 
 pub spec fn Balance.is_true_of(self, past: Past, period: Period) -> Bool {
@@ -145,7 +136,7 @@ fn Balance.add_second(
         and past.has(plant)
         and plan.start < plant.at <= period.to + 1
         and plan.units.get(period.unit)?.kind is some(:bin | :tank)
-        and level == level_at(past, period.unit, plant.at - 1)
+        and level == past.level(period.unit, plant.at - 1)
         and actions == logged_at(past.log, plant.at - 1)
         and (old self).keeps_up(past, period, plant.at - 1) {
       @keeps_up(past, period, plant.at)
@@ -170,9 +161,9 @@ proof fn a_second_adds_up(past: Past, unit: Int, at: Int) {
   require past.is_true(), past.plan.start <= at < past.end()
   require past.plan.units.get(unit)?.kind is some(:bin | :tank)
 
-  claim stock == level_at(past, unit, at) + correction_of(after.corrections, unit)
+  claim stock == past.level(unit, at) + correction_of(after.corrections, unit)
   claim after.drawn.get(unit) is some(mass) and mass == drawn
-  claim level_at(past, unit, at + 1) == stock - drawn + inflow_at(past, unit, at)
+  claim past.level(unit, at + 1) == stock - drawn + inflow_at(past, unit, at)
 
   history.each_state_follows(past, at)
 }

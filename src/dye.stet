@@ -1,6 +1,7 @@
 // Where a sample's ore lies in one unit. Think of the sample as dyed, and of the plant as a film
 // that's run backward: ore comes back in at the outlet, and leaves by the inlet.
 import ./amounts { Mass }
+import ./stay { Stay }
 
 // A sample is divided into this many parts. Dividing them rounds, but never loses one.
 pub const whole = 1_000_000_000_000_000
@@ -61,6 +62,27 @@ pub spec fn Dye.depth(self) -> Int {
   if @parts == 0 { 0 } else { @mass - @behind }
 }
 
+// Whether two dyes differ only in the undyed ore around the sample.
+pub spec fn Dye.is_shift_of(self, other: Dye) -> Bool {
+  @is_mixed == other.is_mixed and @parts == other.parts and identical(@bands, other.bands)
+}
+
+// Whether any bands end this far from the outlet.
+pub spec fn Dye.bands_lie_at(self, depth: Int) -> Bool { @bands.size == 0 or @depth() == depth }
+
+// The same sample in a unit that holds `mass`, with `distance` more ore ahead of it.
+pub spec fn Dye.shifted(self, mass: Int, distance: Int) -> Dye {
+  require 0 <= mass <= Int.max_value()
+  require @parts == 0
+    or (mass > 0 and (@is_mixed or (@lead() + distance >= 0 and @depth() + distance <= mass)))
+  claim result.is_shift_of(self)
+    and result.mass == mass
+    and result.bands_lie_at(@depth() + distance)
+
+  if @bands.size == 0 { return Dye { ..self, mass } }
+  Dye { ..self, mass, ahead: @ahead + distance, behind: mass - @depth() - distance }
+}
+
 // Whether `share` is the parts that lie in `mass` of some evenly dyed ore, rounded down.
 pub spec fn is_portion(share: Int, parts: Int, mass: Int, out_of: Int) -> Bool {
   share * out_of <= parts * mass < (share + 1) * out_of
@@ -80,6 +102,8 @@ pub fn Dye.put_back(edit self, mass: Mass, parts: Parts) {
   claim if not @is_mixed {
     @depth() == if @parts == 0 { 0 } else { mass + old @depth() }
   }
+
+  claim if parts == 0 { @is_shift_of(old self) }
 
   if parts > 0 and not @is_mixed {
     if edit @bands.first() is some(front) { front.gap = @ahead } else { @behind = @mass }
@@ -103,7 +127,7 @@ pub fn Dye.take_back(edit self, mass: Mass) -> Parts {
 
   // The latest arrival is the last in line. It brought none of the sample if all of that is ahead
   // of it, and the whole of it if none is.
-  claim if old @depth() <= @mass { result == 0 }
+  claim if old @depth() <= @mass { result == 0 and @is_shift_of(old self) }
   claim if old @lead() >= @mass { result == old @parts }
   claim @depth() <= old @depth()
 
@@ -134,6 +158,7 @@ pub fn Dye.take_back(edit self, mass: Mass) -> Parts {
     invariant @bands.size > 0 or @behind == 0
     invariant if @bands.size == bands.size { @behind == old @behind } else { old @behind < mass }
     invariant mass - wanted + @behind >= old @behind
+    invariant if old @behind >= mass { identical(self, old self) and wanted == mass }
 
     wanted -= @behind
     if newest.mass > wanted {
@@ -162,7 +187,7 @@ pub fn Dye.take_front(edit self, mass: Mass) -> Parts {
 
   // A surplus is the first in line. It has none of the sample if all of that is behind it, and the
   // whole of it if none is.
-  claim if old @lead() >= mass { result == 0 }
+  claim if old @lead() >= mass { result == 0 and @is_shift_of(old self) }
   claim @depth() == max(old @depth() - mass, 0)
 
   // The ore behind it stays as it was, and a band that it shares is divided by weight.
@@ -187,7 +212,7 @@ pub fn Dye.take_front(edit self, mass: Mass) -> Parts {
     invariant parts_in(@bands.items()) + taken == @parts
     invariant @ahead + mass_in(@bands.items()) + @behind + mass - wanted == @mass
     invariant @bands.size > 0 or @ahead == 0
-    invariant if old @ahead >= mass { taken == 0 and @ahead >= wanted }
+    invariant if old @ahead >= mass { identical(self, old self) and wanted == mass }
 
     wanted -= @ahead
     if front.mass > wanted {
@@ -205,6 +230,24 @@ pub fn Dye.take_front(edit self, mass: Mass) -> Parts {
   @mass -= mass
   @parts -= taken
   taken
+}
+
+// Whether all the parts that are here lie in ore that stayed.
+pub fn Dye.lies_in(self, stay: Stay) -> Bool {
+  @parts == 0 or (stay.front <= @ahead and @mass - @behind <= stay.back)
+}
+
+// Undoes a span in which the sample stayed, and at whose start the unit held `mass`. The ore that
+// stayed was the last in line then.
+pub fn Dye.go_back(edit self, stay: Stay, mass: Mass) {
+  require @lies_in(stay) and (mass > 0 or @parts == 0)
+  claim @is_shift_of(old self) and @mass == mass and @bands_lie_at(old @depth() + mass - stay.back)
+
+  if not @bands.is_empty() {
+    (@ahead, @behind) = (@ahead + (mass - stay.back), @behind - (@mass - stay.back))
+  }
+
+  @mass = mass
 }
 
 // Removes the sample and leaves the ore. Returns the parts that were there.

@@ -11,6 +11,9 @@ pub spec fn Past.end(self) -> Int { @plan.start + @states.size - 1 }
 
 pub spec fn Past.state(self, at: Int) -> Plant { @states.get(at - @plan.start) else @states[0] }
 
+// A unit's stock as a second begins, before any measurement of that second.
+pub spec fn Past.level(self, unit: Int, at: Int) -> Int { @state(at).units.get(unit)?.level else 0 }
+
 pub spec fn logged_at(actions: [TimedAction], at: Int) -> [TimedAction] {
   claim result.size <= actions.size
 

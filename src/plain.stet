@@ -33,12 +33,30 @@ pub spec fn end_of_search(past: Past, trail: Trail) -> Trail? {
   decreases trail.at
 
   if trail.is_finished() or trail.at <= past.plan.start { return trail }
+  end_of_search(past, try trail_before(past, trail))
+}
+
+// Goes back one second.
+spec fn trail_before(past: Past, trail: Trail) -> Trail? {
+  require trail.is_whole(past.plan)
+
+  movement = movement_until(past, trail.at)
   tips = tips_in(logged_at(past.log, trail.at - 1))
-  plant = past.state(trail.at)
-  end_of_search(
-    past,
-    try earlier_trail(trail, past.plan, plant.carried, plant.drawn, plant.corrections, tips),
-  )
+  if earlier_trail(trail, past.plan, movement.carried, movement.drawn, movement.corrections, tips)
+      is some(earlier) {
+    return earlier
+  }
+
+  if trail.is_still(past.plan, movement, tips) {
+    trail.shifted(past.plan, movement, tips)
+  } else {
+    none
+  }
+}
+
+spec fn movement_until(past: Past, at: Int) -> Movement {
+  plant = past.state(at)
+  Movement { carried: plant.carried, drawn: plant.drawn, corrections: plant.corrections }
 }
 
 spec fn tips_in(actions: [TimedAction]) -> [TimedAction] {
@@ -67,6 +85,11 @@ fn earlier_trail(
   claim if result is some(earlier) { earlier.is_whole(plan) and earlier.at == trail.at - 1 }
   claim if result is some(earlier) {
     earlier.undoes(trail, plan, carried, drawn, corrections, tips)
+  }
+
+  claim if result is some(earlier)
+      and trail.is_still(plan, Movement { carried, drawn, corrections }, tips) {
+    earlier.has_shifted(trail, drawn, corrections)
   }
 
   var earlier = copy trail

@@ -11,6 +11,7 @@ import ./belt { Belt }
 import ./entries { Measurement, TimedAction }
 import ./layout { Layout, Link, Unit }
 import ./past { Past, logged_at, next_state, one_second_is_a_range }
+import ./stay { Stay }
 
 // `speed` is in centimeters a second.
 pub data UnitState { level: Mass, belt: Belt?, speed: Size = 0 }
@@ -207,15 +208,18 @@ pub fn Plant.belt(self, unit: Size) -> read Belt {
   @units[unit].belt else panic("that unit is a belt")
 }
 
-// Runs up to `until`. `actions` are those from now until then, in order of time.
-pub fn Plant.run(edit self, plan: Layout, actions: [TimedAction], until: Second) {
+// Runs up to `until`, and returns which ore stayed in each unit all that time. `actions` are those
+// from now until then, in order of time.
+pub fn Plant.run(edit self, plan: Layout, actions: [TimedAction], until: Second) -> List<Stay> {
   require entries.are_in_order(actions, @at, until)
   proved require @fits(plan)
   claim @fits(plan) and @at == max(until, old @at)
 
   // It ends up as it would have in one run from the start.
   claim every past: Past {
-    if past.leads_on(plan, old self, actions, until) { past.has(self) }
+    if past.leads_on(plan, old self, actions, until) {
+      past.has(self) and stay.are_true(result, past, old @at, @at)
+    }
   }
 
   // A stopped belt holds its load for as long as no reading starts it.
@@ -223,8 +227,14 @@ pub fn Plant.run(edit self, plan: Layout, actions: [TimedAction], until: Second)
     if (old self).stays_stopped(belt, actions) { @has_held(old self, belt) }
   }
 
-  var next: Size = 0
+  var next: Size = 0, stays = @units.map(state => Stay { front: 0, back: state.level })
   while @at < until {
+    invariant @at >= old @at and every past: Past {
+      if past.leads_on(plan, old self, actions, until) {
+        past.has(self) and stay.are_true(stays, past, old @at, @at)
+      }
+    }
+
     invariant every belt in 0..plan.units.size {
       if (old self).stays_stopped(belt, actions) { @has_held(old self, belt) }
     }
@@ -237,7 +247,11 @@ pub fn Plant.run(edit self, plan: Layout, actions: [TimedAction], until: Second)
       prove speed_after(logged_at(actions, before.at), belt, 0) == 0
       a_stopped_belt_holds_its_load(before, self, plan, logged_at(actions, before.at), belt)
     }
+
+    stay.add_second(edit stays, plan, self)
   }
+
+  stays
 }
 
 // Runs for one second, whose actions begin at `first`. Returns where the next second's begin.

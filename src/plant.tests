@@ -6,7 +6,7 @@ const ton = 360_000
 // Returns the whole tons in each unit at a time.
 fn tons_at(plan: Layout, log: [Entry], at: Second) -> List<Int> {
   var plant = Plant(plan)
-  plant.run(plan, actions_of(plan, log).filter(timed => timed.at < at), at)
+  _ = plant.run(plan, actions_of(plan, log).filter(timed => timed.at < at), at)
   plant.units.map(unit => unit.level / ton)
 }
 

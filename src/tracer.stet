@@ -1,6 +1,7 @@
 // Traces samples in a log of any length. It keeps the plant's state at regular checkpoints, so that
-// a search only replays the time that it goes back through, and holds one interval's film at once.
-// A balance starts from a checkpoint too, and replays its period.
+// a search only replays the intervals in which the sample's ore went from one place to another, and
+// holds one interval's film at once. A balance starts from a checkpoint too, and replays its
+// period.
 import ./amounts { Second }
 import ./balance { Balance, Period }
 import ./entries { TimedAction }
@@ -8,14 +9,17 @@ import ./layout { Layout }
 import ./past as history { Past }
 import ./plant { Plant }
 import ./route { Goal, could_supply }
+import ./stay { Stay }
 import ./trail {
   Film, Findings, Spot, Trail, end_of_search, first_trail, last_findings, no_load_is_found_early,
   plain_answer,
 }
 
-// Checkpoint i is the plant after i intervals.
-pub type Tracer { plan: Layout, interval: Int, checkpoints: List<Plant> } where interval > 0
-  claim @checkpoints.size > 0
+// Checkpoint i is the plant after i intervals, and `stays[i]` is the ore that stayed until the
+// next.
+pub type Tracer { plan: Layout, interval: Int, checkpoints: List<Plant>, stays: List<List<Stay>> }
+  where interval > 0
+  claim @checkpoints.size == @stays.size + 1
   claim every i, plant in @checkpoints {
     plant.fits(@plan) and plant.at == @plan.start + i * @interval
   }
@@ -25,6 +29,10 @@ spec fn Tracer.is_current(self, past: Past) -> Bool {
   past.is_true()
     and identical(past.plan, @plan)
     and every plant in @checkpoints { plant.at > past.end() or past.has(plant) }
+    and every i, stays in @stays {
+      (from, until) = (@checkpoints[i].at, @checkpoints[i + 1].at)
+      until > past.end() or stay.are_true(stays, past, from, until)
+    }
 }
 
 // Whether every read of the log so far has agreed with this past.
@@ -37,7 +45,7 @@ pub fn Tracer.new(plan: Layout, interval: Int) -> Tracer {
     if past.is_true() and identical(past.plan, plan) { result.is_current(past) }
   }
 
-  Tracer { plan, interval, checkpoints: [Plant(plan)] }
+  Tracer { plan, interval, checkpoints: [Plant(plan)], stays: [] }
 }
 
 // Call this when the log has changed at or after a time, in more than an origin or a grade.
@@ -52,7 +60,9 @@ pub fn Tracer.forget_after(edit self, changed: Second) {
   // No more are forgotten than have to be.
   claim every i, plant in old @checkpoints { plant.at > changed or i < @checkpoints.size }
 
-  @checkpoints.truncate(@checkpoint_at_or_before(max(changed, @plan.start)) + 1)
+  last = @checkpoint_at_or_before(max(changed, @plan.start))
+  @checkpoints.truncate(last + 1)
+  @stays.truncate(last)
   prove every was: Past {
     every now: Past {
       every plant in @checkpoints {
@@ -63,6 +73,20 @@ pub fn Tracer.forget_after(edit self, changed: Second) {
     }
   } by {
     history.later_entries_dont_matter(now, was, plant.at)
+  }
+
+  prove every was: Past {
+    every now: Past {
+      every i, stays in @stays {
+        if (old self).is_current(was)
+            and now.amends(was, changed)
+            and @checkpoints[i + 1].at <= now.end() {
+          stay.are_true(stays, now, @checkpoints[i].at, @checkpoints[i + 1].at)
+        }
+      }
+    }
+  } by {
+    stay.later_entries_dont_matter(stays, now, was, @checkpoints[i].at, @checkpoints[i + 1].at)
   }
 }
 
@@ -116,8 +140,12 @@ pub fn Tracer.trace<E: Copy>(
     invariant @checkpoints[index].at <= at
 
     index -= 1
-    (film, _) = @replay(index, @checkpoints[index + 1].at, read_log)
-    trail.rewind(@plan, film)
+    if trail.lies_still(@stays[index]) {
+      trail.skip(@plan, @checkpoints[index], @checkpoints[index + 1], @stays[index])
+    } else {
+      (film, _) = @replay(index, @checkpoints[index + 1].at, read_log)
+      trail.rewind(@plan, film)
+    }
   }
 
   findings = trail.findings(@plan)
@@ -179,7 +207,7 @@ fn Tracer.add_checkpoints<E: Copy>(
   while @checkpoints.size <= index {
     var plant = copy @checkpoints[@checkpoints.size - 1]
     until = plant.at + @interval
-    plant.run(@plan, fetch(plant.at, until, read_log), until)
+    @stays.push(plant.run(@plan, fetch(plant.at, until, read_log), until))
     @checkpoints.push(plant)
   }
 }

@@ -276,6 +276,31 @@ test "a sample with old ore from a pile doesn't replay the days that it lay ther
   expect replayed <= day + hour
 }
 
+test "ore that waits in two piles in turn is traced the same whatever is skipped, and is quick" {
+  plan = layout_of([
+    bin("first", ["wash"]),
+    tank("wash", [], 1, above(1, "second")),
+    bin("second", ["cv"]),
+    conveyor("cv", 30, "mill"),
+    tank("mill", [], 2, above(2, "out")),
+    bin("rom", ["mill"], 10_000),
+  ])
+  log = List.filled_by(6, i => tip(i * 5_000, Name("T{i}"), "first", 3)) + [
+    flow(2 * day, "first", "wash", 36),
+    flow(2 * day + 1_800, "first", "wash", 0),
+    measured(3 * day, "second", 19),
+    speed(0, "cv", 1),
+    flow(0, "rom", "mill", 36),
+    flow(4 * day, "second", "cv", 36),
+  ]
+
+  (spot, at) = (Spot { unit: 4 }, 4 * day + 1_500)
+  var tracer = Tracer(plan, each(1_000, hour)), plain = Tracer(plan, 5 * day)
+  (findings, replayed) = tracer.measure(log, spot, at)
+  expect findings == plain.trace_in(log, spot, at) and replayed < day + 12 * hour
+  expect findings.credits.size == 5 and findings.surplus > 0 and findings.faint > 0
+}
+
 type PileWork = truck(Few) | stack(Few) | reclaim(Few) | survey(model.Several)
 
 fn PileWork.logged(self, at: Second) -> Entry {

@@ -1,6 +1,6 @@
 // Follows a sample backward through the plant, a second at a time, until its parts have gone back
 // into the trucks that brought them.
-part plain, proofs/route, proofs/trail
+part plain, skip, proofs/route, proofs/skip, proofs/trail
 
 import ./amounts { Mass, Meters, Name, Second }
 import ./blend { Blend, Credit, Division }
@@ -13,6 +13,7 @@ import ./rejection { Rejection }
 import ./route {
   Goal, could_reach, could_supply, kind_of, progress, way_from, way_on_landing, way_once_corrected,
 }
+import ./stay { Stay, depth_after }
 
 // A tank never quite gives up the last of any ore, so the search ends when this little is left.
 const negligible = whole / 1_000_000
@@ -272,11 +273,17 @@ pub fn Trail.rewind(edit self, plan: Layout, film: Film) {
 }
 
 fn Trail.undo_second(edit self, plan: Layout, movement: Movement, tips: [TimedAction]) {
+  spec is_still = (old self).is_still(plan, movement, tips)
+
   proved require @is_whole(plan)
   claim @is_whole(plan) and @at == old @at - 1
   claim @undoes(old self, plan, movement.carried, movement.drawn, movement.corrections, tips)
 
+  // If none of the sample arrived in this second, the ore around it is all that changes.
+  claim if is_still { @has_shifted(old self, movement.drawn, movement.corrections) }
+
   for index, unit in plan.units {
+    invariant if is_still { @has_shifted(old self, [], []) }
     invariant every link, parts in @returned { plan.links[link].to < index or parts == 0 }
     invariant @only_retraces(old self, plan, movement.carried, tips)
     invariant every i, dye in @dyes {
@@ -291,6 +298,10 @@ fn Trail.undo_second(edit self, plan: Layout, movement: Movement, tips: [TimedAc
   }
 
   for index, unit in plan.units {
+    invariant if is_still {
+      index <= movement.drawn.size and @has_shifted(old self, movement.drawn[..index], [])
+    }
+
     invariant every link, parts in @returned { plan.links[link].from >= index or parts == 0 }
     invariant @only_retraces(old self, plan, movement.carried, tips)
     invariant every i, dye in @dyes {
@@ -305,6 +316,10 @@ fn Trail.undo_second(edit self, plan: Layout, movement: Movement, tips: [TimedAc
   }
 
   for index, correction in movement.corrections {
+    invariant if is_still {
+      @has_shifted(old self, movement.drawn, movement.corrections[..index])
+    }
+
     invariant @is_whole(plan) and @only_retraces(old self, plan, movement.carried, tips)
     invariant every i in 0..plan.units.size {
       undone = if i < index { correction_of(movement.corrections, i) } else { 0 }
@@ -325,6 +340,10 @@ fn Trail.sweep(edit self, plan: Layout) {
   claim @is_whole(plan)
   claim identical(self, Trail { ..old self, dyes: @dyes, faint: @faint, in_plant: @in_plant })
 
+  claim if every dye in old @dyes { not (old self).is_faint(dye.parts) } {
+    identical(self, old self)
+  }
+
   // A unit keeps all of its parts, unless it has at most a billionth of the sample.
   claim every index, dye in @dyes {
     was = (old @dyes)[index]
@@ -337,6 +356,9 @@ fn Trail.sweep(edit self, plan: Layout) {
 
   for index in 0..@dyes.size {
     invariant @is_whole(plan)
+    invariant if every dye in old @dyes { not (old self).is_faint(dye.parts) } {
+      identical(self, old self)
+    }
 
     if not @is_faint(@dyes[index].parts) { continue }
     parts = @dyes[index].wash_out()
@@ -376,6 +398,9 @@ fn Trail.undo_arrival(
   )
   claim (old self).is_in_arrivals(plan, index, movement.carried, tips)
     or (@credits == old @credits and @returned == old @returned)
+
+  // If there are none, the sample stays where it is.
+  claim if (old @dyes)[index].depth() <= @dyes[index].mass { @has_shifted(old self, [], []) }
 
   // Each inlet and each truck gets its share of them by weight.
   claim {
@@ -430,6 +455,12 @@ fn Trail.undo_discharge(edit self, plan: Layout, index: Size, unit: Unit, moveme
         or (drawn > 0 and any outlet in unit.outlets { (old @returned)[outlet] > 0 }))
   }
 
+  // If no link returned any, the sample only gets further from the outlet.
+  claim if every parts in old @returned { parts == 0 } {
+    @is_shift_of(old self)
+      and @dyes[index].bands_lie_at((old @dyes)[index].depth() + movement.drawn[index])
+  }
+
   // Those are divided by weight between the logged ore and the unlogged.
   claim if outflow > 0 {
     is_portion(
@@ -482,7 +513,7 @@ fn Trail.undo_correction(edit self, index: Size, correction: Int) {
     @dyes[index].depth() == max(was.depth() - correction, 0)
   }
 
-  claim if was.lead() >= correction { @surplus == old @surplus }
+  claim if was.lead() >= correction { @is_shift_of(old self) }
   claim if was.is_mixed and correction > 0 {
     is_portion(@surplus - old @surplus, was.parts, correction, was.mass)
   }

@@ -275,12 +275,9 @@ proof fn a_search_stays_on_time(past: Past, trail: Trail, goal: Goal) {
   claim if end_of_search(past, trail) is some(end) { end.is_on_time(past, goal) }
   decreases trail.at
 
-  after = past.state(trail.at)
-  tips = tips_in(logged_at(past.log, trail.at - 1))
   if not trail.is_finished()
       and trail.at > past.plan.start
-      and earlier_trail(trail, past.plan, after.carried, after.drawn, after.corrections, tips)
-        is some(earlier) {
+      and trail_before(past, trail) is some(earlier) {
     a_second_stays_on_time(past, earlier, trail, goal)
     a_search_stays_on_time(past, earlier, goal)
   }

@@ -1,0 +1,180 @@
+// Why passing over a span gives the same trail as going back through each of its seconds.
+part of trail
+
+// Whether two trails differ only in their time, and in the undyed ore around the sample.
+spec fn Trail.is_shift_of(self, later: Trail) -> Bool {
+  identical(self, Trail { ..later, at: @at, dyes: @dyes })
+    and @dyes.size == later.dyes.size
+    and every unit, dye in @dyes { dye.is_shift_of(later.dyes[unit]) }
+}
+
+// The same, once what was drawn has been put back ahead of the sample, and corrections are undone.
+spec fn Trail.has_shifted(self, later: Trail, drawn: [Mass], corrections: [Int]) -> Bool {
+  @is_shift_of(later) and every unit, dye in @dyes {
+    distance = (drawn.get(unit) else 0) - correction_of(corrections, unit)
+    dye.bands_lie_at(later.dyes[unit].depth() + distance)
+  }
+}
+
+// A unit's stock a second earlier.
+spec fn stock_before(
+  dye: Dye,
+  plan: Layout,
+  unit: Int,
+  movement: Movement,
+  tips: [TimedAction],
+) -> Int {
+  dye.mass - arrivals(plan, unit, movement.carried, tips) + movement.advance(unit)
+}
+
+// How much nearer its outlet a unit's ore got.
+spec fn Movement.advance(self, unit: Int) -> Int {
+  (@drawn.get(unit) else 0) - correction_of(@corrections, unit)
+}
+
+// Whether none of the sample came into its unit in the last second, and none is faint.
+spec fn Trail.is_still(self, plan: Layout, movement: Movement, tips: [TimedAction]) -> Bool {
+  @at > 0 and movement.drawn.size == @dyes.size and every unit, dye in @dyes {
+    dye.depth() <= dye.mass - arrivals(plan, unit, movement.carried, tips)
+      and 0 <= stock_before(dye, plan, unit, movement, tips) <= Int.max_value()
+      and not @is_faint(dye.parts)
+      and (dye.parts == 0 or dye.lead() + movement.advance(unit) >= 0)
+      and (dye.parts == 0 or not dye.is_mixed or correction_of(movement.corrections, unit) <= 0)
+  }
+}
+
+// What `undo_second` gives for such a second. A proof can't tell that code returns if it may grow a
+// list, so this stands in for a step that's skipped, and so never seen to return.
+spec fn Trail.shifted(self, plan: Layout, movement: Movement, tips: [TimedAction]) -> Trail {
+  opaque
+
+  require @is_whole(plan) and @is_still(plan, movement, tips)
+  claim result.is_whole(plan) and result.at == @at - 1
+  claim result.has_shifted(self, movement.drawn, movement.corrections)
+  claim result.undoes(self, plan, movement.carried, movement.drawn, movement.corrections, tips)
+
+  dyes = range_list(0, @dyes.size).map(unit => {
+    @dyes[unit].shifted(
+      stock_before(@dyes[unit], plan, unit, movement, tips),
+      movement.advance(unit),
+    )
+  })
+
+  Trail { ..self, at: @at - 1, dyes }
+}
+
+// Whether the whole sample has lain still since an earlier time.
+spec fn Trail.has_lain(self, past: Past, from: Int) -> Bool {
+  every unit, dye in @dyes {
+    dye.mass == past.level(unit, @at)
+      and dye.is_mixed == (kind_of(past.plan, unit) is :tank | :exit)
+      and not @is_faint(dye.parts)
+      and (dye.parts == 0
+        or (depth_after(past, unit, 0, from, @at) <= dye.lead()
+          and dye.depth() <= depth_after(past, unit, past.level(unit, from), from, @at)))
+  }
+}
+
+// Whether the sample is where it lay at this trail's time.
+spec fn Trail.lies_as_before(self, later: Trail, past: Past) -> Bool {
+  @is_shift_of(later) and every unit, dye in @dyes {
+    gone = dye.mass - depth_after(past, unit, dye.mass, @at, later.at)
+    dye.mass == past.level(unit, @at) and dye.bands_lie_at(later.dyes[unit].depth() + gone)
+  }
+}
+
+proof fn stays_are_within_levels(past: Past, unit: Int, from: Int, until: Int) {
+  require past.is_true(), past.plan.start <= from <= until <= past.end()
+  require 0 <= unit < past.plan.units.size
+  claim depth_after(past, unit, past.level(unit, from), from, until) <= past.level(unit, until)
+  claim if from < until {
+    depth_after(past, unit, past.level(unit, from), from, until)
+      <= past.level(unit, until) - arrivals(
+        past.plan,
+        unit,
+        past.state(until).carried,
+        tips_in(logged_at(past.log, until - 1)),
+      )
+  }
+
+  decreases until - from
+
+  if from < until {
+    stays_are_within_levels(past, unit, from, until - 1)
+    a_unit_keeps_its_order(past, unit, until - 1)
+    history.each_state_follows(past, until - 1)
+  }
+}
+
+proof fn the_last_second_was_still(past: Past, later: Trail, from: Int) {
+  spec movement = movement_until(past, later.at)
+  spec tips = tips_in(logged_at(past.log, later.at - 1))
+
+  require past.is_true(), past.plan.start <= from < later.at <= past.end()
+  require later.is_whole(past.plan), later.has_lain(past, from)
+
+  claim later.is_still(past.plan, movement, tips)
+
+  history.each_state_follows(past, later.at - 1)
+  prove every unit, dye in later.dyes {
+    dye.depth() <= dye.mass - arrivals(past.plan, unit, movement.carried, tips)
+      and stock_before(dye, past.plan, unit, movement, tips) == past.level(unit, later.at - 1)
+  } by {
+    stays_are_within_levels(past, unit, from, later.at)
+    a_unit_keeps_its_order(past, unit, later.at - 1)
+  }
+}
+
+proof fn it_had_lain_until_then(past: Past, earlier: Trail, next: Trail, later: Trail) {
+  spec after = past.state(later.at)
+
+  require past.is_true(), past.plan.start <= earlier.at < later.at <= past.end()
+  require later.dyes.size == past.plan.units.size
+  require later.has_lain(past, earlier.at), earlier.lies_as_before(later, past)
+  require next.is_second_before(later, past),
+    next.has_shifted(later, after.drawn, after.corrections)
+
+  claim next.has_lain(past, earlier.at) and earlier.lies_as_before(next, past)
+
+  prove every unit, dye in next.dyes { dye.mass == past.level(unit, next.at) } by {
+    a_unit_keeps_its_order(past, unit, next.at)
+  }
+
+  prove every unit, dye in next.dyes {
+    was = later.dyes[unit]
+    distance = (after.drawn.get(unit) else 0) - correction_of(after.corrections, unit)
+    dye.parts == 0
+      or (dye.depth() == was.depth() + distance
+        and dye.lead() == if dye.is_mixed { 0 } else { was.lead() + distance })
+  } by {
+    a_unit_keeps_its_order(past, unit, next.at)
+    stays_are_within_levels(past, unit, earlier.at, later.at)
+  }
+
+  prove every unit, dye in next.dyes {
+    first = past.level(unit, earlier.at)
+    dye.parts == 0
+      or (depth_after(past, unit, 0, earlier.at, next.at) <= dye.lead()
+        and depth_after(past, unit, first, earlier.at, next.at) - dye.depth()
+          == depth_after(past, unit, first, earlier.at, later.at) - later.dyes[unit].depth())
+  }
+}
+
+proof fn lying_still_changes_nothing(past: Past, earlier: Trail, later: Trail) {
+  require past.is_true(), past.plan.start <= earlier.at <= later.at <= past.end()
+  require earlier.is_whole(past.plan), later.is_whole(past.plan), not later.is_finished()
+  require later.has_lain(past, earlier.at), earlier.lies_as_before(later, past)
+  claim identical(end_of_search(past, earlier), end_of_search(past, later))
+  decreases later.at
+
+  if earlier.at == later.at {
+    prove every unit, dye in earlier.dyes { identical(dye, later.dyes[unit]) }
+    prove identical(earlier, later)
+  } else {
+    the_last_second_was_still(past, later, earlier.at)
+    if trail_before(past, later) is some(next) {
+      it_had_lain_until_then(past, earlier, next, later)
+      lying_still_changes_nothing(past, earlier, next)
+    }
+  }
+}
