@@ -2,7 +2,6 @@
 
 ## Open questions
 - **Should a grade rest on under a billionth of a sample?** A search that goes back over a day gives up such traces, so that they can't keep it busy while other ore lies in a bin. That changes the count on a `small` line. But if a trace was the only graded ore of a sample or an origin, that grade is now `?`, and a trace can decide which of two tied shares gets a spare 0.01%.
-- **Should the lab be told that a ticket has no load?** It isn't. The assay gets `OK`, and counts once the load is logged, since a refusal would make answers depend on the order of datagrams (rule 6). So a mistyped ticket goes unnoticed.
 
 ## Rules that must always hold
 1. The shares of a sample total exactly 100%. What's small or unknown is grouped and labeled, and never credited to a named source.
@@ -19,6 +18,7 @@
 12. A load has the same grade in every part of a reply, and at every place in the plant.
 13. An answer reflects every entry that got `OK` before its request was sent, even if that request is a repeat.
 14. However often a station repeats a request, it takes at most one of the 256 places.
+15. An answer doesn't depend on which questions were asked before it, or on whether the server was restarted.
 
 ## Other rules
 - A logged flow is a measurement, and not a setpoint. If a meter shows ore leaving a unit that the log has emptied, that ore is real, and dilutes the shares downstream as `unlogged`.
@@ -47,5 +47,6 @@
 - Up to 256 different requests for samples and balances wait their turn, and any more get `ERR busy`. Those that are being traced have no place.
 - A repeat of a request that's being traced gets a search and a reply of its own, after those who are waiting. It only needs a place once the first reply is sent, and gets one even if all 256 are taken.
 - A correction that moves no ore doesn't slow the next question. That's one which changes only a load's origin or grade, or sends an entry's values again at a later revision.
+- The time that a sample's ore only spent lying in a bin adds little to the wait, even if that bin was added to, drawn on or surveyed meanwhile.
 - Checkpoints aren't saved, so the first answer after a restart replays the log from `start`. Their memory has no limit.
 - A search that runs out of memory gets `ERR down`, and the samples behind it are still answered.

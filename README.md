@@ -102,9 +102,12 @@ Unlike a sample, `opening` and `closing` reflect a measurement in their own seco
 - **Readings never expire.** One that's 20 days old counts as fully as a fresh one, with no warning.
 - **A full bin spills its oldest ore.** When 50 t are tipped into it, the overflow gets the previous load.
 - **A grade may rest on very little.** With one assayed bag in 5,000 t, the reply is `grade 90.000 g/t for 0.00%`. An origin's line doesn't say how much of that origin was assayed.
-- **A mistyped ticket isn't noticed.** Its assay gets `OK`, and counts for any load that has that ticket, now or later, until it's withdrawn.
+- **A mistyped ticket isn't noticed.** An assay whose ticket has no load gets `OK`, and waits for it. It counts for any load that has that ticket, now or later, until it's withdrawn.
+- **An origin can't have a space,** and a number after it is read as a revision. So `pit 3` is logged as `pit` at revision 3, and gets `OK`. Write `pit-3`.
+- **A reading can be corrected, but not withdrawn.** One that was sent with the wrong time can only be given its neighbor's value, and then has to be corrected whenever that is.
 - **Tokens travel unencrypted,** and each may both log and ask, so the server belongs on the plant's own network.
 - **The first answer after a restart can take minutes,** with a year of the largest plant, or with a `start` in 1970. It replays the log from `start`, even where that's empty, and other questions wait.
+- **A late or corrected entry that moves ore long ago makes the next question slow,** since the log is replayed from that entry on. So does a search that runs out of memory, after which it's replayed from `start`. Correcting only a load's origin or grade doesn't.
 - **Checkpoints can fill the memory.** A 5 km belt whose gauges read 0.01 for a month, in place of 0, took 1.4 GB. Once memory runs out, later questions get `ERR down`.
 - **A rebuild makes earlier samples untraceable.** Removing a belt or a meter that has readings, or a bin or a tank that has measurements, makes every sample after its first get `ERR plant`, and moving `start` forward makes earlier ones `ERR early`.
 - **A sample with many old deliveries in it takes a while.** The time that they lay in a bin costs next to nothing, but each six hours in which any of them arrived is replayed, as is each in which a surplus in the sample was added. That's up to 0.1 s each in the largest plant, so a sample with a truck from every day of a year takes about half a minute.
@@ -132,16 +135,18 @@ Proved, for every plant and every log:
 - **An assay changes only grades.** Each load that a search found gets its ticket's assay, wherever and whenever the sample was taken. With no assay, or a withdrawn one, it keeps the grade from `LOAD`. Nothing else that the search found changes. Logging an assay changes no load, reading or measurement, and logging one of those changes no assay.
 - **A report says what the search found.** Its shares total exactly 100%, and each is within 0.01 of the percentage that was found. The 16 largest sources that were found to have at least 0.0995% are named, and the rest are `small`. Each grade is the weighted mean of the known grades that were found, to the nearest 0.001. The percentage that has a grade is to the nearest 0.01.
 - **Checkpoints don't change an answer.** A search or a balance gives what it would with no checkpoints and no time skipped, even after a late entry or a correction. No origin or grade makes a difference to a checkpoint, and the log reports no change for a correction that moves no ore.
-- **The log keeps what it confirms.** An entry or an assay only gets `OK` once it's saved, and saving it changes no other. The log takes it unless it's `stale` or a `conflict`. Nothing is removed, replaced without a later revision, or logged twice.
+- **The log keeps what it confirms.** An entry or an assay only gets `OK` once it's saved, and saving it changes no other. The log takes it unless it's `stale` or a `conflict`, and gives a stale one the revision that stands. Nothing is removed, replaced without a later revision, or logged twice.
+- **A repeat takes no second place.** No request is on the waiting list twice, and the list never refuses a repeat. No new request gets in once 256 are waiting.
 - **No request is carried out until its token has passed.**
 
 Where those proofs stop:
 - **That the shares are the true ones is only tested,** against a plain model that runs forward. A step of a search covers one unit for one second, and the rules for steps aren't proved of a whole route. So it's only tested that ore isn't found *late*, that unknown ore isn't found early, and that a shortfall never turns up downstream.
-- **What a search finds isn't exact.** Its steps round, so it's only tested that a source which really has 0.1% is named, and that one with under 0.099% isn't. Gold in the last millionth is left out of the grade.
+- **What a search finds isn't exact.** Its steps round, so it's only tested that a source which really has 0.1% is named, and that one with under 0.099% isn't. Gold in the millionth that isn't followed is left out of the grade. After a day, that includes what's in any unit with at most a billionth of the sample.
 - **That an answer uses the log as it stands is only tested.** The proofs suppose that a search or a balance is given the right entries and is told of each late one that moves ore, and that its report is given the assayed grades. src/desk.stet does that, from one version of the log. It's tested with generated corrections, and with entries that arrive during a search.
 - That a grade never decides a tie between shares, or which way one is rounded, is only tested.
 - Reading a request or the plant's file, refusing a time as `early` or `future`, printing an answer and sending it to the right station are only tested.
-- Nothing is proved about how long an answer takes, or that there is one. That a search or a balance never panics is only tested, on generated plants with the smallest and largest amounts. So is that every station hears when a search runs out of memory.
+- That a repeat's answer reflects all that was confirmed before it was sent is only tested.
+- Nothing is proved about how long an answer takes, or that there is one. Tests count the seconds that a search replays, and slow/year.py times a year of a large plant. That a search or a balance never panics is only tested, on generated plants with the smallest and largest amounts. So is that every station hears when a search runs out of memory.
 - Stet's libraries are trusted to save the log and to check a token. That a confirmed entry survives crashes and disk faults is only tested.
 
 Also checked as the server runs: the parts that a search found add up to the whole sample, a search that skips time has each unit's stock right, entries are replayed in order of time, and no change removes an entry or replaces it without a later revision.

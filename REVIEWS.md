@@ -1,4 +1,5 @@
 # Reviews
+Bugs 1 to 3 below have since been fixed, as has the lockout by repeats.
 
 ## 2027-01-08, at 2499e11
 Two bugs: one of speed, and one small wrong label. No wrong percentage or balance, and no panic, was found.
