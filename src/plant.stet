@@ -229,6 +229,7 @@ pub fn Plant.run(edit self, plan: Layout, actions: [TimedAction], until: Second)
 
   var next: Size = 0, stays = @units.map(state => Stay { front: 0, back: state.level })
   while @at < until {
+    // The plant keeps to the log, and the stays are right for the seconds that have been run.
     invariant @at >= old @at and every past: Past {
       if past.leads_on(plan, old self, actions, until) {
         past.has(self) and stay.are_true(stays, past, old @at, @at)

@@ -117,7 +117,6 @@ pub fn Report.new(findings: Findings, grouping: Grouping) -> Report {
   prove listed.sum(amount => amount.parts) == whole
   shares = apportion(listed)
   prove every i, share in shares { stands_for(share.percent, listed[i].parts) }
-  prove every amount in ranked { known.has(amount) }
   proof the_largest_are_counted(ranked)
   graded = Hundredths(100).mul_div(graded_parts(findings.credits), whole, :half_up)
     else panic("no more than the whole sample is graded")

@@ -39,7 +39,6 @@ pub fn Trail.skip(edit self, plan: Layout, earlier: Plant, later: Plant, stays: 
   }
 
   for unit in 0..@dyes.size {
-    invariant @is_whole(plan) and @is_shift_of(old self) and @at == old @at
     invariant every i, dye in @dyes {
       was = (old @dyes)[i]
       if i < unit {

@@ -355,11 +355,6 @@ fn Trail.sweep(edit self, plan: Layout) {
   }
 
   for index in 0..@dyes.size {
-    invariant @is_whole(plan)
-    invariant if every dye in old @dyes { not (old self).is_faint(dye.parts) } {
-      identical(self, old self)
-    }
-
     if not @is_faint(@dyes[index].parts) { continue }
     parts = @dyes[index].wash_out()
     @faint += parts

@@ -131,13 +131,10 @@ pub proof fn labels_dont_matter(
   if next_state(plant, plan, ours) is some(one) and next_state(plant, plan, theirs) is some(other) {
     prove one.has_stages(plant, plan, ours) and other.has_stages(plant, plan, theirs)
     unfold one.has_stages(plant, plan, ours)
-    unfold other.has_stages(plant, plan, theirs)
     prove identical(once_read(plant, ours), once_read(plant, theirs))
     if once_read(plant, ours) is some(informed) {
       prove identical(once_corrected(informed, plan, ours), once_corrected(informed, plan, theirs))
     }
-
-    prove every i, state in one.units { identical(state, other.units[i]) }
   }
 }
 

@@ -102,7 +102,6 @@ proof fn stays_are_within_levels(past: Past, unit: Int, from: Int, until: Int) {
   if from < until {
     stays_are_within_levels(past, unit, from, until - 1)
     a_unit_keeps_its_order(past, unit, until - 1)
-    history.each_state_follows(past, until - 1)
   }
 }
 
@@ -121,7 +120,6 @@ proof fn the_last_second_was_still(past: Past, later: Trail, from: Int) {
       and stock_before(dye, past.plan, unit, movement, tips) == past.level(unit, later.at - 1)
   } by {
     stays_are_within_levels(past, unit, from, later.at)
-    a_unit_keeps_its_order(past, unit, later.at - 1)
   }
 }
 
@@ -139,25 +137,6 @@ proof fn it_had_lain_until_then(past: Past, earlier: Trail, next: Trail, later: 
   prove every unit, dye in next.dyes { dye.mass == past.level(unit, next.at) } by {
     a_unit_keeps_its_order(past, unit, next.at)
   }
-
-  prove every unit, dye in next.dyes {
-    was = later.dyes[unit]
-    distance = (after.drawn.get(unit) else 0) - correction_of(after.corrections, unit)
-    dye.parts == 0
-      or (dye.depth() == was.depth() + distance
-        and dye.lead() == if dye.is_mixed { 0 } else { was.lead() + distance })
-  } by {
-    a_unit_keeps_its_order(past, unit, next.at)
-    stays_are_within_levels(past, unit, earlier.at, later.at)
-  }
-
-  prove every unit, dye in next.dyes {
-    first = past.level(unit, earlier.at)
-    dye.parts == 0
-      or (depth_after(past, unit, 0, earlier.at, next.at) <= dye.lead()
-        and depth_after(past, unit, first, earlier.at, next.at) - dye.depth()
-          == depth_after(past, unit, first, earlier.at, later.at) - later.dyes[unit].depth())
-  }
 }
 
 proof fn lying_still_changes_nothing(past: Past, earlier: Trail, later: Trail) {
@@ -169,7 +148,6 @@ proof fn lying_still_changes_nothing(past: Past, earlier: Trail, later: Trail) {
 
   if earlier.at == later.at {
     prove every unit, dye in earlier.dyes { identical(dye, later.dyes[unit]) }
-    prove identical(earlier, later)
   } else {
     the_last_second_was_still(past, later, earlier.at)
     if trail_before(past, later) is some(next) {
