@@ -215,10 +215,13 @@ def repeats():
 
 
 def short_of_memory():
-    """Going back through six hours of the ring takes over 48 MB. A few minutes of it takes little."""
+    """A film of six hours of the ring takes over 48 MB. A few minutes of it takes little.
+
+    The ring stands still, so only the time since the last checkpoint is filmed.
+    """
     with serving("short", ring(), STET_MEMORY="48M"), connect() as stations:
         stations.settimeout(20)
-        samples = {"before": 600, "large": DAY, "again": DAY, "after": 1}
+        samples = {"before": 600, "large": DAY - 1, "again": DAY - 1, "after": 1}
         for tag, second in samples.items():
             stations.send(f"{TOKEN} {tag} TRACE t0 {stamp(second)}".encode())
 
