@@ -110,7 +110,7 @@ Unlike a sample, `opening` and `closing` reflect a measurement in their own seco
 - **A late or corrected entry that moves ore long ago makes the next question slow,** since the log is replayed from that entry on. So does a search that runs out of memory, after which it's replayed from `start`. Correcting only a load's origin or grade doesn't.
 - **Checkpoints can fill the memory.** A 5 km belt whose gauges read 0.01 for a month, in place of 0, took 1.4 GB. Once memory runs out, later questions get `ERR down`.
 - **A rebuild makes earlier samples untraceable.** Removing a belt or a meter that has readings, or a bin or a tank that has measurements, makes every sample after its first get `ERR plant`, and moving `start` forward makes earlier ones `ERR early`.
-- **A sample with many old deliveries in it takes a while.** The time that they lay in a bin costs next to nothing, but each six hours in which any of them arrived is replayed, as is each in which a surplus in the sample was added. That's up to 0.1 s each in the largest plant, so a sample with a truck from every day of a year takes about half a minute.
+- **A sample with many old deliveries in it takes a while.** The time that they lay in a bin costs next to nothing, but each six hours in which any of them arrived is replayed, as is each in which a surplus in the sample was added. In a plant of 100 units, a sample with a truck from every day of a year took 20 s.
 - **A long balance takes a while,** since it replays its whole period, and other questions wait. A year of the example plant took 4 s, and 200 days of the largest took 32 s.
 - **A unit can't hold over 25 trillion tons.** It takes some 256,000 of the largest surpluses to get there, and later questions then get `ERR down` until those are corrected.
 
