@@ -1,5 +1,5 @@
-// These tests run the real main on a simulated network, disk and clock. The clock starts just after
-// 09:00 UTC on 2027-03-01.
+// These tests run the real main on a simulated network, disk and clock. Every plant's first day is
+// 2027-01-01.
 import tasks
 import server/scenarios {
   checkpoint, power_loss, send_sigterm, set_disk_fault, start, udp_connect_to, write_bytes,
@@ -10,8 +10,14 @@ with scenarios
 
 const token = "0123456789abcdef"
 
-const plant_file = `
-  {"start": "2027-03-01T00:00:00Z", "units": [
+// The clock starts just after 09:00 UTC on 2027-03-01.
+const before_start = "2026-12-31T23:59:59Z"
+const in_four_minutes = "2027-03-01T09:04:00Z"
+const in_ten_minutes = "2027-03-01T09:10:00Z"
+const in_an_hour = "2027-03-01T10:00:00Z"
+
+const belt_plant = `
+  {"start": "2027-01-01T00:00:00Z", "units": [
     {"kind": "bin", "name": "rom", "metered_to": ["cv1"]},
     {"kind": "belt", "name": "cv1", "meters": 120, "to": "mill"},
     {"kind": "tank", "name": "mill", "opening_tons": 10, "metered_to": ["tails"]},
@@ -19,15 +25,36 @@ const plant_file = `
   ]}
   `
 
-fn with_server(scene: fn()) { with_plant(plant_file, scene) }
+const surveyed_plant = `
+  {"start": "2027-01-01T00:00:00Z", "units": [
+    {"kind": "bin", "name": "rom", "metered_to": ["out"]},
+    {"kind": "tank", "name": "mix", "overflow": {"above_tons": 100, "to": "spill"}},
+    {"kind": "belt", "name": "cv", "meters": 10, "to": "out"},
+    {"kind": "exit", "name": "out"},
+    {"kind": "exit", "name": "spill"}
+  ]}
+  `
 
-fn with_plant(plant: Str, scene: fn()) {
+const mixing_plant = `
+  {"start": "2027-01-01T00:00:00Z", "units": [
+    {"kind": "bin", "name": "rom", "metered_to": ["mix"]},
+    {"kind": "tank", "name": "mix"}
+  ]}
+  `
+
+fn with_plant(plant_file: Str, scene: fn()) {
   scenarios.run(
     main,
     settings: ["--listen", "127.0.0.1:8090", "--plant", "plant.json", "TOKENS=lab:{token}"],
-    files: [("plant.json", plant)],
+    files: [("plant.json", plant_file)],
     scene,
   )
+}
+
+fn restart_with(plant_file: Str) {
+  send_sigterm()
+  scenarios.write_file("plant.json", plant_file)
+  start([])
 }
 
 // Sends one datagram, and returns the reply, which is empty if there wasn't one.
@@ -36,22 +63,54 @@ fn exchange(client: Str, datagram: [u8]) -> Text {
   write_bytes(client, datagram, 10s).bytes().utf8_lossy()
 }
 
-// Sends a request, and returns the reply without its tag.
+// Sends a request, and returns the reply without its tag. A time such as 00:06:00 is on the first
+// day.
 fn ask(request: Str, client: Str = "station") -> Text {
-  exchange(client, "{token} tag {request}").trim_prefix("tag ").trim_end()
+  words = request.words().map(word => {
+    if word.size == 8 and word.has(':') { "2027-01-01T{word}Z" } else { Text(word) }
+  })
+
+  exchange(client, "{token} tag {words.join(" ")}").trim_prefix("tag ").trim_end()
 }
 
-fn load(ticket: Str, tons: Int) -> Text { "LOAD {ticket} rom 2027-03-01T08:00:00Z {tons} 2 north" }
+fn log(requests: [Str]) {
+  for request in requests { expect ask(request) == "OK" }
+}
+
+fn load(ticket: Str, tons: Int) -> Text { "LOAD {ticket} rom 2027-01-01T08:00:00Z {tons} 2 north" }
+
+// Returns a balance's figures, without their words or any zeros after the point.
+fn balance_of(period: Str) -> Text {
+  reply = ask("BALANCE {period}")
+  expect reply.starts_with("OK\n")
+  reply.lines()[1..]
+    .map(line => line.cut(' ').1?.to_float() else panic("no figure in {line}"))
+    .map(tons => "{tons}")
+    .join(", ")
+}
+
+// The reply that has these lines after its OK.
+fn answer(lines: [Str]) -> Text { "OK\n{lines.join("\n")}" }
+
+// The reply for a sample that's all one load, which is given as its ticket, origin and grade.
+fn all_from(source: Str) -> Text {
+  grade = source.cut_last(' ').1 else panic("no grade in {source}")
+  answer(["grade {grade} g/t for 100.00%", "100.00% load {source}"])
+}
+
+const all_opening = answer(["grade ? g/t for 0.00%", "100.00% unknown opening-stock"])
+const all_unlogged = answer(["grade ? g/t for 0.00%", "100.00% unknown unlogged"])
+const all_surplus = answer(["grade ? g/t for 0.00%", "100.00% unknown surplus"])
 
 test "a reply begins with its request's tag" {
-  with_server(() => {
+  with_plant(belt_plant, () => {
     expect exchange("a", "{token} r1 {load("T1", 90)}\n") == "r1 OK\n"
     expect exchange("a", "{token} r2 DIG") == "r2 ERR command there is no such command\n"
   })
 }
 
 test "a datagram without a valid token gets no reply, and changes nothing" {
-  with_server(() => {
+  with_plant(belt_plant, () => {
     expect exchange("a", "fedcba9876543210 r1 {load("T1", 50)}") == ""
     expect exchange("a", token) == ""
     expect exchange("a", [0xff, ' ', 0xfe]) == ""
@@ -60,7 +119,7 @@ test "a datagram without a valid token gets no reply, and changes nothing" {
 }
 
 test "a request that isn't UTF-8 is refused, and not ignored" {
-  with_server(() => {
+  with_plant(belt_plant, () => {
     // The origin ends with an é in Latin-1.
     latin: List<u8> = concat(["{token} r1 {load("T1", 90)}", [0xe9]])
     expect exchange("a", latin) == "r1 ERR value the origin is malformed or out of range\n"
@@ -68,37 +127,36 @@ test "a request that isn't UTF-8 is refused, and not ignored" {
 }
 
 test "an entry has to name a real place, and a time between the start and now" {
-  with_server(() => {
-    expect ask("LOAD T1 pit 2027-03-01T08:00:00Z 90 2 north").starts_with("ERR place")
-    expect ask("LOAD T1 rom 2027-02-28T23:59:59Z 90 2 north").starts_with("ERR early")
-    expect ask("LOAD T1 rom 2027-03-01T09:10:00Z 90 2 north").starts_with("ERR future")
-    expect ask("LOAD T1 rom 2027-03-01T00:00:00Z 90 2 north") == "OK"
-    expect ask("LOAD T2 rom 2027-03-01T09:04:00Z 90 2 north") == "OK"
+  with_plant(belt_plant, () => {
+    expect ask("LOAD T1 pit 08:00:00 90 2 north").starts_with("ERR place")
+    expect ask("LOAD T1 rom {before_start} 90 2 north").starts_with("ERR early")
+    expect ask("LOAD T1 rom {in_ten_minutes} 90 2 north").starts_with("ERR future")
+    expect ask("LOAD T1 rom 00:00:00 90 2 north") == "OK"
+    expect ask("LOAD T2 rom {in_four_minutes} 90 2 north") == "OK"
   })
 }
 
 test "a speed has to be a belt's, and a flow a meter's" {
-  with_server(() => {
-    at = "2027-03-01T08:00:00Z"
-    expect ask("SPEED rom {at} 2") == "ERR place rom isn't a belt"
-    expect ask("FLOW cv1 mill {at} 2") == "ERR place there is no meter from cv1 to mill"
-    expect ask("FLOW cv1 rom {at} 2") == "ERR place there is no meter from cv1 to rom"
+  with_plant(belt_plant, () => {
+    expect ask("SPEED rom 08:00:00 2") == "ERR place rom isn't a belt"
+    expect ask("FLOW cv1 mill 08:00:00 2") == "ERR place there is no meter from cv1 to mill"
+    expect ask("FLOW cv1 rom 08:00:00 2") == "ERR place there is no meter from cv1 to rom"
   })
 }
 
 test "a belt or a meter has one reading for each second" {
-  with_server(() => {
+  with_plant(belt_plant, () => {
     gauge = each("SPEED cv1", "FLOW rom cv1")
-    for _ in 0..2 { expect ask("{gauge} 2027-03-01T08:00:00Z 2") == "OK" }
-    expect ask("{gauge} 2027-03-01T10:00:00+02:00 3").starts_with("ERR conflict")
-    expect ask("{gauge} 2027-03-01T08:00:01Z 3") == "OK"
-    expect ask("{gauge} 2027-03-01T08:00:00Z 3 1") == "OK"
-    expect ask("{gauge} 2027-03-01T08:00:00Z 2").starts_with("ERR stale")
+    for _ in 0..2 { expect ask("{gauge} 08:00:00 2") == "OK" }
+    expect ask("{gauge} 2027-01-01T10:00:00+02:00 3").starts_with("ERR conflict")
+    expect ask("{gauge} 08:00:01 3") == "OK"
+    expect ask("{gauge} 08:00:00 3 1") == "OK"
+    expect ask("{gauge} 08:00:00 2").starts_with("ERR stale")
   })
 }
 
 test "a repeat is confirmed, and only a later revision corrects an entry" {
-  with_server(() => {
+  with_plant(belt_plant, () => {
     for _ in 0..2 { expect ask(load("T1", 90)) == "OK" }
     expect ask(load("T1", 80)).starts_with("ERR conflict")
     expect ask("{load("T1", 80)} 1") == "OK"
@@ -107,14 +165,14 @@ test "a repeat is confirmed, and only a later revision corrects an entry" {
 }
 
 test "when two loggers use one ticket at once, only one succeeds" {
-  with_server(() => {
+  with_plant(belt_plant, () => {
     replies = simulate(only: [], () => tasks.map_index(2, i => ask(load("T1", i), "logger-{i}")))
     expect replies.sorted() == ["ERR {rejection.Rejection.conflict.describe()}", "OK"]
   })
 }
 
 test "an entry that can't be saved isn't confirmed" {
-  with_server(() => {
+  with_plant(belt_plant, () => {
     set_disk_fault(:full)
     expect ask(load("T1", 90)).starts_with("ERR down")
     set_disk_fault(:ok)
@@ -123,7 +181,7 @@ test "an entry that can't be saved isn't confirmed" {
 }
 
 test "whatever fails, a confirmed entry is kept" {
-  with_server(() => {
+  with_plant(belt_plant, () => {
     reply = simulate(() => ask(load("T1", 90)))
     power_loss()
     start([])
@@ -134,7 +192,7 @@ test "whatever fails, a confirmed entry is kept" {
 }
 
 test "a shutdown is prompt" {
-  with_server(() => {
+  with_plant(belt_plant, () => {
     expect ask(load("T1", 90)) == "OK"
     since = checkpoint()
     send_sigterm()
@@ -144,89 +202,81 @@ test "a shutdown is prompt" {
 
 // From 01:00, the plant runs at 60 t/h. So A is on the belt until 02:01, and B after that.
 const shift = [
-  "LOAD A rom 2027-03-01T00:30:00Z 60 1 north",
-  "LOAD B rom 2027-03-01T00:40:00Z 600 3 south",
-  "SPEED cv1 2027-03-01T01:00:00Z 2",
-  "FLOW rom cv1 2027-03-01T01:00:00Z 60",
-  "FLOW mill tails 2027-03-01T01:01:00Z 60",
+  "LOAD A rom 00:30:00 60 1 north",
+  "LOAD B rom 00:40:00 600 3 south",
+  "SPEED cv1 01:00:00 2",
+  "FLOW rom cv1 01:00:00 60",
+  "FLOW mill tails 01:01:00 60",
 ]
 
-fn log_shift() {
-  for request in shift { expect ask(request) == "OK" }
-}
-
-const all_a = "OK\ngrade 1.000 g/t for 100.00%\n100.00% load A north 1.000"
-const all_b = "OK\ngrade 3.000 g/t for 100.00%\n100.00% load B south 3.000"
-const all_opening = "OK\ngrade ? g/t for 0.00%\n100.00% unknown opening-stock"
-const all_unlogged = "OK\ngrade ? g/t for 0.00%\n100.00% unknown unlogged"
-
 test "a sample is traced to its loads or their origins" {
-  with_server(() => {
-    log_shift()
-    expect ask("TRACE cv1 2027-03-01T01:00:59Z") == all_unlogged
-    expect ask("TRACE cv1 2027-03-01T01:01:01Z") == all_a
-    expect ask("TRACE cv1 2027-03-01T02:00:31Z") == all_a
-    expect ask("TRACE cv1@60 2027-03-01T02:00:31Z") == all_b
+  with_plant(belt_plant, () => {
+    log(shift)
+    expect ask("TRACE cv1 01:00:59") == all_unlogged
+    expect ask("TRACE cv1 01:01:01") == all_from("A north 1.000")
+    expect ask("TRACE cv1 02:00:31") == all_from("A north 1.000")
+    expect ask("TRACE cv1@60 02:00:31") == all_from("B south 3.000")
 
     // The mill holds 599 seconds' flow, and has had B for 600. So B is 1 - (598/599)^600 of it.
-    expect ask("ORIGINS mill 2027-03-01T02:11:01Z").lines() == [
-      "OK",
+    expect ask("ORIGINS mill 02:11:01") == answer([
       "grade 2.267 g/t for 99.91%",
       "63.30% origin south 3.000",
       "36.61% origin north 1.000",
       "0.09% unknown opening-stock",
-    ]
+    ])
   })
 }
 
 test "a sample has to be from a real spot, and a time between the start and now" {
-  with_server(() => {
-    expect ask("TRACE pit 2027-03-01T01:00:00Z") == "ERR place the plant has no unit named pit"
-    expect ask("TRACE mill@1 2027-03-01T01:00:00Z") == "ERR place mill isn't a belt"
-    expect ask("TRACE cv1@120.01 2027-03-01T01:00:00Z") == "ERR place that's past the end of cv1"
-    expect ask("TRACE cv1@120 2027-03-01T01:00:00Z") == all_unlogged
-    expect ask("TRACE cv1 2027-02-28T23:59:59Z").starts_with("ERR early")
-    expect ask("TRACE cv1 2027-03-01T10:00:00Z").starts_with("ERR future")
+  with_plant(belt_plant, () => {
+    expect ask("TRACE pit 01:00:00") == "ERR place the plant has no unit named pit"
+    expect ask("TRACE mill@1 01:00:00") == "ERR place mill isn't a belt"
+    expect ask("TRACE cv1@120.01 01:00:00") == "ERR place that's past the end of cv1"
+    expect ask("TRACE cv1@120 01:00:00") == all_unlogged
+    expect ask("TRACE cv1 {before_start}").starts_with("ERR early")
+    expect ask("TRACE cv1 {in_an_hour}").starts_with("ERR future")
   })
 }
 
 test "a late entry or a correction changes later answers, and a restart doesn't" {
-  with_server(() => {
-    log_shift()
-    question = "TRACE cv1 2027-03-01T08:00:00Z"
-    expect ask(question) == all_b
+  with_plant(belt_plant, () => {
+    log(shift)
+    question = "TRACE cv1 08:00:00"
+    expect ask(question) == all_from("B south 3.000")
 
-    expect ask("SPEED cv1 2027-03-01T01:30:00Z 0") == "OK"
-    expect ask(question) == all_a
+    expect ask("SPEED cv1 01:30:00 0") == "OK"
+    expect ask(question) == all_from("A north 1.000")
 
-    expect ask("LOAD A rom 2027-03-01T07:00:00Z 60 1 north 1") == "OK"
-    expect ask(question) == all_b
+    expect ask("LOAD A rom 07:00:00 60 1 north 1") == "OK"
+    expect ask(question) == all_from("B south 3.000")
 
     power_loss()
     start([])
-    expect ask(question) == all_b
+    expect ask(question) == all_from("B south 3.000")
   })
 }
 
 test "stations that ask while a logger writes get the answer from before or after" {
-  with_server(() => {
-    log_shift()
-    question = "TRACE cv1 2027-03-01T08:00:00Z"
-    requests = [question, "SPEED cv1 2027-03-01T01:30:00Z 0", question]
+  with_plant(belt_plant, () => {
+    log(shift)
+    question = "TRACE cv1 08:00:00"
+    requests = [question, "SPEED cv1 01:30:00 0", question]
     replies = simulate(only: [], () => tasks.map_index(3, i => ask(requests[i], "client-{i}")))
     expect replies[1] == "OK"
-    expect [replies[0], replies[2]].all(reply => reply == all_a or reply == all_b)
-    expect ask(question) == all_a
+    expect [replies[0], replies[2]].all(
+      reply => reply == all_from("A north 1.000") or reply == all_from("B south 3.000")
+    )
+    expect ask(question) == all_from("A north 1.000")
   })
 }
 
 // The next two have much less to replay than the one above, so they're run in many more orders.
 // desk.tests has a short race that involves checkpoints.
 test "a logger that asks once its correction is confirmed sees it, whoever else is asking" {
-  with_server(() => {
-    expect ask("LOAD A rom 2027-03-01T00:00:01Z 60 1 north") == "OK"
-    question = "TRACE rom 2027-03-01T00:00:02Z"
-    correct_and_ask = ["LOAD A rom 2027-03-01T00:00:02Z 60 1 north 1", question]
+  with_plant(belt_plant, () => {
+    log(["LOAD A rom 00:00:01 60 1 north"])
+    question = "TRACE rom 00:00:02"
+    correct_and_ask = ["LOAD A rom 00:00:02 60 1 north 1", question]
     (station, logger) = simulate(
       only: [],
       () => tasks.all(
@@ -234,28 +284,28 @@ test "a logger that asks once its correction is confirmed sees it, whoever else 
         () => correct_and_ask.map(request => ask(request, "logger")),
       ),
     )
-    expect station == all_a or station == all_unlogged
+    expect station == all_from("A north 1.000") or station == all_unlogged
     expect logger == ["OK", all_unlogged]
   })
 }
 
 test "stations that ask at once each get the answer to their own question" {
-  with_server(() => {
-    expect ask("LOAD A rom 2027-03-01T00:00:00Z 60 1 north") == "OK"
+  with_plant(belt_plant, () => {
+    log(["LOAD A rom 00:00:00 60 1 north"])
     places = ["rom", "cv1", "rom"]
     replies = simulate(
       only: [],
-      () => tasks.map_index(3, i => ask("TRACE {places[i]} 2027-03-01T00:00:01Z", "client-{i}")),
+      () => tasks.map_index(3, i => ask("TRACE {places[i]} 00:00:01", "client-{i}")),
     )
-    expect replies == [all_a, all_unlogged, all_a]
+    expect replies == [all_from("A north 1.000"), all_unlogged, all_from("A north 1.000")]
   })
 }
 
 test "wherever a search is stopped, every station hears, and only that question is refused" {
-  with_server(() => {
-    expect ask("LOAD A rom 2027-03-01T00:00:00Z 60 1 north") == "OK"
-    questions = ["rom", "cv1", "rom", "mill"].map(place => "TRACE {place} 2027-03-01T00:00:01Z")
-    answers = [all_a, all_unlogged, all_a, all_opening]
+  with_plant(belt_plant, () => {
+    log(["LOAD A rom 00:00:00 60 1 north"])
+    questions = ["rom", "cv1", "rom", "mill"].map(place => "TRACE {place} 00:00:01")
+    answers = [all_from("A north 1.000"), all_unlogged, all_from("A north 1.000"), all_opening]
     since = checkpoint()
     replies =
       simulate(only: [:task_panic], () => tasks.map_index(4, i => ask(questions[i], "client-{i}")))
@@ -272,81 +322,37 @@ test "wherever a search is stopped, every station hears, and only that question 
   })
 }
 
-fn restart_with(plant: Str) {
-  send_sigterm()
-  scenarios.write_file("plant.json", plant)
-  start([])
-}
-
 test "an edited plant applies to the whole log, and entries that no longer fit aren't ignored" {
-  with_server(() => {
-    log_shift()
-    restart_with(plant_file.replace("120", "240"))
-    expect ask("TRACE cv1 2027-03-01T02:01:31Z") == all_a
+  with_plant(belt_plant, () => {
+    log(shift)
+    restart_with(belt_plant.replace("120", "240"))
+    expect ask("TRACE cv1 02:01:31") == all_from("A north 1.000")
 
-    renamed = plant_file.replace("rom", "pad")
+    renamed = belt_plant.replace("rom", "pad")
     restart_with(renamed)
-    expect ask("TRACE cv1 2027-03-01T02:01:31Z")
-      == "ERR plant the plant's file lacks rom, which was logged at 2027-03-01T00:30:00.000Z"
+    expect ask("TRACE cv1 02:01:31")
+      == "ERR plant the plant's file lacks rom, which was logged at 2027-01-01T00:30:00.000Z"
 
     restart_with(renamed.replace("T00:00:00Z", "T02:00:00Z"))
-    expect ask("TRACE mill 2027-03-01T02:01:31Z").ends_with("100.00% unknown opening-stock")
+    expect ask("TRACE mill 02:01:31").ends_with("100.00% unknown opening-stock")
   })
 }
 
 // ## Measured stocks and balances
 
-const surveyed_plant = `
-  {"start": "2027-01-01T00:00:00Z", "units": [
-    {"kind": "bin", "name": "rom", "metered_to": ["out"]},
-    {"kind": "tank", "name": "mix", "overflow": {"above_tons": 100, "to": "spill"}},
-    {"kind": "belt", "name": "cv", "meters": 10, "to": "out"},
-    {"kind": "exit", "name": "out"},
-    {"kind": "exit", "name": "spill"}
-  ]}
-  `
-
-// Sends a request in which a time such as 00:06:00 is on that plant's first day.
-fn ask_on_day(request: Str) -> Text {
-  words = request.words().map(word => {
-    if word.size == 8 and word.has(':') { "2027-01-01T{word}Z" } else { Text(word) }
-  })
-
-  ask(words.join(" "))
-}
-
-fn log_on_day(requests: [Str]) {
-  for request in requests { expect ask_on_day(request) == "OK" }
-}
-
-// Returns a balance's figures, without their words or any zeros after the point.
-fn balance_of(period: Str) -> Text {
-  reply = ask_on_day("BALANCE {period}")
-  expect reply.starts_with("OK\n")
-  reply.lines()[1..]
-    .map(line => line.cut(' ').1?.to_float() else panic("no figure in {line}"))
-    .map(tons => "{tons}")
-    .join(", ")
-}
-
-const north_a = "OK\ngrade 2.000 g/t for 100.00%\n100.00% load A north 2.000"
-const south_b = "OK\ngrade 1.000 g/t for 100.00%\n100.00% load B south 1.000"
-const all_surplus = "OK\ngrade ? g/t for 0.00%\n100.00% unknown surplus"
-
 test "a bin's measurement puts the trace right, however it's corrected and whatever comes late" {
   with_plant(surveyed_plant, () => {
     // A shortfall.
-    log_on_day([
+    log([
       "LOAD A rom 00:00:00 100 2 north",
       "LOAD B rom 00:00:10 100 1 south",
       "FLOW rom out 00:01:00 360",
     ])
-    expect ask_on_day("TRACE rom 00:09:20") == north_a
-    log_on_day(["STOCK rom 00:06:00 120 0"])
-    expect ask_on_day("TRACE rom 00:09:19") == north_a
-    expect ask_on_day("TRACE rom 00:09:20") == south_b
-    expect ask_on_day("BALANCE rom 00:00:00 00:06:00").lines() == [
-      "OK",
+    expect ask("TRACE rom 00:09:20") == all_from("A north 2.000")
+    log(["STOCK rom 00:06:00 120 0"])
+    expect ask("TRACE rom 00:09:19") == all_from("A north 2.000")
+    expect ask("TRACE rom 00:09:20") == all_from("B south 1.000")
+    expect ask("BALANCE rom 00:00:00 00:06:00") == answer([
       "opening 0.000",
       "in 200.000",
       "surplus 0.000",
@@ -354,32 +360,32 @@ test "a bin's measurement puts the trace right, however it's corrected and whate
       "out 30.000",
       "shortfall 50.000",
       "closing 120.000",
-    ]
+    ])
 
     // A surplus, with a margin.
-    log_on_day(["STOCK rom 00:06:00 200 10 1"])
-    for at in ["00:06:00", "00:09:20"] { expect ask_on_day("TRACE rom {at}") == north_a }
-    for at in ["00:06:01", "00:09:19"] { expect ask_on_day("TRACE rom {at}") == all_surplus }
+    log(["STOCK rom 00:06:00 200 10 1"])
+    for at in ["00:06:00", "00:09:20"] { expect ask("TRACE rom {at}") == all_from("A north 2.000") }
+    for at in ["00:06:01", "00:09:19"] { expect ask("TRACE rom {at}") == all_surplus }
     expect balance_of("rom 00:00:00 00:06:00") == "0, 200, 20, 0, 30, 0, 190"
 
     // At the margin's end.
-    log_on_day(["STOCK rom 00:06:00 175 5 2"])
+    log(["STOCK rom 00:06:00 175 5 2"])
     expect balance_of("rom 00:00:00 00:06:00") == "0, 200, 0, 0, 30, 0, 170"
-    expect ask_on_day("TRACE rom 00:17:39") == north_a
-    expect ask_on_day("TRACE rom 00:17:40") == south_b
-    expect ask_on_day("STOCK rom 00:06:00 175 5 2") == "OK"
-    expect ask_on_day("STOCK rom 00:06:00 175 6 2").starts_with("ERR conflict")
-    expect ask_on_day("STOCK rom 00:06:00 175 6 1").starts_with("ERR stale")
+    expect ask("TRACE rom 00:17:39") == all_from("A north 2.000")
+    expect ask("TRACE rom 00:17:40") == all_from("B south 1.000")
+    expect ask("STOCK rom 00:06:00 175 5 2") == "OK"
+    expect ask("STOCK rom 00:06:00 175 6 2").starts_with("ERR conflict")
+    expect ask("STOCK rom 00:06:00 175 6 1").starts_with("ERR stale")
 
     // A late truck, and one in the same second.
-    log_on_day([
+    log([
       "STOCK rom 00:06:00 120 0 3",
       "LOAD C rom 00:05:00 40 3 west",
       "LOAD D rom 00:06:00 10 3 west",
     ])
     expect balance_of("rom 00:00:00 00:06:00") == "0, 240, 0, 0, 30, 90, 120"
-    expect ask_on_day("TRACE out 00:06:00") == north_a
-    expect ask_on_day("TRACE out 00:06:01") == south_b
+    expect ask("TRACE out 00:06:00") == all_from("A north 2.000")
+    expect ask("TRACE out 00:06:01") == all_from("B south 1.000")
     expect balance_of("rom 00:06:00 00:06:01") == "120, 10, 0, 0, 0.1, 0, 129.9"
 
     // A bin that runs dry, after a restart.
@@ -387,40 +393,37 @@ test "a bin's measurement puts the trace right, however it's corrected and whate
     start([])
     expect balance_of("rom 00:06:00 01:06:00") == "120, 10, 0, 230, 360, 0, 0"
     expect balance_of("rom 00:06:00 00:06:00") == "120, 0, 0, 0, 0, 0, 120"
-    expect ask_on_day("TRACE out 00:06:01") == south_b
+    expect ask("TRACE out 00:06:01") == all_from("B south 1.000")
   })
 }
 
 test "a tank loses evenly and mixes a surplus in, and its overflow draws on the corrected stock" {
   with_plant(surveyed_plant, () => {
-    log_on_day([
+    log([
       "LOAD E mix 00:00:00 30 4 north",
       "LOAD F mix 00:00:00 10 2 south",
       "STOCK mix 00:01:00 20 0",
       "STOCK mix 00:02:00 25 0",
     ])
-    expect ask_on_day("TRACE mix 00:01:01").lines() == [
-      "OK",
+    expect ask("TRACE mix 00:01:01") == answer([
       "grade 3.500 g/t for 100.00%",
       "75.00% load E north 4.000",
       "25.00% load F south 2.000",
-    ]
-    expect ask_on_day("ORIGINS mix 00:02:01").lines() == [
-      "OK",
+    ])
+    expect ask("ORIGINS mix 00:02:01") == answer([
       "grade 3.500 g/t for 80.00%",
       "60.00% origin north 4.000",
       "20.00% origin south 2.000",
       "20.00% unknown surplus",
-    ]
+    ])
 
-    log_on_day(["STOCK mix 00:03:00 125 0"])
-    expect ask_on_day("TRACE spill 00:03:01").lines() == [
-      "OK",
+    log(["STOCK mix 00:03:00 125 0"])
+    expect ask("TRACE spill 00:03:01") == answer([
       "grade 3.500 g/t for 16.00%",
       "12.00% load E north 4.000",
       "4.00% load F south 2.000",
       "84.00% unknown surplus",
-    ]
+    ])
     expect balance_of("mix 00:00:00 00:04:00") == "0, 40, 105, 0, 25, 20, 100"
   })
 }
@@ -428,78 +431,63 @@ test "a tank loses evenly and mixes a surplus in, and its overflow draws on the 
 test "a measurement has to be of a bin or a tank, at a time between the start and now" {
   with_plant(surveyed_plant, () => {
     for place in ["cv", "out"] {
-      expect ask_on_day("STOCK {place} 00:01:00 5 0") == "ERR place {place} isn't a bin or a tank"
+      expect ask("STOCK {place} 00:01:00 5 0") == "ERR place {place} isn't a bin or a tank"
     }
 
-    expect ask_on_day("STOCK pit 00:01:00 5 0").starts_with("ERR place")
-    expect ask_on_day("STOCK rom 00:01:00 5").starts_with("ERR usage")
-    expect ask_on_day("STOCK rom 00:01:00 5 -1").starts_with("ERR value")
-    expect ask("STOCK rom 2026-12-31T23:59:59Z 5 0").starts_with("ERR early")
-    expect ask("STOCK rom 2027-03-01T09:10:00Z 5 0").starts_with("ERR future")
+    expect ask("STOCK pit 00:01:00 5 0").starts_with("ERR place")
+    expect ask("STOCK rom 00:01:00 5").starts_with("ERR usage")
+    expect ask("STOCK rom 00:01:00 5 -1").starts_with("ERR value")
+    expect ask("STOCK rom {before_start} 5 0").starts_with("ERR early")
+    expect ask("STOCK rom {in_ten_minutes} 5 0").starts_with("ERR future")
   })
 }
 
 test "a balance has to be of a bin or a tank, forward in time between the start and now" {
   with_plant(surveyed_plant, () => {
     for place in ["cv", "out", "pit"] {
-      expect ask_on_day("BALANCE {place} 00:00:00 00:01:00").starts_with("ERR place")
+      expect ask("BALANCE {place} 00:00:00 00:01:00").starts_with("ERR place")
     }
 
-    expect ask_on_day("BALANCE rom 00:02:00 00:01:00")
-      == "ERR value that period ends before it begins"
+    expect ask("BALANCE rom 00:02:00 00:01:00") == "ERR value that period ends before it begins"
 
     // A time that isn't allowed is refused as such, even if the period is backward too.
-    for (time, refusal) in [
-      ("2026-12-31T23:59:59Z", "ERR early"),
-      ("2027-03-01T09:10:00Z", "ERR future"),
-    ] {
-      expect ask_on_day("BALANCE rom {time} 00:01:00").starts_with(refusal)
-      expect ask_on_day("BALANCE rom 00:01:00 {time}").starts_with(refusal)
+    for (time, refusal) in [(before_start, "ERR early"), (in_ten_minutes, "ERR future")] {
+      expect ask("BALANCE rom {time} 00:01:00").starts_with(refusal)
+      expect ask("BALANCE rom 00:01:00 {time}").starts_with(refusal)
     }
   })
 }
 
 test "a balance and a sample that race a measurement each get their own answer, from before or after" {
-  with_server(() => {
-    expect ask("LOAD A rom 2027-03-01T00:00:00Z 60 1 north") == "OK"
-    requests = [
-      "BALANCE rom 2027-03-01T00:00:00Z 2027-03-01T00:00:01Z",
-      "STOCK rom 2027-03-01T00:00:01Z 70 0",
-      "TRACE rom 2027-03-01T00:00:02Z",
-    ]
+  with_plant(belt_plant, () => {
+    log(["LOAD A rom 00:00:00 60 1 north"])
+    requests = ["BALANCE rom 00:00:00 00:00:01", "STOCK rom 00:00:01 70 0", "TRACE rom 00:00:02"]
     before = ask(requests[0])
     replies = simulate(only: [], () => tasks.map_index(3, i => ask(requests[i], "client-{i}")))
     after = ask(requests[0])
     expect before.ends_with("closing 60.000") and after.ends_with("closing 70.000")
     expect replies[0] == before or replies[0] == after
     expect replies[1] == "OK"
-    expect replies[2] == all_a or replies[2] == all_surplus
+    expect replies[2] == all_from("A north 1.000") or replies[2] == all_surplus
   })
 }
 
 test "a measurement isn't ignored if its bin becomes an exit" {
   with_plant(surveyed_plant, () => {
-    log_on_day(["STOCK rom 00:01:00 5 0"])
+    log(["STOCK rom 00:01:00 5 0"])
     restart_with(
       surveyed_plant.replace(`"bin", "name": "rom", "metered_to": ["out"]`, `"exit", "name": "rom"`)
     )
-    expect ask_on_day("TRACE mix 00:01:01")
+    expect ask("TRACE mix 00:01:01")
       .starts_with("ERR plant the plant's file lacks the bin or tank rom")
   })
 }
 
 // ## Assays
 
-// Returns a reply's lines after its OK.
-fn answer_to(request: Str) -> List<Text> {
-  reply = ask_on_day(request)
-  expect reply.starts_with("OK\n")
-  reply.lines()[1..].map(line => Text(line))
-}
-
 test "an assay gives a load its grade, until it's assayed again or withdrawn" {
   with_plant(surveyed_plant, () => {
-    log_on_day([
+    log([
       "LOAD E mix 00:00:00 30 4 north",
       "LOAD F mix 00:00:00 10 2 south",
       "STOCK mix 00:01:00 20 0",
@@ -508,54 +496,63 @@ test "an assay gives a load its grade, until it's assayed again or withdrawn" {
     ])
 
     // A load that had no grade.
-    log_on_day([
+    log([
       "STOCK mix 00:10:00 0 0",
       "LOAD G mix 00:10:00 30 ? north",
       "LOAD H mix 00:10:00 10 2 north",
     ])
-    unassayed = [
-      "grade 2.000 g/t for 25.00%",
-      "75.00% load G north ?",
+    ungraded =
+      answer(["grade 2.000 g/t for 25.00%", "75.00% load G north ?", "25.00% load H north 2.000"])
+    expect ask("TRACE mix 00:10:01") == ungraded
+    log(["ASSAY G 6"])
+    expect ask("TRACE mix 00:10:01") == answer([
+      "grade 5.000 g/t for 100.00%",
+      "75.00% load G north 6.000",
       "25.00% load H north 2.000",
-    ].map(line => Text(line))
-    expect answer_to("TRACE mix 00:10:01") == unassayed
-    log_on_day(["ASSAY G 6"])
-    expect answer_to("TRACE mix 00:10:01")
-      == ["grade 5.000 g/t for 100.00%", "75.00% load G north 6.000", "25.00% load H north 2.000"]
-    expect answer_to("ORIGINS mix 00:10:01")
-      == ["grade 5.000 g/t for 100.00%", "100.00% origin north 5.000"]
+    ])
+    expect ask("ORIGINS mix 00:10:01")
+      == answer(["grade 5.000 g/t for 100.00%", "100.00% origin north 5.000"])
 
     // An estimate is replaced.
-    log_on_day(["ASSAY E 8"])
-    expect answer_to("TRACE mix 00:01:01")
-      == ["grade 6.500 g/t for 100.00%", "75.00% load E north 8.000", "25.00% load F south 2.000"]
-    expect answer_to("TRACE spill 00:03:01") == [
+    log(["ASSAY E 8"])
+    expect ask("TRACE mix 00:01:01") == answer([
+      "grade 6.500 g/t for 100.00%",
+      "75.00% load E north 8.000",
+      "25.00% load F south 2.000",
+    ])
+    expect ask("TRACE spill 00:03:01") == answer([
       "grade 6.500 g/t for 16.00%",
       "12.00% load E north 8.000",
       "4.00% load F south 2.000",
       "84.00% unknown surplus",
-    ]
+    ])
     expect balance_of("mix 00:00:00 00:04:00") == "0, 40, 105, 0, 25, 20, 100"
 
     // A re-assay.
-    log_on_day(["ASSAY G 0 1"])
+    log(["ASSAY G 0 1"])
     expect ask("ASSAY G 3 1").starts_with("ERR conflict")
     expect ask("ASSAY G 6").starts_with("ERR stale")
-    expect answer_to("TRACE mix 00:10:01")
-      == ["grade 0.500 g/t for 100.00%", "75.00% load G north 0.000", "25.00% load H north 2.000"]
+    expect ask("TRACE mix 00:10:01") == answer([
+      "grade 0.500 g/t for 100.00%",
+      "75.00% load G north 0.000",
+      "25.00% load H north 2.000",
+    ])
 
     // Withdrawn.
-    log_on_day(["ASSAY E ? 1", "ASSAY G ? 2"])
-    expect answer_to("TRACE mix 00:01:01")
-      == ["grade 3.500 g/t for 100.00%", "75.00% load E north 4.000", "25.00% load F south 2.000"]
-    expect answer_to("TRACE mix 00:10:01") == unassayed
+    log(["ASSAY E ? 1", "ASSAY G ? 2"])
+    expect ask("TRACE mix 00:01:01") == answer([
+      "grade 3.500 g/t for 100.00%",
+      "75.00% load E north 4.000",
+      "25.00% load F south 2.000",
+    ])
+    expect ask("TRACE mix 00:10:01") == ungraded
 
     // After a restart.
-    log_on_day(["ASSAY H 4.125"])
+    log(["ASSAY H 4.125"])
     power_loss()
     start([])
-    expect answer_to("ORIGINS mix 00:10:01")
-      == ["grade 4.125 g/t for 25.00%", "100.00% origin north 4.125"]
+    expect ask("ORIGINS mix 00:10:01")
+      == answer(["grade 4.125 g/t for 25.00%", "100.00% origin north 4.125"])
 
     // Refusals.
     expect ask("ASSAY G").starts_with("ERR usage")
@@ -568,34 +565,36 @@ test "an assay gives a load its grade, until it's assayed again or withdrawn" {
 test "an assay may arrive before its load, and stands when the load is repeated or corrected" {
   with_plant(surveyed_plant, () => {
     sent = ["ASSAY A 2", "LOAD A rom 00:00:00 100 7 north"]
-    log_on_day(if each(false, true) { sent.reversed() } else { copy sent[..] })
-    expect ask_on_day("TRACE rom 00:00:01") == north_a
-    log_on_day(sent)
-    expect ask_on_day("LOAD A rom 00:00:00 100 2 north").starts_with("ERR conflict")
+    log(if each(false, true) { sent.reversed() } else { copy sent[..] })
+    expect ask("TRACE rom 00:00:01") == all_from("A north 2.000")
+    log(sent)
+    expect ask("LOAD A rom 00:00:00 100 2 north").starts_with("ERR conflict")
 
-    log_on_day(["LOAD A mix 00:00:00 90 9 north 1"])
-    expect ask_on_day("TRACE mix 00:00:01") == north_a
+    log(["LOAD A mix 00:00:00 90 9 north 1"])
+    expect ask("TRACE mix 00:00:01") == all_from("A north 2.000")
 
-    log_on_day(["ASSAY A ? 1"])
-    expect ask_on_day("TRACE mix 00:00:01").ends_with("load A north 9.000")
+    log(["ASSAY A ? 1"])
+    expect ask("TRACE mix 00:00:01").ends_with("load A north 9.000")
   })
 }
 
 test "when a load, two assays of it and a sample arrive at once, one assay stands" {
-  with_server(() => {
-    question = "TRACE rom 2027-03-01T00:00:01Z"
-    requests = ["ASSAY A 3", "ASSAY A 4", "LOAD A rom 2027-03-01T00:00:00Z 60 1 north", question]
+  with_plant(belt_plant, () => {
+    question = "TRACE rom 00:00:01"
+    requests = ["ASSAY A 3", "ASSAY A 4", "LOAD A rom 00:00:00 60 1 north", question]
     replies = simulate(only: [], () => tasks.map_index(4, i => ask(requests[i], "client-{i}")))
     expect replies[..3].sorted() == ["ERR {rejection.Rejection.conflict.describe()}", "OK", "OK"]
 
-    assayed = all_a.replace("1.000", if replies[0] == "OK" { "3.000" } else { "4.000" })
-    expect replies[3] == all_unlogged or replies[3] == all_a or replies[3] == assayed
+    assayed = all_from(if replies[0] == "OK" { "A north 3.000" } else { "A north 4.000" })
+    expect replies[3] == all_unlogged
+      or replies[3] == all_from("A north 1.000")
+      or replies[3] == assayed
     expect ask(question) == assayed
   })
 }
 
 test "an assay that can't be saved isn't confirmed" {
-  with_server(() => {
+  with_plant(belt_plant, () => {
     set_disk_fault(:full)
     expect ask("ASSAY A 3").starts_with("ERR down")
     set_disk_fault(:ok)
@@ -604,7 +603,7 @@ test "an assay that can't be saved isn't confirmed" {
 }
 
 test "whatever fails, a confirmed assay is kept" {
-  with_server(() => {
+  with_plant(belt_plant, () => {
     reply = simulate(() => ask("ASSAY A 3"))
     power_loss()
     start([])
@@ -616,29 +615,27 @@ test "whatever fails, a confirmed assay is kept" {
 
 test "a stale correction is told which revision stands, and the next one is taken" {
   with_plant(surveyed_plant, () => {
-    log_on_day(["ASSAY G ? 2", "STOCK rom 00:06:00 120 0 3"])
+    log(["ASSAY G ? 2", "STOCK rom 00:06:00 120 0 3"])
 
     // The weighbridge means the origin "pit 3".
-    log_on_day(["STOCK mix 00:20:00 0 0", "LOAD J mix 00:20:00 50 1 pit 3"])
-    expect ask_on_day("LOAD J mix 00:20:00 50 1 pit-3 1")
-      == "ERR stale revision 3 is already logged"
-    log_on_day(["LOAD J mix 00:20:00 50 1 pit-3 4"])
-    expect answer_to("TRACE mix 00:20:01")[1..] == ["100.00% load J pit-3 1.000"]
+    log(["STOCK mix 00:20:00 0 0", "LOAD J mix 00:20:00 50 1 pit 3"])
+    expect ask("LOAD J mix 00:20:00 50 1 pit-3 1") == "ERR stale revision 3 is already logged"
+    log(["LOAD J mix 00:20:00 50 1 pit-3 4"])
+    expect ask("TRACE mix 00:20:01") == all_from("J pit-3 1.000")
 
-    expect ask_on_day("ASSAY G 6") == "ERR stale revision 2 is already logged"
-    expect ask_on_day("STOCK rom 00:06:00 120 0") == "ERR stale revision 3 is already logged"
+    expect ask("ASSAY G 6") == "ERR stale revision 2 is already logged"
+    expect ask("STOCK rom 00:06:00 120 0") == "ERR stale revision 3 is already logged"
   })
 }
 
 test "whatever is corrected, a stale refusal names the revision that stands" {
-  with_server(() => {
-    at = "2027-03-01T08:00:00Z"
+  with_plant(belt_plant, () => {
     entry = each(
       load("T1", 90),
       "ASSAY T1 3",
-      "SPEED cv1 {at} 2",
-      "FLOW rom cv1 {at} 60",
-      "STOCK rom {at} 5 0",
+      "SPEED cv1 08:00:00 2",
+      "FLOW rom cv1 08:00:00 60",
+      "STOCK rom 08:00:00 5 0",
     )
 
     for standing in [1, 2, 40, 4_294_967_295] {
@@ -652,27 +649,20 @@ test "whatever is corrected, a stale refusal names the revision that stands" {
 
 // ## Small sources
 
-const mixing_plant = `
-  {"start": "2027-01-01T00:00:00Z", "units": [
-    {"kind": "bin", "name": "rom", "metered_to": ["mix"]},
-    {"kind": "tank", "name": "mix"}
-  ]}
-  `
-
 test "a source with exactly 0.1% is named, and one with 0.095% isn't" {
   with_plant(mixing_plant, () => {
-    log_on_day([
+    log([
       "LOAD A mix 00:00:00 999 1 north",
       "LOAD B rom 00:00:00 1 9 south",
       "FLOW rom mix 00:00:01 100",
       "FLOW rom mix 00:00:37 0",
     ])
-    expect answer_to("TRACE mix 00:05:00").last() == "0.10% load B south 9.000"
-    expect answer_to("ORIGINS mix 00:05:00").last() == "0.10% origin south 9.000"
+    expect ask("TRACE mix 00:05:00").lines().last() == "0.10% load B south 9.000"
+    expect ask("ORIGINS mix 00:05:00").lines().last() == "0.10% origin south 9.000"
 
-    log_on_day(["LOAD A mix 00:00:00 1049 1 north 1"])
+    log(["LOAD A mix 00:00:00 1049 1 north 1"])
     for command in ["TRACE", "ORIGINS"] {
-      expect answer_to("{command} mix 00:05:00").last() == "0.10% small 1"
+      expect ask("{command} mix 00:05:00").lines().last() == "0.10% small 1"
     }
   })
 }
