@@ -340,15 +340,18 @@ test "an edited plant applies to the whole log, and entries that no longer fit a
 
 // ## Measured stocks and balances
 
-test "a bin's measurement puts the trace right, however it's corrected and whatever comes late" {
+// At 00:06:00, the log has 170 t left in the bin, and the first 70 t of that is A.
+const draining_bin = [
+  "LOAD A rom 00:00:00 100 2 north",
+  "LOAD B rom 00:00:10 100 1 south",
+  "FLOW rom out 00:01:00 360",
+]
+
+test "a bin's shortfall brings its next load forward, and shows in its balance" {
   with_plant(surveyed_plant, () => {
-    // A shortfall.
-    log([
-      "LOAD A rom 00:00:00 100 2 north",
-      "LOAD B rom 00:00:10 100 1 south",
-      "FLOW rom out 00:01:00 360",
-    ])
+    log(draining_bin)
     expect ask("TRACE rom 00:09:20") == all_from("A north 2.000")
+
     log(["STOCK rom 00:06:00 120 0"])
     expect ask("TRACE rom 00:09:19") == all_from("A north 2.000")
     expect ask("TRACE rom 00:09:20") == all_from("B south 1.000")
@@ -361,34 +364,65 @@ test "a bin's measurement puts the trace right, however it's corrected and whate
       "shortfall 50.000",
       "closing 120.000",
     ])
+  })
+}
 
-    // A surplus, with a margin.
+test "a shortfall that's corrected to a surplus puts unknown ore ahead of a bin's loads" {
+  with_plant(surveyed_plant, () => {
+    log(draining_bin)
+    log(["STOCK rom 00:06:00 120 0"])
+    expect ask("TRACE rom 00:09:20") == all_from("B south 1.000")
+
     log(["STOCK rom 00:06:00 200 10 1"])
     for at in ["00:06:00", "00:09:20"] { expect ask("TRACE rom {at}") == all_from("A north 2.000") }
     for at in ["00:06:01", "00:09:19"] { expect ask("TRACE rom {at}") == all_surplus }
     expect balance_of("rom 00:00:00 00:06:00") == "0, 200, 20, 0, 30, 0, 190"
+  })
+}
 
-    // At the margin's end.
+test "a measurement that's corrected to have the stock at its margin's end changes nothing" {
+  with_plant(surveyed_plant, () => {
+    log(draining_bin)
+    log(["STOCK rom 00:06:00 200 10 1"])
+    expect ask("TRACE rom 00:06:01") == all_surplus
+
     log(["STOCK rom 00:06:00 175 5 2"])
     expect balance_of("rom 00:00:00 00:06:00") == "0, 200, 0, 0, 30, 0, 170"
     expect ask("TRACE rom 00:17:39") == all_from("A north 2.000")
     expect ask("TRACE rom 00:17:40") == all_from("B south 1.000")
-    expect ask("STOCK rom 00:06:00 175 5 2") == "OK"
+  })
+}
+
+test "a repeated measurement is confirmed, and only a later revision changes its margin" {
+  with_plant(surveyed_plant, () => {
+    for _ in 0..2 { expect ask("STOCK rom 00:06:00 175 5 2") == "OK" }
     expect ask("STOCK rom 00:06:00 175 6 2").starts_with("ERR conflict")
     expect ask("STOCK rom 00:06:00 175 6 1").starts_with("ERR stale")
+  })
+}
 
-    // A late truck, and one in the same second.
-    log([
-      "STOCK rom 00:06:00 120 0 3",
-      "LOAD C rom 00:05:00 40 3 west",
-      "LOAD D rom 00:06:00 10 3 west",
-    ])
+const late_trucks = ["LOAD C rom 00:05:00 40 3 west", "LOAD D rom 00:06:00 10 3 west"]
+
+test "a late truck adds to a shortfall, and one in the measurement's own second lands after it" {
+  with_plant(surveyed_plant, () => {
+    log(draining_bin)
+    log(["STOCK rom 00:06:00 120 0"])
+    expect balance_of("rom 00:00:00 00:06:00") == "0, 200, 0, 0, 30, 50, 120"
+
+    log(late_trucks)
     expect balance_of("rom 00:00:00 00:06:00") == "0, 240, 0, 0, 30, 90, 120"
     expect ask("TRACE out 00:06:00") == all_from("A north 2.000")
     expect ask("TRACE out 00:06:01") == all_from("B south 1.000")
     expect balance_of("rom 00:06:00 00:06:01") == "120, 10, 0, 0, 0.1, 0, 129.9"
+  })
+}
 
-    // A bin that runs dry, after a restart.
+test "a corrected measurement stands after a restart, and its bin runs dry from that stock" {
+  with_plant(surveyed_plant, () => {
+    log(draining_bin)
+    log(["STOCK rom 00:06:00 175 5 2", "STOCK rom 00:06:00 120 0 3"])
+    log(late_trucks)
+
     power_loss()
     start([])
     expect balance_of("rom 00:06:00 01:06:00") == "120, 10, 0, 230, 360, 0, 0"
@@ -397,14 +431,17 @@ test "a bin's measurement puts the trace right, however it's corrected and whate
   })
 }
 
+// The tank has a shortfall of 20 t, and then a surplus of 5 t.
+const surveyed_tank = [
+  "LOAD E mix 00:00:00 30 4 north",
+  "LOAD F mix 00:00:00 10 2 south",
+  "STOCK mix 00:01:00 20 0",
+  "STOCK mix 00:02:00 25 0",
+]
+
 test "a tank loses evenly and mixes a surplus in, and its overflow draws on the corrected stock" {
   with_plant(surveyed_plant, () => {
-    log([
-      "LOAD E mix 00:00:00 30 4 north",
-      "LOAD F mix 00:00:00 10 2 south",
-      "STOCK mix 00:01:00 20 0",
-      "STOCK mix 00:02:00 25 0",
-    ])
+    log(surveyed_tank)
     expect ask("TRACE mix 00:01:01") == answer([
       "grade 3.500 g/t for 100.00%",
       "75.00% load E north 4.000",
@@ -485,25 +522,21 @@ test "a measurement isn't ignored if its bin becomes an exit" {
 
 // ## Assays
 
-test "an assay gives a load its grade, until it's assayed again or withdrawn" {
-  with_plant(surveyed_plant, () => {
-    log([
-      "LOAD E mix 00:00:00 30 4 north",
-      "LOAD F mix 00:00:00 10 2 south",
-      "STOCK mix 00:01:00 20 0",
-      "STOCK mix 00:02:00 25 0",
-      "STOCK mix 00:03:00 125 0",
-    ])
+// The tank is emptied, and then gets a load with no grade and one with an estimate.
+const refilled_tank = [
+  "STOCK mix 00:10:00 0 0",
+  "LOAD G mix 00:10:00 30 ? north",
+  "LOAD H mix 00:10:00 10 2 north",
+]
 
-    // A load that had no grade.
-    log([
-      "STOCK mix 00:10:00 0 0",
-      "LOAD G mix 00:10:00 30 ? north",
-      "LOAD H mix 00:10:00 10 2 north",
-    ])
-    ungraded =
-      answer(["grade 2.000 g/t for 25.00%", "75.00% load G north ?", "25.00% load H north 2.000"])
-    expect ask("TRACE mix 00:10:01") == ungraded
+const partly_graded =
+  answer(["grade 2.000 g/t for 25.00%", "75.00% load G north ?", "25.00% load H north 2.000"])
+
+test "an assay gives a grade to a load that had none, and to its origin" {
+  with_plant(surveyed_plant, () => {
+    log(refilled_tank)
+    expect ask("TRACE mix 00:10:01") == partly_graded
+
     log(["ASSAY G 6"])
     expect ask("TRACE mix 00:10:01") == answer([
       "grade 5.000 g/t for 100.00%",
@@ -512,9 +545,13 @@ test "an assay gives a load its grade, until it's assayed again or withdrawn" {
     ])
     expect ask("ORIGINS mix 00:10:01")
       == answer(["grade 5.000 g/t for 100.00%", "100.00% origin north 5.000"])
+  })
+}
 
-    // An estimate is replaced.
-    log(["ASSAY E 8"])
+test "an assay replaces an estimate at every place, and changes no balance" {
+  with_plant(surveyed_plant, () => {
+    log(surveyed_tank)
+    log(["STOCK mix 00:03:00 125 0", "ASSAY E 8"])
     expect ask("TRACE mix 00:01:01") == answer([
       "grade 6.500 g/t for 100.00%",
       "75.00% load E north 8.000",
@@ -527,8 +564,15 @@ test "an assay gives a load its grade, until it's assayed again or withdrawn" {
       "84.00% unknown surplus",
     ])
     expect balance_of("mix 00:00:00 00:04:00") == "0, 40, 105, 0, 25, 20, 100"
+  })
+}
 
-    // A re-assay.
+test "only a later revision replaces an assay, and a grade of 0 is a known one" {
+  with_plant(surveyed_plant, () => {
+    log(refilled_tank)
+    log(["ASSAY G 6"])
+    expect ask("TRACE mix 00:10:01").contains("load G north 6.000")
+
     log(["ASSAY G 0 1"])
     expect ask("ASSAY G 3 1").starts_with("ERR conflict")
     expect ask("ASSAY G 6").starts_with("ERR stale")
@@ -537,24 +581,41 @@ test "an assay gives a load its grade, until it's assayed again or withdrawn" {
       "75.00% load G north 0.000",
       "25.00% load H north 2.000",
     ])
+  })
+}
 
-    // Withdrawn.
+test "once its assay is withdrawn, a load has its estimate again, or no grade" {
+  with_plant(surveyed_plant, () => {
+    log(surveyed_tank)
+    log(refilled_tank)
+    log(["ASSAY E 8", "ASSAY G 0 1"])
+    expect ask("TRACE mix 00:01:01").contains("load E north 8.000")
+    expect ask("TRACE mix 00:10:01").contains("load G north 0.000")
+
     log(["ASSAY E ? 1", "ASSAY G ? 2"])
     expect ask("TRACE mix 00:01:01") == answer([
       "grade 3.500 g/t for 100.00%",
       "75.00% load E north 4.000",
       "25.00% load F south 2.000",
     ])
-    expect ask("TRACE mix 00:10:01") == ungraded
+    expect ask("TRACE mix 00:10:01") == partly_graded
+  })
+}
 
-    // After a restart.
-    log(["ASSAY H 4.125"])
+test "an assay and a withdrawal both stand after a restart" {
+  with_plant(surveyed_plant, () => {
+    log(refilled_tank)
+    log(["ASSAY G 6", "ASSAY G ? 2", "ASSAY H 4.125"])
+
     power_loss()
     start([])
     expect ask("ORIGINS mix 00:10:01")
       == answer(["grade 4.125 g/t for 25.00%", "100.00% origin north 4.125"])
+  })
+}
 
-    // Refusals.
+test "an assay has to have a grade that's in range, and a revision that's a number" {
+  with_plant(surveyed_plant, () => {
     expect ask("ASSAY G").starts_with("ERR usage")
     for rest in ["-1 3", "1.2345 3", "1000000.001 3", "2 x"] {
       expect ask("ASSAY G {rest}").starts_with("ERR value")
