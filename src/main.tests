@@ -147,6 +147,23 @@ test "a request that isn't UTF-8 is refused, and not ignored" {
   })
 }
 
+test "a datagram may have 1,024 bytes and a tag 24 letters, and longer ones are ignored" {
+  with_plant(surveyed_plant, () => {
+    log(["LOAD J mix 00:20:00 50 1 pit-3"])
+    (tag, request) = ("t".repeat(24), "LOAD N mix 2027-01-01T00:50:00Z 50 3 east")
+    expect exchange("a", "{token} {tag} {request}".pad_end(1_025)) == ""
+    expect exchange("a", "{token} {tag}t {request}") == ""
+    expect ask("TRACE mix 00:50:01") == all_from("J pit-3 1.000")
+
+    expect exchange("a", "{token} {tag} {request}".pad_end(1_024)) == "{tag} OK\n"
+    expect ask("ORIGINS mix 00:50:01") == answer([
+      "grade 2.000 g/t for 100.00%",
+      "50.00% origin east 3.000",
+      "50.00% origin pit-3 1.000",
+    ])
+  })
+}
+
 // ## Stopping and starting
 
 test "a shutdown is prompt" {

@@ -89,6 +89,14 @@ test "once its assay is withdrawn, a load has its estimate again, or no grade" {
   })
 }
 
+test "an assay that its withdrawal overtook is stale" {
+  with_plant(surveyed_plant, () => {
+    log(["LOAD J mix 00:20:00 50 1 pit-3", "ASSAY J ? 1"])
+    expect ask("ASSAY J 9") == "ERR stale revision 1 is already logged"
+    expect ask("TRACE mix 00:30:01") == all_from("J pit-3 1.000")
+  })
+}
+
 test "an assay may arrive before its load, and stands when the load is repeated or corrected" {
   with_plant(surveyed_plant, () => {
     sent = ["ASSAY A 2", "LOAD A rom 00:00:00 100 7 north"]

@@ -2,8 +2,8 @@
 import tasks
 import server/scenarios { power_loss, set_disk_fault, start }
 import ../main {
-  all_from, ask, before_start, belt_plant, in_four_minutes, in_ten_minutes, load, log,
-  surveyed_plant, with_plant,
+  all_from, answer, ask, balance_of, before_start, belt_plant, in_four_minutes, in_ten_minutes,
+  load, log, surveyed_plant, with_plant,
 }
 import ../rejection
 
@@ -70,6 +70,21 @@ test "a repeated measurement is confirmed, and only a later revision changes its
     for _ in 0..2 { expect ask("STOCK rom 00:06:00 175 5 2") == "OK" }
     expect ask("STOCK rom 00:06:00 175 6 2").starts_with("ERR conflict")
     expect ask("STOCK rom 00:06:00 175 6 1").starts_with("ERR stale")
+  })
+}
+
+test "a load that's corrected to no weight is in no sample and no balance" {
+  with_plant(surveyed_plant, () => {
+    log(["LOAD J mix 00:20:00 50 1 pit-3", "LOAD K mix 00:30:00 30 5 east"])
+    expect ask("TRACE mix 00:30:01") == answer([
+      "grade 2.500 g/t for 100.00%",
+      "62.50% load J pit-3 1.000",
+      "37.50% load K east 5.000",
+    ])
+
+    log(["LOAD K mix 00:30:00 0 5 east 1"])
+    expect ask("TRACE mix 00:30:01") == all_from("J pit-3 1.000")
+    expect balance_of("mix 00:30:00 00:31:00") == "50, 0, 0, 0, 0, 0, 50"
   })
 }
 

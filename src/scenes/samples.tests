@@ -3,11 +3,30 @@ import tasks
 import server/scenarios { checkpoint, power_loss, start }
 import ../main {
   all_from, all_opening, all_unlogged, answer, ask, before_start, belt_plant, in_an_hour, log,
-  mixing_plant, shift, with_plant,
+  mixing_plant, shift, surveyed_plant, with_plant,
 }
 import ../rejection
 
 with scenarios
+
+const example_plant: [u8] = embed "../../example/plant.json"
+
+test "the example in README.md gets the reply that it shows" {
+  with_plant(example_plant.utf8_lossy(), () => {
+    log([
+      "LOAD T1 rom 06:00:00 90 2.4 north-pit",
+      "LOAD T2 rom 06:20:00 110 0.8 stockpile",
+      "SPEED cv1 06:00:00 2",
+      "FLOW rom cv1 06:00:00 200",
+    ])
+    expect ask("TRACE mill 07:10:00") == answer([
+      "grade 1.399 g/t for 95.77%",
+      "59.93% load T2 stockpile 0.800",
+      "35.84% load T1 north-pit 2.400",
+      "4.23% unknown opening-stock",
+    ])
+  })
+}
 
 test "a sample is traced to its loads or their origins" {
   with_plant(belt_plant, () => {
@@ -56,6 +75,28 @@ test "a late entry or a correction changes later answers, and a restart doesn't"
   })
 }
 
+test "a pile on a stopped belt moves off together" {
+  with_plant(surveyed_plant, () => {
+    // The bin is empty, so its meter brings the exit 0.1 t of unlogged ore each second.
+    log([
+      "FLOW rom out 00:01:00 360",
+      "LOAD L cv 00:40:00 3 4 east",
+      "LOAD M cv 00:40:05 1 8 west",
+      "SPEED cv 00:42:00 1",
+    ])
+    expect ask("TRACE cv@0 00:42:00") == all_from("L east 4.000")
+    expect ask("TRACE out 00:42:11") == answer([
+      "grade 5.000 g/t for 97.56%",
+      "73.17% load L east 4.000",
+      "24.39% load M west 8.000",
+      "2.44% unknown unlogged",
+    ])
+    for at in ["00:42:10", "00:42:12"] { expect ask("TRACE out {at}") == all_unlogged }
+  })
+}
+
+// ## Small sources
+
 test "a source with exactly 0.1% is named, and one with 0.095% isn't" {
   with_plant(mixing_plant, () => {
     log([
@@ -72,6 +113,29 @@ test "a source with exactly 0.1% is named, and one with 0.095% isn't" {
       expect ask("{command} mix 00:05:00").lines().last() == "0.10% small 1"
     }
   })
+}
+
+test "a grade may rest on under a billionth of a sample, unless the search gave that ore up" {
+  with_plant(
+    mixing_plant.replace(`"name": "mix"`, `"name": "mix", "opening_tons": 10000000`),
+    () => {
+      log([
+        "LOAD A rom 00:00:00 0.001 90 bag",
+        "FLOW rom mix 00:00:01 3.6",
+        "FLOW rom mix 00:00:02 0",
+      ])
+      expect ask("TRACE mix 01:00:00")
+        == answer(["grade 90.000 g/t for 0.00%", "100.00% unknown opening-stock"])
+
+      // Now the bag waits in the bin for two days.
+      log([
+        "FLOW rom mix 00:00:01 0 1",
+        "FLOW rom mix 2027-01-03T00:00:00Z 3.6",
+        "FLOW rom mix 2027-01-03T00:00:01Z 0",
+      ])
+      expect ask("TRACE mix 2027-01-03T01:00:00Z") == all_opening
+    },
+  )
 }
 
 // ## Several callers at once

@@ -137,6 +137,16 @@ test "a balance has to be of a bin or a tank, forward in time between the start 
   })
 }
 
+test "a balance with several faults is refused for its start, then its end, then its place" {
+  with_plant(surveyed_plant, () => {
+    (early, late) = ("2025-12-31T00:00:00Z", "2099-01-01T00:00:00Z")
+    expect ask("BALANCE cv {early} {late}").starts_with("ERR early")
+    expect ask("BALANCE cv {late} {early}").starts_with("ERR future")
+    expect ask("BALANCE cv 00:02:00 {early}").starts_with("ERR early")
+    expect ask("BALANCE cv 00:02:00 00:01:00").starts_with("ERR place")
+  })
+}
+
 test "a balance and a sample that race a measurement each get their own answer, from before or after" {
   with_plant(belt_plant, () => {
     log(["LOAD A rom 00:00:00 60 1 north"])
