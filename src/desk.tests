@@ -7,7 +7,7 @@ import server/saved_state
 import server/saved_state_disk
 import ./amounts { Grade, Hundredths, Name, Rate, Speed, Stock, Thousandths, Tons }
 import ./dye
-import ./entries { Assay, Entry, Revision }
+import ./entries { Assay, Entry, Revision, Submission }
 import ./helpers { above, actions_of, bin, conveyor, flow, layout_of, measured, speed, tank, tip }
 
 with Fs, Disk, FileInfo, FileControl = FakeDisk.new(), Env = FakeEnv {}
@@ -23,65 +23,47 @@ fn circuit() -> Layout {
   )
 }
 
-// Returns false if the log refuses the entry.
-fn send(entry: Entry, revision: Revision) -> Bool {
-  database.change(rules.no_caller(), (book, _) => book.record(entry, revision)) catch Rejection(_) {
+// Returns false if the log refuses it.
+fn send(sent: Submission, revision: Revision) -> Bool {
+  database.change(rules.no_caller(), (book, _) => book.record(sent, revision)) catch Rejection(_) {
     return false
   }
 
   true
 }
 
-fn send_assay(assay: Assay, revision: Revision) -> Bool {
-  database.change(
-    rules.no_caller(),
-    (book, _) => book.record_assay(assay, revision),
-  ) catch Rejection(_) {
-    return false
+// The log as a plain map, from what each submission is about.
+type PlainLog { rows: Map<Text, (Revision, Submission)> = Map() }
+
+fn PlainLog.send(edit self, sent: Submission, revision: Revision) -> Bool {
+  key = match sent {
+    :entry(entry) => if entry.event is :tip(load) {
+      Text(load.ticket)
+    } else {
+      "{entry.event.place()} {entry.at}"
+    }
+    :assay(assay) => "assay of {assay.ticket}"
   }
 
-  true
-}
-
-// The log as a plain map, from what each entry is about, and every assay that was confirmed.
-type PlainLog { rows: Map<Text, (Revision, Entry)> = Map(), assays: List<(Revision, Assay)> = [] }
-
-fn PlainLog.send(edit self, entry: Entry, revision: Revision) -> Bool {
-  key = if entry.event is :tip(load) {
-    Text(load.ticket)
-  } else {
-    "{entry.event.place()} {entry.at}"
-  }
-
-  if @rows.get(key) is some(row) and row.0 >= revision { return row == (revision, entry) }
-  @rows[key] = (revision, entry)
-  true
-}
-
-fn PlainLog.latest_assay(self, ticket: Name) -> (Revision, Assay)? {
-  @assays.filter(sent => sent.1.ticket == ticket).max_by(sent => sent.0)
-}
-
-fn PlainLog.send_assay(edit self, assay: Assay, revision: Revision) -> Bool {
-  if @latest_assay(assay.ticket) is some(row) and row.0 >= revision {
-    return row == (revision, assay)
-  }
-
-  @assays.push((revision, assay))
+  if @rows.get(key) is some(row) and row.0 >= revision { return row == (revision, sent) }
+  @rows[key] = (revision, sent)
   true
 }
 
 // Returns an entry as it would be if the lab had sent the whole load again.
 fn PlainLog.as_assayed(self, entry: Entry) -> Entry {
   :tip(load) = entry.event else return entry
-  (_, assay) = @latest_assay(load.ticket) else return entry
+  (_, :assay(assay)) = @rows.get("assay of {load.ticket}") else return entry
   if assay.grade is none { return entry }
   Entry { at: entry.at, event: :tip(Load { ..load, grade: assay.grade }) }
 }
 
 // Replays the whole log, with no checkpoints.
 fn PlainLog.answer(self, question: Question) -> Text {
-  log = @rows.entry_list().sorted_by(row => row.key).map(row => @as_assayed(row.value.1))
+  log = @rows.entry_list().sorted_by(row => row.key).filter_map(row => {
+    if row.value.1 is :entry(entry) { @as_assayed(entry) } else { none }
+  })
+
   actions = actions_of(circuit(), log)
   var tracer = Tracer(circuit(), 1_000)
   match question {
@@ -112,8 +94,8 @@ type Step =
 
 type Steps = List<Step> where it.size <= 24
 
-fn entry_of(gauge: Gauge, offset: Offset, amount: Few) -> Entry {
-  match gauge {
+fn entry_of(gauge: Gauge, offset: Offset, amount: Few) -> Submission {
+  :entry(match gauge {
     :truck(ticket) => tip(
       start + offset,
       Name("T{ticket}"),
@@ -125,7 +107,7 @@ fn entry_of(gauge: Gauge, offset: Offset, amount: Few) -> Entry {
     :meter => flow(start + offset, "rom", "cv", Rate(Hundredths(1_800) * amount))
     :bin_level => measured(start + offset, "rom", Stock(Thousandths(amount)), 0.25)
     :tank_level => measured(start + offset, "mill", Stock(Thousandths(amount)))
-  }
+  })
 }
 
 fn follow_along(steps: [Step], interval: Interval) {
@@ -137,14 +119,14 @@ fn follow_along(steps: [Step], interval: Interval) {
         expect send(entry, u32(revision)) == plain.send(entry, u32(revision))
       }
       :assay(ticket, grade, revision) => {
-        assay = Assay { ticket: Name("T{ticket}"), grade }
-        expect send_assay(assay, u32(revision)) == plain.send_assay(assay, u32(revision))
+        assay = Submission.assay(Assay { ticket: Name("T{ticket}"), grade })
+        expect send(assay, u32(revision)) == plain.send(assay, u32(revision))
       }
       :relabel(ticket, origin, grade) => {
-        (revision, logged) = plain.rows.get("T{ticket}") else continue
+        (revision, :entry(logged)) = plain.rows.get("T{ticket}") else continue
         :tip(load) = logged.event else panic("a ticket is a load's")
         relabeled = Load { ..load, origin: Name("pit-{origin}"), grade }
-        entry = Entry { at: logged.at, event: :tip(relabeled) }
+        entry = Submission.entry(Entry { at: logged.at, event: :tip(relabeled) })
         next = revision + 1
         expect send(entry, next) and plain.send(entry, next)
       }
@@ -241,7 +223,9 @@ test "assays change no share and no balance, and a load shows one grade at every
   shares = samples.map(sample => shares_in(desk.answer(sample)))
   figures = desk.answer(balance)
 
-  for i, grade in grades { expect send_assay(Assay { ticket: Name("T{i}"), grade }, 0) }
+  for i, grade in grades {
+    expect send(:assay(Assay { ticket: Name("T{i}"), grade }), 0)
+  }
 
   answers = samples.map(sample => desk.answer(sample))
   expect answers.map(answer => shares_in(answer)) == shares and desk.answer(balance) == figures
@@ -292,12 +276,12 @@ test "a trace that races an assay and a correction sees one version of the log" 
   }
 
   // The assay comes second, so it mustn't be seen with the shares from before the correction.
-  (moved, assay) = (entry_of(:truck(0), 7, 3), Assay { ticket: "T0", grade: 6 })
+  (moved, assay) = (entry_of(:truck(0), 7, 3), Submission.assay(Assay { ticket: "T0", grade: 6 }))
   question = question_at(2, 12)
   var versions: List<Text> = [plain.answer(question)]
   expect plain.send(moved, 1)
   versions.push(plain.answer(question))
-  expect plain.send_assay(assay, 0)
+  expect plain.send(assay, 0)
   versions.push(plain.answer(question))
   expect Set.of(versions).size == 3
 
@@ -306,7 +290,7 @@ test "a trace that races an assay and a correction sees one version of the log" 
     only: [],
     () => tasks.all(
       () => desk.answer(question),
-      () => { expect send(moved, 1) and send_assay(assay, 0) },
+      () => { expect send(moved, 1) and send(assay, 0) },
     ),
   )
   expect versions.has(answer) and desk.answer(question) == versions[2]
@@ -316,7 +300,7 @@ test "a sample is refused if its assays can't be read, and isn't given the weigh
   var opened = saved_state_disk.open_in(database, "unreadable")
   opened.fail_reads("T0")
   with saved_state.Store = edit opened {
-    expect send_assay(Assay { ticket: "T1", grade: 6 }, 0)  // With no assays, none would be read.
+    expect send(:assay(Assay { ticket: "T1", grade: 6 }), 0)  // With no assays, none would be read.
     load = Load { ticket: "T0", place: "rom", tons: 1, grade: 1, origin: "pit" }
     findings = Findings {
       credits: [Credit { load, parts: dye.whole }],

@@ -32,7 +32,19 @@ pub fn Event.place(self) -> Text {
 
 pub data Entry { at: Second, event: Event }
 
-// An entry is first logged as revision 0, and corrected by logging it with a higher one.
+// Whether two entries differ in nothing but a load's ticket, origin or grade. No checkpoint has any
+// of those in it.
+pub fn Entry.moves_same_ore_as(self, other: Entry) -> Bool {
+  @at == other.at and match (@event, other.event) {
+    (:tip(ours), :tip(theirs)) => ours.place == theirs.place and ours.tons == theirs.tons
+    else => @event == other.event
+  }
+}
+
+// Anything that can be sent to the log.
+pub type Submission = entry(Entry) | assay(Assay)
+
+// A submission is first logged as revision 0, and corrected by logging it with a higher one.
 pub type Revision = u32
 
 // An event, with its names looked up in the plant's layout.

@@ -3,7 +3,7 @@
 import server/saved_state
 import server/store
 import ./amounts { Grade, Name, Rate, Second, Speed }
-import ./entries { Assay, Entry, Load, Measurement, Revision }
+import ./entries { Assay, Entry, Event, Load, Measurement, Revision, Submission }
 import ./rejection { Rejection }
 
 data LoadRow { revision: Revision, at: Second, load: Load }
@@ -114,48 +114,47 @@ pub const database = saved_state.Database<Logbook>.new()
 
 pub fn Logbook.new() -> Logbook { Logbook {} }
 
-// Returns true if an entry has to be saved, and false if it's a repeat of the one that's logged.
-fn is_news(logged: Revision?, sent: Revision, is_same: Bool) -> Bool fails Rejection {
-  // Only a later revision replaces an entry, and it always does.
-  claim (succeeds and result) == (logged is none or (logged is some(earlier) and earlier < sent))
+// ## What the log holds, for claims to refer to
 
-  // An entry is confirmed without being saved only if that very entry is logged.
-  claim (succeeds and not result) == (logged == sent and is_same)
-
-  current = logged else return true
-  if sent < current { fail :stale(current) }
-  if sent == current and not is_same { fail :conflict }
-  sent > current
-}
-
-// The revision of whatever is logged under an entry's ticket, or for its gauge and time.
-spec fn Logbook.revision_of(self, entry: Entry) -> Revision? {
-  match entry.event {
-    :tip(load) => @loads.row(load.ticket)?.revision
-    :speed(belt, _) => @speeds.row((entry.at, belt))?.revision
-    :flow(from, to, _) => @flows.row((entry.at, from, to))?.revision
-    :stock(place, _) => @stocks.row((entry.at, place))?.revision
+// The revision of whatever is logged under a submission's ticket, or for its gauge and time.
+spec fn Logbook.revision_of(self, submission: Submission) -> Revision? {
+  match submission {
+    :entry(entry) => match entry.event {
+      :tip(load) => @loads.row(load.ticket)?.revision
+      :speed(belt, _) => @speeds.row((entry.at, belt))?.revision
+      :flow(from, to, _) => @flows.row((entry.at, from, to))?.revision
+      :stock(place, _) => @stocks.row((entry.at, place))?.revision
+    }
+    :assay(assay) => @assays.row(assay.ticket)?.revision
   }
 }
 
-spec fn Logbook.holds(self, entry: Entry, revision: Revision) -> Bool {
-  match entry.event {
-    :tip(load) => @loads.row(load.ticket) == LoadRow { revision, at: entry.at, load }
-    :speed(belt, speed) => @speeds.row((entry.at, belt)) == SpeedRow { revision, speed }
-    :flow(from, to, rate) => @flows.row((entry.at, from, to)) == FlowRow { revision, rate }
-    :stock(place, measurement) => @stocks.row((entry.at, place))
-      == StockRow { revision, measurement }
+spec fn Logbook.holds(self, submission: Submission, revision: Revision) -> Bool {
+  match submission {
+    :entry(entry) => match entry.event {
+      :tip(load) => @loads.row(load.ticket) == LoadRow { revision, at: entry.at, load }
+      :speed(belt, speed) => @speeds.row((entry.at, belt)) == SpeedRow { revision, speed }
+      :flow(from, to, rate) => @flows.row((entry.at, from, to)) == FlowRow { revision, rate }
+      :stock(place, measurement) => @stocks.row((entry.at, place))
+        == StockRow { revision, measurement }
+    }
+    :assay(assay) => @assays.row(assay.ticket) == AssayRow { revision, grade: assay.grade }
   }
 }
 
-// Whether two entries are about the same truck, or the same gauge at the same time.
-spec fn are_rivals(a: Entry, b: Entry) -> Bool {
-  match (a.event, b.event) {
-    (:tip(one), :tip(other)) => one.ticket == other.ticket
-    (:speed(one, _), :speed(other, _)) => a.at == b.at and one == other
-    (:flow(from, to, _), :flow(source, target, _)) =>
-      a.at == b.at and from == source and to == target
-    (:stock(one, _), :stock(other, _)) => a.at == b.at and one == other
+// Whether both are about the same truck, the same gauge at the same time, or the same truck's
+// assay.
+spec fn are_rivals(first: Submission, second: Submission) -> Bool {
+  match (first, second) {
+    (:entry(a), :entry(b)) => match (a.event, b.event) {
+      (:tip(one), :tip(other)) => one.ticket == other.ticket
+      (:speed(one, _), :speed(other, _)) => a.at == b.at and one == other
+      (:flow(from, to, _), :flow(source, target, _)) =>
+        a.at == b.at and from == source and to == target
+      (:stock(one, _), :stock(other, _)) => a.at == b.at and one == other
+      else => false
+    }
+    (:assay(one), :assay(other)) => one.ticket == other.ticket
     else => false
   }
 }
@@ -168,11 +167,12 @@ spec fn move_the_same_ore(a: Entry, b: Entry) -> Bool {
   }
 }
 
-// A ticket counts once, as does a gauge's reading or a unit's measurement for one second.
+// A ticket counts once, as does its assay, and a gauge's reading or a unit's measurement for one
+// second.
 pub proof fn nothing_is_logged_twice(
   book: Logbook,
-  a: Entry,
-  b: Entry,
+  a: Submission,
+  b: Submission,
   first: Revision,
   second: Revision,
 ) {
@@ -180,24 +180,34 @@ pub proof fn nothing_is_logged_twice(
   claim a == b and first == second
 }
 
-pub fn Logbook.record(edit self, entry: Entry, revision: Revision) fails Rejection {
-  spec logged_before = (old self).revision_of(entry)
-  spec is_repeat = (old self).holds(entry, revision)
+// ## Writing
 
-  // An entry that's confirmed is in the log, and all that aren't its rivals are as they were.
-  claim if succeeds { @holds(entry, revision) }
-  claim every other: Entry {
+// An assay's load needn't have been logged yet.
+pub fn Logbook.record(edit self, sent: Submission, revision: Revision) fails Rejection {
+  spec logged_before = (old self).revision_of(sent)
+  spec is_repeat = (old self).holds(sent, revision)
+
+  // What's confirmed is in the log, and all that aren't its rivals are as they were.
+  claim if succeeds { @holds(sent, revision) }
+  claim every other: Submission {
     every number: Revision {
-      are_rivals(entry, other) or @holds(other, number) == (old self).holds(other, number)
+      are_rivals(sent, other) or @holds(other, number) == (old self).holds(other, number)
     }
   }
 
-  claim identical(@assays, old @assays)
+  // An entry changes no assay, and an assay changes nothing else.
+  claim match sent {
+    :entry(_) => identical(@assays, old @assays)
+    :assay(assay) => @assays.differs_only_at(old @assays, assay.ticket)
+      and identical(self, Logbook { ..old self, assays: @assays })
+  }
 
   // A correction that moves no ore marks no hour, so it spoils no checkpoint.
   claim every earlier: Entry {
     every number: Revision {
-      if (old self).holds(earlier, number) and move_the_same_ore(entry, earlier) {
+      if sent is :entry(entry)
+          and (old self).holds(:entry(earlier), number)
+          and move_the_same_ore(entry, earlier) {
         @version == old @version and identical(@hours, old @hours)
       }
     }
@@ -213,67 +223,88 @@ pub fn Logbook.record(edit self, entry: Entry, revision: Revision) fails Rejecti
   // A stale one is told which revision stands.
   claim if logged_before is some(later) and later > revision { fails :stale(later) }
 
-  match entry.event {
-    :tip(load) => {
-      row = LoadRow { revision, at: entry.at, load }
-      logged = @loads.get(load.ticket)
-      if not is_news(logged?.revision, revision, logged == row) { return }
-      @loads.put(load.ticket, row)
-      if logged is some(replaced) {
-        if replaced.tips_like(row) { return }
-        @mark_changed(replaced.at)
-      }
-    }
-    :speed(belt, speed) => {
-      row = SpeedRow { revision, speed }
-      logged = @speeds.get((entry.at, belt))
-      if not is_news(logged?.revision, revision, logged == row) { return }
-      @speeds.put((entry.at, belt), row)
-      if logged?.speed == speed { return }
-    }
-    :flow(from, to, rate) => {
-      row = FlowRow { revision, rate }
-      logged = @flows.get((entry.at, from, to))
-      if not is_news(logged?.revision, revision, logged == row) { return }
-      @flows.put((entry.at, from, to), row)
-      if logged?.rate == rate { return }
-    }
-    :stock(place, measurement) => {
-      row = StockRow { revision, measurement }
-      logged = @stocks.get((entry.at, place))
-      if not is_news(logged?.revision, revision, logged == row) { return }
-      @stocks.put((entry.at, place), row)
-      if logged?.measurement == measurement { return }
-    }
+  rival = @rival_of(sent)
+  if not is_news(rival?.revision, revision, rival?.submission == sent) { return }
+  @put(sent, revision)
+
+  // No checkpoint has a grade in it, so an assay marks no hour.
+  :entry(entry) = sent else return
+  if rival?.submission is some(:entry(replaced)) {
+    if replaced.moves_same_ore_as(entry) { return }
+    if replaced.at != entry.at { @mark_changed(replaced.at) }
   }
 
   @mark_changed(entry.at)
 }
 
-// The load needn't have been logged yet. No checkpoint has a grade in it, so no hour is marked.
-pub fn Logbook.record_assay(edit self, assay: Assay, revision: Revision) fails Rejection {
-  spec sent = AssayRow { revision, grade: assay.grade }
-  spec logged_before = (old @assays).row(assay.ticket)
+// Returns true if a submission has to be saved, and false if it's a repeat of the one that's
+// logged.
+fn is_news(logged: Revision?, sent: Revision, is_same: Bool) -> Bool fails Rejection {
+  // Only a later revision replaces what's logged, and it always does.
+  claim (succeeds and result) == (logged is none or (logged is some(earlier) and earlier < sent))
 
-  // An assay that's confirmed is in the log, and nothing else there changes.
-  claim if succeeds { @assays.row(assay.ticket) == sent }
-  claim @assays.differs_only_at(old @assays, assay.ticket)
-  claim identical(self, Logbook { ..old self, assays: @assays })
+  // A submission is confirmed without being saved only if that very one is logged.
+  claim (succeeds and not result) == (logged == sent and is_same)
 
-  // It's confirmed unless its ticket has another with the same revision or a later one.
-  claim succeeds
-    == (logged_before == sent
-      or logged_before is none
-      or (logged_before is some(earlier) and earlier.revision < revision))
-  claim if fails or logged_before == sent { identical(self, old self) }
-
-  // A stale one is told which revision stands.
-  claim if logged_before?.revision is some(later) and later > revision { fails :stale(later) }
-
-  row = AssayRow { revision, grade: assay.grade }
-  logged = @assays.get(assay.ticket)
-  if is_news(logged?.revision, revision, logged == row) { @assays.put(assay.ticket, row) }
+  current = logged else return true
+  if sent < current { fail :stale(current) }
+  if sent == current and not is_same { fail :conflict }
+  sent > current
 }
+
+data Logged { submission: Submission, revision: Revision }
+
+// Returns what's logged in the row that a submission would take.
+fn Logbook.rival_of(self, sent: Submission) -> Logged? {
+  match sent {
+    :entry(entry) => match entry.event {
+      :tip(load) => {
+        row = try @loads.get(load.ticket)
+        logged_entry(row.at, :tip(row.load), row.revision)
+      }
+      :speed(belt, _) => {
+        row = try @speeds.get((entry.at, belt))
+        logged_entry(entry.at, :speed(belt, row.speed), row.revision)
+      }
+      :flow(from, to, _) => {
+        row = try @flows.get((entry.at, from, to))
+        logged_entry(entry.at, :flow(from, to, row.rate), row.revision)
+      }
+      :stock(place, _) => {
+        row = try @stocks.get((entry.at, place))
+        logged_entry(entry.at, :stock(place, row.measurement), row.revision)
+      }
+    }
+    :assay(assay) => {
+      row = try @assays.get(assay.ticket)
+      Logged { submission: :assay(Assay { ..assay, grade: row.grade }), revision: row.revision }
+    }
+  }
+}
+
+fn logged_entry(at: Second, take event: Event, revision: Revision) -> Logged {
+  Logged { submission: :entry(Entry { at, event }), revision }
+}
+
+fn Logbook.put(edit self, sent: Submission, revision: Revision) {
+  match sent {
+    :entry(entry) => match entry.event {
+      :tip(load) => @loads.put(load.ticket, LoadRow { revision, at: entry.at, load })
+      :speed(belt, speed) => @speeds.put((entry.at, belt), SpeedRow { revision, speed })
+      :flow(from, to, rate) => @flows.put((entry.at, from, to), FlowRow { revision, rate })
+      :stock(place, measurement) =>
+        @stocks.put((entry.at, place), StockRow { revision, measurement })
+    }
+    :assay(assay) => @assays.put(assay.ticket, AssayRow { revision, grade: assay.grade })
+  }
+}
+
+fn Logbook.mark_changed(edit self, at: Second) {
+  @version += 1
+  @hours.put(at - at % seconds_per_hour, HourRow { version: @version })
+}
+
+// ## Reading
 
 // The lab's grade for a ticket, unless it has sent none or has withdrawn it.
 pub spec fn Logbook.assay_of(self, ticket: Name) -> Grade? { (try @assays.row(ticket)).grade }
@@ -289,11 +320,6 @@ pub fn Logbook.grade_of(self, load: Load) -> Grade? {
   claim result == if @assay_of(load.ticket) is some(assayed) { assayed } else { load.grade }
 
   @assays.get(load.ticket)?.grade else load.grade
-}
-
-fn Logbook.mark_changed(edit self, at: Second) {
-  @version += 1
-  @hours.put(at - at % seconds_per_hour, HourRow { version: @version })
 }
 
 // Returns a time before which ore moves as it did at an earlier version, or none if it always does.

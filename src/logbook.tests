@@ -10,7 +10,7 @@ test "entries come back in order of time, from one time until just before anothe
     measured(14, "rom", 5, 1),
   ]
   var book = Logbook()
-  for entry in reverse log { book.record(entry, 0) }
+  for entry in reverse log { book.record(:entry(entry), 0) }
 
   from = each(10..=15)
   until = each(from..=15)
@@ -19,17 +19,20 @@ test "entries come back in order of time, from one time until just before anothe
 
 test "a change is noticed at its hour, and a load that's moved at both of its hours" {
   var book = Logbook()
-  book.record(tip(3_700, "A", "rom", 1), 0)
+  book.record(:entry(tip(3_700, "A", "rom", 1)), 0)
   expect book.first_change_since(0) == 3_600
 
   version = book.version
-  book.record(tip(3_700, "A", "rom", 1), 0)
+  book.record(:entry(tip(3_700, "A", "rom", 1)), 0)
   expect book.first_change_since(version) is none
 
-  book.record(each(speed(7_200, "cv", 1), flow(10_799, "a", "b", 1), measured(7_200, "rom", 1)), 0)
+  book.record(
+    :entry(each(speed(7_200, "cv", 1), flow(10_799, "a", "b", 1), measured(7_200, "rom", 1))),
+    0,
+  )
   expect book.first_change_since(version) == 7_200
 
-  book.record(tip(20_000, "A", "rom", 1), 1)
+  book.record(:entry(tip(20_000, "A", "rom", 1)), 1)
   expect book.first_change_since(version) == 3_600
   expect book.entries_between(0, 7_200).is_empty()
 }
@@ -37,7 +40,7 @@ test "a change is noticed at its hour, and a load that's moved at both of its ho
 test "a correction of only a load's origin or grade spoils no checkpoint" {
   var book = Logbook()
   load = truckload("A", 2)
-  book.record(Entry { at: 0, event: :tip(load) }, 0)
+  book.record(:entry(Entry { at: 0, event: :tip(load) }), 0)
   version = book.version
 
   corrected = Entry {
@@ -45,7 +48,7 @@ test "a correction of only a load's origin or grade spoils no checkpoint" {
     event: :tip(each(Load { ..load, origin: "east" }, Load { ..load, grade: 2.5 })),
   }
 
-  book.record(corrected, 1)
+  book.record(:entry(corrected), 1)
   expect book.first_change_since(version) is none and book.entries_between(0, 1) == [corrected]
 }
 
@@ -73,16 +76,16 @@ test "a later revision is noticed just if it moves other ore" (
   origin: Name = if is_east { "east" } else { "pit" }
   var book = Logbook(), correction = honest_entry(kind, 0, second)
   if correction.event is :tip(load) { correction.event = :tip(Load { ..load, origin, grade }) }
-  book.record(honest_entry(kind, 0, first), 0)
+  book.record(:entry(honest_entry(kind, 0, first)), 0)
   version = book.version
-  book.record(correction, 1)
+  book.record(:entry(correction), 1)
   expect (book.first_change_since(version) is none) == (first == second)
 }
 
 fn log_after(sent: [(Kind, Few, Few)]) -> List<Entry> {
   var book = Logbook()
   for (kind, which, revision) in sent {
-    book.record(honest_entry(kind, which, revision), u32(revision)) catch :stale(_) {}
+    book.record(:entry(honest_entry(kind, which, revision)), u32(revision)) catch :stale(_) {}
   }
 
   book.entries_between(0, 3)
@@ -105,28 +108,28 @@ test "an assay stands in for its own load's grade, until it's withdrawn" {
   var book = Logbook()
   expect book.grade_of(truckload("A", estimate)) == estimate
 
-  book.record_assay(Assay { ticket: "A", grade: 0 }, 0)
+  book.record(:assay(Assay { ticket: "A", grade: 0 }), 0)
   expect book.grade_of(truckload("A", estimate)) == 0
   expect book.grade_of(truckload("B", estimate)) == estimate
 
-  book.record_assay(Assay { ticket: "A", grade: none }, 1)
+  book.record(:assay(Assay { ticket: "A", grade: none }), 1)
   expect book.grade_of(truckload("A", estimate)) == estimate
 }
 
 test "only a later revision replaces an assay or its withdrawal, whatever the load's revision" {
   assay = Assay { ticket: "A", grade: each(none, 6) }
   var book = Logbook()
-  book.record(tip(0, "A", "rom", 1), 5)
-  for _ in 0..2 { book.record_assay(assay, 1) }
-  expect book.record_assay(Assay { ..assay, grade: 0 }, 1) fails :conflict
-  expect book.record_assay(assay, 0) fails :stale(1)
+  book.record(:entry(tip(0, "A", "rom", 1)), 5)
+  for _ in 0..2 { book.record(:assay(assay), 1) }
+  expect book.record(:assay(Assay { ..assay, grade: 0 }), 1) fails :conflict
+  expect book.record(:assay(assay), 0) fails :stale(1)
 }
 
 test "an assay changes no entry and marks no hour, so it spoils no checkpoint" {
   var book = Logbook()
-  book.record(tip(0, "A", "rom", 1), 0)
+  book.record(:entry(tip(0, "A", "rom", 1)), 0)
   version = book.version
-  book.record_assay(Assay { ticket: "A", grade: 6 }, 0)
+  book.record(:assay(Assay { ticket: "A", grade: 6 }), 0)
   expect book.first_change_since(version) is none
   expect book.entries_between(0, 1) == [tip(0, "A", "rom", 1)]
 }
@@ -140,10 +143,10 @@ fn broken_by(change: fn(edit Logbook)) -> Text {
     flow(0, "a", "b", 1),
     measured(0, "rom", 1),
   ] {
-    before.record(entry, 1)
+    before.record(:entry(entry), 1)
   }
 
-  before.record_assay(Assay { ticket: "A", grade: 6 }, 1)
+  before.record(:assay(Assay { ticket: "A", grade: 6 }), 1)
 
   var after = copy before, tx = fake_tx("", Moment.epoch())
   change(edit after)

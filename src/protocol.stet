@@ -1,6 +1,6 @@
 // Reads requests. A datagram holds one, as the words TOKEN TAG COMMAND ARGUMENTS.
 import ./amounts { Grade, Hundredths, Meters, Name, Rate, Second, Speed, Stock, Thousandths, Tons }
-import ./entries { Assay, Entry, Event, Load, Measurement, Revision }
+import ./entries { Assay, Entry, Event, Load, Measurement, Revision, Submission }
 import ./rejection { Rejection }
 import ./report { Grouping }
 
@@ -11,8 +11,7 @@ pub data Envelope { token: Str, tag: Name, words: List<Text> }
 pub data Sample { place: Name, meters: Meters?, at: Second }
 
 pub type Request =
-  | log(Entry, Revision)
-  | assay(Assay, Revision)
+  | log(Submission, Revision)
   | trace(Sample, Grouping)
   | balance(place: Name, from: Second, to: Second)
 
@@ -52,20 +51,20 @@ fn parse_load_entry(words: [Text]) -> Request fails Rejection {
     origin: name(origin, "origin"),
   }
 
-  :log(Entry { at: second(at), event: :tip(load) }, revision(words[7..]))
+  :log(:entry(Entry { at: second(at), event: :tip(load) }), revision(words[7..]))
 }
 
 fn parse_speed_entry(words: [Text]) -> Request fails Rejection {
   [_, belt, at, speed, ..] = words else fail :usage("SPEED belt time meters-a-second [revision]")
   event = Event.speed(name(belt, "belt"), parse_speed(speed) else fail :value("speed"))
-  :log(Entry { at: second(at), event }, revision(words[4..]))
+  :log(:entry(Entry { at: second(at), event }), revision(words[4..]))
 }
 
 fn parse_flow_entry(words: [Text]) -> Request fails Rejection {
   [_, from, to, at, rate, ..] = words else fail :usage("FLOW from to time tons-an-hour [revision]")
   event =
     Event.flow(name(from, "place"), name(to, "place"), parse_rate(rate) else fail :value("rate"))
-  :log(Entry { at: second(at), event }, revision(words[5..]))
+  :log(:entry(Entry { at: second(at), event }), revision(words[5..]))
 }
 
 fn parse_stock_entry(words: [Text]) -> Request fails Rejection {
@@ -77,13 +76,13 @@ fn parse_stock_entry(words: [Text]) -> Request fails Rejection {
   }
 
   event = Event.stock(name(place, "place"), measurement)
-  :log(Entry { at: second(at), event }, revision(words[5..]))
+  :log(:entry(Entry { at: second(at), event }), revision(words[5..]))
 }
 
 fn parse_assay(words: [Text]) -> Request fails Rejection {
   [_, ticket, grade, ..] = words else fail :usage("ASSAY ticket grade [revision]")
   assay = Assay { ticket: name(ticket, "ticket"), grade: grade_if_known(grade) }
-  :assay(assay, revision(words[3..]))
+  :log(:assay(assay), revision(words[3..]))
 }
 
 fn parse_sample(words: [Text]) -> Sample fails Rejection {

@@ -3,9 +3,9 @@ fn read(line: Str) -> Request { parse(line.words().map(word => Text(word))) }
 test "a load is read exactly" {
   load = Load { ticket: "T1", place: "rom", tons: 90.125, grade: 2.4, origin: "north" }
   expect read("LOAD T1 rom 1970-01-01T00:01:00Z 90.125 2.4 north")
-    == :log(Entry { at: 60, event: :tip(load) }, 0)
+    == :log(:entry(Entry { at: 60, event: :tip(load) }), 0)
   expect read("LOAD T1 rom 1970-01-01T00:01:00Z 90.125 ? north 3")
-    == :log(Entry { at: 60, event: :tip(Load { ..load, grade: none }) }, 3)
+    == :log(:entry(Entry { at: 60, event: :tip(Load { ..load, grade: none }) }), 3)
 }
 
 test "a bad load is refused, with the field that's wrong" {
@@ -24,8 +24,9 @@ test "a bad load is refused, with the field that's wrong" {
 
 test "speeds and flows are read exactly, or refused" {
   at = "1970-01-01T00:01:00Z"
-  expect read("SPEED cv1 {at} 2.5") == :log(Entry { at: 60, event: :speed("cv1", 2.5) }, 0)
-  expect read("FLOW a b {at} 0.01 7") == :log(Entry { at: 60, event: :flow("a", "b", 0.01) }, 7)
+  expect read("SPEED cv1 {at} 2.5") == :log(:entry(Entry { at: 60, event: :speed("cv1", 2.5) }), 0)
+  expect read("FLOW a b {at} 0.01 7")
+    == :log(:entry(Entry { at: 60, event: :flow("a", "b", 0.01) }), 7)
   expect read("SPEED cv1 {at}") fails :usage(_)
   expect read("FLOW a {at} 5") fails :usage(_)
   expect read("SPEED cv1 {at} {each("-1", "100.01", "0.001")}") fails :value("speed")
@@ -35,7 +36,10 @@ test "speeds and flows are read exactly, or refused" {
 test "a measured stock is read exactly, or refused" {
   at = "1970-01-01T00:01:00Z"
   expect read("STOCK rom {at} 0.001 100000000 2") == :log(
-    Entry { at: 60, event: :stock("rom", Measurement { tons: 0.001, margin: 100_000_000 }) },
+    :entry(Entry {
+      at: 60,
+      event: :stock("rom", Measurement { tons: 0.001, margin: 100_000_000 }),
+    }),
     2,
   )
   expect read("STOCK rom {at} 5") fails :usage(_)
@@ -46,9 +50,10 @@ test "a measured stock is read exactly, or refused" {
 }
 
 test "an assay is read exactly, or refused" {
-  expect read("ASSAY T1 0") == :assay(Assay { ticket: "T1", grade: 0 }, 0)
-  expect read("ASSAY T1 1000000 2") == :assay(Assay { ticket: "T1", grade: 1_000_000 }, 2)
-  expect read("ASSAY T1 ? 4294967295") == :assay(Assay { ticket: "T1", grade: none }, 4_294_967_295)
+  expect read("ASSAY T1 0") == :log(:assay(Assay { ticket: "T1", grade: 0 }), 0)
+  expect read("ASSAY T1 1000000 2") == :log(:assay(Assay { ticket: "T1", grade: 1_000_000 }), 2)
+  expect read("ASSAY T1 ? 4294967295")
+    == :log(:assay(Assay { ticket: "T1", grade: none }), 4_294_967_295)
   expect read(each("ASSAY", "ASSAY T1")) fails :usage("ASSAY ticket grade [revision]")
   expect read("ASSAY {each("T/1", "?", "n".repeat(25))} 2") fails :value("ticket")
   expect read("ASSAY T1 {each("-1", "0.0001", "1000000.001", "??")}") fails :value("grade")

@@ -10,7 +10,7 @@ import server/saved_state
 import ./amounts { Second }
 import ./balance { Period }
 import ./desk { Desk, Question }
-import ./entries { Assay, Entry, Revision }
+import ./entries { Revision, Submission }
 import ./layout { Layout }
 import ./logbook { database }
 import ./protocol
@@ -79,23 +79,19 @@ fn Server.handle(self, datagram: Datagram) {
 fn Server.carry_out(self, caller: Caller, words: [Text]) fails Rejection {
   // An entry or an assay is only confirmed once that very one has been saved.
   claim before Server.reply {
-    (any protocol.parse(asked) returned :log(entry, revision) {
-      asked == words and save(entry, revision) returned _
-    })
-      or any protocol.parse(asked) returned :assay(assay, revision) {
-        asked == words and save_assay(assay, revision) returned _
-      }
+    any protocol.parse(asked) returned :log(submission, revision) {
+      asked == words and save(submission, revision) returned _
+    }
   }
 
   match protocol.parse(words) {
-    :log(entry, revision) => {
-      @check_time(entry.at)
-      _ = entry.event.action_in(@layout)
-      save(entry, revision)
-      @reply(caller, "OK")
-    }
-    :assay(assay, revision) => {
-      save_assay(assay, revision)
+    :log(submission, revision) => {
+      if submission is :entry(entry) {
+        @check_time(entry.at)
+        _ = entry.event.action_in(@layout)
+      }
+
+      save(submission, revision)
       @reply(caller, "OK")
     }
     :trace(sample, grouping) => {
@@ -118,34 +114,22 @@ fn Server.check_time(self, at: Second) fails Rejection {
   if Moment.from_seconds(at) > Clock.now() + max_clock_error { fail :future }
 }
 
-// Returns once the entry is on disk.
-fn save(entry: Entry, revision: Revision) fails Rejection {
+// Returns once the submission is on disk.
+fn save(submission: Submission, revision: Revision) fails Rejection {
   claim if succeeds { saved_state.Database.change returned _ }
   claim if succeeds {
-    logbook.Logbook.record(entry: entry, revision: revision) returned _
+    logbook.Logbook.record(sent: submission, revision: revision) returned _
   }
 
   database.change(
     rules.no_caller(),
-    (book, _) => book.record(entry, revision),
+    (book, _) => book.record(submission, revision),
   ) catch error.Error(e) {
-    Log.line("can't save an entry: {e}")
-    fail :down
-  }
-}
+    match submission {
+      :entry(_) => Log.line("can't save an entry: {e}")
+      :assay(_) => Log.line("can't save an assay: {e}")
+    }
 
-// Returns once the assay is on disk.
-fn save_assay(assay: Assay, revision: Revision) fails Rejection {
-  claim if succeeds { saved_state.Database.change returned _ }
-  claim if succeeds {
-    logbook.Logbook.record_assay(assay: assay, revision: revision) returned _
-  }
-
-  database.change(
-    rules.no_caller(),
-    (book, _) => book.record_assay(assay, revision),
-  ) catch error.Error(e) {
-    Log.line("can't save an assay: {e}")
     fail :down
   }
 }
