@@ -43,26 +43,11 @@ pub Logbook is store.Tables
 
 pub Logbook is saved_state.Stored {
   fn rules(before: Logbook, after: Logbook, edit tx: saved_state.Tx) {
-    only_revised = after.loads.all_changes(
-      before.loads,
-      (_, was, now) => may_follow(was?.revision, now?.revision),
-    )
-      and after.speeds.all_changes(
-        before.speeds,
-        (_, was, now) => may_follow(was?.revision, now?.revision),
-      )
-      and after.flows.all_changes(
-        before.flows,
-        (_, was, now) => may_follow(was?.revision, now?.revision),
-      )
-      and after.stocks.all_changes(
-        before.stocks,
-        (_, was, now) => may_follow(was?.revision, now?.revision),
-      )
-      and after.assays.all_changes(
-        before.assays,
-        (_, was, now) => may_follow(was?.revision, now?.revision),
-      )
+    only_revised = is_only_revised(before.loads, after.loads, row => row.revision)
+      and is_only_revised(before.speeds, after.speeds, row => row.revision)
+      and is_only_revised(before.flows, after.flows, row => row.revision)
+      and is_only_revised(before.stocks, after.stocks, row => row.revision)
+      and is_only_revised(before.assays, after.assays, row => row.revision)
     kept_entries = tx.keeps_rule("an entry stays until a later revision replaces it", only_revised)
     proved require kept_entries
 
@@ -101,8 +86,16 @@ pub Logbook is saved_state.Stored {
   }
 }
 
-fn may_follow(was: Revision?, now: Revision?) -> Bool {
-  now is some(later) and (was is none or (was is some(earlier) and earlier < later))
+// Whether no row was removed, and each one that was replaced now has a later revision.
+fn is_only_revised<K: store.SavedKey, Row: Copy + Owned + Equal + store.DiskRow, By: store.Indexes<K, Row>>(
+  before: store.Table<K, Row, store.OnDisk, By>,
+  after: store.Table<K, Row, store.OnDisk, By>,
+  revision_of: fn(Row) -> Revision,
+) -> Bool {
+  after.all_changes(before, (_, was, now) => {
+    now is some(row)
+      and (was is none or (was is some(replaced) and revision_of(replaced) < revision_of(row)))
+  })
 }
 
 // Whether the hour that has this second in it is marked as newer than a version.
