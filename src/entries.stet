@@ -32,8 +32,11 @@ pub fn Event.place(self) -> Text {
 
 pub data Entry { at: Second, event: Event }
 
-// Whether two entries differ in nothing but a load's ticket, origin or grade. No checkpoint has any
-// of those in it.
+// Two entries *move the same ore* if the plant runs the same with either, whoever's the ore is and
+// whatever its grade. A correction of that kind spoils no checkpoint.
+//
+// The store's rule and the claims that check this have their own versions, all with `same_ore` in
+// their names. Keep those apart from this one, or one slip would change both.
 pub fn Entry.moves_same_ore_as(self, other: Entry) -> Bool {
   @at == other.at and match (@event, other.event) {
     (:tip(ours), :tip(theirs)) => ours.place == theirs.place and ours.tons == theirs.tons
@@ -62,8 +65,8 @@ pub spec fn is_by_time(actions: [TimedAction]) -> Bool {
   }
 }
 
-// Whether two lists move the same ore in the same way, whoever's it is and whatever its grade.
-pub spec fn are_alike(ours: [TimedAction], theirs: [TimedAction]) -> Bool {
+// Whether each action moves the same ore as the one in its place in the other list.
+pub spec fn actions_move_same_ore(ours: [TimedAction], theirs: [TimedAction]) -> Bool {
   ours.size == theirs.size and every i, timed in ours {
     match (timed.action, theirs[i].action) {
       (:tip(unit, load), :tip(place, other)) => unit == place and load.tons == other.tons

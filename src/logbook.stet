@@ -13,8 +13,8 @@ data StockRow { revision: Revision, measurement: Measurement }
 data AssayRow { revision: Revision, grade: Grade? }
 data HourRow { version: Int }
 
-// Whether two loads put the same ore in the plant. No checkpoint has an origin or a grade in it.
-fn LoadRow.tips_like(self, other: LoadRow) -> Bool {
+// The store's rule has its own version of `Entry.moves_same_ore_as`, since it checks that one.
+fn LoadRow.moves_same_ore_as(self, other: LoadRow) -> Bool {
   @at == other.at and @load.place == other.load.place and @load.tons == other.load.tons
 }
 
@@ -55,7 +55,7 @@ pub Logbook is saved_state.Stored {
     since = before.version
     loads_marked = after.loads.all_changes(before.loads, (_, was, now) => {
       now is some(row) and match was {
-        some(replaced) => replaced.tips_like(row)
+        some(replaced) => replaced.moves_same_ore_as(row)
           or (after.is_marked(replaced.at, since) and after.is_marked(row.at, since))
         none => after.is_marked(row.at, since)
       }
@@ -153,7 +153,7 @@ spec fn are_rivals(first: Submission, second: Submission) -> Bool {
 }
 
 // Whether two entries are the same, but for a load's origin and grade.
-spec fn move_the_same_ore(a: Entry, b: Entry) -> Bool {
+spec fn entries_move_same_ore(a: Entry, b: Entry) -> Bool {
   a.at == b.at and match (a.event, b.event) {
     (:tip(one), :tip(other)) => one == Load { ..other, origin: one.origin, grade: one.grade }
     else => a.event == b.event
@@ -200,7 +200,7 @@ pub fn Logbook.record(edit self, sent: Submission, revision: Revision) fails Rej
     every number: Revision {
       if sent is :entry(entry)
           and (old self).holds(:entry(earlier), number)
-          and move_the_same_ore(entry, earlier) {
+          and entries_move_same_ore(entry, earlier) {
         @version == old @version and identical(@hours, old @hours)
       }
     }

@@ -1,6 +1,6 @@
 // What a log means, for claims to refer to: the plant at each second, from one run that begins at
 // the start and has no checkpoints. None of this is ever run.
-import ./entries { TimedAction, are_alike }
+import ./entries { TimedAction, actions_move_same_ore }
 import ./layout { Layout }
 import ./plant { Plant }
 
@@ -75,12 +75,14 @@ pub spec fn Past.amends(self, earlier: Past, changed: Int) -> Bool {
   @is_true()
     and identical(@plan, earlier.plan)
     and @end() <= earlier.end()
-    and @moves_ore_like(earlier, changed)
+    and @moves_same_ore_as(earlier, changed)
 }
 
 // Whether two logs are the same before a time, but for their loads' origins and grades.
-pub spec fn Past.moves_ore_like(self, other: Past, until: Int) -> Bool {
-  every at in @plan.start..until { are_alike(logged_at(@log, at), logged_at(other.log, at)) }
+pub spec fn Past.moves_same_ore_as(self, other: Past, until: Int) -> Bool {
+  every at in @plan.start..until {
+    actions_move_same_ore(logged_at(@log, at), logged_at(other.log, at))
+  }
 }
 
 // ## Lemmas
@@ -116,16 +118,16 @@ pub proof fn each_state_follows(past: Past, at: Int) {
 }
 
 // The plant at one time depends only on what's logged before it, and on no origin or grade.
-pub proof fn later_entries_dont_matter(one: Past, other: Past, at: Int) {
+pub proof fn same_ore_gives_same_state(one: Past, other: Past, at: Int) {
   require one.is_true(), other.is_true(), identical(one.plan, other.plan)
   require one.plan.start <= at <= min(one.end(), other.end())
-  require one.moves_ore_like(other, at)
+  require one.moves_same_ore_as(other, at)
   claim identical(one.state(at), other.state(at))
   decreases at - one.plan.start
 
   if at > one.plan.start {
-    later_entries_dont_matter(one, other, at - 1)
-    plant.labels_dont_matter(
+    same_ore_gives_same_state(one, other, at - 1)
+    plant.same_ore_gives_same_second(
       one.state(at - 1),
       one.plan,
       logged_at(one.log, at - 1),

@@ -62,7 +62,8 @@ fn Stay.shift(edit self, distance: Int) {
 
 // ## Lemmas
 
-pub proof fn later_entries_dont_matter(
+// What stayed in a span depends only on what's logged before its end, and on no origin or grade.
+pub proof fn same_ore_gives_same_stays(
   stays: [Stay],
   one: Past,
   other: Past,
@@ -71,11 +72,11 @@ pub proof fn later_entries_dont_matter(
 ) {
   require one.is_true(), other.is_true(), identical(one.plan, other.plan)
   require one.plan.start <= from <= until <= min(one.end(), other.end())
-  require one.moves_ore_like(other, until), are_true(stays, other, from, until)
+  require one.moves_same_ore_as(other, until), are_true(stays, other, from, until)
   claim are_true(stays, one, from, until)
 
   prove every at in from..=until { identical(one.state(at), other.state(at)) } by {
-    history.later_entries_dont_matter(one, other, at)
+    history.same_ore_gives_same_state(one, other, at)
   }
 
   depths_agree(one, other, from, until)

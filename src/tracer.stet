@@ -72,7 +72,7 @@ pub fn Tracer.forget_after(edit self, changed: Second) {
       }
     }
   } by {
-    history.later_entries_dont_matter(now, was, plant.at)
+    history.same_ore_gives_same_state(now, was, plant.at)
   }
 
   prove every was: Past {
@@ -86,7 +86,7 @@ pub fn Tracer.forget_after(edit self, changed: Second) {
       }
     }
   } by {
-    stay.later_entries_dont_matter(stays, now, was, @checkpoints[i].at, @checkpoints[i + 1].at)
+    stay.same_ore_gives_same_stays(stays, now, was, @checkpoints[i].at, @checkpoints[i + 1].at)
   }
 }
 

@@ -115,19 +115,19 @@ spec fn Plant.has_stages(self, before: Plant, plan: Layout, actions: [TimedActio
     and Plant { ..self, at: emptied.at }.has_landed(emptied, plan, plan.units.size, actions)
 }
 
-pub proof fn labels_dont_matter(
+pub proof fn same_ore_gives_same_second(
   plant: Plant,
   plan: Layout,
   ours: [TimedAction],
   theirs: [TimedAction],
 ) {
-  require plant.fits(plan), entries.are_alike(ours, theirs)
+  require plant.fits(plan), entries.actions_move_same_ore(ours, theirs)
   claim if next_state(plant, plan, ours) returns some(one)
       and next_state(plant, plan, theirs) returns some(other) {
     identical(one, other)
   }
 
-  alike_actions_add_up_alike(ours, theirs)
+  same_ore_adds_up_the_same(ours, theirs)
   if next_state(plant, plan, ours) is some(one) and next_state(plant, plan, theirs) is some(other) {
     prove one.has_stages(plant, plan, ours) and other.has_stages(plant, plan, theirs)
     unfold one.has_stages(plant, plan, ours)
@@ -138,8 +138,8 @@ pub proof fn labels_dont_matter(
   }
 }
 
-proof fn alike_actions_add_up_alike(ours: [TimedAction], theirs: [TimedAction]) {
-  require entries.are_alike(ours, theirs)
+proof fn same_ore_adds_up_the_same(ours: [TimedAction], theirs: [TimedAction]) {
+  require entries.actions_move_same_ore(ours, theirs)
   claim every index: Int {
     every earlier: Int {
       speed_after(ours, index, earlier) == speed_after(theirs, index, earlier)
@@ -152,6 +152,6 @@ proof fn alike_actions_add_up_alike(ours: [TimedAction], theirs: [TimedAction]) 
   claim has_measurement(ours) == has_measurement(theirs)
 
   if ours.size > 0 {
-    alike_actions_add_up_alike(ours[..ours.size - 1], theirs[..ours.size - 1])
+    same_ore_adds_up_the_same(ours[..ours.size - 1], theirs[..ours.size - 1])
   }
 }
