@@ -6,12 +6,13 @@ import ./amounts { Second }
 import ./balance { Period }
 import ./blend { Credit }
 import ./entries { Load, TimedAction }
+import ./findings { Findings }
 import ./layout { Layout }
 import ./logbook { Logbook, database }
 import ./rejection { Rejection }
 import ./report { Grouping, Report }
+import ./spot { Spot }
 import ./tracer { Tracer }
-import ./trail { Findings, Spot }
 
 // A longer interval takes less memory for checkpoints, and more for each search.
 const checkpoint_seconds = 6 * 3_600

@@ -59,12 +59,6 @@ spec fn movement_until(past: Past, at: Int) -> Movement {
   Movement { carried: plant.carried, drawn: plant.drawn, corrections: plant.corrections }
 }
 
-spec fn tips_in(actions: [TimedAction]) -> [TimedAction] {
-  claim result.size <= actions.size
-
-  actions.filter(timed => timed.action is :tip(_, _))
-}
-
 // These three are optional so that a proof can tell whether they returned.
 pub fn first_trail(plan: Layout, plant: Plant, spot: Spot) -> Trail? {
   claim if result is some(trail) { trail.is_whole(plan) and trail.at == plant.at }

@@ -2,7 +2,7 @@
 import ./amounts { Grade, Hundredths, Name, Thousandths }
 import ./blend { Credit }
 import ./dye { Parts, whole }
-import ./trail { Findings }
+import ./findings { Findings }
 
 const max_named = 16  // That many lines always fit in one datagram.
 

@@ -7,7 +7,7 @@ import ./entries { Load }
 import ./layout { Kind, Layout }
 import ./past { Past }
 import ./plant { correction_of }
-import ./trail { Spot }
+import ./spot { Spot }
 
 // A sample's place and time.
 pub spec data Goal { spot: Spot, at: Int }

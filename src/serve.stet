@@ -15,7 +15,7 @@ import ./layout { Layout }
 import ./logbook { database }
 import ./protocol
 import ./rejection { Rejection }
-import ./trail { Spot }
+import ./spot { Spot }
 import ./waitlist { Caller, Waitlist }
 
 const max_request_size = 1_024

@@ -5,14 +5,16 @@
 import ./amounts { Second }
 import ./balance { Balance, Period }
 import ./entries { TimedAction }
+import ./film { Film }
+import ./findings { Findings }
 import ./layout { Layout }
 import ./past as history { Past }
 import ./plant { Plant }
 import ./route { Goal, could_supply }
+import ./spot { Spot }
 import ./stay { Stay }
 import ./trail {
-  Film, Findings, Spot, Trail, end_of_search, first_trail, last_findings, no_load_is_found_early,
-  plain_answer,
+  Trail, end_of_search, first_trail, last_findings, no_load_is_found_early, plain_answer,
 }
 
 // Checkpoint i is the plant after i intervals, and `stays[i]` is the ore that stayed until the

@@ -1,18 +1,20 @@
 // Follows a sample backward through the plant, a second at a time, until its parts have gone back
 // into the trucks that brought them.
-part plain, skip, proofs/route, proofs/skip, proofs/trail
+part plain, skip, proofs/route, proofs/skip
 
-import ./amounts { Mass, Meters, Name, Second }
+import ./amounts { Mass, Second }
 import ./blend { Blend, Credit, Division }
 import ./dye { Dye, Parts, is_portion, portion, whole }
 import ./entries { TimedAction }
+import ./film { Film, Movement, tips_in }
+import ./findings { Findings }
 import ./layout { Kind, Layout, Unit }
 import ./past as history { Past, logged_at }
 import ./plant { Plant, UnitState, correction_of, tipped_into, total_through }
-import ./rejection { Rejection }
 import ./route {
   Goal, could_reach, could_supply, kind_of, progress, way_from, way_on_landing, way_once_corrected,
 }
+import ./spot { Spot }
 import ./stay { Stay, depth_after }
 
 // A tank never quite gives up the last of any ore, so the search ends when this little is left.
@@ -22,120 +24,6 @@ const negligible = whole / 1_000_000
 // that has gone back this many seconds gives up on them, at regular times from then on.
 const first_sweep = 24 * 3_600
 const between_sweeps = 3_600
-
-// Where a sample is taken. On a belt, `position` is in centimeters from the tail. In a bin it's
-// taken at the outlet.
-pub data Spot { unit: Size, position: Size = 0 }
-
-// A sample from a belt is taken at its head, unless it has a position.
-pub fn Spot.find(plan: Layout, place: Name, meters: Meters?) -> Spot fails Rejection {
-  claim if succeeds {
-    plan.is_named(result.unit, place)
-      and if plan.units[result.unit].kind is :belt(length) {
-        result.position <= length and result.position == (meters?.units else length)
-      } else {
-        meters is none
-      }
-  }
-
-  unit = plan.unit_named(place)
-  :belt(length) = plan.units[unit].kind else {
-    if meters is not none { fail :not_a_belt(place) }
-    return Spot { unit }
-  }
-
-  position = meters?.units else length
-  if position > length { fail :off_belt(place) }
-  Spot { unit, position }
-}
-
-// Where each part of a sample came from.
-pub data Findings {
-  credits: List<Credit>,
-  opening: Parts,   // It was in the plant before the log began.
-  unlogged: Parts,  // It was seen where the log has no ore.
-  surplus: Parts,   // A measurement added it.
-  faint: Parts,     // It's too little to follow further.
-} where credits.sum(credit => credit.parts) + opening + unlogged + surplus + faint == whole
-
-// ## What happened in a span of time
-
-// What moved in one second, as a Plant has it.
-data Movement { carried: [Mass], drawn: [Mass], corrections: [Int] }
-
-// `carried`, `drawn` and `corrections` hold each second's Movement in turn.
-pub type Film {
-  pub readonly from: Second,
-  pub readonly until: Second,
-  carried: List<Mass>,
-  drawn: List<Mass>,
-  corrections: List<List<Int>>,
-  tips: List<TimedAction>,
-}
-  claim entries.is_by_time(@tips) and every tip in @tips { tip.at < @until }
-
-// Whether this is a film of a part of that past.
-pub spec fn Film.shows(self, past: Past) -> Bool {
-  past.plan.start <= @from
-    and has_frames(@carried, @drawn, past, @from, @until)
-    and has_corrections(@corrections, past, @from, @until)
-    and every at in @from..@until { logged_at(@tips, at) == tips_in(logged_at(past.log, at)) }
-}
-
-// Runs the plant up to `until`, and records it.
-pub fn Film.record(edit plant: Plant, plan: Layout, actions: [TimedAction], until: Second) -> Film {
-  require plant.at <= until and entries.are_in_order(actions, plant.at, until)
-  proved require plant.fits(plan)
-  claim plant.fits(plan)
-    and plant.at == until
-    and result.from == old plant.at
-    and result.until == until
-  claim every past: Past {
-    if past.leads_on(plan, old plant, actions, until) { past.has(plant) and result.shows(past) }
-  }
-
-  from = plant.at
-  var carried = List<Mass>(), drawn = List<Mass>(), corrections = List<List<Int>>(), next: Size = 0
-  while plant.at < until {
-    invariant carried.size == (plant.at - from) * plan.links.size
-      and drawn.size == (plant.at - from) * plan.units.size
-      and corrections.size == plant.at - from
-    invariant every past: Past {
-      if past.leads_on(plan, old plant, actions, until) {
-        past.has(plant)
-          and has_frames(carried, drawn, past, from, plant.at)
-          and has_corrections(corrections, past, from, plant.at)
-      }
-    }
-
-    next = plant.step_from(plan, actions, next)
-    carried.extend(plant.carried)
-    drawn.extend(plant.drawn)
-    corrections.push(plant.corrections)
-  }
-
-  prove every at in from..until {
-    logged_at(tips_in(actions), at) == tips_in(logged_at(actions, at))
-  } by {
-    tips_of_one_second(actions, at)
-  }
-
-  tips = actions.filter(timed => timed.action is :tip(_, _))
-  Film { from, until, carried, drawn, corrections, tips }
-}
-
-fn Film.movement(self, plan: Layout, at: Second) -> Movement {
-  frame = at - @from
-  links = plan.links.size
-  units = plan.units.size
-  Movement {
-    carried: @carried[frame * links..(frame + 1) * links],
-    drawn: @drawn[frame * units..(frame + 1) * units],
-    corrections: @corrections[frame],
-  }
-}
-
-// ## The search
 
 pub type Trail {
   pub readonly at: Second,
@@ -175,12 +63,12 @@ pub fn Trail.new(plan: Layout, plant: Plant, spot: Spot) -> Trail {
 
   // A sample only starts out as unlogged if the log has no ore at its spot. Otherwise it's in the
   // ore that's there.
-  claim match mass_ahead_of(plan, plant, spot) {
+  claim match spot.mass_ahead(plan, plant) {
     none => result.unlogged == whole
     some(mass) => result.dyes.get(spot.unit) is some(dye) and is_taken_behind(dye, mass)
   }
 
-  ahead = mass_ahead_of(plan, plant, spot)
+  ahead = spot.mass_ahead(plan, plant)
   var dyes = List<Dye>()
   for index, unit in plan.units {
     invariant if plant.fits(plan) {
@@ -216,26 +104,6 @@ pub fn Trail.new(plan: Layout, plant: Plant, spot: Spot) -> Trail {
 
   if ahead is none { trail.mark_unlogged(whole) }
   trail
-}
-
-// Returns how much of the unit's ore will leave before the sample would have, or none if the log
-// has no ore at that spot.
-fn mass_ahead_of(plan: Layout, plant: Plant, spot: Spot) -> Mass? {
-  // Ore is found wherever the log has some, and none that has gone past the spot is taken for it.
-  claim if plant.fits(plan) and plant.units.get(spot.unit) is some(state) {
-    match (state.belt, result) {
-      (some(conveyor), some(ahead)) => conveyor.has_ore_at(spot.position)
-        and ahead >= conveyor.must_fall(conveyor.length - spot.position)
-      (some(conveyor), none) => not conveyor.has_ore_at(spot.position)
-      (none, some(ahead)) => state.level > 0 and ahead == 0
-      (none, none) => state.level == 0
-    }
-  }
-
-  match plan.units[spot.unit].kind {
-    :belt(_) => plant.belt(spot.unit).mass_ahead_of(spot.position)
-    :bin | :tank | :exit => if plant.level(spot.unit) > 0 { 0 } else { none }
-  }
 }
 
 pub fn Trail.is_finished(self) -> Bool { @in_plant + @faint <= negligible }

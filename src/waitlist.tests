@@ -1,4 +1,4 @@
-import ./trail { Spot }
+import ./spot { Spot }
 
 type Few = Int where 0 <= it <= 1
 

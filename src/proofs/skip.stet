@@ -27,11 +27,6 @@ spec fn stock_before(
   dye.mass - arrivals(plan, unit, movement.carried, tips) + movement.advance(unit)
 }
 
-// How much nearer its outlet a unit's ore got.
-spec fn Movement.advance(self, unit: Int) -> Int {
-  (@drawn.get(unit) else 0) - correction_of(@corrections, unit)
-}
-
 // Whether none of the sample came into its unit in the last second, and none is faint.
 spec fn Trail.is_still(self, plan: Layout, movement: Movement, tips: [TimedAction]) -> Bool {
   @at > 0 and movement.drawn.size == @dyes.size and every unit, dye in @dyes {

@@ -1,5 +1,5 @@
-// Lemmas for the proofs in trail.stet.
-part of trail
+// Lemmas for the proofs in film.stet.
+part of film
 
 // Whether a list is some frames of one width, and the frame at a position is this one.
 spec fn has_frame(frames: [Mass], at: Int, frame: [Mass], width: Int) -> Bool {
