@@ -4,18 +4,36 @@ part proofs/film
 import ./amounts { Mass, Second }
 import ./entries { TimedAction }
 import ./layout { Layout }
-import ./past { Past, logged_at }
-import ./plant { Plant, correction_of }
+import ./past as history { Past, logged_at }
+import ./plant { Plant, correction_of, tipped_into, total_through }
 
-// What moved in one second, as a Plant has it.
-pub data Movement { carried: [Mass], drawn: [Mass], corrections: [Int] }
+// What moved in one second: the three lists that a Plant has for it, and the trucks that tipped.
+pub data Movement { carried: [Mass], drawn: [Mass], corrections: [Int], tips: [TimedAction] }
+
+// The movement of the second that ends at a time.
+pub spec fn movement_until(past: Past, at: Int) -> Movement {
+  plant = past.state(at)
+  Movement {
+    carried: plant.carried,
+    drawn: plant.drawn,
+    corrections: plant.corrections,
+    tips: tips_in(logged_at(past.log, at - 1)),
+  }
+}
+
+// The ore that landed in a unit, from its inlets and from trucks.
+pub spec fn Movement.arrivals(self, plan: Layout, unit: Int) -> Int {
+  total_through(plan.units.get(unit)?.inlets else [], @carried) + tipped_into(@tips, unit)
+}
+
+pub spec fn Movement.drawn_from(self, unit: Int) -> Int { @drawn.get(unit) else 0 }
 
 // How much nearer its outlet a unit's ore got.
 pub spec fn Movement.advance(self, unit: Int) -> Int {
-  (@drawn.get(unit) else 0) - correction_of(@corrections, unit)
+  @drawn_from(unit) - correction_of(@corrections, unit)
 }
 
-// `carried`, `drawn` and `corrections` hold each second's Movement in turn.
+// `carried`, `drawn` and `corrections` hold each second's lists in turn.
 pub type Film {
   pub readonly from: Second,
   pub readonly until: Second,
@@ -26,7 +44,7 @@ pub type Film {
 }
   claim entries.is_by_time(@tips) and every tip in @tips { tip.at < @until }
 
-pub spec fn tips_in(actions: [TimedAction]) -> [TimedAction] {
+spec fn tips_in(actions: [TimedAction]) -> [TimedAction] {
   claim result.size <= actions.size
 
   actions.filter(timed => timed.action is :tip(_, _))
@@ -82,7 +100,16 @@ pub fn Film.record(edit plant: Plant, plan: Layout, actions: [TimedAction], unti
   Film { from, until, carried, drawn, corrections, tips }
 }
 
-pub fn Film.movement(self, plan: Layout, at: Second) -> Movement {
+// Returns what moved in one second. `tips_end` is where the next second's tips begin.
+pub inline fn Film.movement(self, plan: Layout, at: Second, tips_end: Size) -> Movement {
+  proved require entries.begins_second(@tips, tips_end, at + 1)
+  claim result.tips == logged_at(@tips, at)
+  claim entries.begins_second(@tips, tips_end - result.tips.size, at)
+
+  var tips_start = tips_end
+  while tips_start > 0 and @tips[tips_start - 1].at == at { tips_start -= 1 }
+
+  proof history.one_second_is_a_range(@tips, tips_start, tips_end, at)
   frame = at - @from
   links = plan.links.size
   units = plan.units.size
@@ -90,5 +117,6 @@ pub fn Film.movement(self, plan: Layout, at: Second) -> Movement {
     carried: @carried[frame * links..(frame + 1) * links],
     drawn: @drawn[frame * units..(frame + 1) * units],
     corrections: @corrections[frame],
+    tips: @tips[tips_start..tips_end],
   }
 }

@@ -41,22 +41,8 @@ spec fn trail_before(past: Past, trail: Trail) -> Trail? {
   require trail.is_whole(past.plan)
 
   movement = movement_until(past, trail.at)
-  tips = tips_in(logged_at(past.log, trail.at - 1))
-  if earlier_trail(trail, past.plan, movement.carried, movement.drawn, movement.corrections, tips)
-      is some(earlier) {
-    return earlier
-  }
-
-  if trail.is_still(past.plan, movement, tips) {
-    trail.shifted(past.plan, movement, tips)
-  } else {
-    none
-  }
-}
-
-spec fn movement_until(past: Past, at: Int) -> Movement {
-  plant = past.state(at)
-  Movement { carried: plant.carried, drawn: plant.drawn, corrections: plant.corrections }
+  if earlier_trail(trail, past.plan, movement) is some(earlier) { return earlier }
+  if trail.is_still(past.plan, movement) { trail.shifted(past.plan, movement) } else { none }
 }
 
 // These three are optional so that a proof can tell whether they returned.
@@ -67,27 +53,16 @@ pub fn first_trail(plan: Layout, plant: Plant, spot: Spot) -> Trail? {
   Trail(plan, plant, spot)
 }
 
-fn earlier_trail(
-  trail: Trail,
-  plan: Layout,
-  carried: [Mass],
-  drawn: [Mass],
-  corrections: [Int],
-  tips: [TimedAction],
-) -> Trail? {
+fn earlier_trail(trail: Trail, plan: Layout, movement: Movement) -> Trail? {
   proved require trail.is_whole(plan)
   claim if result is some(earlier) { earlier.is_whole(plan) and earlier.at == trail.at - 1 }
-  claim if result is some(earlier) {
-    earlier.undoes(trail, plan, carried, drawn, corrections, tips)
-  }
-
-  claim if result is some(earlier)
-      and trail.is_still(plan, Movement { carried, drawn, corrections }, tips) {
-    earlier.has_shifted(trail, drawn, corrections)
+  claim if result is some(earlier) { earlier.undoes(trail, plan, movement) }
+  claim if result is some(earlier) and trail.is_still(plan, movement) {
+    earlier.has_shifted(trail, movement)
   }
 
   var earlier = copy trail
-  earlier.undo_second(plan, Movement { carried, drawn, corrections }, tips)
+  earlier.undo_second(plan, movement)
   earlier
 }
 

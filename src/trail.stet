@@ -5,8 +5,8 @@ part plain, skip, proofs/route, proofs/skip
 import ./amounts { Mass, Second }
 import ./blend { Blend, Credit, Division }
 import ./dye { Dye, Parts, is_portion, portion, whole }
-import ./entries { TimedAction }
-import ./film { Film, Movement, tips_in }
+import ./entries
+import ./film { Film, Movement, movement_until }
 import ./findings { Findings }
 import ./layout { Kind, Layout, Unit }
 import ./past as history { Past, logged_at }
@@ -130,53 +130,49 @@ pub fn Trail.rewind(edit self, plan: Layout, film: Film) {
       }
     }
 
-    second = @at - 1
-    var tips_start = tips_end
-    while tips_start > 0 and film.tips[tips_start - 1].at == second { tips_start -= 1 }
-
-    proof history.one_second_is_a_range(film.tips, tips_start, tips_end, second)
-    @undo_second(plan, film.movement(plan, second), film.tips[tips_start..tips_end])
-    tips_end = tips_start
+    movement = film.movement(plan, @at - 1, tips_end)
+    @undo_second(plan, movement)
+    tips_end -= movement.tips.size
   }
 }
 
-fn Trail.undo_second(edit self, plan: Layout, movement: Movement, tips: [TimedAction]) {
-  spec is_still = (old self).is_still(plan, movement, tips)
+fn Trail.undo_second(edit self, plan: Layout, movement: Movement) {
+  spec is_still = (old self).is_still(plan, movement)
 
   proved require @is_whole(plan)
   claim @is_whole(plan) and @at == old @at - 1
-  claim @undoes(old self, plan, movement.carried, movement.drawn, movement.corrections, tips)
+  claim @undoes(old self, plan, movement)
 
   // If none of the sample arrived in this second, the ore around it is all that changes.
-  claim if is_still { @has_shifted(old self, movement.drawn, movement.corrections) }
+  claim if is_still { @has_shifted(old self, movement) }
 
   for index, unit in plan.units {
-    invariant if is_still { @has_shifted(old self, [], []) }
+    invariant if is_still { @lies_as(old self) }
     invariant every link, parts in @returned { plan.links[link].to < index or parts == 0 }
-    invariant @only_retraces(old self, plan, movement.carried, tips)
+    invariant @only_retraces(old self, plan, movement)
     invariant every i, dye in @dyes {
       if i < index {
-        lacks_arrivals(dye, (old @dyes)[i], arrivals(plan, i, movement.carried, tips))
+        lacks_arrivals(dye, (old @dyes)[i], movement.arrivals(plan, i))
       } else {
         identical(dye, (old @dyes)[i])
       }
     }
 
-    @undo_arrival(plan, index, unit, movement, tips)
+    @undo_arrival(plan, index, unit, movement)
   }
 
   for index, unit in plan.units {
     invariant if is_still {
-      index <= movement.drawn.size and @has_shifted(old self, movement.drawn[..index], [])
+      @has_shifted_by(old self, i => if i < index { movement.drawn_from(i) } else { 0 })
     }
 
     invariant every link, parts in @returned { plan.links[link].from >= index or parts == 0 }
-    invariant @only_retraces(old self, plan, movement.carried, tips)
+    invariant @only_retraces(old self, plan, movement)
     invariant every i, dye in @dyes {
       if i < index {
-        @has_undone(old self, plan, i, movement.carried, movement.drawn, 0, tips)
+        @has_undone(old self, plan, i, movement, 0)
       } else {
-        lacks_arrivals(dye, (old @dyes)[i], arrivals(plan, i, movement.carried, tips))
+        lacks_arrivals(dye, (old @dyes)[i], movement.arrivals(plan, i))
       }
     }
 
@@ -185,13 +181,17 @@ fn Trail.undo_second(edit self, plan: Layout, movement: Movement, tips: [TimedAc
 
   for index, correction in movement.corrections {
     invariant if is_still {
-      @has_shifted(old self, movement.drawn, movement.corrections[..index])
+      @has_shifted_by(old self, i => if i < index {
+        movement.advance(i)
+      } else {
+        movement.drawn_from(i)
+      })
     }
 
-    invariant @is_whole(plan) and @only_retraces(old self, plan, movement.carried, tips)
+    invariant @is_whole(plan) and @only_retraces(old self, plan, movement)
     invariant every i in 0..plan.units.size {
       undone = if i < index { correction_of(movement.corrections, i) } else { 0 }
-      @has_undone(old self, plan, i, movement.carried, movement.drawn, undone, tips)
+      @has_undone(old self, plan, i, movement, undone)
     }
 
     @undo_correction(index, correction)
@@ -235,14 +235,7 @@ fn Trail.is_faint(self, parts: Parts) -> Bool { 0 < parts <= (negligible - @fain
 
 // All that lands in a unit in one second is blended, so its parts are divided by weight, among the
 // unit's inlets and its trucks.
-fn Trail.undo_arrival(
-  edit self,
-  plan: Layout,
-  index: Size,
-  unit: Unit,
-  movement: Movement,
-  tips: [TimedAction],
-) {
+fn Trail.undo_arrival(edit self, plan: Layout, index: Size, unit: Unit, movement: Movement) {
   proved require @adds_up(plan) and plan.units.get(index) == unit
   proved require every inlet in unit.inlets { @returned[inlet] == 0 }
   claim @adds_up(plan)
@@ -254,33 +247,29 @@ fn Trail.undo_arrival(
   claim (old @credits).is_prefix_of(@credits)
 
   // The ore that landed is taken back, and only the sample's parts in that go anywhere.
-  claim lacks_arrivals(
-    @dyes[index],
-    (old @dyes)[index],
-    arrivals(plan, index, movement.carried, tips),
-  )
-  claim (old self).is_in_arrivals(plan, index, movement.carried, tips)
+  claim lacks_arrivals(@dyes[index], (old @dyes)[index], movement.arrivals(plan, index))
+  claim (old self).is_in_arrivals(plan, index, movement)
     or (@credits == old @credits and @returned == old @returned)
 
   // If there are none, the sample stays where it is.
-  claim if (old @dyes)[index].depth() <= @dyes[index].mass { @has_shifted(old self, [], []) }
+  claim if (old @dyes)[index].depth() <= @dyes[index].mass { @lies_as(old self) }
 
   // Each inlet and each truck gets its share of them by weight.
   claim {
     division = Division {
       parts: (old @dyes)[index].parts - @dyes[index].parts,
-      mass: total_through(unit.inlets, movement.carried) + tipped_into(tips, index),
-      pieces: unit.inlets.size + tips.size,
+      mass: total_through(unit.inlets, movement.carried) + tipped_into(movement.tips, index),
+      pieces: unit.inlets.size + movement.tips.size,
     }
 
     division.pays_inlets(unit.inlets, movement.carried, @returned)
-      and division.pays_trucks(index, tips, @credits[old @credits.size..])
+      and division.pays_trucks(index, movement.tips, @credits[old @credits.size..])
   }
 
   var mass: Mass = unit.inlets.sum(inlet => movement.carried[inlet])
-  for done, tip in tips {
+  for done, tip in movement.tips {
     invariant mass
-      == total_through(unit.inlets, movement.carried) + tipped_into(tips[..done], index)
+      == total_through(unit.inlets, movement.carried) + tipped_into(movement.tips[..done], index)
 
     if tip.action is :tip(place, load) and place == index { mass += amounts.mass_of(load.tons) }
   }
@@ -291,7 +280,7 @@ fn Trail.undo_arrival(
   var blend = Blend(parts, mass)
   blend.return_to_inlets(unit.inlets, movement.carried, edit @returned)
   @in_plant -= blend.parts
-  blend.credit_trucks(index, tips, edit @credits)
+  blend.credit_trucks(index, movement.tips, edit @credits)
 }
 
 // Ore that the outlets carried beyond what was drawn from the unit is unlogged, and has its share.

@@ -4,42 +4,26 @@ part of trail
 
 // ## What going back a second does to each unit's dye
 
-spec fn arrivals(plan: Layout, unit: Int, carried: [Mass], tips: [TimedAction]) -> Int {
-  total_through(plan.units.get(unit)?.inlets else [], carried) + tipped_into(tips, unit)
-}
-
 // Whether any of the sample lies in the ore that a unit received last.
-spec fn Trail.is_in_arrivals(
-  self,
-  plan: Layout,
-  unit: Int,
-  carried: [Mass],
-  tips: [TimedAction],
-) -> Bool {
+spec fn Trail.is_in_arrivals(self, plan: Layout, unit: Int, movement: Movement) -> Bool {
   @dyes.get(unit) is some(dye)
-    and dye.depth() > if dye.is_mixed { 0 } else { dye.mass - arrivals(plan, unit, carried, tips) }
+    and dye.depth() > if dye.is_mixed { 0 } else { dye.mass - movement.arrivals(plan, unit) }
 }
 
 // Whether the sample has only gone back into the trucks and the links that could have brought it.
-spec fn Trail.only_retraces(
-  self,
-  later: Trail,
-  plan: Layout,
-  carried: [Mass],
-  tips: [TimedAction],
-) -> Bool {
+spec fn Trail.only_retraces(self, later: Trail, plan: Layout, movement: Movement) -> Bool {
   (every credit in @credits {
-    later.credits.has(credit) or any tip in tips {
+    later.credits.has(credit) or any tip in movement.tips {
       tip.action is :tip(unit, load)
         and load == credit.load
-        and later.is_in_arrivals(plan, unit, carried, tips)
+        and later.is_in_arrivals(plan, unit, movement)
     }
   })
     and every i, parts in @returned {
       parts == 0
-        or ((carried.get(i) else 0) > 0
+        or ((movement.carried.get(i) else 0) > 0
           and plan.links.get(i) is some(link)
-          and later.is_in_arrivals(plan, link.to, carried, tips))
+          and later.is_in_arrivals(plan, link.to, movement))
     }
 }
 
@@ -54,37 +38,27 @@ spec fn Trail.has_undone(
   later: Trail,
   plan: Layout,
   unit: Int,
-  carried: [Mass],
-  drawn: [Mass],
+  movement: Movement,
   correction: Int,
-  tips: [TimedAction],
 ) -> Bool {
   @dyes.get(unit) is some(dye)
     and later.dyes.get(unit) is some(was)
-    and drawn.get(unit) is some(left)
+    and movement.drawn.get(unit) is some(left)
     and dye.is_mixed == was.is_mixed
-    and dye.mass == was.mass - arrivals(plan, unit, carried, tips) + left - correction
+    and dye.mass == was.mass - movement.arrivals(plan, unit) + left - correction
     and (dye.is_mixed or dye.depth() <= max(was.depth() + left - correction, 0))
     and (dye.depth() == 0
       or was.depth() > 0
       or (left > 0 and any i, link in plan.links {
         link.from == unit
-          and (carried.get(i) else 0) > 0
-          and later.is_in_arrivals(plan, link.to, carried, tips)
+          and (movement.carried.get(i) else 0) > 0
+          and later.is_in_arrivals(plan, link.to, movement)
       }))
 }
 
-spec fn Trail.undoes(
-  self,
-  later: Trail,
-  plan: Layout,
-  carried: [Mass],
-  drawn: [Mass],
-  corrections: [Int],
-  tips: [TimedAction],
-) -> Bool {
-  @only_retraces(later, plan, carried, tips) and every unit in 0..plan.units.size {
-    @has_undone(later, plan, unit, carried, drawn, correction_of(corrections, unit), tips)
+spec fn Trail.undoes(self, later: Trail, plan: Layout, movement: Movement) -> Bool {
+  @only_retraces(later, plan, movement) and every unit in 0..plan.units.size {
+    @has_undone(later, plan, unit, movement, correction_of(movement.corrections, unit))
   }
 }
 
@@ -159,7 +133,7 @@ proof fn a_unit_keeps_its_order(past: Past, unit: Int, at: Int) {
     == before.units[unit].level
       + correction
       - after.drawn[unit]
-      + arrivals(past.plan, unit, after.carried, tips_in(logged_at(past.log, at)))
+      + movement_until(past, at + 1).arrivals(past.plan, unit)
   claim kind is :belt(_)
     or (gain == after.drawn[unit] and gain <= before.units[unit].level + correction)
   claim kind is :bin | :tank or correction == 0
@@ -184,12 +158,7 @@ proof fn arrivals_are_on_time(past: Past, later: Trail, unit: Int, goal: Goal) {
     past.plan.start <= at,
     later.dyes.size == past.plan.units.size
 
-  claim if later.is_in_arrivals(
-    past.plan,
-    unit,
-    past.state(later.at).carried,
-    tips_in(logged_at(past.log, at)),
-  ) {
+  claim if later.is_in_arrivals(past.plan, unit, movement_until(past, later.at)) {
     could_reach(past, unit, way_on_landing(past, unit, at), later.at, goal)
   }
 
@@ -197,18 +166,10 @@ proof fn arrivals_are_on_time(past: Past, later: Trail, unit: Int, goal: Goal) {
 }
 
 spec fn Trail.is_second_before(self, later: Trail, past: Past) -> Bool {
-  after = past.state(later.at)
   @at == later.at - 1
     and past.plan.start <= @at
     and later.dyes.size == past.plan.units.size
-    and @undoes(
-      later,
-      past.plan,
-      after.carried,
-      after.drawn,
-      after.corrections,
-      tips_in(logged_at(past.log, @at)),
-    )
+    and @undoes(later, past.plan, movement_until(past, later.at))
 }
 
 proof fn a_unit_stays_on_time(
@@ -229,13 +190,12 @@ proof fn a_unit_stays_on_time(
     dye.depth() <= ore_within(state, way)
   }
 
-  after = past.state(later.at)
-  tips = tips_in(logged_at(past.log, earlier.at))
+  movement = movement_until(past, later.at)
   a_unit_keeps_its_order(past, unit, earlier.at)
-  correction = correction_of(after.corrections, unit)
-  prove earlier.has_undone(later, past.plan, unit, after.carried, after.drawn, correction, tips)
+  correction = correction_of(movement.corrections, unit)
+  prove earlier.has_undone(later, past.plan, unit, movement, correction)
   prove every link in past.plan.links {
-    if later.is_in_arrivals(past.plan, link.to, after.carried, tips) {
+    if later.is_in_arrivals(past.plan, link.to, movement) {
       could_reach(past, link.to, way_on_landing(past, link.to, earlier.at), later.at, goal)
     }
   } by {
@@ -248,8 +208,7 @@ proof fn a_second_stays_on_time(past: Past, earlier: Trail, later: Trail, goal: 
   claim earlier.is_on_time(past, goal)
 
   before = past.state(earlier.at)
-  after = past.state(later.at)
-  tips = tips_in(logged_at(past.log, earlier.at))
+  movement = movement_until(past, later.at)
   history.each_state_follows(past, earlier.at)
   prove every unit in 0..past.plan.units.size { earlier.is_on_time_in(past, unit, goal) } by {
     prove every way in 0..=longest_way(kind_of(past.plan, unit), before.units[unit]) {
@@ -260,9 +219,8 @@ proof fn a_second_stays_on_time(past: Past, earlier: Trail, later: Trail, goal: 
     }
   }
 
-  prove every tip in tips {
-    if tip.action is :tip(unit, load)
-        and later.is_in_arrivals(past.plan, unit, after.carried, tips) {
+  prove every tip in movement.tips {
+    if tip.action is :tip(unit, load) and later.is_in_arrivals(past.plan, unit, movement) {
       could_supply(past, load, goal)
     }
   } by {

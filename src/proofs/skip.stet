@@ -8,30 +8,31 @@ spec fn Trail.is_shift_of(self, later: Trail) -> Bool {
     and every unit, dye in @dyes { dye.is_shift_of(later.dyes[unit]) }
 }
 
-// The same, once what was drawn has been put back ahead of the sample, and corrections are undone.
-spec fn Trail.has_shifted(self, later: Trail, drawn: [Mass], corrections: [Int]) -> Bool {
+// The same, with some more ore ahead of the sample in each unit.
+spec fn Trail.has_shifted_by(self, later: Trail, distance_in: fn(Int) -> Int) -> Bool {
   @is_shift_of(later) and every unit, dye in @dyes {
-    distance = (drawn.get(unit) else 0) - correction_of(corrections, unit)
-    dye.bands_lie_at(later.dyes[unit].depth() + distance)
+    dye.bands_lie_at(later.dyes[unit].depth() + distance_in(unit))
   }
 }
 
+// Whether the sample is just as far from each outlet as it was.
+spec fn Trail.lies_as(self, later: Trail) -> Bool { @has_shifted_by(later, _ => 0) }
+
+// Whether what was drawn has been put back ahead of the sample, and corrections are undone.
+spec fn Trail.has_shifted(self, later: Trail, movement: Movement) -> Bool {
+  @has_shifted_by(later, unit => movement.advance(unit))
+}
+
 // A unit's stock a second earlier.
-spec fn stock_before(
-  dye: Dye,
-  plan: Layout,
-  unit: Int,
-  movement: Movement,
-  tips: [TimedAction],
-) -> Int {
-  dye.mass - arrivals(plan, unit, movement.carried, tips) + movement.advance(unit)
+spec fn stock_before(dye: Dye, plan: Layout, unit: Int, movement: Movement) -> Int {
+  dye.mass - movement.arrivals(plan, unit) + movement.advance(unit)
 }
 
 // Whether none of the sample came into its unit in the last second, and none is faint.
-spec fn Trail.is_still(self, plan: Layout, movement: Movement, tips: [TimedAction]) -> Bool {
+spec fn Trail.is_still(self, plan: Layout, movement: Movement) -> Bool {
   @at > 0 and movement.drawn.size == @dyes.size and every unit, dye in @dyes {
-    dye.depth() <= dye.mass - arrivals(plan, unit, movement.carried, tips)
-      and 0 <= stock_before(dye, plan, unit, movement, tips) <= Int.max_value()
+    dye.depth() <= dye.mass - movement.arrivals(plan, unit)
+      and 0 <= stock_before(dye, plan, unit, movement) <= Int.max_value()
       and not @is_faint(dye.parts)
       and (dye.parts == 0 or dye.lead() + movement.advance(unit) >= 0)
       and (dye.parts == 0 or not dye.is_mixed or correction_of(movement.corrections, unit) <= 0)
@@ -40,19 +41,16 @@ spec fn Trail.is_still(self, plan: Layout, movement: Movement, tips: [TimedActio
 
 // What `undo_second` gives for such a second. A proof can't tell that code returns if it may grow a
 // list, so this stands in for a step that's skipped, and so never seen to return.
-spec fn Trail.shifted(self, plan: Layout, movement: Movement, tips: [TimedAction]) -> Trail {
+spec fn Trail.shifted(self, plan: Layout, movement: Movement) -> Trail {
   opaque
 
-  require @is_whole(plan) and @is_still(plan, movement, tips)
+  require @is_whole(plan) and @is_still(plan, movement)
   claim result.is_whole(plan) and result.at == @at - 1
-  claim result.has_shifted(self, movement.drawn, movement.corrections)
-  claim result.undoes(self, plan, movement.carried, movement.drawn, movement.corrections, tips)
+  claim result.has_shifted(self, movement)
+  claim result.undoes(self, plan, movement)
 
   dyes = range_list(0, @dyes.size).map(unit => {
-    @dyes[unit].shifted(
-      stock_before(@dyes[unit], plan, unit, movement, tips),
-      movement.advance(unit),
-    )
+    @dyes[unit].shifted(stock_before(@dyes[unit], plan, unit, movement), movement.advance(unit))
   })
 
   Trail { ..self, at: @at - 1, dyes }
@@ -84,12 +82,7 @@ proof fn stays_are_within_levels(past: Past, unit: Int, from: Int, until: Int) {
   claim depth_after(past, unit, past.level(unit, from), from, until) <= past.level(unit, until)
   claim if from < until {
     depth_after(past, unit, past.level(unit, from), from, until)
-      <= past.level(unit, until) - arrivals(
-        past.plan,
-        unit,
-        past.state(until).carried,
-        tips_in(logged_at(past.log, until - 1)),
-      )
+      <= past.level(unit, until) - movement_until(past, until).arrivals(past.plan, unit)
   }
 
   decreases until - from
@@ -102,30 +95,27 @@ proof fn stays_are_within_levels(past: Past, unit: Int, from: Int, until: Int) {
 
 proof fn the_last_second_was_still(past: Past, later: Trail, from: Int) {
   spec movement = movement_until(past, later.at)
-  spec tips = tips_in(logged_at(past.log, later.at - 1))
 
   require past.is_true(), past.plan.start <= from < later.at <= past.end()
   require later.is_whole(past.plan), later.has_lain(past, from)
 
-  claim later.is_still(past.plan, movement, tips)
+  claim later.is_still(past.plan, movement)
 
   history.each_state_follows(past, later.at - 1)
   prove every unit, dye in later.dyes {
-    dye.depth() <= dye.mass - arrivals(past.plan, unit, movement.carried, tips)
-      and stock_before(dye, past.plan, unit, movement, tips) == past.level(unit, later.at - 1)
+    dye.depth() <= dye.mass - movement.arrivals(past.plan, unit)
+      and stock_before(dye, past.plan, unit, movement) == past.level(unit, later.at - 1)
   } by {
     stays_are_within_levels(past, unit, from, later.at)
   }
 }
 
 proof fn it_had_lain_until_then(past: Past, earlier: Trail, next: Trail, later: Trail) {
-  spec after = past.state(later.at)
-
   require past.is_true(), past.plan.start <= earlier.at < later.at <= past.end()
   require later.dyes.size == past.plan.units.size
   require later.has_lain(past, earlier.at), earlier.lies_as_before(later, past)
   require next.is_second_before(later, past),
-    next.has_shifted(later, after.drawn, after.corrections)
+    next.has_shifted(later, movement_until(past, later.at))
 
   claim next.has_lain(past, earlier.at) and earlier.lies_as_before(next, past)
 
