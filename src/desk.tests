@@ -307,7 +307,7 @@ test "a sample is refused if its assays can't be read, and isn't given the weigh
       opening: 0,
       unlogged: 0,
       surplus: 0,
-      faint: 0,
+      unfollowed: 0,
     }
 
     expect read_assays(database.state(), findings) fails :down

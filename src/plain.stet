@@ -36,7 +36,7 @@ pub spec fn end_of_search(past: Past, trail: Trail) -> Trail? {
   end_of_search(past, try trail_before(past, trail))
 }
 
-// Goes back one second.
+// The trail a second earlier.
 spec fn trail_before(past: Past, trail: Trail) -> Trail? {
   require trail.is_whole(past.plan)
 
@@ -62,7 +62,7 @@ fn earlier_trail(trail: Trail, plan: Layout, movement: Movement) -> Trail? {
   }
 
   var earlier = copy trail
-  earlier.undo_second(plan, movement)
+  earlier.step_back(plan, movement)
   earlier
 }
 

@@ -93,7 +93,7 @@ pub fn Report.new(findings: Findings, grouping: Grouping) -> Report {
   claim result.shares[named].source is :small(count) and count == ranked.size - named
   claim stands_for(
     result.shares[named].percent,
-    ranked[named..].sum(amount => amount.parts) + findings.faint,
+    ranked[named..].sum(amount => amount.parts) + findings.unfollowed,
   )
   claim result.shares[named + 1].source is :opening_stock
     and stands_for(result.shares[named + 1].percent, findings.opening)
@@ -113,7 +113,7 @@ pub fn Report.new(findings: Findings, grouping: Grouping) -> Report {
     Amount { source: :unlogged, parts: findings.unlogged },
     Amount { source: :surplus, parts: findings.surplus },
   ]
-  listed = group_small(largest_first(known), findings.faint) + unknown
+  listed = group_small(largest_first(known), findings.unfollowed) + unknown
   prove listed.sum(amount => amount.parts) == whole
   shares = apportion(listed)
   prove every i, share in shares { stands_for(share.percent, listed[i].parts) }
@@ -175,19 +175,20 @@ fn largest_first(known: [Amount]) -> List<Amount> {
 }
 
 // Keeps the first few sources, and makes one group of all the rest.
-fn group_small(ranked: [Amount], faint: Parts) -> List<Amount> {
+fn group_small(ranked: [Amount], unfollowed: Parts) -> List<Amount> {
   spec kept = count_named(ranked)
 
-  claim result.sum(amount => amount.parts) == ranked.sum(amount => amount.parts) + faint
+  claim result.sum(amount => amount.parts) == ranked.sum(amount => amount.parts) + unfollowed
   claim result.size <= max_named + 1
   claim result.size == kept + 1
   claim result[..kept] == ranked[..kept]
   claim result[kept].source is :small(rest) and rest == ranked.size - kept
-  claim result[kept].parts == ranked[kept..].sum(amount => amount.parts) + faint
+  claim result[kept].parts == ranked[kept..].sum(amount => amount.parts) + unfollowed
 
   var named = copy ranked
   small = named.split_off(min(named.count(amount => amount.parts >= smallest_named), max_named))
-  named + [Amount { source: :small(small.size), parts: small.sum(amount => amount.parts) + faint }]
+  named
+    + [Amount { source: :small(small.size), parts: small.sum(amount => amount.parts) + unfollowed }]
 }
 
 // Rounds to hundredths of a percent, by the largest remainders.

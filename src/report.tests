@@ -14,7 +14,7 @@ fn lines(
   surplus: Parts = 0,
 ) -> List<Text> {
   unlogged = whole - opening - surplus - credits.sum(each => each.parts)
-  Report(Findings { credits, opening, unlogged, surplus, faint: 0 }, grouping)
+  Report(Findings { credits, opening, unlogged, surplus, unfollowed: 0 }, grouping)
     .text()
     .lines()
     .map(line => Text(line))

@@ -298,7 +298,7 @@ test "ore that waits in two piles in turn is traced the same whatever is skipped
   var tracer = Tracer(plan, each(1_000, hour)), plain = Tracer(plan, 5 * day)
   (findings, replayed) = tracer.measure(log, spot, at)
   expect findings == plain.trace_in(log, spot, at) and replayed < day + 12 * hour
-  expect findings.credits.size == 5 and findings.surplus > 0 and findings.faint > 0
+  expect findings.credits.size == 5 and findings.surplus > 0 and findings.unfollowed > 0
 }
 
 type PileWork = truck(Few) | stack(Few) | reclaim(Few) | survey(model.Several)

@@ -1,6 +1,6 @@
 // Follows a sample backward through the plant, a second at a time, until its parts have gone back
 // into the trucks that brought them.
-part plain, skip, proofs/route, proofs/skip
+part plain, skip, sweep, proofs/route, proofs/skip
 
 import ./amounts { Mass, Second }
 import ./blend { Blend, Credit, Division }
@@ -20,11 +20,6 @@ import ./stay { Stay, depth_after }
 // A tank never quite gives up the last of any ore, so the search ends when this little is left.
 const negligible = whole / 1_000_000
 
-// Those last parts would seem to be on the move for as long as other ore lay in a bin. So a search
-// that has gone back this many seconds gives up on them, at regular times from then on.
-const first_sweep = 24 * 3_600
-const between_sweeps = 3_600
-
 pub type Trail {
   pub readonly at: Second,
   sampled_at: Second,
@@ -33,7 +28,7 @@ pub type Trail {
   credits: List<Credit> = [],
   unlogged: Parts = 0,
   surplus: Parts = 0,
-  faint: Parts = 0,
+  swept: Parts = 0,  // What sweeps have given up.
   in_plant: Parts = whole,
 }
 
@@ -42,8 +37,8 @@ spec fn Trail.adds_up(self, plan: Layout) -> Bool {
   @dyes.size == plan.units.size
     and @returned.size == plan.links.size
     and @in_plant == @dyes.sum(dye => dye.parts) + @returned.sum()
-    and @credits.sum(credit => credit.parts) + @unlogged + @surplus + @faint + @in_plant == whole
-    and @faint <= negligible
+    and @credits.sum(credit => credit.parts) + @unlogged + @surplus + @swept + @in_plant == whole
+    and @swept <= negligible
 }
 
 // The same, between seconds.
@@ -106,7 +101,7 @@ pub fn Trail.new(plan: Layout, plant: Plant, spot: Spot) -> Trail {
   trail
 }
 
-pub fn Trail.is_finished(self) -> Bool { @in_plant + @faint <= negligible }
+pub fn Trail.is_finished(self) -> Bool { @in_plant + @swept <= negligible }
 
 // Goes back through a film that ends where the trail has got to.
 pub fn Trail.rewind(edit self, plan: Layout, film: Film) {
@@ -131,9 +126,22 @@ pub fn Trail.rewind(edit self, plan: Layout, film: Film) {
     }
 
     movement = film.movement(plan, @at - 1, tips_end)
-    @undo_second(plan, movement)
+    @step_back(plan, movement)
     tips_end -= movement.tips.size
   }
+}
+
+// Goes back one second.
+fn Trail.step_back(edit self, plan: Layout, movement: Movement) {
+  proved require @is_whole(plan)
+  claim @is_whole(plan) and @at == old @at - 1
+  claim @undoes(old self, plan, movement)
+
+  // If the sample lay still in this second, the ore around it is all that changes.
+  claim if (old self).is_still(plan, movement) { @has_shifted(old self, movement) }
+
+  @undo_second(plan, movement)
+  if @is_sweep_due() { @sweep(plan) }
 }
 
 fn Trail.undo_second(edit self, plan: Layout, movement: Movement) {
@@ -198,40 +206,7 @@ fn Trail.undo_second(edit self, plan: Layout, movement: Movement) {
   }
 
   @at -= 1
-  age = @sampled_at - @at
-  if age >= first_sweep and age % between_sweeps == 0 { @sweep(plan) }
 }
-
-// Gives up on the parts in each unit that has very few.
-fn Trail.sweep(edit self, plan: Layout) {
-  proved require @is_whole(plan)
-  claim @is_whole(plan)
-  claim identical(self, Trail { ..old self, dyes: @dyes, faint: @faint, in_plant: @in_plant })
-
-  claim if every dye in old @dyes { not (old self).is_faint(dye.parts) } {
-    identical(self, old self)
-  }
-
-  // A unit keeps all of its parts, unless it has at most a billionth of the sample.
-  claim every index, dye in @dyes {
-    was = (old @dyes)[index]
-    identical(dye, was)
-      or (was.parts * 1_000_000_000 <= whole
-        and dye.parts == 0
-        and dye.mass == was.mass
-        and dye.is_mixed == was.is_mixed)
-  }
-
-  for index in 0..@dyes.size {
-    if not @is_faint(@dyes[index].parts) { continue }
-    parts = @dyes[index].wash_out()
-    @faint += parts
-    @in_plant -= parts
-  }
-}
-
-// Each time, a sweep may use only a little of what's left of the millionth, so that never runs out.
-fn Trail.is_faint(self, parts: Parts) -> Bool { 0 < parts <= (negligible - @faint) / 1_000 }
 
 // All that lands in a unit in one second is blended, so its parts are divided by weight, among the
 // unit's inlets and its trucks.
@@ -390,7 +365,8 @@ pub fn Trail.findings(self, plan: Layout) -> Findings {
   // sample isn't followed to the end.
   claim result.credits == @credits and result.unlogged == @unlogged and result.surplus == @surplus
   claim result.opening == if @at == plan.start { @in_plant } else { 0 }
-  claim result.opening + result.faint == @in_plant + @faint and result.faint * 1_000_000 <= whole
+  claim result.opening + result.unfollowed == @in_plant + @swept
+    and result.unfollowed * 1_000_000 <= whole
 
   left = @dyes.sum(dye => dye.parts)
   Findings {
@@ -398,6 +374,6 @@ pub fn Trail.findings(self, plan: Layout) -> Findings {
     opening: if @at == plan.start { left } else { 0 },
     unlogged: @unlogged,
     surplus: @surplus,
-    faint: @faint + if @at == plan.start { 0 } else { left },
+    unfollowed: @swept + if @at == plan.start { 0 } else { left },
   }
 }

@@ -128,7 +128,7 @@ test "the search ends once all but a millionth is found" {
   log = List.filled_by(50, i => tip(i, amounts.Name("T{i}"), "rom", 10))
     + [flow(1, "rom", "leach", 3600)]
   findings = follow(plan, log, Spot { unit: 1 }, 500)
-  expect 0 < findings.faint <= whole / 1_000_000 and findings.opening == 0
+  expect 0 < findings.unfollowed <= whole / 1_000_000 and findings.opening == 0
   expect findings.credits.size < 20
 }
 
@@ -139,6 +139,6 @@ test "the last few parts in a tank are given up after a day" {
   findings = follow(plan, log, Spot { unit: 1 }, end)
 
   // Each second's arrival is 1/101 of the mill's ore, so its share of 100 parts rounds to none.
-  expect findings.faint == if end == first_sweep { 100 } else { 0 }
-  expect findings.opening == whole - findings.faint
+  expect findings.unfollowed == if end == first_sweep { 100 } else { 0 }
+  expect findings.opening == whole - findings.unfollowed
 }

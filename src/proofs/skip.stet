@@ -39,7 +39,7 @@ spec fn Trail.is_still(self, plan: Layout, movement: Movement) -> Bool {
   }
 }
 
-// What `undo_second` gives for such a second. A proof can't tell that code returns if it may grow a
+// What `step_back` gives for such a second. A proof can't tell that code returns if it may grow a
 // list, so this stands in for a step that's skipped, and so never seen to return.
 spec fn Trail.shifted(self, plan: Layout, movement: Movement) -> Trail {
   opaque
