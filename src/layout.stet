@@ -37,6 +37,9 @@ fn UnitFile.name(self) -> Name {
 // An exit is where ore leaves the plant. It holds only what arrived in the last second.
 pub type Kind = belt(centimeters: Size) | bin | tank | exit
 
+// Whether a unit's ore is all one blend, and so has no order.
+pub fn Kind.is_mixed(self) -> Bool { self is :tank | :exit }
+
 // What decides how much ore goes through a link.
 pub type Drive =
   | head                   // All that reaches the end of a belt.

@@ -45,6 +45,9 @@ pub spec fn could_reach(past: Past, unit: Int, way: Int, at: Int, goal: Goal) ->
 
 pub spec fn kind_of(plan: Layout, unit: Int) -> Kind { plan.units.get(unit)?.kind else :exit }
 
+// The claims have their own version of `Kind.is_mixed`, since they check that one.
+pub spec fn mixes(plan: Layout, unit: Int) -> Bool { kind_of(plan, unit) is :tank | :exit }
+
 // What a measurement added to a unit as one second began. A shortfall is negative.
 pub spec fn correction_at(past: Past, unit: Int, at: Int) -> Int {
   correction_of(past.state(at + 1).corrections, unit)

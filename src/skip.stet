@@ -43,7 +43,7 @@ pub fn Trail.skip(edit self, plan: Layout, earlier: Plant, later: Plant, stays: 
       was = (old @dyes)[i]
       if i < unit {
         later.units.get(i)?.level == was.mass
-          and was.is_mixed == (kind_of(plan, i) is :tank | :exit)
+          and was.is_mixed == mixes(plan, i)
           and earlier.units.get(i)?.level == dye.mass
           and dye.bands_lie_at(was.depth() + dye.mass - stays[i].back)
       } else {
@@ -51,7 +51,7 @@ pub fn Trail.skip(edit self, plan: Layout, earlier: Plant, later: Plant, stays: 
       }
     }
 
-    is_mixed = plan.units[unit].kind is :tank | :exit
+    is_mixed = plan.units[unit].kind.is_mixed()
     if @dyes[unit].mass != later.level(unit) or @dyes[unit].is_mixed != is_mixed {
       panic("a dye covers all of its unit's ore, and is mixed if that is")
     }

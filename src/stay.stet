@@ -4,7 +4,7 @@ import ./amounts { Mass }
 import ./layout { Layout }
 import ./past as history { Past }
 import ./plant { Plant }
-import ./route { correction_at, kind_of }
+import ./route { correction_at, mixes }
 
 // The ore that lies between two depths, which are measured from the outlet. In front of it is any
 // surplus from the span, and behind it is what arrived in the span.
@@ -13,12 +13,12 @@ pub data Stay { front: Mass, back: Mass } where front <= back
 // How much ore is ahead of a point in a unit at the end of a span, given how much was at first. A
 // surplus in a tank mixes with all of its ore, so none of that counts as having stayed.
 pub spec fn depth_after(past: Past, unit: Int, first: Int, from: Int, until: Int) -> Int {
-  claim if first == 0 and kind_of(past.plan, unit) is :tank | :exit { result == 0 }
+  claim if first == 0 and mixes(past.plan, unit) { result == 0 }
   decreases until - from
 
   if until <= from { return first }
   correction = correction_at(past, unit, until - 1)
-  if correction > 0 and kind_of(past.plan, unit) is :tank | :exit { return 0 }
+  if correction > 0 and mixes(past.plan, unit) { return 0 }
   drawn = past.state(until).drawn.get(unit) else 0
   max(depth_after(past, unit, first, from, until - 1) + correction - drawn, 0)
 }
@@ -44,7 +44,7 @@ pub fn add_second(edit stays: [Stay], plan: Layout, plant: Plant) {
   }
 
   for unit, correction in plant.corrections {
-    if correction > 0 and plan.units[unit].kind is :tank | :exit {
+    if correction > 0 and plan.units[unit].kind.is_mixed() {
       stays[unit] = Stay { front: 0, back: 0 }
     } else {
       stays[unit].shift(correction)

@@ -12,7 +12,8 @@ import ./layout { Kind, Layout, Unit }
 import ./past as history { Past, logged_at }
 import ./plant { Plant, UnitState, correction_of, tipped_into, total_through }
 import ./route {
-  Goal, could_reach, could_supply, kind_of, progress, way_from, way_on_landing, way_once_corrected,
+  Goal, could_reach, could_supply, kind_of, mixes, progress, way_from, way_on_landing,
+  way_once_corrected,
 }
 import ./spot { Spot }
 import ./stay { Stay, depth_after }
@@ -77,7 +78,7 @@ pub fn Trail.new(plan: Layout, plant: Plant, spot: Spot) -> Trail {
     invariant dyes.sum(dye => dye.parts)
       == if index > spot.unit and ahead is not none { whole } else { 0 }
 
-    var dye = Dye(is_mixed: unit.kind is :tank | :exit)
+    var dye = Dye(is_mixed: unit.kind.is_mixed())
     level = plant.level(index)
     if index == spot.unit and ahead is some(mass) {
       dye.put_back(level - mass - 1, 0)

@@ -82,7 +82,7 @@ spec fn Trail.is_on_time_in(self, past: Past, unit: Int, goal: Goal) -> Bool {
   kind = kind_of(past.plan, unit)
   @dyes.get(unit) is some(dye)
     and past.state(@at).units.get(unit) is some(state)
-    and dye.is_mixed == (kind is :tank | :exit)
+    and dye.is_mixed == mixes(past.plan, unit)
     and dye.mass == state.level
     and every way in 0..=longest_way(kind, state) {
       could_reach(past, unit, way, @at, goal) or dye.depth() <= ore_within(state, way)
@@ -104,7 +104,7 @@ spec fn Trail.is_just_taken(self, plan: Layout, plant: Plant, spot: Spot) -> Boo
 
 spec fn is_first_dye(dye: Dye, plan: Layout, plant: Plant, spot: Spot, unit: Int) -> Bool {
   plant.units.get(unit) is some(state)
-    and dye.is_mixed == (kind_of(plan, unit) is :tank | :exit)
+    and dye.is_mixed == mixes(plan, unit)
     and dye.mass == state.level
     and (dye.depth() == 0
       or (unit == spot.unit

@@ -60,7 +60,7 @@ spec fn Trail.shifted(self, plan: Layout, movement: Movement) -> Trail {
 spec fn Trail.has_lain(self, past: Past, from: Int) -> Bool {
   every unit, dye in @dyes {
     dye.mass == past.level(unit, @at)
-      and dye.is_mixed == (kind_of(past.plan, unit) is :tank | :exit)
+      and dye.is_mixed == mixes(past.plan, unit)
       and not @is_faint(dye.parts)
       and (dye.parts == 0
         or (depth_after(past, unit, 0, from, @at) <= dye.lead()
