@@ -48,12 +48,12 @@ fn Blend.divide_off(edit self, piece: Mass) -> Parts {
 }
 
 proof fn rounding_adds_up(first: Division, parts: Int, mass: Int, piece: Int, taken: Int) {
-  spec surplus = parts * first.mass - first.parts * mass
+  spec excess = parts * first.mass - first.parts * mass
   spec error = taken * first.mass - first.parts * piece
 
-  require 0 < piece <= mass <= first.mass, surplus >= 0, is_portion(taken, parts, piece, mass)
+  require 0 < piece <= mass <= first.mass, excess >= 0, is_portion(taken, parts, piece, mass)
 
-  claim -first.mass <= error <= surplus
+  claim -first.mass <= error <= excess
 
   prove first.mass * (taken * mass - parts * piece) >= -first.mass * mass
 }

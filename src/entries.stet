@@ -93,28 +93,28 @@ pub fn are_in_order(actions: [TimedAction], from: Second, until: Second) -> Bool
   true
 }
 
-pub fn Event.action_in(self, plant: Layout) -> Action fails Rejection {
+pub fn Event.action_in(self, plan: Layout) -> Action fails Rejection {
   // An entry acts on the unit or the meter that it names, with the values that were logged.
   claim if succeeds {
     match (self, result) {
-      (:tip(logged), :tip(unit, load)) => plant.is_named(unit, logged.place) and load == logged
-      (:speed(belt, logged), :speed(unit, speed)) => plant.is_named(unit, belt) and speed == logged
+      (:tip(logged), :tip(unit, load)) => plan.is_named(unit, logged.place) and load == logged
+      (:speed(belt, logged), :speed(unit, speed)) => plan.is_named(unit, belt) and speed == logged
       (:flow(from, to, logged), :flow(link, rate)) => rate == logged
-        and plant.links.get(link) is some(meter)
+        and plan.links.get(link) is some(meter)
         and meter.drive is :meter
-        and plant.is_named(meter.from, from)
-        and plant.is_named(meter.to, to)
+        and plan.is_named(meter.from, from)
+        and plan.is_named(meter.to, to)
       (:stock(place, logged), :stock(unit, measurement)) => measurement == logged
-        and plant.is_named(unit, place)
-        and plant.units[unit].kind is :bin | :tank
+        and plan.is_named(unit, place)
+        and plan.units[unit].kind is :bin | :tank
       else => false
     }
   }
 
   match self {
-    :tip(load) => :tip(plant.unit_named(load.place), load)
-    :speed(belt, speed) => :speed(plant.belt_named(belt), speed)
-    :flow(from, to, rate) => :flow(plant.meter_between(from, to), rate)
-    :stock(place, measurement) => :stock(plant.vessel_named(place), measurement)
+    :tip(load) => :tip(plan.unit_named(load.place), load)
+    :speed(belt, speed) => :speed(plan.belt_named(belt), speed)
+    :flow(from, to, rate) => :flow(plan.meter_between(from, to), rate)
+    :stock(place, measurement) => :stock(plan.vessel_named(place), measurement)
   }
 }

@@ -50,8 +50,8 @@ pub fn measured(at: Second, place: Name, tons: Stock, margin: Stock = 0) -> Entr
   Entry { at, event: :stock(place, Measurement { tons, margin }) }
 }
 
-pub fn actions_of(plant: Layout, log: [Entry]) -> List<TimedAction> {
+pub fn actions_of(plan: Layout, log: [Entry]) -> List<TimedAction> {
   log
-    .map(entry => TimedAction { at: entry.at, action: entry.event.action_in(plant) })
+    .map(entry => TimedAction { at: entry.at, action: entry.event.action_in(plan) })
     .sorted_by(timed => timed.at)
 }

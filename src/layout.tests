@@ -7,17 +7,17 @@ fn layout_of(units: [Str]) -> Layout {
 }
 
 test "units are linked in both directions, and may form a loop" {
-  plant = layout_of([
+  plan = layout_of([
     `{"kind":"tank","name":"mill","opening_tons":1,"metered_to":["cv"],`
       + `"overflow":{"above_tons":2,"to":"out"}}`,
     `{"kind":"belt","name":"cv","meters":12.5,"to":"mill"}`,
   ])
-  expect plant.units == [
+  expect plan.units == [
     Unit { name: "mill", kind: :tank, opening: 360_000, inlets: [2], outlets: [0, 1] },
     Unit { name: "cv", kind: :belt(1250), inlets: [0], outlets: [2] },
     Unit { name: "out", kind: :exit, inlets: [1] },
   ]
-  expect plant.links == [
+  expect plan.links == [
     Link { from: 0, to: 1, drive: :meter },
     Link { from: 0, to: 2, drive: :overflow(720_000) },
     Link { from: 1, to: 0, drive: :head },

@@ -28,10 +28,10 @@ fn read_layout(file: Path) -> Layout {
   }
 }
 
-fn listen(address: net.Address, tokens: config.Tokens, plant: Layout) {
+fn listen(address: net.Address, tokens: config.Tokens, plan: Layout) {
   _serving = serving.begin()
   socket = net.listen_udp(address.host, address.port)
-  server = serve.Server { socket, tokens, layout: plant }
+  server = serve.Server { socket, tokens, plan }
   Console.line("listening on {address}")
   tasks.cancel_when(
     () => {
@@ -46,9 +46,9 @@ fn main() {
   system.private_file_modes()  // so that this machine's other users can't read the log
   options = cli.read<Options>("whose-ore")
   tokens = config.tokens_from_env("TOKENS")
-  plant = read_layout(options.plant.path())
+  plan = read_layout(options.plant.path())
   data: Path = options.data?.path() else "data"
   with saved_state.Store = saved_state_disk.open_in(database, data) {
-    database.upkeep().run(() => listen(options.listen, tokens, plant))
+    database.upkeep().run(() => listen(options.listen, tokens, plan))
   }
 }

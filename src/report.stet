@@ -105,7 +105,8 @@ pub fn Report.new(findings: Findings, grouping: Grouping) -> Report {
   // Every load that was found counts toward the grade, however small its share. The percentage that
   // has a grade is to the nearest 0.01.
   claim is_mean_grade(result.grade, findings.credits)
-  claim 2 * (result.graded.units * whole - assayed_parts(findings.credits) * 100_00).abs() <= whole
+  claim 2 * (result.graded.units * whole - parts_with_known_grade(findings.credits) * 100_00).abs()
+    <= whole
 
   known = known_amounts(findings.credits, grouping)
   unknown = [
@@ -217,7 +218,8 @@ fn graded_parts(credits: [Credit]) -> Parts {
   credits.sum(credit => if credit.load.grade is none { 0 } else { credit.parts })
 }
 
-spec fn assayed_parts(credits: [Credit]) -> Int {
+// The claims have their own version of `graded_parts`, since they check that one.
+spec fn parts_with_known_grade(credits: [Credit]) -> Int {
   credits.sum(credit => if credit.load.grade is not none { credit.parts } else { 0 })
 }
 
@@ -231,9 +233,9 @@ spec fn gold_in(credits: [Credit]) -> Int {
 
 // Ore with no grade is left out, and the mean is off by at most half of the last place.
 spec fn is_mean_grade(grade: Grade?, credits: [Credit]) -> Bool {
-  assayed = assayed_parts(credits)
-  mean = grade else return assayed == 0
-  assayed > 0 and 2 * (mean.units * assayed - gold_in(credits)).abs() <= assayed
+  known = parts_with_known_grade(credits)
+  mean = grade else return known == 0
+  known > 0 and 2 * (mean.units * known - gold_in(credits)).abs() <= known
 }
 
 // The mean of the grades that are known, weighted by share.

@@ -22,7 +22,7 @@ const max_request_size = 1_024
 const max_requests_at_once = 1_024
 const max_clock_error = 5m  // How far a client's clock may run ahead of the server's.
 
-pub data Server { socket: net.Socket, tokens: config.Tokens, layout: Layout }
+pub data Server { socket: net.Socket, tokens: config.Tokens, plan: Layout }
 
 data Datagram { sender: net.Peer, bytes: List<u8> }
 
@@ -33,7 +33,7 @@ shared port Waiting = Waitlist { add, take_next, askers, mark_answered }
 // Returns when it's canceled, or when the socket fails.
 pub fn Server.run(self) {
   with Waiting = Waitlist() {
-    tasks.cancel_when(() => @receive_requests(), () => @keep_tracing())
+    tasks.cancel_when(() => @receive_requests(), () => @keep_answering())
   }
 }
 
@@ -88,7 +88,7 @@ fn Server.carry_out(self, caller: Caller, words: [Text]) fails Rejection {
     :log(submission, revision) => {
       if submission is :entry(entry) {
         @check_time(entry.at)
-        _ = entry.event.action_in(@layout)
+        _ = entry.event.action_in(@plan)
       }
 
       save(submission, revision)
@@ -96,13 +96,13 @@ fn Server.carry_out(self, caller: Caller, words: [Text]) fails Rejection {
     }
     :trace(sample, grouping) => {
       @check_time(sample.at)
-      spot = Spot.find(@layout, sample.place, sample.meters)
+      spot = Spot.find(@plan, sample.place, sample.meters)
       if not Waiting.add(caller, :trace(spot, sample.at, grouping)) { fail :busy }
     }
     :balance(place, from, to) => {
       @check_time(from)
       @check_time(to)
-      unit = @layout.vessel_named(place)
+      unit = @plan.vessel_named(place)
       if to < from { fail :backward }
       if not Waiting.add(caller, :balance(Period { unit, from, to })) { fail :busy }
     }
@@ -110,7 +110,7 @@ fn Server.carry_out(self, caller: Caller, words: [Text]) fails Rejection {
 }
 
 fn Server.check_time(self, at: Second) fails Rejection {
-  if at < @layout.start { fail :early }
+  if at < @plan.start { fail :early }
   if Moment.from_seconds(at) > Clock.now() + max_clock_error { fail :future }
 }
 
@@ -136,18 +136,19 @@ fn save(submission: Submission, revision: Revision) fails Rejection {
 
 // ## Samples and balances
 
-// If a search panics or runs out of memory, its question is refused and the checkpoints are lost.
-fn Server.keep_tracing(self) {
+// If the work on a question panics or runs out of memory, that question is refused and the
+// checkpoints are lost.
+fn Server.keep_answering(self) {
   while not tasks.is_canceled() {
-    tasks.isolated(() => @trace_samples()) catch stop {
+    tasks.isolated(() => @answer_questions()) catch stop {
       Log.line("a trace was stopped: {stop}")
       @tell_askers(refusal(:down))
     }
   }
 }
 
-fn Server.trace_samples(self) {
-  var desk = Desk(@layout)
+fn Server.answer_questions(self) {
+  var desk = Desk(@plan)
   while waitlist.added.wait_for_item(() => Waiting.take_next()) is :ok(question) {
     text = ("OK\n{desk.answer(question)}") catch reason { refusal(reason) }
     @tell_askers(text)

@@ -12,44 +12,45 @@ pub const added = tasks.Notify.new()
 // Where a reply goes.
 pub data Caller { peer: net.Peer, tag: Text }
 
-data Request { caller: Caller, question: Question }
+// A question and who asked it. A repeat is an inquiry that equals an earlier one.
+data Inquiry { caller: Caller, question: Question }
 
-// The requests in hand are those whose question is being traced. `repeated` has those of them that
-// were sent again meanwhile.
-pub type Waitlist { waiting: List<Request>, in_hand: List<Request>, repeated: List<Request> }
+// The inquiries in hand are those whose question is being answered. `repeated` has those of them
+// that were sent again meanwhile.
+pub type Waitlist { waiting: List<Inquiry>, in_hand: List<Inquiry>, repeated: List<Inquiry> }
   // Those in hand have given up their places, and may come back even if those have been taken.
   claim @waiting.size + @in_hand.size <= 2 * max_waiting
 
-  // However often a request is repeated, it has at most one place.
+  // However often an inquiry is repeated, it has at most one place.
   claim are_different(@waiting + @in_hand)
 
-spec fn are_different(requests: [Request]) -> Bool {
-  every j, request in requests {
-    every i in 0..j { requests[i] != request }
+spec fn are_different(inquiries: [Inquiry]) -> Bool {
+  every j, inquiry in inquiries {
+    every i in 0..j { inquiries[i] != inquiry }
   }
 }
 
 pub fn Waitlist.new() -> Waitlist { Waitlist { waiting: [], in_hand: [], repeated: [] } }
 
-// Returns false if too many other requests are waiting.
+// Returns false if too many other inquiries are waiting.
 pub fn Waitlist.add(edit self, take caller: Caller, question: Question) -> Bool {
-  spec sent = Request { caller: old caller, question }
+  spec sent = Inquiry { caller: old caller, question }
 
   // A repeat is never refused, and takes no place from anyone else.
   claim if (old @waiting).has(sent) or (old @in_hand).has(sent) {
     result and @waiting == old @waiting
   }
 
-  // No new request gets in once 256 are waiting. One that gets in has a search still to come.
+  // No new inquiry gets in once 256 are waiting. One that gets in has a search still to come.
   claim @waiting.size <= max(old @waiting.size, 256)
   claim if result {
     @waiting.has(sent) or (@in_hand.has(sent) and @repeated.has(sent))
   }
 
-  request = Request { caller, question }
-  if @waiting.has(request) { return true }
-  if @in_hand.has(request) {
-    @repeated.push_unique(request)
+  inquiry = Inquiry { caller, question }
+  if @waiting.has(inquiry) { return true }
+  if @in_hand.has(inquiry) {
+    @repeated.push_unique(inquiry)
     return true
   }
 
@@ -57,7 +58,7 @@ pub fn Waitlist.add(edit self, take caller: Caller, question: Question) -> Bool 
     return false
   }
 
-  @waiting.push(request)
+  @waiting.push(inquiry)
   added.wake_all()
   true
 }
@@ -67,26 +68,26 @@ pub fn Waitlist.take_next(edit self) -> Question? {
   // Nobody is dropped, or given the answer to another question.
   claim (result is none) == old @waiting.is_empty()
   claim if result is some(next) {
-    (every request in @in_hand { request.question == next })
-      and every request in old @waiting { @in_hand.has(request) or @waiting.has(request) }
+    (every inquiry in @in_hand { inquiry.question == next })
+      and every inquiry in old @waiting { @in_hand.has(inquiry) or @waiting.has(inquiry) }
   }
 
   question = (try @waiting.first()).question
-  @in_hand = @waiting.filter(request => request.question == question)
-  @waiting.retain(request => request.question != question)
+  @in_hand = @waiting.filter(inquiry => inquiry.question == question)
+  @waiting.retain(inquiry => inquiry.question != question)
   question
 }
 
 // Returns those who asked the question that's in hand.
-pub fn Waitlist.askers(self) -> List<Caller> { @in_hand.map(request => request.caller) }
+pub fn Waitlist.askers(self) -> List<Caller> { @in_hand.map(inquiry => inquiry.caller) }
 
-// A request that was repeated during its search waits again, since the log may have changed between
-// the two. It still gets this answer, or a station that kept repeating might never get one.
+// An inquiry that was repeated during its search waits again, since the log may have changed
+// between the two. It still gets this answer, or a station that kept repeating might never get one.
 pub fn Waitlist.mark_answered(edit self) {
   claim (old @waiting).is_prefix_of(@waiting)
-  claim every request in old @in_hand { @waiting.has(request) == (old @repeated).has(request) }
+  claim every inquiry in old @in_hand { @waiting.has(inquiry) == (old @repeated).has(inquiry) }
 
-  @waiting.append(@in_hand.filter(request => @repeated.has(request)))
+  @waiting.append(@in_hand.filter(inquiry => @repeated.has(inquiry)))
   @in_hand.clear()
   @repeated.clear()
 }

@@ -2,14 +2,14 @@ import ./spot { Spot }
 
 type Few = Int where 0 <= it <= 1
 
-// Requests differ by their address, port, tag or question.
+// Inquiries differ by their address, port, tag or question.
 data Sender { address: Few, port: Few, tag: Few, question: Few }
 
 fn question_of(number: Size) -> Question { :trace(Spot { unit: number }, 0, :by_load) }
 
-fn Sender.request(self) -> Request {
+fn Sender.inquiry(self) -> Inquiry {
   peer = net.fake_sender([10, 0, 0, u8(@address)], u16(1 + @port))
-  Request { caller: Caller { peer, tag: "t{@tag}" }, question: question_of(@question) }
+  Inquiry { caller: Caller { peer, tag: "t{@tag}" }, question: question_of(@question) }
 }
 
 // Has other stations ask until one is refused, and returns how many weren't.
@@ -22,43 +22,43 @@ fn Waitlist.fill(edit self) -> Int {
   count
 }
 
-test "different requests have 256 places, and a repeat takes none and is never refused" (
+test "different inquiries have 256 places, and a repeat takes none and is never refused" (
   senders: List<Sender>,
-  is_tracing: Bool,
+  is_answering: Bool,
 ) {
-  requests = senders.map(sender => sender.request())
+  inquiries = senders.map(sender => sender.inquiry())
   var list = Waitlist()
-  for request in requests { expect list.add(request.caller, request.question) }
-  if is_tracing { _ = list.take_next() }
-  for request in requests { expect list.add(request.caller, request.question) }
+  for inquiry in inquiries { expect list.add(inquiry.caller, inquiry.question) }
+  if is_answering { _ = list.take_next() }
+  for inquiry in inquiries { expect list.add(inquiry.caller, inquiry.question) }
 
-  waiting = senders.filter(sender => not is_tracing or sender.question != senders[0].question)
+  waiting = senders.filter(sender => not is_answering or sender.question != senders[0].question)
   expect list.fill() == 256 - Set.of(waiting).size
-  for request in requests { expect list.add(request.caller, request.question) }
+  for inquiry in inquiries { expect list.add(inquiry.caller, inquiry.question) }
 }
 
 type Step = send(Sender) | work
 
 // The log is read when a question is taken in hand, so only a later search is sure to have seen
-// all that was confirmed before a request was sent.
-test "every request, repeat or not, is answered by a search that began after it came" (
+// all that was confirmed before an inquiry was sent.
+test "every inquiry, repeat or not, is answered by a search that began after it came" (
   steps: List<Step>,
 ) {
-  var list = Waitlist(), tracing: Question? = none
-  var unanswered = List<Request>(), sent_since = List<Request>()
+  var list = Waitlist(), in_hand: Question? = none
+  var unanswered = List<Inquiry>(), sent_since = List<Inquiry>()
   for step in steps + List.filled(8, Step.work) {
     if step is :send(sender) {
-      request = sender.request()
-      expect list.add(request.caller, request.question)
-      unanswered.push(request)
-      sent_since.push(request)
-    } else if tracing.take() is some(question) {
-      told = list.askers().map(caller => Request { caller, question })
-      expect told.all(request => unanswered.has(request))
-      unanswered.retain(request => sent_since.has(request) or not told.has(request))
+      inquiry = sender.inquiry()
+      expect list.add(inquiry.caller, inquiry.question)
+      unanswered.push(inquiry)
+      sent_since.push(inquiry)
+    } else if in_hand.take() is some(question) {
+      told = list.askers().map(caller => Inquiry { caller, question })
+      expect told.all(inquiry => unanswered.has(inquiry))
+      unanswered.retain(inquiry => sent_since.has(inquiry) or not told.has(inquiry))
       list.mark_answered()
     } else {
-      tracing = list.take_next()
+      in_hand = list.take_next()
       sent_since.clear()
     }
   }
