@@ -10,6 +10,10 @@ const max_named = 16  // That many lines always fit in one datagram.
 // leaves up to a millionth unfollowed, so the line is drawn halfway between them.
 const smallest_named = whole / 1_000_000 * 995
 
+// After the named sources, a report has one share each for small, opening stock, unlogged and
+// surplus.
+const group_count = 4
+
 pub type Grouping = by_load | by_origin
 
 type Source =
@@ -51,28 +55,32 @@ spec fn was_found(amount: Amount, credits: [Credit]) -> Bool {
   }
 }
 
-// A source is named if it was found to have at least 0.0995%, and is one of the 16 largest.
+// Whether a source was found to have at least 0.0995%. The claims use this and not
+// `smallest_named`, since they check that.
+spec fn is_large_enough(amount: Amount) -> Bool { amount.parts * 1_000_000 >= 995 * whole }
+
+// A source is named if it's large enough, and is one of the 16 largest.
 spec fn count_named(known: [Amount]) -> Int {
-  min(known.count(amount => amount.parts * 1_000_000 >= 995 * whole), 16)
+  min(known.count(amount => is_large_enough(amount)), 16)
 }
 
 proof fn the_largest_are_counted(ranked: [Amount]) {
-  spec count = ranked.count(amount => amount.parts * 1_000_000 >= 995 * whole)
+  spec count = ranked.count(amount => is_large_enough(amount))
 
   require every j, amount in ranked {
     every i in 0..j { ranked[i].parts >= amount.parts }
   }
 
-  claim every i, amount in ranked { (i < count) == (amount.parts * 1_000_000 >= 995 * whole) }
+  claim every i, amount in ranked { (i < count) == is_large_enough(amount) }
 
   if ranked.size > 0 { the_largest_are_counted(ranked[..ranked.size - 1]) }
 }
 
 pub fn Report.new(findings: Findings, grouping: Grouping) -> Report {
   spec ranked = largest_first(known_amounts(findings.credits, grouping))
-  spec named = count_named(ranked)
+  spec named = result.shares.size - group_count
 
-  claim result.shares.size == named + 4
+  claim named == count_named(ranked)
 
   // The largest sources are named. None is given another's ore, or any that's unknown.
   claim every i in 0..named {
@@ -83,11 +91,11 @@ pub fn Report.new(findings: Findings, grouping: Grouping) -> Report {
 
   // None of the 16 largest is small if it could have 0.1%, with all that a search may leave
   // unfollowed. None is named if it has under 0.099%.
-  claim every i in result.shares.size - 4..min(ranked.size, 16) {
+  claim every i in named..min(ranked.size, 16) {
     (ranked[i].parts + whole / 1_000_000) * 1_000 < whole
   }
 
-  claim every i in 0..result.shares.size - 4 { ranked[i].parts * 100_000 >= 99 * whole }
+  claim every i in 0..named { ranked[i].parts * 100_000 >= 99 * whole }
 
   // The rest are one group, and the unknown ore has its own labels.
   claim result.shares[named].source is :small(count) and count == ranked.size - named
@@ -180,7 +188,6 @@ fn group_small(ranked: [Amount], unfollowed: Parts) -> List<Amount> {
   spec kept = count_named(ranked)
 
   claim result.sum(amount => amount.parts) == ranked.sum(amount => amount.parts) + unfollowed
-  claim result.size <= max_named + 1
   claim result.size == kept + 1
   claim result[..kept] == ranked[..kept]
   claim result[kept].source is :small(rest) and rest == ranked.size - kept
