@@ -6,6 +6,10 @@ import ./desk { Question }
 
 const max_waiting = 256
 
+// Those in hand have given up their places, but come back if they're repeated, even if those places
+// have been taken. So they count toward a second limit, or the list could grow without end.
+const max_held = 2 * max_waiting
+
 // This is woken whenever a question is added.
 pub const added = tasks.Notify.new()
 
@@ -18,8 +22,7 @@ data Inquiry { caller: Caller, question: Question }
 // The inquiries in hand are those whose question is being answered. `repeated` has those of them
 // that were sent again meanwhile.
 pub type Waitlist { waiting: List<Inquiry>, in_hand: List<Inquiry>, repeated: List<Inquiry> }
-  // Those in hand have given up their places, and may come back even if those have been taken.
-  claim @waiting.size + @in_hand.size <= 2 * max_waiting
+  claim @waiting.size + @in_hand.size <= max_held
 
   // However often an inquiry is repeated, it has at most one place.
   claim are_different(@waiting + @in_hand)
@@ -32,7 +35,7 @@ spec fn are_different(inquiries: [Inquiry]) -> Bool {
 
 pub fn Waitlist.new() -> Waitlist { Waitlist { waiting: [], in_hand: [], repeated: [] } }
 
-// Returns false if too many other inquiries are waiting.
+// Returns false for a new inquiry if 256 are waiting, or if 512 are waiting or in hand.
 pub fn Waitlist.add(edit self, take caller: Caller, question: Question) -> Bool {
   spec sent = Inquiry { caller: old caller, question }
 
@@ -54,9 +57,7 @@ pub fn Waitlist.add(edit self, take caller: Caller, question: Question) -> Bool 
     return true
   }
 
-  if @waiting.size >= max_waiting or @waiting.size + @in_hand.size >= 2 * max_waiting {
-    return false
-  }
+  if @waiting.size >= max_waiting or @waiting.size + @in_hand.size >= max_held { return false }
 
   @waiting.push(inquiry)
   added.wake_all()

@@ -37,6 +37,23 @@ test "different inquiries have 256 places, and a repeat takes none and is never 
   for inquiry in inquiries { expect list.add(inquiry.caller, inquiry.question) }
 }
 
+test "a new inquiry is refused while 512 are in hand, though none is waiting" {
+  peer = net.fake_sender([10, 0, 0, 0], 1)
+  callers = List.filled_by(512, i => Caller { peer, tag: "{i}" })
+  var list = Waitlist()
+  for caller in callers[..256] { expect list.add(caller, question_of(0)) }
+  _ = list.take_next()
+
+  // The first half repeat themselves, and the second half take their places.
+  for caller in callers { expect list.add(caller, question_of(0)) }
+  list.mark_answered()
+  _ = list.take_next()
+  expect list.askers().size == 512 and list.fill() == 0
+
+  list.mark_answered()
+  expect list.fill() == 256
+}
+
 type Step = send(Sender) | work
 
 // The log is read when a question is taken in hand, so only a later search is sure to have seen
