@@ -8,7 +8,9 @@ import server/saved_state_disk
 import ./amounts { Grade, Hundredths, Name, Rate, Speed, Stock, Thousandths, Tons }
 import ./dye
 import ./entries { Assay, Entry, Revision, Submission }
-import ./helpers { above, actions_of, bin, conveyor, flow, layout_of, measured, speed, tank, tip }
+import ./helpers {
+  Few, above, actions_of, bin, conveyor, flow, layout_of, measured, speed, tank, tip,
+}
 
 with Fs, Disk, FileInfo, FileControl = FakeDisk.new(), Env = FakeEnv {}
 with saved_state.Store = saved_state_disk.open_in(database, "data")
@@ -81,7 +83,6 @@ fn question_at(unit: Size, offset: Offset, grouping: Grouping = :by_load) -> Que
 }
 
 type Offset = Int where 0 <= it < seconds
-type Few = Int where 0 <= it <= 3
 type Interval = Int where 1 <= it <= 7
 type Gauge = truck(ticket: Few) | belt | meter | bin_level | tank_level
 

@@ -3,6 +3,9 @@ import ./amounts { Grade, Meters, Name, Rate, Second, Speed, Stock, Tons }
 import ./entries { Entry, Load, Measurement, TimedAction }
 import ./layout { BeltFile, ExitFile, Layout, OverflowFile, PlantFile, UnitFile, VesselFile }
 
+// With so few values, generated steps often name the same thing.
+pub type Few = Int where 0 <= it <= 3
+
 // Builds a plant, and adds an exit named "out".
 pub fn layout_of(units: [UnitFile], start: Second = 0) -> Layout {
   all = copy units + [UnitFile.exit(ExitFile { name: "out" })]

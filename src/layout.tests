@@ -1,5 +1,5 @@
 // Builds a plant from its units in JSON. It starts at second 0, and has an exit named "out".
-fn layout_of(units: [Str]) -> Layout {
+fn read_units(units: [Str]) -> Layout {
   all = (copy units + [`{"kind":"exit","name":"out"}`]).join(",")
   Layout.from_file(
     json.decode_strict<PlantFile>(`{"start":"1970-01-01T00:00:00Z","units":[` + all + "]}")
@@ -7,7 +7,7 @@ fn layout_of(units: [Str]) -> Layout {
 }
 
 test "units are linked in both directions, and may form a loop" {
-  plan = layout_of([
+  plan = read_units([
     `{"kind":"tank","name":"mill","opening_tons":1,"metered_to":["cv"],`
       + `"overflow":{"above_tons":2,"to":"out"}}`,
     `{"kind":"belt","name":"cv","meters":12.5,"to":"mill"}`,
@@ -25,23 +25,23 @@ test "units are linked in both directions, and may form a loop" {
 }
 
 test "a plant that makes no sense is refused" {
-  expect layout_of([`{"kind":"bin","name":"out"}`]) fails Mistake {
+  expect read_units([`{"kind":"bin","name":"out"}`]) fails Mistake {
     message: "two units are named out",
   }
 
-  expect layout_of([`{"kind":"belt","name":"cv","meters":0,"to":"out"}`]) fails Mistake {
+  expect read_units([`{"kind":"belt","name":"cv","meters":0,"to":"out"}`]) fails Mistake {
     message: "cv has no length",
   }
 
-  expect layout_of([`{"kind":"belt","name":"cv","meters":9,"to":"mill"}`]) fails Mistake {
+  expect read_units([`{"kind":"belt","name":"cv","meters":9,"to":"mill"}`]) fails Mistake {
     message: "cv feeds mill, which isn't a unit",
   }
 
-  expect layout_of([`{"kind":"bin","name":"rom","metered_to":["rom"]}`]) fails Mistake {
+  expect read_units([`{"kind":"bin","name":"rom","metered_to":["rom"]}`]) fails Mistake {
     message: "rom feeds itself",
   }
 
-  expect layout_of([`{"kind":"bin","name":"rom","metered_to":["out","out"]}`]) fails Mistake {
+  expect read_units([`{"kind":"bin","name":"rom","metered_to":["out","out"]}`]) fails Mistake {
     message: "rom has two meters to out",
   }
 

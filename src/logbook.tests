@@ -52,12 +52,12 @@ test "a correction of only a load's origin or grade spoils no checkpoint" {
   expect book.first_change_since(version) is none and book.entries_between(0, 1) == [corrected]
 }
 
-type Few = Int where 0 <= it <= 2
+type OneOfThree = Int where 0 <= it <= 2
 type Kind = truck | belt | meter | survey
 
 // Makes an entry whose values follow from what it's about and its revision, as an honest logger's
 // do.
-fn honest_entry(kind: Kind, which: Few, revision: Few) -> Entry {
+fn honest_entry(kind: Kind, which: OneOfThree, revision: OneOfThree) -> Entry {
   match kind {
     :truck => tip(revision, Name("T{which}"), "rom", 1)
     :belt => speed(which, "cv", Speed(amounts.Hundredths(revision)))
@@ -68,8 +68,8 @@ fn honest_entry(kind: Kind, which: Few, revision: Few) -> Entry {
 
 test "a later revision is noticed just if it moves other ore" (
   kind: Kind,
-  first: Few,
-  second: Few,
+  first: OneOfThree,
+  second: OneOfThree,
   is_east: Bool,
   grade: Grade?,
 ) {
@@ -82,7 +82,7 @@ test "a later revision is noticed just if it moves other ore" (
   expect (book.first_change_since(version) is none) == (first == second)
 }
 
-fn log_after(sent: [(Kind, Few, Few)]) -> List<Entry> {
+fn log_after(sent: [(Kind, OneOfThree, OneOfThree)]) -> List<Entry> {
   var book = Logbook()
   for (kind, which, revision) in sent {
     book.record(:entry(honest_entry(kind, which, revision)), u32(revision)) catch :stale(_) {}
@@ -92,7 +92,7 @@ fn log_after(sent: [(Kind, Few, Few)]) -> List<Entry> {
 }
 
 test "the log is the same whatever the order, and however often each entry arrives" (
-  sent: List<(Kind, Few, Few)>,
+  sent: List<(Kind, OneOfThree, OneOfThree)>,
 ) {
   expect log_after(sent) == log_after(sent.reversed())
   expect log_after(sent)

@@ -9,7 +9,7 @@
 //     surge (bin)  -> out, by a meter and by overflow
 import ./amounts { Hundredths, Name, Rate, Speed, Stock, Thousandths, Tons }
 import ./entries { Entry }
-import ./helpers { above, bin, conveyor, flow, layout_of, measured, speed, tank, tip }
+import ./helpers { Few, above, bin, conveyor, flow, layout_of, measured, speed, tank, tip }
 import ./layout { Layout }
 
 pub type Place = rom | feed | mill | back | surge | out
@@ -27,7 +27,6 @@ pub table Vessel | place: Place {
   surge          | :surge
 }
 
-pub type Few = Int where 0 <= it <= 3
 pub type Several = Int where 0 <= it <= 8
 
 // A truck brings, and a meter moves each second, that many sacks. A belt moves that many meters.

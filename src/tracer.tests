@@ -1,20 +1,32 @@
 import random
 import ./amounts { Hundredths, Meters, Name, Rate, Speed, Stock, Thousandths, Tons }
 import ./entries { Entry, Load }
-import ./helpers { above, actions_of, bin, conveyor, flow, layout_of, measured, speed, tank, tip }
+import ./helpers {
+  Few, above, actions_of, bin, conveyor, flow, layout_of, measured, speed, tank, tip,
+}
 import ./model { Model, Place, Step }
 import ./dye
 import ./layout { UnitFile }
 import ./report { Report }
 
+// Gives a tracer the parts of a log that it asks for, and notes each span that it read.
+type Reader { actions: List<TimedAction>, spans: List<(Int, Int)> = [] }
+
+fn Reader.new(plan: Layout, log: [Entry]) -> Reader { Reader { actions: actions_of(plan, log) } }
+
+fn Reader.read(edit self, from: Second, until: Second) -> List<TimedAction> {
+  @spans.push((from, until))
+  @actions.filter(timed => from <= timed.at < until)
+}
+
 fn Tracer.trace_in(edit self, log: [Entry], spot: Spot, at: Second) -> Findings {
-  actions = actions_of(@plan, log)
-  @trace(spot, at, (from, until) => actions.filter(timed => from <= timed.at < until))
+  var reader = Reader(@plan, log)
+  @trace(spot, at, (from, until) => reader.read(from, until))
 }
 
 fn Tracer.balance_in(edit self, log: [Entry], period: Period) -> Balance {
-  actions = actions_of(@plan, log)
-  @balance(period, (from, until) => actions.filter(timed => from <= timed.at < until))
+  var reader = Reader(@plan, log)
+  @balance(period, (from, until) => reader.read(from, until))
 }
 
 const belt_meters = 30
@@ -55,27 +67,24 @@ test "a late entry changes the answer, once the checkpoints after it are forgott
 }
 
 test "a search reads only as far back as the sample's ore" {
-  var tracer = Tracer(circuit(), 10), earliest = 100
+  var tracer = Tracer(circuit(), 10), reader = Reader(circuit(), steady_log())
   _ = tracer.trace_in(steady_log(), Spot { unit: 0 }, 100)
-  actions = actions_of(circuit(), steady_log())
-  _ = tracer.trace(Spot { unit: 1, position: 3_000 }, 100, (from, until) => {
-    earliest = min(earliest, from)
-    actions.filter(timed => from <= timed.at < until)
-  })
-
-  expect earliest == 80
+  _ = tracer.trace(
+    Spot { unit: 1, position: 3_000 },
+    100,
+    (from, until) => reader.read(from, until),
+  )
+  expect reader.spans.map(span => span.0).min() == 80
 }
 
 test "a balance reads only from the checkpoint before it, and an interval at a time" {
-  var tracer = Tracer(circuit(), 10), reads = List<(Int, Int)>()
+  var tracer = Tracer(circuit(), 10), reader = Reader(circuit(), steady_log())
   _ = tracer.trace_in(steady_log(), Spot { unit: 0 }, 100)
-  actions = actions_of(circuit(), steady_log())
-  _ = tracer.balance(Period { unit: 0, from: 45, to: 60 }, (from, until) => {
-    reads.push((from, until))
-    actions.filter(timed => from <= timed.at < until)
-  })
-
-  expect reads == [(40, 50), (50, 60), (60, 61)]
+  _ = tracer.balance(
+    Period { unit: 0, from: 45, to: 60 },
+    (from, until) => reader.read(from, until),
+  )
+  expect reader.spans == [(40, 50), (50, 60), (60, 61)]
 }
 
 type MetersASecond = Int where 0 <= it <= 12
@@ -244,15 +253,10 @@ const day = 24 * hour
 
 // Returns what a search finds, and how many seconds it replays once the checkpoints are made.
 fn Tracer.measure(edit self, log: [Entry], spot: Spot, at: Second) -> (Findings, Int) {
-  actions = actions_of(@plan, log)
   _ = @trace_in(log, Spot { unit: @plan.units.size - 1 }, at)
-  var replayed = 0
-  findings = @trace(spot, at, (from, until) => {
-    replayed += until - from
-    actions.filter(timed => from <= timed.at < until)
-  })
-
-  (findings, replayed)
+  var reader = Reader(@plan, log)
+  findings = @trace(spot, at, (from, until) => reader.read(from, until))
+  (findings, reader.spans.sum(((from, until)) => until - from))
 }
 
 // A tank never gives up the last few parts of a sample, so those are still there all along.
@@ -345,7 +349,6 @@ test "the same holds for a bin that's busy for a long time" {
 //
 // The claims only cover a search that returns, so these look for one that panics.
 
-type Few = Int where 0 <= it <= 3
 type Amount = least | little | several | most
 
 type AnyUnit =

@@ -1,9 +1,9 @@
 import ./spot { Spot }
 
-type Few = Int where 0 <= it <= 1
+type OneOfTwo = Int where 0 <= it <= 1
 
 // Inquiries differ by their address, port, tag or question.
-data Sender { address: Few, port: Few, tag: Few, question: Few }
+data Sender { address: OneOfTwo, port: OneOfTwo, tag: OneOfTwo, question: OneOfTwo }
 
 fn question_of(number: Size) -> Question { :trace(Spot { unit: number }, 0, :by_load) }
 
