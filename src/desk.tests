@@ -34,6 +34,8 @@ fn send(sent: Submission, revision: Revision) -> Bool {
   true
 }
 
+// ## Answers against a plain log
+
 // The log as a plain map, from what each submission is about.
 type PlainLog { rows: Map<Text, (Revision, Submission)> = Map() }
 
@@ -153,7 +155,7 @@ test "after any late entries and corrections, an answer is the same as a fresh o
 }
 
 // In a generated list, the plant seldom runs for long enough that a stale checkpoint would show.
-test "the same holds over a long, busy run" {
+test "over a long, busy run of corrections, an answer is the same as a fresh one" {
   seed = each(0..7)
   kinds = each(3, 5)  // Without measurements, and with them.
   var rng = random.new(seed), steps = List<Step>()
@@ -173,7 +175,7 @@ fn running_plant() -> List<Step> {
     + [Step.log(:belt, 0, 2, 0), Step.log(:meter, 0, 1, 0)]
 }
 
-test "the same holds as a running plant's loads are assayed and corrected" {
+test "as a running plant's loads are assayed and corrected, an answer is the same as a fresh one" {
   var rng = random.new(each(0..4)), steps = running_plant()
   grades: List<Grade?> = [none, 0, 4.125, 1_000_000]
   for round in 0..16 {
@@ -188,7 +190,7 @@ test "the same holds as a running plant's loads are assayed and corrected" {
   follow_along(steps, 4)
 }
 
-test "the same holds as origins and grades are corrected, even just after a load was moved" {
+test "after a load is moved and its origin or grade corrected, an answer is the same as a fresh one" {
   var rng = random.new(each(0..4)), steps = running_plant() + [Step.ask(seconds - 1)]
   for round in 0..12 {
     ticket = rng.below(4)
@@ -202,6 +204,8 @@ test "the same holds as origins and grades are corrected, even just after a load
 
   follow_along(steps, 4)
 }
+
+// ## Assays
 
 // Returns a trace's lines for its shares, without their grades.
 fn shares_in(answer: Str) -> List<Text> {
@@ -238,6 +242,26 @@ test "assays change no share and no balance, and a load shows one grade at every
     expect shown.size >= 2 and Set.of(shown).size == 1
   }
 }
+
+test "a sample is refused if its assays can't be read, and isn't given the weighbridge's grades" {
+  var opened = saved_state_disk.open_in(database, "unreadable")
+  opened.fail_reads("T0")
+  with saved_state.Store = edit opened {
+    expect send(:assay(Assay { ticket: "T1", grade: 6 }), 0)  // With no assays, none would be read.
+    load = Load { ticket: "T0", place: "rom", tons: 1, grade: 1, origin: "pit" }
+    findings = Findings {
+      credits: [Credit { load, parts: dye.whole }],
+      opening: 0,
+      unlogged: 0,
+      surplus: 0,
+      unfollowed: 0,
+    }
+
+    expect read_assays(database.state(), findings) fails :down
+  }
+}
+
+// ## Races
 
 test "a trace that races some writes sees one version of the log, and the next sees them all" {
   var plain = PlainLog {}
@@ -295,22 +319,4 @@ test "a trace that races an assay and a correction sees one version of the log" 
     ),
   )
   expect versions.has(answer) and desk.answer(question) == versions[2]
-}
-
-test "a sample is refused if its assays can't be read, and isn't given the weighbridge's grades" {
-  var opened = saved_state_disk.open_in(database, "unreadable")
-  opened.fail_reads("T0")
-  with saved_state.Store = edit opened {
-    expect send(:assay(Assay { ticket: "T1", grade: 6 }), 0)  // With no assays, none would be read.
-    load = Load { ticket: "T0", place: "rom", tons: 1, grade: 1, origin: "pit" }
-    findings = Findings {
-      credits: [Credit { load, parts: dye.whole }],
-      opening: 0,
-      unlogged: 0,
-      surplus: 0,
-      unfollowed: 0,
-    }
-
-    expect read_assays(database.state(), findings) fails :down
-  }
 }

@@ -1,6 +1,26 @@
 import server/saved_state { fake_tx, run_rules }
 import ./helpers { flow, measured, speed, tip }
 
+fn truckload(ticket: Name, grade: Grade?) -> Load {
+  Load { ticket, place: "rom", tons: 1, grade, origin: "pit" }
+}
+
+type OneOfThree = Int where 0 <= it <= 2
+type Kind = truck | belt | meter | survey
+
+// Makes an entry whose values follow from what it's about and its revision, as an honest logger's
+// do.
+fn honest_entry(kind: Kind, which: OneOfThree, revision: OneOfThree) -> Entry {
+  match kind {
+    :truck => tip(revision, Name("T{which}"), "rom", 1)
+    :belt => speed(which, "cv", Speed(amounts.Hundredths(revision)))
+    :meter => flow(which, "a", "b", Rate(amounts.Hundredths(revision)))
+    :survey => measured(which, "rom", amounts.Stock(amounts.Thousandths(revision)))
+  }
+}
+
+// ## What the log holds
+
 test "entries come back in order of time, from one time until just before another" {
   log = [
     tip(10, "B", "rom", 1),
@@ -16,6 +36,25 @@ test "entries come back in order of time, from one time until just before anothe
   until = each(from..=15)
   expect book.entries_between(from, until) == copy log[from - 10..until - 10]
 }
+
+fn log_after(sent: [(Kind, OneOfThree, OneOfThree)]) -> List<Entry> {
+  var book = Logbook()
+  for (kind, which, revision) in sent {
+    book.record(:entry(honest_entry(kind, which, revision)), u32(revision)) catch :stale(_) {}
+  }
+
+  book.entries_between(0, 3)
+}
+
+test "the log is the same whatever the order, and however often each entry arrives" (
+  sent: List<(Kind, OneOfThree, OneOfThree)>,
+) {
+  expect log_after(sent) == log_after(sent.reversed())
+  expect log_after(sent)
+    == log_after(sent.sorted_by(((kind, which, revision)) => (Int(kind), which, revision)) + sent)
+}
+
+// ## Which changes are noticed
 
 test "a change is noticed at its hour, and a load that's moved at both of its hours" {
   var book = Logbook()
@@ -52,20 +91,6 @@ test "a correction of only a load's origin or grade spoils no checkpoint" {
   expect book.first_change_since(version) is none and book.entries_between(0, 1) == [corrected]
 }
 
-type OneOfThree = Int where 0 <= it <= 2
-type Kind = truck | belt | meter | survey
-
-// Makes an entry whose values follow from what it's about and its revision, as an honest logger's
-// do.
-fn honest_entry(kind: Kind, which: OneOfThree, revision: OneOfThree) -> Entry {
-  match kind {
-    :truck => tip(revision, Name("T{which}"), "rom", 1)
-    :belt => speed(which, "cv", Speed(amounts.Hundredths(revision)))
-    :meter => flow(which, "a", "b", Rate(amounts.Hundredths(revision)))
-    :survey => measured(which, "rom", amounts.Stock(amounts.Thousandths(revision)))
-  }
-}
-
 test "a later revision is noticed just if it moves other ore" (
   kind: Kind,
   first: OneOfThree,
@@ -82,26 +107,7 @@ test "a later revision is noticed just if it moves other ore" (
   expect (book.first_change_since(version) is none) == (first == second)
 }
 
-fn log_after(sent: [(Kind, OneOfThree, OneOfThree)]) -> List<Entry> {
-  var book = Logbook()
-  for (kind, which, revision) in sent {
-    book.record(:entry(honest_entry(kind, which, revision)), u32(revision)) catch :stale(_) {}
-  }
-
-  book.entries_between(0, 3)
-}
-
-test "the log is the same whatever the order, and however often each entry arrives" (
-  sent: List<(Kind, OneOfThree, OneOfThree)>,
-) {
-  expect log_after(sent) == log_after(sent.reversed())
-  expect log_after(sent)
-    == log_after(sent.sorted_by(((kind, which, revision)) => (Int(kind), which, revision)) + sent)
-}
-
-fn truckload(ticket: Name, grade: Grade?) -> Load {
-  Load { ticket, place: "rom", tons: 1, grade, origin: "pit" }
-}
+// ## Assays
 
 test "an assay stands in for its own load's grade, until it's withdrawn" {
   estimate: Grade? = each(none, 4)
@@ -133,6 +139,8 @@ test "an assay changes no entry and marks no hour, so it spoils no checkpoint" {
   expect book.first_change_since(version) is none
   expect book.entries_between(0, 1) == [tip(0, "A", "rom", 1)]
 }
+
+// ## The store's rules
 
 // Returns the rule that a change breaks, in a log that has one entry of each kind.
 fn broken_by(change: fn(edit Logbook)) -> Text {

@@ -45,6 +45,8 @@ fn steady_log() -> List<Entry> {
     + [flow(1, "rom", "cv", 3600), speed(1, "cv", 2)]
 }
 
+// ## Checkpoints
+
 test "the interval between checkpoints doesn't change an answer" {
   var plain = Tracer(circuit(), 1_000), tracer = Tracer(circuit(), each(1, 7, 50))
   for at in [100, 0, 49, 50, 51, 140] {
@@ -86,6 +88,8 @@ test "a balance reads only from the checkpoint before it, and an interval at a t
   )
   expect reader.spans == [(40, 50), (50, 60), (60, 61)]
 }
+
+// ## Belts
 
 type MetersASecond = Int where 0 <= it <= 12
 
@@ -131,6 +135,8 @@ test "stopping the plant for a while only delays each answer" {
   mill = Spot { unit: 2 }
   expect stopping.trace_in(paused, mill, 60 + pause) == running.trace_in(log, mill, 60)
 }
+
+// ## Against the plain model
 
 fn fractions(findings: Findings) -> Map<Text, F64> {
   var parts = Map.of(findings.credits, credit => (Text(credit.load.ticket), credit.parts))
@@ -210,6 +216,8 @@ test "the tracer agrees with a plain model over a long, busy run" {
 
   follow_along(steps)
 }
+
+// ## Small sources
 
 type TonsAnHour = Int where 36 <= it <= 3_600
 type SumpKilograms = Int where 0 <= it <= 2_000
@@ -334,7 +342,7 @@ test "whatever is done to a bin, only the time when the sample came or went is r
   expect_quick_samples(work)
 }
 
-test "the same holds for a bin that's busy for a long time" {
+test "however long a bin is busy, only the time when the sample came or went is replayed" {
   var rng = random.new(each(0..12))
   kinds = each(3, 4)  // Without surveys, and with them.
   expect_quick_samples(List.filled_by(80, _ => {
