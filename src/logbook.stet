@@ -1,7 +1,7 @@
 // The saved log. What it holds depends only on which entries were sent, and not on their order or
 // on how often each one arrived.
 import server/saved_state
-import server/store
+import server/store { DiskRow, SavedKey }
 import ./amounts { Grade, Name, Rate, Second, Speed }
 import ./entries { Assay, Entry, Event, Load, Measurement, Revision, Submission }
 import ./rejection { Rejection }
@@ -87,7 +87,7 @@ pub Logbook is saved_state.Stored {
 }
 
 // Whether no row was removed, and each one that was replaced now has a later revision.
-fn is_only_revised<K: store.SavedKey, Row: Copy + Owned + Equal + store.DiskRow, By: store.Indexes<K, Row>>(
+fn is_only_revised<K: SavedKey, Row: Copy + Owned + Equal + DiskRow, By: store.Indexes<K, Row>>(
   before: store.Table<K, Row, store.OnDisk, By>,
   after: store.Table<K, Row, store.OnDisk, By>,
   revision_of: fn(Row) -> Revision,
