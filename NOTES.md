@@ -21,14 +21,17 @@ These are the ones that neither SPEC.md nor README.md gives.
 - Belts and meters stand still until their first reading, and belts start bare.
 - Ore that's fed to a stopped belt piles up at its tail, and moves off together when the belt starts.
 - A truck may tip into any unit, and a bin has no capacity.
-- To cancel a load, correct its weight to 0. Tickets are never reused.
+- Tickets are never reused.
+- Ore takes at least a second to pass through any unit. Ore that lands in a unit in the same second is blended, and so is ore that leaves it in the same second, by whichever outlets.
+- A measurement changes nothing if the stock is at either end of its margin. Its correction comes before anything moves in its second, so meters and the overflow draw on the corrected stock, and a truck of that second lands afterward.
+- A grade of 0 is a known grade.
 - A withdrawal is a revision like any other. It may arrive before the assay that it withdraws, which is then `stale`.
 - The plant's file applies to the whole log, so correcting a belt's length corrects past answers. After a rebuild, move `start` forward and give new opening stocks. Earlier entries are then ignored, so each belt and meter needs a fresh reading.
 - A sample sees only entries from before its own second.
-- A search ends when no more than a millionth of the sample is left to follow. Once it has gone back a day, it also gives up each hour on any unit that holds at most a billionth, which comes out of the same millionth. All of that counts as `small`.
+- The millionth that a search may leave unfollowed counts as `small`. Once it has gone back a day, it gives up each hour on any unit that holds at most a billionth of the sample, which comes out of the same millionth.
 - A grade is given however little of the ore has a known one. But ore that a search gave up counts toward no grade, so if no other ore had one, the grade is `?`.
 - A share that rounds to 0.00% isn't listed.
 - A balance that has several faults is refused first for `from`, then `to`, then its place, and last for running backward.
-- A request that's being answered has no place in the line. Its repeat joins the back once the first reply is sent, even if all 256 places are taken.
+- The repeat of a question that's being answered joins the back of the line once the first reply is sent, even if all 256 places are taken.
 - An entry that's sent again with the same values at a later revision doesn't slow the next question.
-- A search that runs out of memory gets `ERR down`, and the questions behind it are still answered.
+- When a search runs out of memory, the questions behind it are still answered.
