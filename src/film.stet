@@ -109,6 +109,7 @@ pub inline fn Film.movement(self, plan: Layout, at: Second, tips_end: Size) -> M
   var tips_start = tips_end
   while tips_start > 0 and @tips[tips_start - 1].at == at { tips_start -= 1 }
 
+  // The tips are in order of time, so those are all of this second's.
   proof history.one_second_is_a_range(@tips, tips_start, tips_end, at)
   frame = at - @from
   links = plan.links.size

@@ -130,7 +130,6 @@ pub proof fn same_ore_gives_same_second(
   same_ore_adds_up_the_same(ours, theirs)
   if next_state(plant, plan, ours) is some(one) and next_state(plant, plan, theirs) is some(other) {
     prove one.has_stages(plant, plan, ours) and other.has_stages(plant, plan, theirs)
-    unfold one.has_stages(plant, plan, ours)
     prove identical(once_read(plant, ours), once_read(plant, theirs))
     if once_read(plant, ours) is some(informed) {
       prove identical(once_corrected(informed, plan, ours), once_corrected(informed, plan, theirs))
